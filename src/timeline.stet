@@ -1,0 +1,115 @@
+// The history of a number that rises, such as a stream's newest message. It tells when each message
+// was written.
+import ./report { Number }
+
+// An old mark is dropped if that leaves a gap of at most 1/64 of its age. A history then grows only
+// with the logarithm of its length, and no age that's read from it moves by more than 1/64.
+const precision = 64
+const marks_between_thinnings = 256
+
+pub data Mark { time: Moment, number: Number }
+
+pub type Timeline { pub readonly marks: List<Mark>, added: Size = 0 }
+  claim @marks.size > 0 and is_rising(@marks)
+
+spec fn is_rising(marks: [Mark]) -> Bool {
+  every i in 0..marks.size {
+    every j in i + 1..marks.size {
+      marks[i].time < marks[j].time and marks[i].number <= marks[j].number
+    }
+  }
+}
+
+// When a message was written.
+pub type Written =
+  // It arrived between two reports, and writing is taken to be even between them.
+  | measured(Moment)
+  // It's older than the first report, so this works back from the stream's average speed.
+  | guessed(Moment)
+  // There's no speed to work back from, and it's known only to have been there by this time.
+  | by_then(Moment)
+
+pub fn Written.time(self) -> Moment {
+  match self {
+    :measured(time) | :guessed(time) | :by_then(time) => time
+  }
+}
+
+pub fn Timeline.new(first: Mark) -> Timeline { Timeline { marks: [first] } }
+
+pub fn Timeline.latest(self) -> Mark { @marks[@marks.size - 1] }
+
+// Several readers report the same stream, so marks can repeat or come late, and those add nothing.
+// A number that falls means that the stream was cut short or made anew. The numbers above it will
+// be used again, so their old times are forgotten.
+pub fn Timeline.record(edit self, mark: Mark) {
+  latest = @latest()
+  if mark.time < latest.time or (mark.time == latest.time and mark.number <= latest.number) {
+    return
+  }
+
+  while @marks.last() is some(last) and (last.time >= mark.time or last.number > mark.number) {
+    @marks.pop()
+  }
+
+  @marks.push(mark)
+  @added += 1
+  if @added >= marks_between_thinnings { self = Timeline { marks: thinned(@marks, mark.time) } }
+}
+
+fn thinned(marks: [Mark], now: Moment) -> List<Mark> {
+  proved require marks.size > 0 and is_rising(marks)
+  claim result.size > 0 and is_rising(result)
+
+  var kept = List<Mark>()
+  for at, mark in marks {
+    is_spare = kept.last() is some(before)
+      and marks.get(at + 1) is some(after)
+      and (after.time - before.time) * precision <= now - after.time
+    if not is_spare { kept.push(mark) }
+  }
+
+  kept
+}
+
+// Returns none for a message that the stream hasn't reached.
+pub fn Timeline.written(self, message: Int) -> Written? {
+  claim (result is none) == (message > @latest().number)
+  claim (result is some(:measured(_))) == (@marks[0].number < message <= @latest().number)
+
+  // It's dated no earlier than a mark that's without it, and no later than a mark that has it.
+  claim if result is some(written) {
+    every mark in @marks {
+      if mark.number < message { mark.time <= written.time() } else { written.time() <= mark.time }
+    }
+  }
+
+  at = @marks.partition_point(mark => mark.number < message)
+  after = try @marks.get(at)
+  if at > 0 {
+    return :measured(interpolate(@marks[at - 1], after, message))
+  }
+
+  latest = @latest()
+  if latest.number == after.number { return :by_then(after.time) }
+  :guessed(after.time - time_to_write(after.number - message, after, latest))
+}
+
+fn interpolate(before: Mark, after: Mark, message: Int) -> Moment {
+  require before.time < after.time and before.number < message <= after.number
+  claim before.time <= result <= after.time
+
+  before.time + time_to_write(message - before.number, before, after)
+}
+
+// How long it takes to write so many messages, at the speed from one mark to another.
+fn time_to_write(messages: Int, from: Mark, to: Mark) -> Duration {
+  duration(i128(messages) * (to.time - from.time).micros() / (to.number - from.number))
+}
+
+// Like all of Duration's arithmetic, this stops at about 36,000 years.
+pub fn duration(micros: i128) -> Duration {
+  require micros >= 0
+
+  1us * Int(min(micros, Int.max_value()))
+}

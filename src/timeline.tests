@@ -1,0 +1,60 @@
+fn at(seconds: Int) -> Moment { Moment.from_seconds(seconds) }
+
+// Each pair is a time in seconds and a message number.
+fn timeline_of(pairs: [(Int, Number)]) -> Timeline {
+  marks = pairs.map(((seconds, number)) => Mark { time: at(seconds), number })
+  var timeline = Timeline.new(marks[0])
+  for mark in marks { timeline.record(mark) }
+  timeline
+}
+
+test "a message is dated between the reports on either side of it" {
+  timeline = timeline_of([(0, 100), (10, 200), (20, 1200)])
+  expect timeline.written(150) == :measured(at(5))
+  expect timeline.written(200) == :measured(at(10))
+  expect timeline.written(300) == :measured(at(11))
+  expect timeline.written(1201) is none
+}
+
+test "a quiet spell doesn't change the dates on either side of it" {
+  timeline = timeline_of([(0, 0), (10, 10), (20, 10), (3600, 10), (3610, 20)])
+  expect timeline.written(10) == :measured(at(10))
+  expect timeline.written(11) == :measured(at(3601))
+}
+
+test "a message from before the first report is a guess" {
+  expect timeline_of([(0, 1000), (10, 1100)]).written(400) == :guessed(at(-60))
+  expect timeline_of([(0, 1000), (10, 1000)]).written(400) == :by_then(at(0))
+  expect timeline_of([(0, 1000)]).written(1000) == :by_then(at(0))
+}
+
+test "a guess that's too old for a date is still in the past" {
+  timeline = timeline_of([(0, 9_000_000_000_000_000_000), (3600, 9_000_000_000_000_000_001)])
+  expect timeline.written(0) is some(:guessed(time)) and time < at(-100_000_000_000)
+}
+
+test "late and repeated marks add nothing, and the highest at one time counts" {
+  expect timeline_of([(0, 0), (10, 90), (10, 100), (10, 95), (5, 70)]).marks
+    == timeline_of([(0, 0), (10, 100)]).marks
+}
+
+test "numbers that are used again get new dates" {
+  timeline = timeline_of([(0, 5000), (10, 6000), (20, 0), (30, 10_000)])
+  expect timeline.written(5000) == :measured(at(25))
+}
+
+test "a long, uneven history stays small, and its ages are within 1/64 of the truth" {
+  var timeline = Timeline.new(Mark { time: at(0), number: 0 }), newest: List<Int> = [0]
+  end = 100_000
+  for second in 1..=end {
+    newest.push(newest[second - 1] + if second / 700 % 3 == 0 { 0 } else { second % 1000 + 1 })
+    timeline.record(Mark { time: at(second), number: newest[second] })
+  }
+
+  expect timeline.marks.size < 1200
+  for second in 1..=end {
+    if newest[second] == newest[second - 1] { continue }
+    expect timeline.written(newest[second]) is some(:measured(time))
+      and (time - at(second)).abs() * 64 <= at(end) - at(second)
+  }
+}

@@ -67,3 +67,11 @@ pub fn Sample.backlog(self) -> Count {
 
   max(@newest - @last_read, 0)
 }
+
+// The part of the backlog that has been discarded, and can never be read.
+pub fn Sample.lost(self) -> Count {
+  claim (result > 0) == (@last_read + 1 < @oldest)
+  claim result <= @backlog()
+
+  if @last_read < @oldest { @oldest - 1 - @last_read } else { 0 }
+}

@@ -1,0 +1,117 @@
+// One reader's progress through one stream: where it is, how fast it's going, and any jump that it
+// has made.
+import ./report { Count, Number, Sample }
+
+// What happened between two reports. `end` is the time of the second.
+pub data Step { end: Moment, time: Duration, written: Count, consumed: Count }
+
+// The totals of some steps. These are kept exact, so that no rounding decides who is gaining.
+pub data Speed { micros: i128, written: i128, consumed: i128 } where micros > 0
+
+pub data Rewind { time: Moment, from: Number, to: Number }
+
+// The reader moved past messages that had already been discarded.
+pub data Skip { time: Moment, messages: Count }
+
+pub type Position {
+  pub readonly latest: Sample,
+  pub readonly steps: List<Step> = [],
+  pub readonly rewind: Rewind? = none,
+  pub readonly skip: Skip? = none,
+}
+
+pub fn Position.new(first: Sample) -> Position { Position { latest: first } }
+
+// `window` is how far back speeds are measured, and the least time for which a jump is labeled.
+pub fn Position.record(edit self, sample: Sample, window: Duration) {
+  require sample.time >= @latest.time and window > 0s
+
+  spec is_rewind = sample.last_read < (old @latest).last_read
+  claim @latest == sample
+
+  // **A rewind is labeled,** and nothing else is.
+  claim if is_rewind {
+    @rewind == Rewind { time: sample.time, from: (old @latest).last_read, to: sample.last_read }
+  } else {
+    @rewind is none or @rewind == old @rewind
+  }
+
+  // **A rewind is left out of the speed.** The steps that count are those that would have anyway.
+  claim if is_rewind {
+    recent(@steps, sample.time - window) == recent(old @steps, sample.time - window)
+  }
+
+  before = @latest
+  cutoff = sample.time - window
+  @latest = sample
+  if @rewind is some(rewind) and is_over(rewind, sample, cutoff) { @rewind = none }
+  if @skip is some(skip) and skip.time <= cutoff { @skip = none }
+
+  if sample.last_read < before.last_read {
+    @rewind = Rewind { time: sample.time, from: before.last_read, to: sample.last_read }
+    return
+  }
+
+  skipped = min(sample.last_read - before.last_read, before.lost())
+  if skipped > 0 { @skip = Skip { time: sample.time, messages: skipped } }
+
+  // When a stream is cut short, there's no telling how much was written.
+  if sample.newest < before.newest { return }
+
+  // Waiting until half of the steps are old makes each report cheap, however many there are.
+  if @steps.get(@steps.size / 2) is some(middle) and middle.end <= cutoff {
+    @steps.retain(step => step.end > cutoff)
+  }
+
+  @steps.push(Step {
+    end: sample.time,
+    time: sample.time - before.time,
+    written: sample.newest - before.newest,
+    consumed: sample.last_read - before.last_read - skipped,
+  })
+}
+
+// A rewind stays labeled while the reader is still going over old ground.
+fn is_over(rewind: Rewind, sample: Sample, cutoff: Moment) -> Bool {
+  is_rereading = sample.last_read < rewind.from <= sample.newest
+  rewind.time <= cutoff and not is_rereading
+}
+
+fn recent(steps: [Step], cutoff: Moment) -> List<Step> { steps.filter(step => step.end > cutoff) }
+
+// The window ends at the reader's own latest report, and a step that ends in it counts whole. So
+// there's a speed even if reports are further apart than the window.
+pub fn Position.speed(self, window: Duration) -> Speed? {
+  spec counted = @steps.filter(step => step.end > @latest.time - window)
+  claim (result is none) == (counted.sum(step => step.time.micros()) <= 0)
+  claim if result is some(speed) {
+    speed.micros == counted.sum(step => step.time.micros())
+      and speed.written == counted.sum(step => step.written)
+      and speed.consumed == counted.sum(step => step.consumed)
+  }
+
+  steps = recent(@steps, @latest.time - window)
+  micros = steps.sum(step => i128(step.time.micros()))
+  if micros <= 0 { return none }
+
+  Speed {
+    micros,
+    written: steps.sum(step => i128(step.written)),
+    consumed: steps.sum(step => i128(step.consumed)),
+  }
+}
+
+// **A rewind can't distort the speed.** However far back the reader goes, and whatever was written
+// meanwhile, the estimate comes out the same.
+pub proof fn rewinds_agree(position: Position, one: Sample, other: Sample, window: Duration) {
+  require one.time == other.time and one.time >= position.latest.time and window > 0s
+  require max(one.last_read, other.last_read) < position.latest.last_read
+  claim speed_after(position, one, window) == speed_after(position, other, window)
+}
+
+fn speed_after(take position: Position, sample: Sample, window: Duration) -> Speed? {
+  require sample.time >= position.latest.time and window > 0s
+
+  position.record(sample, window)
+  position.speed(window)
+}

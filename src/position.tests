@@ -1,0 +1,91 @@
+const window = 1m
+
+fn sample(seconds: Int, newest: Number, last_read: Number, oldest: Number = 0) -> Sample {
+  Sample { time: Moment.from_seconds(seconds), newest, oldest, last_read }
+}
+
+fn after(samples: [Sample]) -> Position {
+  var position = Position.new(samples[0])
+  for next in samples[1..] { position.record(next, window) }
+  position
+}
+
+fn speed(seconds: Int, written: Int, consumed: Int) -> Speed {
+  Speed { micros: seconds * 1_000_000, written, consumed }
+}
+
+test "a speed takes two reports at different times" {
+  expect after([sample(0, 100, 0)]).speed(window) is none
+  expect after([sample(0, 100, 0), sample(0, 110, 5)]).speed(window) is none
+  expect after([sample(0, 100, 0), sample(10, 150, 80)]).speed(window) == speed(10, 50, 80)
+}
+
+test "only the last minute counts, unless reports are further apart" {
+  position =
+    after([sample(0, 0, 0), sample(30, 900, 900), sample(60, 910, 905), sample(90, 920, 906)])
+  expect position.speed(window) == speed(60, 20, 6)
+  expect after([sample(0, 0, 0), sample(600, 70, 60)]).speed(window) == speed(600, 70, 60)
+}
+
+test "a rewind is labeled, and the speed comes from the steps around it" {
+  position = after([
+    sample(0, 1000, 500),
+    sample(10, 1010, 600),
+    sample(20, 1999, 100),
+    sample(30, 2009, 200),
+  ])
+  expect position.rewind == Rewind { time: Moment.from_seconds(20), from: 600, to: 100 }
+  expect position.speed(window) == speed(20, 20, 200)
+}
+
+test "a reader that does nothing but rewind has no speed" {
+  expect after([sample(0, 99, 0), sample(10, 99, 90), sample(40, 99, 80), sample(70, 99, 70)])
+      .speed(window)
+    is none
+}
+
+test "the label stays for a minute, and for as long as the reader is rereading" {
+  start = [sample(0, 1000, 600), sample(10, 1000, 100)]
+  expect after(start + [sample(69, 1000, 900)]).rewind is not none
+  expect after(start + [sample(70, 1000, 600)]).rewind is none
+  expect after(start + [sample(9000, 1000, 599)]).rewind is not none
+}
+
+test "a stream that's made anew gives no speed, and leaves nothing to reread" {
+  expect after([sample(0, 1000, 5), sample(10, 20, 10)]).speed(window) is none
+  expect after([sample(0, 1000, 900), sample(10, 20, 10), sample(70, 30, 25)]).rewind is none
+}
+
+test "a jump over discarded messages is labeled, and isn't reading" {
+  start = [sample(0, 9000, 99, oldest: 5000), sample(10, 9010, 5029, oldest: 5000)]
+  expect after(start).skip?.messages == 4900
+  expect after(start).speed(window) == speed(10, 10, 30)
+  expect after(start + [sample(70, 9010, 6000, oldest: 5000)]).skip is none
+}
+
+test "old steps are dropped" {
+  expect after(List.filled_by(5000, second => sample(second, second, second))).steps.size <= 122
+}
+
+test "the speed is what a plain count gives" (moves: List<(u8, u8, i8)>) {
+  var samples: List<Sample> = [sample(0, 100_000, 100_000)]
+  for (wait, written, moved) in moves {
+    last = samples[samples.size - 1]
+    samples.push(
+      sample(last.time.seconds() + wait % 40, last.newest + written, last.last_read + moved)
+    )
+  }
+
+  var seconds = 0, written = 0, consumed = 0
+  end = samples[samples.size - 1].time
+  for at, (wait, more, moved) in moves {
+    if moved >= 0 and end - samples[at + 1].time < 1m {
+      seconds += wait % 40
+      written += more
+      consumed += moved
+    }
+  }
+
+  expect after(samples).speed(window)
+    == if seconds > 0 { speed(seconds, written, consumed) } else { none }
+}

@@ -8,6 +8,22 @@ pub data Step { end: Moment, time: Duration, written: Count, consumed: Count }
 // The totals of some steps. These are kept exact, so that no rounding decides who is gaining.
 pub data Speed { micros: i128, written: i128, consumed: i128 } where micros > 0
 
+// How fast the backlog shrinks. It's rounded down, so a sum of these never flatters a reader.
+pub fn Speed.gain(self) -> Rate {
+  claim result * @micros <= (@consumed - @written) * 1_000_000_000_000
+
+  rate(@consumed - @written, @micros)
+}
+
+// Millionths of a message per second.
+pub type Rate = i128
+
+pub fn rate(messages: i128, micros: i128) -> Rate {
+  require micros > 0
+
+  (messages * 1_000_000_000_000).floor_div(micros)
+}
+
 pub data Rewind { time: Moment, from: Number, to: Number }
 
 // The reader moved past messages that had already been discarded.

@@ -24,6 +24,8 @@ pub table Problem | message: Str {
   bad_stream      | "the stream should be a number, 0 or above"
   bad_number      | "a message number isn't a whole number from -1 to 2^63 - 2"
   oldest_too_high | "the oldest message is past the newest"
+  in_the_future   | "its time is in the future"
+  out_of_order    | "it's older than the last line for that reader and stream"
 }
 
 // Returns none for a blank line or a comment.

@@ -1,0 +1,70 @@
+import ./helpers { at, monitor_of, stamped }
+
+fn first_reader(lines: Str) -> ReaderStanding { monitor_of(lines).standings()[0] }
+
+test "a reader's backlog is the sum over its streams, in every queue" {
+  readers = monitor_of("""
+    0 orders 0 100 1 billing 40
+    0 orders 1 50 1 billing 45
+    0 orders 2 50 1 billing 55
+    0 refunds 0 9 1 billing 2
+    0 orders 0 100 1 audit 99
+    """)
+    .standings()
+  expect readers.map(reader => "{reader.name} {reader.backlog}") == ["billing 72", "audit 1"]
+}
+
+test "a backlog is exact past 64 bits" {
+  reader = first_reader("""
+    0 q 0 9223372036854775806 0 r -1
+    0 q 1 9223372036854775806 0 r -1
+    """)
+  expect "{reader.backlog}" == "18446744073709551614"
+}
+
+test "a reader that's gaining has a lag and a catch-up time" {
+  reader = first_reader("""
+    0 q 0 1000 1 r 899
+    60 q 0 1600 1 r 899
+    120 q 0 2200 1 r 1699
+    """)
+  expect reader.streams[0].next_written == :measured(at(70)) and reader.streams[0].lag() == 50s
+  expect reader.outlook == :catching_up(150_300ms)
+}
+
+test "a reader within the tolerance is keeping up, though its backlog has grown" {
+  expect first_reader("0 q 0 0 1 r 0\n60 q 0 600 1 r 499").outlook == :keeping_up
+  expect first_reader("0 q 0 0 1 r 0\n60 q 0 600 1 r 498").outlook == :losing_ground
+}
+
+test "one line isn't enough to call a reader healthy" {
+  expect first_reader("0 q 0 9000 1 r 5").outlook == :measuring
+}
+
+test "a new reader's messages are dated by what other readers have reported" {
+  readers = monitor_of("0 q 0 0 1 a 0\n100 q 0 100 1 a 100\n200 q 0 900 1 b 49").standings()
+  expect readers[1].streams[0].lag() == 150s
+}
+
+test "another reader's later line doesn't put a reader behind, until its own lines stop" {
+  start = "0 q 0 100 1 quiet 100\n"
+  expect first_reader(start + "120 q 0 220 1 busy 220").outlook == :caught_up
+
+  reader = first_reader(start + "121 q 0 221 1 busy 221")
+  expect reader.outlook == :unreported and reader.backlog == 121 and reader.streams[0].lag() == 2m
+}
+
+test "a message whose stream was then made anew has no date" {
+  reader = first_reader("0 q 0 900 1 r 800\n10 q 0 5 1 other 5\n20 q 0 {each(6, 2000)} 1 other 6")
+  expect reader.streams[0].next_written == :by_then(at(0)) and reader.outlook == :measuring
+}
+
+test "a late line isn't taken for a rewind, and a wrong date doesn't block later lines" {
+  var monitor = monitor_of("10 q 0 100 1 r 50")
+  expect monitor.add_line(stamped("9 q 0 100 1 r 40"), at(10)) fails :out_of_order
+  expect monitor.add_line(stamped("311 q 0 100 1 r 99"), at(10)) fails :in_the_future
+
+  monitor.add_line(stamped("20 q 0 100 1 r 60"), at(10))
+  stream = monitor.standings()[0].streams[0]
+  expect stream.rewind is none and stream.sample.backlog() == 40 and monitor.now == at(20)
+}

@@ -1,0 +1,115 @@
+// How a reader stands in each of its streams, and overall. This is all that the screen is told.
+import ./outlook { Outlook }
+import ./position { Position, Rate, Rewind, Skip, Speed }
+import ./report { Sample, StreamId }
+import ./timeline { Timeline, Written }
+
+pub type Window = Duration where it > 0s, "has to be more than 0s"
+pub type Tolerance = Duration where it >= 0s, "can't be negative"
+
+// Speeds are measured over `window`. A reader that's within `tolerance` is keeping up.
+pub data Tuning { window: Window = 1m, tolerance: Tolerance = 10s }
+
+// What all of a stream's readers have reported about it.
+pub data History { latest: Sample, newest: Timeline }
+
+pub type StreamStanding {
+  pub readonly id: StreamId,
+  pub readonly sample: Sample,
+  pub readonly reported: Moment,
+  // When the reader's next message was written. It's none if there isn't one.
+  pub readonly next_written: Written?,
+  pub readonly is_fresh: Bool,
+  pub readonly speed: Speed?,
+  pub readonly outlook: Outlook,
+  pub readonly rewind: Rewind?,
+  pub readonly skip: Skip?,
+}
+  claim if @outlook is :caught_up | :keeping_up | :catching_up(_) { is_doing_well(self) }
+
+// There's nothing old to read, or else it's reading faster than messages are written.
+spec fn is_doing_well(stream: StreamStanding) -> Bool {
+  stream.sample.last_read >= stream.sample.newest
+    or stream.is_fresh
+    or (stream.speed is some(speed) and speed.consumed > speed.written)
+}
+
+// `now` is the latest time in the file.
+pub fn StreamStanding.new(
+  id: StreamId,
+  position: Position,
+  history: History,
+  now: Moment,
+  tuning: Tuning,
+) -> StreamStanding {
+  claim result.rewind == position.rewind and result.sample.last_read == position.latest.last_read
+  claim result.speed is none or result.speed == position.speed(tuning.window)
+
+  // A reader is judged by its own last line, since it has probably moved by the time of another
+  // reader's. But once its lines stop, the safe guess is that it has stopped too.
+  is_reported = now - position.latest.time <= tuning.window * 2
+  sample = if is_reported {
+    position.latest
+  } else {
+    Sample { ..history.latest, time: now, last_read: position.latest.last_read }
+  }
+
+  speed = if is_reported { position.speed(tuning.window) } else { none }
+  next_written = date_next_message(sample, history.newest)
+  is_fresh = next_written is some(:measured(time)) and sample.time - time <= tuning.tolerance
+  StreamStanding {
+    id,
+    sample,
+    reported: position.latest.time,
+    next_written,
+    is_fresh,
+    speed,
+    outlook: if is_reported {
+      outlook.of_stream(sample.backlog(), is_fresh, speed)
+    } else {
+      :unreported
+    },
+    rewind: position.rewind,
+    skip: position.skip,
+  }
+}
+
+fn date_next_message(sample: Sample, newest: Timeline) -> Written? {
+  if sample.backlog() == 0 { return none }
+
+  // If the stream was cut short after this sample, the timeline no longer has the message's date.
+  written = newest.written(sample.last_read + 1)
+  if written is some(known) and known.time() <= sample.time { known } else { :by_then(sample.time) }
+}
+
+// How far behind it is in time, which is the age of its next message.
+pub fn StreamStanding.lag(self) -> Duration {
+  if @next_written is some(written) { @sample.time - written.time() } else { 0s }
+}
+
+pub fn StreamStanding.gain(self) -> Rate {
+  if @speed is some(speed) { speed.gain() } else { 0 }
+}
+
+pub type ReaderStanding {
+  pub readonly name: Text,
+  pub readonly streams: List<StreamStanding>,
+  pub readonly backlog: i128,
+  pub readonly outlook: Outlook,
+}
+  // **A reader's backlog is exactly the sum of its streams' backlogs.**
+  claim @backlog == @streams.sum(stream => max(stream.sample.newest - stream.sample.last_read, 0))
+
+  // **A reader that's losing ground has no catch-up time,** whether in one stream or in total.
+  claim if @outlook is :catching_up(_) {
+    @streams.sum(stream => stream.gain()) > 0 and every stream in @streams { is_doing_well(stream) }
+  }
+
+pub fn ReaderStanding.new(name: Str, take streams: List<StreamStanding>) -> ReaderStanding {
+  claim result.streams == old streams
+
+  backlog = streams.sum(stream => i128(stream.sample.backlog()))
+  gain = streams.sum(stream => stream.gain())
+  overall = outlook.of_reader(streams.map(stream => stream.outlook), gain)
+  ReaderStanding { name, streams, backlog, outlook: overall }
+}

@@ -37,14 +37,23 @@ pub fn Monitor.add_line(edit self, line: [u8], clock: Moment) {
 }
 
 fn Monitor.record_history(edit self, stream: StreamId, sample: Sample) {
-  mark = Mark { time: sample.time, number: sample.newest }
+  newest = Mark { time: sample.time, number: sample.newest }
+  oldest = Mark { time: sample.time, number: sample.oldest }
   edit history = @histories.get(stream) else {
-    @histories[stream] = History { latest: sample, newest: Timeline.new(mark) }
+    @histories[stream] = History {
+      latest: sample,
+      newest: Timeline.new(newest),
+      oldest: Timeline.new(oldest),
+    }
+
     return
   }
 
-  if sample.time >= history.latest.time { history.latest = sample }
-  history.newest.record(mark)
+  if sample.time < history.latest.time { return }
+
+  history.latest = sample
+  history.newest.record(newest)
+  if oldest.number != history.oldest.latest().number { history.oldest.record(oldest) }
 }
 
 fn Monitor.record_position(edit self, reader: Str, stream: StreamId, sample: Sample) {

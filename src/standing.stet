@@ -1,4 +1,5 @@
 // How a reader stands in each of its streams, and overall. This is all that the screen is told.
+import ./discards { Pace }
 import ./outlook { Outlook }
 import ./position { Position, Rate, Rewind, Skip, Speed }
 import ./report { Sample, StreamId }
@@ -11,7 +12,7 @@ pub type Tolerance = Duration where it >= 0s, "can't be negative"
 pub data Tuning { window: Window = 1m, tolerance: Tolerance = 10s }
 
 // What all of a stream's readers have reported about it.
-pub data History { latest: Sample, newest: Timeline }
+pub data History { latest: Sample, newest: Timeline, oldest: Timeline }
 
 pub type StreamStanding {
   pub readonly id: StreamId,
@@ -22,6 +23,8 @@ pub type StreamStanding {
   pub readonly is_fresh: Bool,
   pub readonly speed: Speed?,
   pub readonly outlook: Outlook,
+  // How soon an unread message may be discarded. It's none once one has been.
+  pub readonly loss_in: Duration?,
   pub readonly rewind: Rewind?,
   pub readonly skip: Skip?,
 }
@@ -57,6 +60,13 @@ pub fn StreamStanding.new(
   speed = if is_reported { position.speed(tuning.window) } else { none }
   next_written = date_next_message(sample, history.newest)
   is_fresh = next_written is some(:measured(time)) and sample.time - time <= tuning.tolerance
+  prospect = if is_reported {
+    outlook.of_stream(sample.backlog(), is_fresh, speed)
+  } else {
+    :unreported
+  }
+
+  pace = discards.pace(history.oldest, sample.time, tuning.window)
   StreamStanding {
     id,
     sample,
@@ -64,11 +74,8 @@ pub fn StreamStanding.new(
     next_written,
     is_fresh,
     speed,
-    outlook: if is_reported {
-      outlook.of_stream(sample.backlog(), is_fresh, speed)
-    } else {
-      :unreported
-    },
+    outlook: prospect,
+    loss_in: forecast_loss(sample, prospect, speed, pace),
     rewind: position.rewind,
     skip: position.skip,
   }
@@ -80,6 +87,19 @@ fn date_next_message(sample: Sample, newest: Timeline) -> Written? {
   // If the stream was cut short after this sample, the timeline no longer has the message's date.
   written = newest.written(sample.last_read + 1)
   if written is some(known) and known.time() <= sample.time { known } else { :by_then(sample.time) }
+}
+
+fn forecast_loss(sample: Sample, prospect: Outlook, speed: Speed?, pace: Pace?) -> Duration? {
+  if sample.backlog() == 0 or sample.lost() > 0 { return none }
+
+  // A reader that's keeping up is safe, unless the stream keeps so little that it's halfway back.
+  margin = discards.margin(sample)
+  if prospect is :keeping_up and margin > sample.backlog() { return none }
+
+  // With no speed to go by, the safe guess is that it isn't reading.
+  read_rate = if speed is some(known) { position.rate(known.consumed, known.micros) } else { 0 }
+  time = try discards.time_to_loss(margin, try pace, read_rate)
+  if prospect is :catching_up(finish) and finish < time { none } else { time }
 }
 
 // How far behind it is in time, which is the age of its next message.

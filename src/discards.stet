@@ -1,0 +1,60 @@
+// Whether a stream will discard messages before a reader gets to them.
+import ./position { Rate }
+import ./report { Sample }
+import ./timeline { Timeline }
+
+// Two speeds that are nearly equal meet some day, but that's nothing to warn about.
+const horizon = 24h * 7
+
+// How a stream has been discarding. Many do so in batches, so `overdue` is the number of messages
+// that have probably expired since the last one, and may go at any moment.
+pub data Pace { rate: Rate, overdue: i128 }
+
+// `oldest` has a mark for each time that the oldest message changed. The pace is measured between
+// such marks, so that it doesn't swing between a flood and nothing as each batch passes. It's none
+// if the stream hasn't been seen to discard, or has stopped.
+pub fn pace(oldest: Timeline, now: Moment, window: Duration) -> Pace? {
+  marks = oldest.marks
+  last = oldest.latest()
+  first = marks.last_where(mark => mark.time <= last.time - window) else marks[0]
+  discarded = i128(last.number) - first.number
+  span = last.time - first.time
+  idle = max(now - last.time, 0s)
+  if discarded == 0 or idle > max(span, window) * 2 { return none }
+
+  Pace {
+    rate: -position.rate(-discarded, span.micros()),  // Rounded up, to err toward an early warning.
+    overdue: discarded * min(idle, span).micros() / span.micros(),
+  }
+}
+
+// The messages that can still be discarded before an unread one is.
+pub fn margin(sample: Sample) -> i128 { i128(sample.last_read) + 1 - sample.oldest }
+
+// Returns the soonest that the discarding could overtake the reader, if that's within the horizon.
+pub fn time_to_loss(margin: i128, pace: Pace, read_rate: Rate) -> Duration? {
+  spec room = margin - pace.overdue
+  spec closing = pace.rate - read_rate
+
+  // **A coming loss has a warning.** If there's none, a week of these speeds doesn't use up the
+  // room.
+  claim (result is none) == (room >= 0 and closing * 7 * 24 * 3600 <= room * 1_000_000)
+
+  // It never promises more time than there is, and it's within a microsecond of that.
+  claim if result is some(time) {
+    if room < 0 {
+      time == 0s
+    } else {
+      time.micros() * closing <= room * 1_000_000_000_000 < (time.micros() + 1) * closing
+    }
+  }
+
+  left = margin - pace.overdue
+  if left < 0 { return 0s }
+
+  faster_by = pace.rate - read_rate
+  if faster_by <= 0 { return none }
+
+  micros = left * 1_000_000_000_000 / faster_by
+  if micros < horizon.micros() { timeline.duration(micros) } else { none }
+}

@@ -1,0 +1,67 @@
+import ./helpers { at, monitor_of }
+
+fn loss_in(lines: Str) -> Duration? { monitor_of(lines).standings()[0].streams[0].loss_in }
+
+test "a slow reader is warned of when the discarding will reach it" {
+  expect loss_in("0 q 0 9000 0 r 2999\n60 q 0 9600 600 r 3299") == 9m
+}
+
+test "a reader that outruns the discarding has no warning" {
+  expect loss_in("0 q 0 9000 0 r 3000\n60 q 0 9600 600 r {each(3600, 3700)}") is none
+}
+
+test "a stream that has discarded nothing gives no warning" {
+  expect loss_in("0 q 0 9000 1 r 0\n60 q 0 9600 1 r 0") is none
+}
+
+test "a reader that's gaining is warned only if the discarding gets to it first" {
+  expect loss_in("0 q 0 9000 0 r 899\n60 q 0 9000 1200 r 1799") == 2m
+  expect loss_in("0 q 0 9000 0 r 8000\n60 q 0 9000 1200 r 8600") is none
+}
+
+test "a loss that's more than a week off has no warning" {
+  expect loss_in("0 q 0 999999 0 r 604858\n60 q 0 999999 60 r 604858") == 24h * 7 - 1s
+  expect loss_in("0 q 0 999999 0 r 604859\n60 q 0 999999 60 r 604859") is none
+}
+
+test "rounding never promises more time than there is" {
+  exact = 24h * 7 - 1m
+  expect loss_in("0 q 0 99999 0 r 10079\n60 q 0 99999 1 r 10079") is some(time)
+    and exact - 15s < time <= exact
+}
+
+// The stream discards 3,600 messages on each hour, and the reader never moves.
+fn hourly_batches(minutes: Int, last_read: Int) -> Text {
+  List.filled_by(minutes + 1, m => "{m * 60} q 0 99999 {m / 60 * 3600} r {last_read}").join("\n")
+}
+
+test "a warning counts down steadily between batches" {
+  minutes = each(60, 61, 90, 119, 120, 150)
+  expect loss_in(hourly_batches(minutes, 14_399)) == 4h - 1m * minutes
+}
+
+test "a reader inside the next batch may lose it at any moment" {
+  expect loss_in(hourly_batches(110, 4000)) == 0s
+}
+
+test "the warning ends when the discarding does" {
+  start = "0 q 0 9000 0 r 3000\n60 q 0 9000 600 r 3000\n"
+  expect loss_in(start + "180 q 0 9000 600 r 3000") is not none
+  expect loss_in(start + "181 q 0 9000 600 r 3000") is none
+}
+
+test "a purge doesn't alarm a reader that's keeping up" {
+  expect loss_in("0 q 0 9000 0 r 9000\n10 q 0 9100 9001 r 9095\n20 q 0 9200 9001 r 9195") is none
+}
+
+test "a reader that's seconds behind is warned if the stream keeps only seconds" {
+  expect loss_in("0 q 0 1000 0 r 900\n10 q 0 2000 1000 r 1399") == 7_984_031us
+}
+
+test "a reader whose lines have stopped is warned, and then counted as having lost messages" {
+  start = "0 q 0 9000 0 r 2999\n"
+  expect loss_in(start + "200 q 0 9000 2000 other 9000") == 100s
+
+  stream = monitor_of(start + "400 q 0 9000 4000 other 9000").standings()[0].streams[0]
+  expect stream.sample.lost() == 1000 and stream.loss_in is none
+}

@@ -18,6 +18,7 @@ pub data Report { reader: Text, stream: StreamId, sample: Sample }
 
 // Why a line is ignored.
 pub table Problem | message: Str {
+  too_long        | "it's longer than 1 MiB"
   not_text        | "it isn't UTF-8 text"
   wrong_fields    | "expected TIME QUEUE STREAM NEWEST OLDEST READER LAST_READ"
   bad_time        | "the time should look like 2025-03-01T09:00:00Z"

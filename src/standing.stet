@@ -116,6 +116,10 @@ pub type ReaderStanding {
   pub readonly streams: List<StreamStanding>,
   pub readonly backlog: i128,
   pub readonly outlook: Outlook,
+  // That of the stream in which it's furthest behind.
+  pub readonly lag: Duration,
+  pub readonly lost: i128,
+  pub readonly loss_in: Duration?,
 }
   // **A reader's backlog is exactly the sum of its streams' backlogs.**
   claim @backlog == @streams.sum(stream => max(stream.sample.newest - stream.sample.last_read, 0))
@@ -125,11 +129,26 @@ pub type ReaderStanding {
     @streams.sum(stream => stream.gain()) > 0 and every stream in @streams { is_doing_well(stream) }
   }
 
+  // **No stream's warning goes missing.**
+  claim every stream in @streams {
+    (stream.sample.last_read + 1 >= stream.sample.oldest or @lost > 0)
+      and if stream.loss_in is some(its) { @loss_in is some(soonest) and soonest <= its }
+  }
+
 pub fn ReaderStanding.new(name: Str, take streams: List<StreamStanding>) -> ReaderStanding {
   claim result.streams == old streams
 
   backlog = streams.sum(stream => i128(stream.sample.backlog()))
   gain = streams.sum(stream => stream.gain())
   overall = outlook.of_reader(streams.map(stream => stream.outlook), gain)
-  ReaderStanding { name, streams, backlog, outlook: overall }
+  lag = streams.map(stream => stream.lag()).max() else 0s
+  lost = streams.sum(stream => i128(stream.sample.lost()))
+  loss_in = streams.filter_map(stream => stream.loss_in).min()
+  ReaderStanding { name, streams, backlog, outlook: overall, lag, lost, loss_in }
 }
+
+pub fn ReaderStanding.furthest_behind(self) -> read StreamStanding? {
+  @streams.first_where(stream => stream.next_written is not none and stream.lag() == @lag)
+}
+
+pub fn ReaderStanding.has_warning(self) -> Bool { @lost > 0 or @loss_in is not none }

@@ -1,0 +1,80 @@
+// The words and numbers in the table's cells.
+import ./outlook { Outlook }
+import ./standing { ReaderStanding }
+
+// Shows the two largest units, as in "3h 05m", and drops the rest.
+pub fn duration(time: Duration) -> Text {
+  seconds = time.seconds()
+  minutes = seconds / 60
+  hours = minutes / 60
+  days = hours / 24
+  if time > 0s and seconds == 0 { return "<1s" }
+  if minutes == 0 { return "{seconds}s" }
+  if hours == 0 { return "{minutes}m {(seconds % 60).zero_pad(2)}s" }
+  if days == 0 { return "{hours}h {(minutes % 60).zero_pad(2)}m" }
+  if days < 100 { return "{days}d {(hours % 24).zero_pad(2)}h" }
+  if days < 1000 { "{days}d" } else { "{days / 365}y" }
+}
+
+// An Int's `with_commas`, for a sum that may be too large for one.
+pub fn count(number: i128) -> Text {
+  require number >= 0
+
+  if number < 1000 { "{number}" } else { "{count(number / 1000)},{Int(number % 1000).zero_pad(3)}" }
+}
+
+// "~" marks a guess, and ">" a lag that's at least this long.
+pub fn lag(reader: ReaderStanding) -> Text {
+  time = duration(reader.lag)
+  if reader.streams.any(stream => stream.next_written is some(:by_then(_))) {
+    return if reader.lag < 1s { "?" } else { ">{time}" }
+  }
+
+  if reader.furthest_behind()?.next_written is some(:guessed(_)) { "~{time}" } else { time }
+}
+
+// Says how many streams are in trouble, if only some are.
+pub fn catch_up(reader: ReaderStanding) -> Text {
+  words = outlook_words(reader.outlook)
+  if reader.outlook is :caught_up | :keeping_up | :catching_up(_) { return words }
+
+  affected = reader.streams.count(stream => stream.outlook == reader.outlook)
+  if 0 < affected < reader.streams.size {
+    "{words} {affected}/{reader.streams.size}"
+  } else {
+    words
+  }
+}
+
+fn outlook_words(prospect: Outlook) -> Text {
+  match prospect {
+    :caught_up => "caught up"
+    :keeping_up => "keeping up"
+    :catching_up(time) => "in {duration(time.round_up(1s))}"
+    :measuring => "measuring"
+    :not_gaining => "not gaining"
+    :unreported => "no reports"
+    :losing_ground => "losing ground"
+    :stalled => "stalled"
+  }
+}
+
+pub fn data_loss(reader: ReaderStanding) -> Text {
+  if reader.lost > 0 { return "{count(reader.lost)} lost" }
+
+  time = reader.loss_in else return ""
+  if time < 1s { "any moment" } else { "in {duration(time)}" }
+}
+
+// The first of these that applies to any of its streams.
+pub fn note(reader: ReaderStanding) -> Str {
+  claim (result == "rewound") == reader.streams.any(stream => stream.rewind is not none)
+
+  if reader.streams.any(stream => stream.rewind is not none) { return "rewound" }
+  if reader.streams.any(stream => stream.skip is not none) { return "skipped" }
+  if reader.streams.any(stream => stream.sample.last_read > stream.sample.newest) {
+    "ahead"
+  } else {
+    ""
+  }
+}

@@ -1,0 +1,37 @@
+import ./helpers { monitor_of }
+
+fn cells(lines: Str) -> Text {
+  reader = monitor_of(lines).standings()[0]
+  "{lag(reader)}|{catch_up(reader)}|{data_loss(reader)}|{note(reader)}"
+}
+
+test "durations" {
+  expect [0s, 1ms, 59_999ms, 1m, 59m + 59s, 1h + 5m, 25h, 24h * 100, 24h * 3650].map(duration)
+    == ["0s", "<1s", "59s", "1m 00s", "59m 59s", "1h 05m", "1d 01h", "100d", "10y"]
+}
+
+test "a count has commas as an Int does" (number: Int) {
+  if number >= 0 { expect count(number) == number.with_commas() }
+}
+
+test "a lag that the reports can't back up is marked" {
+  expect cells("0 q 0 900 1 r 99") == "?|measuring||"
+  expect cells("0 q 0 900 1 r 99\n30 q 0 900 1 r 99") == ">30s|stalled||"
+  expect cells("0 q 0 900 1 r 99\n30 q 0 1200 1 r 499") == "~1m 10s|in 3m 31s||"
+}
+
+test "one undated stream makes the reader's lag a lower bound" {
+  expect cells("0 q 0 0 1 r 0\n60 q 0 60 1 r 9\n60 q 1 5 1 r 1") == ">50s|losing ground 1/2||"
+}
+
+test "losses, past and coming" {
+  expect cells("0 q 0 9000 1501 r 0\n0 q 1 9000 11 r 0") == "?|measuring|1,510 lost|"
+  expect cells("0 q 0 900 0 r 599\n60 q 0 900 60 r 599") == ">1m 00s|stalled|in 9m 00s|"
+  expect cells("0 q 0 900 0 r 59\n60 q 0 900 60 r 59") == ">1m 00s|stalled|any moment|"
+}
+
+test "jumps are labeled" {
+  expect cells("0 q 0 0 1 r 0\n10 q 0 90 1 r 90\n30 q 0 90 1 r 44") == "25s|not gaining||rewound"
+  expect cells("0 q 0 90 50 r 0\n10 q 0 90 50 r 90") == "0s|caught up||skipped"
+  expect cells("0 q 0 90 1 r 95") == "0s|caught up||ahead"
+}

@@ -1,0 +1,110 @@
+// The rows of the table: their order, which readers are unfolded, and which row is selected.
+import ./outlook
+import ./report { StreamId }
+import ./standing { ReaderStanding }
+
+pub table Order | key: Char {
+  danger        | 'd'
+  time          | 't'
+  backlog       | 'b'
+  name          | 'n'
+}
+
+// A stream's row has the standing that its reader would have with only that stream.
+pub data Row { standing: ReaderStanding, stream: StreamId? = none }
+
+data RowId { reader: Text, stream: StreamId? }
+
+pub type Board {
+  pub readonly readers: List<ReaderStanding> = [],
+  pub readonly rows: List<Row> = [],
+  pub readonly order: Order = :danger,
+  pub readonly selected: Size = 0,
+  unfolded: Set<Text> = Set(),
+  // The row that the selection follows as rows move. Until the user picks one, it stays at the top.
+  chosen: RowId? = none,
+}
+
+pub fn Board.new() -> Board { Board {} }
+
+pub fn Board.update(edit self, take readers: List<ReaderStanding>) {
+  @readers = readers
+  @arrange()
+}
+
+// This goes back to the top, where the new order puts what the user is looking for.
+pub fn Board.sort(edit self, order: Order) {
+  @order = order
+  @chosen = none
+  @arrange()
+}
+
+pub fn Board.select(edit self, index: Size) {
+  row = @rows.get(index) else return
+  @chosen = RowId { reader: row.standing.name, stream: row.stream }
+  @selected = index
+}
+
+pub fn Board.is_unfolded(self, reader: Str) -> Bool { @unfolded.has(reader) }
+
+// Acts on the selected reader, or on the one whose stream is selected.
+pub fn Board.set_unfolded(edit self, is_unfolded: Bool) {
+  @select(@selected)
+  chosen = @chosen else return
+  if is_unfolded { @unfolded.add(chosen.reader) } else { @unfolded.swap_remove(chosen.reader) }
+  @arrange()
+}
+
+pub fn Board.toggle(edit self) {
+  if @rows.get(@selected) is some(row) { @set_unfolded(not @is_unfolded(row.standing.name)) }
+}
+
+pub fn Board.toggle_all(edit self) {
+  @unfolded = if @unfolded.is_empty() { Set.of(@readers.map(reader => reader.name)) } else { Set() }
+  @arrange()
+}
+
+fn Board.arrange(edit self) {
+  @readers.sort_by(reader => reader.name[..])
+  @readers.sort_by(reader => rank(reader, @order))
+  @rows.clear()
+  for reader in @readers {
+    @rows.push(Row { standing: reader })
+    if @is_unfolded(reader.name) { @rows.append(stream_rows(reader, @order)) }
+  }
+
+  // When a stream's row is folded away, its reader takes the selection.
+  if edit @chosen is some(chosen) and not @unfolded.has(chosen.reader) { chosen.stream = none }
+  @selected = @rows.find_where(row => {
+    @chosen is some(chosen) and row.standing.name == chosen.reader and row.stream == chosen.stream
+  }) else 0
+}
+
+fn stream_rows(reader: ReaderStanding, order: Order) -> List<Row> {
+  reader.streams
+    .sorted_by(stream => (stream.id.queue[..], stream.id.number))
+    .map(stream => Row { standing: ReaderStanding.new(reader.name, [stream]), stream: stream.id })
+    .sorted_by(row => rank(row.standing, order))
+}
+
+type Rank = (Int, i128, Int, Duration)
+
+// The lowest comes first. Rows that tie stay in order of name.
+fn rank(reader: ReaderStanding, order: Order) -> Rank {
+  match order {
+    :danger => danger(reader)
+    :time => (0, 0, 0, -reader.lag)
+    :backlog => (0, -reader.backlog, 0, 0s)
+    :name => (0, 0, 0, 0s)
+  }
+}
+
+fn danger(reader: ReaderStanding) -> Rank {
+  // **A reader with a warning sorts above every reader without one.**
+  claim (result.0 < 2) == (reader.lost > 0 or reader.loss_in is not none)
+
+  severity = outlook.severity(reader.outlook)
+  if reader.lost > 0 { return (0, -reader.lost, -severity, -reader.lag) }
+  if reader.loss_in is some(time) { return (1, time.micros(), -severity, -reader.lag) }
+  (2, 0, -severity, -reader.lag)
+}

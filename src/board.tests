@@ -1,0 +1,96 @@
+import ./helpers { monitor_of }
+
+const two_readers = """
+  0 q 10 0 1 a 0
+  0 q 2 0 1 a 0
+  0 q 2 0 1 b 0
+  60 q 10 60 1 a 10
+  60 q 2 6000 1 a 6000
+  60 q 2 6000 1 b 5000
+  """
+
+fn board_of(lines: Str) -> Board {
+  var board = Board.new()
+  board.update(monitor_of(lines).standings())
+  board
+}
+
+// The selected row has a star.
+fn names(board: Board) -> Text {
+  List
+    .filled_by(board.rows.size, at => {
+      row = board.rows[at]
+      name = if row.stream is some(id) { "{id.number}" } else { row.standing.name }
+      if at == board.selected { "*{name}" } else { name }
+    })
+    .join(" ")
+}
+
+test "danger puts losses first, then the soonest warnings, then the worst outlooks" {
+  board = board_of("""
+    0 safe 0 1000 1 done 1000
+    0 safe 0 1000 1 gaining 100
+    0 safe 0 1000 1 losing 900
+    0 safe 0 1000 1 stalled 900
+    0 trimmed 0 1000 100 later 900
+    0 trimmed 0 1000 100 sooner 300
+    60 safe 0 1100 1 done 1100
+    60 safe 0 1100 1 gaining 400
+    60 safe 0 1100 1 losing 950
+    60 safe 0 1100 1 stalled 900
+    60 trimmed 0 1100 200 later 900
+    60 trimmed 0 1100 200 sooner 350
+    60 trimmed 0 1100 200 lost 150
+    """)
+  expect names(board) == "*lost sooner later stalled losing gaining done"
+}
+
+test "each order applies to readers and to their streams" {
+  var board = board_of(two_readers)
+  board.toggle_all()
+  board.sort(:time)
+  expect names(board) == "*a 10 2 b 2"
+
+  board.sort(:backlog)
+  expect names(board) == "*b 2 a 10 2"
+
+  board.sort(:name)
+  expect names(board) == "*a 2 10 b 2"
+}
+
+test "the selection stays at the top until a row is chosen, and then follows that row" {
+  var board = board_of(two_readers)
+  later = monitor_of(two_readers + "\n70 q 10 60 1 a 60").standings()
+  var untouched = copy board
+  untouched.update(later)
+  expect names(untouched) == "*b a"
+
+  board.toggle()
+  board.select(1)
+  expect names(board) == "a *10 2 b"
+
+  board.update(later)
+  expect names(board) == "b a 2 *10"
+}
+
+test "folding from a stream's row selects its reader" {
+  var board = board_of(two_readers)
+  board.toggle_all()
+  board.select(4)
+  if each(true, false) {
+    board.toggle()
+    expect names(board) == "a 10 2 *b"
+  } else {
+    board.toggle_all()
+    expect names(board) == "a *b"
+  }
+}
+
+test "an empty board takes any action" {
+  var board = Board.new()
+  board.toggle()
+  board.set_unfolded(true)
+  board.toggle_all()
+  board.select(3)
+  expect names(board) == "" and board.selected == 0
+}

@@ -1,9 +1,9 @@
 // What the screen shows, and what each key does.
-import time
 import extra/term_ui as ui
 import extra/tui { Run, Style }
 import ./app { App }
 import ./board { Board, Order, Row }
+import ./details
 import ./outlook { Outlook }
 import ./wording
 
@@ -11,14 +11,17 @@ const alarm = Style { color: :red, bold: true }
 const caution = Style { color: :yellow }
 const muted = Style { dim: true }
 
-// Only names are cut short on a narrow screen, since part of a number would be a different number.
-table Column | title: Str  | width: ui.Length | align: ui.Align {
-  reader     | "  READER"  | :fill            | :left
-  behind     | "  BEHIND"  | :fit             | :right
-  backlog    | " BACKLOG"  | :fit             | :right
-  catch_up   | "CATCH-UP"  | :fit             | :left
-  data_loss  | "DATA LOSS" | :fit             | :left
-  note       | "NOTE   "   | :fit             | :left
+const min_height_for_details = 12
+const min_width_for_backlog = 72
+const wide_screen = 120
+
+table Column | title: Str  | align: ui.Align {
+  reader     | "  READER"  | :left
+  behind     | "  BEHIND"  | :right
+  backlog    | " BACKLOG"  | :right
+  catch_up   | "CATCH-UP"  | :left
+  data_loss  | "DATA LOSS" | :left
+  note       | "NOTE   "   | :left
 }
 
 // This runs again after every key or timer, so it changes the state only inside a handler.
@@ -30,7 +33,10 @@ pub fn show(edit app: App, clock: Moment) {
     ui.text("Waiting for a line like this: TIME QUEUE STREAM NEWEST OLDEST READER LAST_READ")
     ui.spacer()
   } else {
-    readers(edit app.board)
+    ui.with_size((width, height) => {
+      readers(edit app.board, width)
+      if height >= min_height_for_details { selected_details(app.board) }
+    })
   }
 
   file_problems(app)
@@ -39,11 +45,8 @@ pub fn show(edit app: App, clock: Moment) {
 
 fn heading(app: App, clock: Moment) {
   ui.row(gap: 2, () => {
-    ui.label("Queue Lag Watch", style: Style { bold: true })
-    ui.spacer()
-    if app.monitor.now is some(now) {
-      ui.label("as of {time.format(now.round_down(1s)).replace(".000", "")}")
-    }
+    ui.label("Queue Lag Watch", style: Style { bold: true }, width: :fill)
+    if app.monitor.now is some(now) { ui.label("as of {wording.timestamp(now)}") }
 
     // Every estimate goes by the file's time, so it has to be plain when the file has gone quiet.
     if app.has_more {
@@ -72,18 +75,40 @@ fn tally(board: Board) {
   })
 }
 
-fn readers(edit board: Board) {
-  columns = Column.all.map(each => ui.TableColumn {
-    title: each.title,
-    width: each.width,
-    align: each.align,
+fn readers(edit board: Board, width: Size) {
+  shown = Column.all.filter(column => column is not :backlog or width >= min_width_for_backlog)
+  columns = shown.map(column => ui.TableColumn {
+    title: column.title,
+    width: column_width(column, board, width),
+    align: column.align,
   })
 
-  selected = ui.table_list("readers", columns, board.rows.size, board.selected, (row, column) => {
-    cell(board, board.rows[row], Column.all[column])
+  // A table remembers its widths by position, so each set of columns is a table of its own.
+  selected = ui.table_list("{shown}", columns, board.rows.size, board.selected, (row, column) => {
+    cell(board, board.rows[row], shown[column])
   })
 
   if selected != board.selected { board.select(selected) }
+}
+
+// Names give way to numbers on a narrow screen, and stay near them on a wide one. A `:fit` column
+// never shrinks, so counts are measured here, or one huge number would hide the names for good.
+fn column_width(column: Column, board: Board, screen_width: Size) -> ui.Length {
+  match column {
+    :reader => if screen_width >= wide_screen { :percent(30) } else { :fill }
+    :backlog => :fixed(max(widest(board.readers.map(reader => reader.backlog)), column.title.size))
+    :data_loss => :fixed(
+      max(widest(board.readers.map(reader => reader.lost)) + " lost".size, "any moment".size)
+    )
+    :behind | :catch_up | :note => :fit
+  }
+}
+
+fn widest(counts: [i128]) -> Size { wording.count(counts.max() else 0).size }
+
+fn selected_details(board: Board) {
+  ui.separator()
+  for line in details.lines(board.rows[board.selected].standing) { ui.label(line) }
 }
 
 fn cell(board: Board, row: Row, column: Column) {
@@ -99,7 +124,7 @@ fn cell(board: Board, row: Row, column: Column) {
 }
 
 fn row_name(board: Board, row: Row) -> Text {
-  if row.stream is some(id) { return "    {id.queue}/{id.number}" }
+  if row.stream is some(id) { return "    {wording.stream_name(id)}" }
   "{if board.is_unfolded(row.standing.name) { "▾" } else { "▸" }} {row.standing.name}"
 }
 

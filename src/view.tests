@@ -84,3 +84,24 @@ test "any keys on any screen leave a row selected" (choices: List<u8>, columns: 
     expect app.board.selected < app.board.rows.size
   }
 }
+
+test "the details are those of the selected row" {
+  expect screen_after("").contains("Reading 5/s against 10/s written.")
+  expect screen_after(down).contains("billing has 1,101 unread in 2 streams.")
+}
+
+test "a small screen keeps the names and the warnings" {
+  screen = screen_after("", size: (60, 10))
+  expect screen.contains("audit") and screen.contains("losing ground in 7m 00s")
+  expect not screen.contains("BACKLOG") and not screen.contains("Reading")
+}
+
+test "names come back after a resize, or a huge number" {
+  var app = app_of("0 q 0 9000000000000000000 8000000000000000000 billing 0")
+  var session = ui.Session.new((80, 24))
+  expect render(edit session, edit app).text().contains("9,000,000,000,000,000,000")
+
+  app = app_of(reports)
+  session.resize((each(80, 60), 24))
+  expect render(edit session, edit app).text().contains("▸ billing")
+}

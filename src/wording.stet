@@ -1,14 +1,22 @@
 // The words and numbers in the table's cells.
+import time
 import ./outlook { Outlook }
+import ./report { StreamId }
 import ./standing { ReaderStanding }
 
+pub fn stream_name(id: StreamId) -> Text { "{id.queue}/{id.number}" }
+
+pub fn timestamp(moment: Moment) -> Text {
+  time.format_ms(moment.round_down(1s)).replace(".000", "")
+}
+
 // Shows the two largest units, as in "3h 05m", and drops the rest.
-pub fn duration(time: Duration) -> Text {
-  seconds = time.seconds()
+pub fn duration(span: Duration) -> Text {
+  seconds = span.seconds()
   minutes = seconds / 60
   hours = minutes / 60
   days = hours / 24
-  if time > 0s and seconds == 0 { return "<1s" }
+  if span > 0s and seconds == 0 { return "<1s" }
   if minutes == 0 { return "{seconds}s" }
   if hours == 0 { return "{minutes}m {(seconds % 60).zero_pad(2)}s" }
   if days == 0 { return "{hours}h {(minutes % 60).zero_pad(2)}m" }
@@ -25,12 +33,12 @@ pub fn count(number: i128) -> Text {
 
 // "~" marks a guess, and ">" a lag that's at least this long.
 pub fn lag(reader: ReaderStanding) -> Text {
-  time = duration(reader.lag)
+  span = duration(reader.lag)
   if reader.streams.any(stream => stream.next_written is some(:by_then(_))) {
-    return if reader.lag < 1s { "?" } else { ">{time}" }
+    return if reader.lag < 1s { "?" } else { ">{span}" }
   }
 
-  if reader.furthest_behind()?.next_written is some(:guessed(_)) { "~{time}" } else { time }
+  if reader.furthest_behind()?.next_written is some(:guessed(_)) { "~{span}" } else { span }
 }
 
 // Says how many streams are in trouble, if only some are.
@@ -50,7 +58,7 @@ fn outlook_words(prospect: Outlook) -> Text {
   match prospect {
     :caught_up => "caught up"
     :keeping_up => "keeping up"
-    :catching_up(time) => "in {duration(time.round_up(1s))}"
+    :catching_up(span) => "in {duration(span.round_up(1s))}"
     :measuring => "measuring"
     :not_gaining => "not gaining"
     :unreported => "no reports"
@@ -62,8 +70,8 @@ fn outlook_words(prospect: Outlook) -> Text {
 pub fn data_loss(reader: ReaderStanding) -> Text {
   if reader.lost > 0 { return "{count(reader.lost)} lost" }
 
-  time = reader.loss_in else return ""
-  if time < 1s { "any moment" } else { "in {duration(time)}" }
+  span = reader.loss_in else return ""
+  if span < 1s { "any moment" } else { "in {duration(span)}" }
 }
 
 // The first of these that applies to any of its streams.

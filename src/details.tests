@@ -1,0 +1,41 @@
+import ./helpers { monitor_of }
+
+fn details_of(reports: Str) -> List<Text> { lines(monitor_of(reports).standings()[0]) }
+
+test "one stream's numbers, date, speeds and rewind" {
+  expect details_of("0 q 7 0 1 r 0\n10 q 7 5000 1 r 4005\n30 q 7 5000 1 r 2499") == [
+    "q/7: oldest 1, last read 2,499, newest 5,000.",
+    "Its next message in q/7 was written at 1970-01-01T00:00:05Z.",
+    "Reading 401/s against 500/s written.",
+    "q/7 was rewound by 1,506 at 1970-01-01T00:00:30Z.",
+  ]
+}
+
+test "several streams, of which one has no speed" {
+  expect details_of("0 q 0 9 1 r 1\n0 q 1 5 1 r 5\n30 q 0 9 1 r 2") == [
+    "r has 7 unread in 2 streams.",
+    "Its next message in q/0 was written by 1970-01-01T00:00:00Z.",
+    "Reading 0.03/s against 0/s written, in 1 of 2 streams.",
+    "",
+  ]
+}
+
+test "a guess says that it is one" {
+  expect details_of("60 q 0 50 1 r 9\n70 q 0 60 1 r 9")[1].ends_with("00:00:20Z, at a guess.")
+  expect details_of("0 q 0 99999999999999 1 r 9\n9 q 0 100000000000000 1 r 9")[1]
+    .ends_with("long before the first report.")
+}
+
+test "a reader that's no longer reported" {
+  expect details_of("0 q 0 9 1 r 9\n500 q 0 9 1 other 9")[1..] == [
+    "There's nothing to read.",
+    "There's no speed to go by.",
+    "q/0 is assumed not to have moved since 1970-01-01T00:00:00Z.",
+  ]
+}
+
+test "a skip is explained, unless there's a rewind" {
+  skip = "0 q 0 90 51 r 0\n0 q 1 9 1 r 9\n10 q 0 90 51 r 60"
+  expect details_of(skip)[3] == "q/0 skipped 50 discarded messages at 1970-01-01T00:00:10Z."
+  expect details_of(skip + "\n10 q 1 9 1 r 3")[3].starts_with("q/1 was rewound by 6")
+}

@@ -106,5 +106,7 @@ fn danger(reader: ReaderStanding) -> Rank {
   severity = outlook.severity(reader.outlook)
   if reader.lost > 0 { return (0, -reader.lost, -severity, -reader.lag) }
   if reader.loss_in is some(time) { return (1, time.micros(), -severity, -reader.lag) }
-  (2, 0, -severity, -reader.lag)
+
+  // The lags of rows that are keeping up are noise, which would shuffle them at every report.
+  (2, 0, -severity, if reader.outlook is :keeping_up { 0s } else { -reader.lag })
 }

@@ -94,3 +94,7 @@ test "an empty board takes any action" {
   board.select(3)
   expect names(board) == "" and board.selected == 0
 }
+
+test "readers that are keeping up stay in order of name" {
+  expect names(board_of("0 q 0 0 1 b 0\n60 q 0 600 1 b 550\n60 q 0 600 1 a 590")) == "*a b"
+}

@@ -1,0 +1,122 @@
+// These tests go from the lines of a file to the words on the screen.
+import ./details
+import ./helpers { at, stamped }
+import ./wording
+
+type Small = Int where 0 <= it <= 40
+type Stream = Int where 0 <= it <= 2
+
+// What happens in one stream in ten seconds. `back` makes `moved` a rewind.
+data Turn { written: Small, discarded: Small, moved: Small, back: Small }
+
+data Truth { newest: Int = 5000, oldest: Int = 4000, last_read: Int = 4300 }
+
+fn Truth.advance(edit self, turn: Turn) {
+  @newest += turn.written
+  @oldest = min(@oldest + turn.discarded, @newest + 1)
+  @last_read = if turn.back == 7 {
+    max(@last_read - turn.moved, 0)
+  } else {
+    min(@last_read + turn.moved * 2, @newest)
+  }
+}
+
+fn report_all(edit monitor: Monitor, seconds: Int, streams: [Truth]) {
+  for number, s in streams {
+    monitor.add_line(
+      stamped("{seconds} q {number} {s.newest} {s.oldest} r {s.last_read}"),
+      at(seconds),
+    )
+  }
+}
+
+test "the screen agrees with a simulated queue" (rounds: List<[Turn; 3]>) {
+  var monitor = Monitor.new(Tuning {}), streams = [Truth {}; 3]
+  var backlogs: List<Int> = [2100], last_rewind = -99
+  report_all(edit monitor, 0, streams)
+  for index, turns in rounds.first_items(40) {
+    round = index + 1
+    for number, turn in turns {
+      before = streams[number].last_read
+      streams[number].advance(turn)
+      if streams[number].last_read < before { last_rewind = round }
+    }
+
+    report_all(edit monitor, round * 10, streams)
+    backlogs.push(streams.sum(s => s.newest - s.last_read))
+    reader = monitor.standings()[0]
+    expect wording.count(reader.backlog) == backlogs[round].with_commas()
+    expect wording.data_loss(reader).ends_with("lost")
+      == streams.any(s => s.last_read + 1 < s.oldest)
+    if round - last_rewind < 6 {
+      expect wording.note(reader) == "rewound"
+    } else if backlogs[round] >= backlogs[max(round - 6, 0)] {
+      expect not wording.catch_up(reader).starts_with("in ")
+    }
+  }
+}
+
+// Reports a stream with steady speeds, and returns the second at which `has_happened` first holds,
+// along with the reader's standing a minute in.
+fn run_steadily(turn: Turn, has_happened: fn(Truth) -> Bool) -> (Int?, standing.ReaderStanding) {
+  var monitor = Monitor.new(Tuning {}), truth = Truth {}
+  for round in 0..=6 {
+    if round > 0 { truth.advance(turn) }
+    report_all(edit monitor, round * 10, [truth])
+  }
+
+  for round in 1..1000 {
+    truth.advance(turn)
+    if has_happened(truth) { return (round * 10, monitor.standings()[0]) }
+  }
+
+  (none, monitor.standings()[0])
+}
+
+test "at steady speeds, the reader catches up in the report that was forecast" {
+  turn = Turn { written: each(0, 7, 29), discarded: 0, moved: each(15, 22, 40), back: 0 }
+  (happened, reader) = run_steadily(turn, truth => truth.last_read == truth.newest)
+  expect reader.outlook is :catching_up(wait) and happened == wait.round_up(10s).seconds()
+}
+
+test "at steady speeds, the first loss comes in the report that was forecast" {
+  turn = Turn { written: 40, discarded: each(21, 33, 40), moved: each(0, 4, 10), back: 0 }
+  (happened, reader) = run_steadily(turn, truth => truth.last_read + 1 < truth.oldest)
+  expect reader.loss_in is some(wait) and happened == wait.round_down(10s).seconds() + 10
+}
+
+table Extreme | value: Int {
+  lowest      | -1
+  zero        | 0
+  small       | 5
+  large       | 1 << 40
+  highest     | 9_223_372_036_854_775_806
+}
+
+table When  | stamp: Str {
+  first_day | "0000-01-01T00:00:00Z"
+  epoch     | "1970-01-01T00:00:00Z"
+  just_then | "1970-01-01T00:00:00.000001Z"
+  soon      | "1970-01-01T00:00:30Z"
+  later     | "1970-01-01T00:02:00Z"
+  last_day  | "9999-12-31T23:59:59Z"
+}
+
+test "no numbers or times make it panic" (lines: List<(When, Stream, Bool, [Extreme; 3])>) {
+  var monitor = Monitor.new(Tuning {}), board = Board.new()
+  for (when, stream, is_first, [a, b, c]) in lines.first_items(30) {
+    line =
+      "{when.stamp} q {stream} {max(a.value, b.value)} {min(a.value, b.value)} {is_first} {c.value}"
+    monitor.add_line(line, at(300_000_000_000)) catch :out_of_order { continue }
+    board.update(monitor.standings())
+    board.toggle_all()
+    for row in board.rows {
+      _ = [
+        wording.lag(row.standing),
+        wording.catch_up(row.standing),
+        wording.data_loss(row.standing),
+      ]
+      expect details.lines(row.standing).size == 4 and row.standing.lag >= 0s
+    }
+  }
+}

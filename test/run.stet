@@ -1,22 +1,22 @@
 // Types into the built program, PROGRAM, on a terminal of its own, and checks what it draws.
-//
-// Keep this to starting, a key or two and quitting. Test whole screens with a ui.Session.
 import exec
 import io
 import net
 import settings
 import tasks
+import time
 import extra/tui
 
 // Plays the program's output on `screen`, which is a terminal emulator, until that shows `text`.
 fn wait_for(terminal: net.Conn, edit screen: tui.Pane, text: Str) {
   while not screen.frame(0).text().contains(text) {
-    output = tasks.limit_waits(10s, () => terminal.next()) catch _ { none }
+    output = tasks.limit_waits(30s, () => terminal.next()) catch _ { none }
     _ = screen.push(output else panic("it didn't show {text}, but {screen.frame(0).text()}"))
   }
 }
 
-fn main() {
+// Runs the program on positions.log while `use` drives it, and then quits it.
+fn watch<E>(use: fn(net.Conn, edit tui.Pane) fails E) {
   program = settings.program("PROGRAM") else panic("PROGRAM isn't set")
   options = exec.Start {
     input: :terminal,
@@ -26,19 +26,50 @@ fn main() {
     input_permit: exec.any_input(),
   }
 
-  log = io.open_to_write("positions.log")
-  log.add("2025-03-01T09:00:00Z orders 0 1000 1 billing 500\n")
   :started(child) = exec.start("{program} positions.log", options) else panic("it didn't start")
   terminal = Exec.stream(child, :input) else panic("it has no terminal")
   var screen = tui.Pane.new(80, 24, 0)
-  wait_for(terminal, edit screen, "measuring")
-  log.add("2025-03-01T09:00:10Z orders 0 1100 1 billing 700\n")
-  wait_for(terminal, edit screen, "in 40s")
-  terminal.add("\r".bytes)
-  wait_for(terminal, edit screen, "orders/0")
+  use(terminal, edit screen)
   terminal.add("q".bytes)
 
   // Read to the end, since it can't end while the terminal's buffer is full.
   while tasks.limit_waits(10s, () => terminal.next()) is not none {}
   if not exec.wait_for_end(child) is :exited(0) { panic("it didn't end cleanly") }
+}
+
+fn follows_a_growing_file() {
+  io.save("positions.log", "2025-03-01T09:00:00Z orders 0 1000 1 billing 500\n")
+  watch((terminal, edit screen) => {
+    wait_for(terminal, edit screen, "measuring")
+    io.append_lines("positions.log", "2025-03-01T09:00:10Z orders 0 1100 1 billing 700\n")
+    wait_for(terminal, edit screen, "in 40s")
+    terminal.add("\r".bytes)
+    wait_for(terminal, edit screen, "    orders/0")
+  })
+}
+
+// 50 readers are each reported 100 times in 200 streams.
+fn reads_a_million_lines() {
+  io.save_with(
+    "positions.log",
+    add => for round in 1..=100 {
+      stamp = time.format(Moment.from_seconds(round * 10))
+      for reader in 0..50 {
+        for stream in 0..200 {
+          add("{stamp} orders {stream} {round * 100} 1 reader-{reader} {round * (100 - reader)}\n")
+        }
+      }
+    },
+  )
+
+  watch((terminal, edit screen) => {
+    wait_for(terminal, edit screen, "reader-49 has 980,000 unread in 200 streams")
+    terminal.add("a\x1b[F".bytes)  // Unfolds them all, and goes to the last row.
+    wait_for(terminal, edit screen, "orders/199: oldest 1, last read 10,000, newest 10,000")
+  })
+}
+
+fn main() {
+  follows_a_growing_file()
+  reads_a_million_lines()
 }

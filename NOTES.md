@@ -5,6 +5,8 @@
   each reader in each stream, with a time and the three message numbers.
 - **Is a reader losing ground when its total shrinks, but one of its streams grows?** We say yes,
   since at those speeds it never finishes. The screen says how many streams are affected.
+- **Over how long is it losing ground?** Over the window, a minute by default. One bad report doesn't
+  take away a catch-up time if the reader has still gained over that minute.
 - **What about a reader that rewinds over and over?** Rewinds are left out of its speed, as SPEC.md
   asks, so it can show a catch-up time that it never meets. It's labeled as rewound all that time.
 - **Do discarded messages count in a backlog?** We say yes, until the reader moves past them.
@@ -14,8 +16,34 @@
 1. A reader's backlog is exactly the sum of its streams' backlogs.
 2. No catch-up time is shown for a reader that is losing ground.
 3. A rewind is labeled, and left out of the speed estimate.
-4. A reader's next message is dated between the last report without it and the first report with it.
-   A date that the reports can't back up is marked as a guess.
+4. A reader's next message is dated between the last report without it and the first report with it,
+   give or take 1/64 of its age. A date that the reports can't back up is marked as a guess.
 5. A reader whose unread messages are gone, or about to go, has a warning, and sorts above every
    reader that has none.
 6. A damaged or half-written line never changes a number on the screen.
+
+## Other rules
+- A reader is one name, in however many queues. Only streams that it has been reported in count.
+- A reader is judged by its own last line in each stream. After two windows with none, it's assumed
+  not to have moved, and is set against what other readers report. It's never dropped until a restart
+  on a file without it.
+- A rewind stays labeled for a window, and after that while the reader is still rereading. A skip
+  stays labeled for a window.
+- A newest number that falls means that the stream was cut short or made anew. That step gives no
+  speed, and the dates of higher numbers are forgotten.
+- A line is ignored if it's older than the last for its reader and stream, more than 5 minutes ahead
+  of this machine's clock, or longer than 1 MiB. Message numbers run from -1 to 2^63 - 2.
+- A loss is forecast only once the stream has been seen to discard, and only up to a week ahead. The
+  warning ends if it discards nothing for two windows, or for twice as long as its pace was measured
+  over, if that's longer. A reader with no speed is assumed not to be reading.
+- There's no forecast for a reader that will catch up first, or for one that's keeping up and is less
+  than halfway back to the oldest message.
+- The danger order is: most lost, soonest to lose, stalled, losing ground, no reports, not gaining,
+  measuring, catching up, keeping up, caught up. Ties go to the furthest behind, except among those
+  that are keeping up, and then by name.
+- The selection stays on the top row until the user picks one, and then follows it. Sorting sends it
+  back to the top.
+- The backlog column is left out under 72 columns, and the details on a screen under about 16 rows.
+- Rotation keeps what has been learned. A file that goes missing is waited for, but one that can't be
+  read at the start exits with 1, as having no terminal does. A bad option exits with 2, and Ctrl-C
+  with 130.

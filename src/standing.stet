@@ -47,6 +47,18 @@ pub fn StreamStanding.new(
 ) -> StreamStanding {
   claim result.rewind == position.rewind and result.sample.last_read == position.latest.last_read
   claim result.speed is none or result.speed == position.speed(tuning.window)
+  claim result.outlook is :unreported
+    or (result.sample == position.latest
+      and result.outlook
+        == outlook.of_stream(position.latest.backlog(), result.is_fresh, result.speed))
+
+  // Only a message with a real date can be fresh, and that date is the next message's.
+  claim result.is_fresh
+    == (result.next_written is some(:measured(time))
+      and result.sample.time - time <= tuning.tolerance)
+  claim if result.next_written is some(:measured(_) | :guessed(_)) {
+    result.next_written == history.newest.written(position.latest.last_read + 1)
+  }
 
   // A reader is judged by its own last line, since it has probably moved by the time of another
   // reader's. But once its lines stop, the safe guess is that it has stopped too.
@@ -127,6 +139,13 @@ pub type ReaderStanding {
   // **A reader that's losing ground has no catch-up time,** whether in one stream or in total.
   claim if @outlook is :catching_up(_) {
     @streams.sum(stream => stream.gain()) > 0 and every stream in @streams { is_doing_well(stream) }
+  }
+
+  // Its catch-up time is that of its slowest stream.
+  claim if @outlook is :catching_up(time) {
+    @streams.any(stream => stream.outlook == @outlook) and every stream in @streams {
+      if stream.outlook is :catching_up(its) { its <= time }
+    }
   }
 
   // **No stream's warning goes missing.**

@@ -5,14 +5,16 @@ import ./standing { Tuning }
 
 pub fn at(seconds: Int) -> Moment { Moment.from_seconds(seconds) }
 
-// Turns "10 orders 0 …" into a real line, whose time is 10 seconds after the start of 1970.
+// Turns "10 orders 0 …" into a real line, whose time is 10 seconds after the start of 1970. A
+// time such as 09:00:00 is on 1 March 2025.
 pub fn stamped(line: Str) -> Text {
-  (seconds, rest) = line.cut(' ')
-  "{time.format(at(seconds.to_int() else panic("no time")))} {rest else ""}"
+  (when, rest) = line.cut(' ')
+  if when.has(':') { return "2025-03-01T{when}Z {rest else ""}" }
+  "{time.format(at(when.to_int() else panic("no time")))} {rest else ""}"
 }
 
 pub fn monitor_of(lines: Str) -> Monitor {
   var monitor = Monitor.new(Tuning {})
-  for line in lines.lines() { monitor.add_line(stamped(line), at(1_000_000)) }
+  for line in lines.lines() { monitor.add_line(stamped(line), at(2_000_000_000)) }
   monitor
 }

@@ -35,9 +35,7 @@ fn screen_after(keys: Str, lines: Str = reports, size: (Int, Int) = (80, 24)) ->
 fn rows_after(keys: Str, lines: Str = reports) -> List<Text> {
   screen_after(keys, lines)
     .lines()[4..]
-    .filter(
-      line => line.starts_with("▸") or line.starts_with("▾") or line.starts_with("    orders")
-    )
+    .filter(line => line.starts_with("▸") or line.starts_with("▾") or line.starts_with("    "))
     .map(line => line.words().list().join(" "))
 }
 
@@ -104,4 +102,53 @@ test "names come back after a resize, or a huge number" {
   app = app_of(reports)
   session.resize((each(80, 60), 24))
   expect render(edit session, edit app).text().contains("▸ billing")
+}
+
+// The reader has stopped in two streams, and the second is idle.
+const stopped = """
+  09:00:00 q 0 3600 0 r 0
+  09:00:00 q 1 10 0 r 5
+  09:01:00 q 0 3601 0 r 0
+  09:01:00 q 1 10 0 r 5
+  """
+
+// Each row's name and time behind, once every reader is unfolded.
+fn lags(lines: Str) -> List<Text> {
+  var app = app_of(lines)
+  app.board.toggle_all()
+  app.board.sort(:name)
+  app.board.rows.map(row => "{row_name(app.board, row).trim()} {wording.lag(row.standing)}")
+}
+
+test "a guess is marked as one, beside a stream that's at least so far behind" {
+  expect lags(stopped) == ["▾ r ~2d 12h", "q/0 ~2d 12h", "q/1 >1m 00s"]
+  expect rows_after("a", stopped)[0].starts_with("▾ r ~2d 12h 3,606 ")
+}
+
+test "a guess that's the smaller figure doesn't mark its reader" {
+  expect lags("""
+    09:00:00 q 1 10 0 r 5
+    09:00:30 q 0 100 0 r 0
+    09:01:00 q 0 400 0 r 0
+    09:01:00 q 1 10 0 r 5
+    """)
+    == ["▾ r >1m 00s", "q/0 ~39s", "q/1 >1m 00s"]
+}
+
+test "a guess is marked as one, beside a stream with no date" {
+  expect lags("""
+    09:00:00 q 0 601 0 r 0
+    09:01:00 q 0 1201 0 r 0
+    09:01:00 q 1 10 0 r 5
+    """)
+    == ["▾ r ~2m 00s", "q/0 ~2m 00s", "q/1 ?"]
+}
+
+test "a guess loses a tie, whichever stream was reported first" {
+  lines = each(
+    "09:00:00 q 1 10 0 r 5\n09:00:30 q 0 301 0 r 0\n",
+    "09:00:30 q 0 301 0 r 0\n09:00:00 q 1 10 0 r 5\n",
+  ) + "09:01:00 q 0 601 0 r 0\n09:01:00 q 1 10 0 r 5"
+  expect lags(lines) == ["▾ r >1m 00s", "q/0 ~1m 00s", "q/1 >1m 00s"]
+  expect screen_after("a", lines).contains("message in q/1 was written by 2025-03-01T09:00:00Z.")
 }

@@ -24,6 +24,16 @@ test "one undated stream makes the reader's lag a lower bound" {
   expect cells("0 q 0 0 1 r 0\n60 q 0 60 1 r 9\n60 q 1 5 1 r 1") == ">50s|losing ground 1/2||"
 }
 
+test "a guess that ties with a measured lag, or with a stream that's caught up, leaves no mark" {
+  guess = "30 q 0 201 0 r 0\n60 q 0 501 0 r 0\n"
+  expect cells(guess).starts_with("~50s|")
+  expect cells(guess + "0 q 1 0 0 r 0\n60 q 1 60 0 r 9").starts_with("50s|")
+
+  just_written = "0 q 0 5 0 r 4\n10 q 0 9 0 other 9\n"
+  expect cells(just_written).starts_with("~0s|")
+  expect cells(just_written + "0 q 1 5 0 r 5").starts_with("0s|")
+}
+
 test "losses, past and coming" {
   expect cells("0 q 0 9000 1501 r 0\n0 q 1 9000 11 r 0") == "?|measuring|1,510 lost|"
   expect cells("0 q 0 900 0 r 599\n60 q 0 900 60 r 599") == ">1m 00s|stalled|in 9m 00s|"

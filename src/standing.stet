@@ -136,6 +136,10 @@ pub type ReaderStanding {
   // **A reader's backlog is exactly the sum of its streams' backlogs.**
   claim @backlog == @streams.sum(stream => max(stream.sample.newest - stream.sample.last_read, 0))
 
+  // Its time behind is the greatest of its streams'.
+  claim every stream in @streams { stream.lag() <= @lag }
+  claim @streams.is_empty() or @streams.any(stream => stream.lag() == @lag)
+
   // **A reader that's losing ground has no catch-up time,** whether in one stream or in total.
   claim if @outlook is :catching_up(_) {
     @streams.sum(stream => stream.gain()) > 0 and every stream in @streams { is_doing_well(stream) }
@@ -167,6 +171,16 @@ pub fn ReaderStanding.new(name: Str, take streams: List<StreamStanding>) -> Read
 }
 
 pub fn ReaderStanding.furthest_behind(self) -> read StreamStanding? {
+  claim if result is some(chosen) { chosen.next_written is not none and chosen.lag() == @lag }
+
+  // A guess loses a tie with any other date.
+  claim every stream in @streams {
+    if stream.lag() == @lag and stream.next_written is some(written) {
+      result is some(chosen)
+        and (written is :guessed(_) or chosen.next_written is not some(:guessed(_)))
+    }
+  }
+
   @streams.first_where(stream => stream.next_written is not none and stream.lag() == @lag)
 }
 

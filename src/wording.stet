@@ -33,6 +33,23 @@ pub fn count(number: i128) -> Text {
 
 // "~" marks a guess, and ">" a lag that's at least this long.
 pub fn lag(reader: ReaderStanding) -> Text {
+  spec is_backed_up = reader.streams.any(stream => {
+    stream.lag() >= reader.lag and stream.next_written is not some(:guessed(_))
+  })
+
+  spec may_be_more = reader.streams.any(stream => stream.next_written is some(:by_then(_)))
+
+  // **A time behind that's marked ">", or has no mark, is never a guess.**
+  claim if not is_backed_up and not reader.streams.is_empty() {
+    result == "?" or result == "~{duration(reader.lag)}"
+  }
+
+  // Nor is a real figure passed off as a guess, or a lower bound as exact.
+  claim (result == "?") == (may_be_more and reader.lag < 1s)
+  claim if is_backed_up and result != "?" {
+    result == if may_be_more { ">{duration(reader.lag)}" } else { duration(reader.lag) }
+  }
+
   span = duration(reader.lag)
   if reader.streams.any(stream => stream.next_written is some(:by_then(_))) {
     return if reader.lag < 1s { "?" } else { ">{span}" }

@@ -21,12 +21,16 @@
 5. A reader whose unread messages are gone, or about to go, has a warning, and sorts above every
    reader that has none.
 6. A damaged or half-written line never changes a number on the screen.
+7. A time behind that's marked `>`, or has no mark, is never a guess.
 
 ## Other rules
 - A reader is one name, in however many queues. Only streams that it has been reported in count.
 - A reader is judged by its own last line in each stream. After two windows with none, it's assumed
   not to have moved, and is set against what other readers report. It's never dropped until a restart
   on a file without it.
+- Times behind tie only if they're exactly equal, and not if they just round to the same text. A
+  stream that's caught up wins a tie with a guess of `0s`, but it has no next message, so the sentence
+  below the table is then about the guess.
 - A rewind stays labeled for a window, and after that while the reader is still rereading. A skip
   stays labeled for a window.
 - A newest number that falls means that the stream was cut short or made anew. That step gives no

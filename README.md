@@ -49,6 +49,10 @@ then. The heading says so if that's more than two windows ago.
 - **BEHIND** is the age of the reader's next message, in the stream where that's oldest. It comes
   from the reports on either side of that message. For one that's older than the first report, `~`
   marks a guess from the stream's average speed, `>` means at least, and `?` means no idea yet.
+  A reader shows the greatest of its streams' figures, with the first of these marks that applies:
+  `?` if the figure is under a second and a stream shows `>` or `?`, `~` if the figure is a guess,
+  and `>` if a stream shows `>` or `?`. Where a guess ties with a figure that isn't one, the other
+  counts, both here and in the sentence below the table.
 - **BACKLOG** is the newest message's number less the last one read, added up over the streams.
 - **CATCH-UP** is when the last of its streams will have caught up. Otherwise it says why there's no
   such time: `stalled`, `losing ground`, `no reports`, `not gaining` or `measuring`. `1/3` means in
@@ -66,6 +70,9 @@ then. The heading says so if that's more than two windows ago.
   back the reader went.
 - A message is dated no earlier than any kept report that's without it, and no later than any that
   has it. Only one that's between two kept reports counts as measured.
+- A reader's time behind is the greatest of its streams'. Unless it's shown as `?`, it's marked `~`
+  exactly when only a guess reaches that figure, so one that's marked `>`, or has no mark, is never
+  a guess. Putting a length of time into words is only tested.
 - A reader has a data loss warning if any of its streams does. Given the speeds, a stream's time to
   loss is never too long. Measuring the discarding, and choosing which streams to forecast, are only
   tested.

@@ -119,6 +119,11 @@ pub fn StreamStanding.lag(self) -> Duration {
   if @next_written is some(written) { @sample.time - written.time() } else { 0s }
 }
 
+// It's this far behind, and that isn't a guess.
+fn StreamStanding.backs_up(self, lag: Duration) -> Bool {
+  @lag() == lag and @next_written is not some(:guessed(_))
+}
+
 pub fn StreamStanding.gain(self) -> Rate {
   if @speed is some(speed) { speed.gain() } else { 0 }
 }
@@ -181,7 +186,12 @@ pub fn ReaderStanding.furthest_behind(self) -> read StreamStanding? {
     }
   }
 
-  @streams.first_where(stream => stream.next_written is not none and stream.lag() == @lag)
+  @streams.first_where(stream => stream.next_written is not none and stream.backs_up(@lag))
+    else @streams.first_where(stream => stream.next_written is not none and stream.lag() == @lag)
+}
+
+pub fn ReaderStanding.is_lag_a_guess(self) -> Bool {
+  not @streams.is_empty() and not @streams.any(stream => stream.backs_up(@lag))
 }
 
 pub fn ReaderStanding.has_warning(self) -> Bool { @lost > 0 or @loss_in is not none }

@@ -51,11 +51,10 @@ pub fn lag(reader: ReaderStanding) -> Text {
   }
 
   span = duration(reader.lag)
-  if reader.streams.any(stream => stream.next_written is some(:by_then(_))) {
-    return if reader.lag < 1s { "?" } else { ">{span}" }
-  }
-
-  if reader.furthest_behind()?.next_written is some(:guessed(_)) { "~{span}" } else { span }
+  has_undated = reader.streams.any(stream => stream.next_written is some(:by_then(_)))
+  if has_undated and reader.lag < 1s { return "?" }
+  if reader.is_lag_a_guess() { return "~{span}" }
+  if has_undated { ">{span}" } else { span }
 }
 
 // Says how many streams are in trouble, if only some are.

@@ -152,3 +152,58 @@ test "a guess loses a tie, whichever stream was reported first" {
   expect lags(lines) == ["▾ r >1m 00s", "q/0 ~1m 00s", "q/1 >1m 00s"]
   expect screen_after("a", lines).contains("message in q/1 was written by 2025-03-01T09:00:00Z.")
 }
+
+const long_queue = "production.payments.transactions.settled.v2"
+const long_reader = "payments-settlement-reconciliation-consumer"
+
+fn renamed(queue: Str, second_stream: Int, reader: Str) -> Text {
+  stopped
+    .replace(" q 1 ", " q {second_stream} ")
+    .replace(" q ", " {queue} ")
+    .replace(" r ", " {reader} ")
+}
+
+fn long_names() -> Text {
+  ["eu", "us"].map(region => renamed(long_queue, 11, "{long_reader}-{region}")).join("\n")
+}
+
+// The names in the first six rows of the table.
+fn names_on(screen: Str) -> List<Text> {
+  screen.lines()[4..10].map(line => "{line.trim_prefix("▾").words().first() else ""}")
+}
+
+test "a long name loses its middle, as the screen is resized" {
+  var app = app_of(long_names()), session = ui.Session.new((80, 24))
+  session.send_keys("a")
+  readers = ["payments-settle…ion-consumer-eu", "payments-settle…ion-consumer-us"]
+  streams = ["production.pay…s.settled.v2/0", "production.pay….settled.v2/11"]
+  names = names_on(render(edit session, edit app).text())
+  expect names == [readers[0], streams[0], streams[1], readers[1], streams[0], streams[1]]
+
+  session.resize((60, 24))
+  for index, name in names_on(render(edit session, edit app).text()) {
+    expect name.ends_with(["-eu", "/0", "/11", "-us", "/0", "/11"][index]) and name.count("…") == 1
+  }
+
+  session.resize((200, 24))
+  expect names_on(render(edit session, edit app).text()) == ["eu", "us"].flat_map(region => [
+    "{long_reader}-{region}",
+    "{long_queue}/0",
+    "{long_queue}/11",
+  ])
+}
+
+test "a long name leaves room for the rest of its sentence" {
+  expect screen_after("a", long_names())
+    .contains("Its next message in produ….v2/0 was written at 2025-02-26T21:01:00Z, at a guess.")
+  expect screen_after("a" + down, long_names())
+    .contains(".v2/0: oldest 0, last read 0, newest 3,601.")
+}
+
+test "a name in wide characters keeps its end, and the columns stay in line" {
+  rows = screen_after("a", renamed("q", 1, "読".repeat(40) + "-eu")).lines()[4..7]
+  expect rows[0].starts_with("▾ 読") and rows[0].count("…") == 1 and rows[0].contains("読-eu ")
+
+  backlog_ends = rows.map(row => tui.display_width(row.cut_text(" stalled").0))
+  expect backlog_ends == [backlog_ends[1]; 3]
+}

@@ -1,4 +1,5 @@
 // A Session runs the view with no terminal.
+import unicode
 import ./helpers { at, monitor_of }
 import ./standing { Tuning }
 
@@ -206,4 +207,82 @@ test "a name in wide characters keeps its end, and the columns stay in line" {
 
   backlog_ends = rows.map(row => tui.display_width(row.cut_text(" stalled").0))
   expect backlog_ends == [backlog_ends[1]; 3]
+}
+
+// What a name can be made of, and what's drawn for it.
+table Letter | text: Str                | drawn: Str {
+  plain      | "x"                      | "x"
+  other      | "y"                      | "y"
+  slash      | "/"                      | "/"
+  wide       | "読"                     | "読"
+  accented   | "e\u{301}"               | "e\u{301}"
+  joined     | "👨\u{200d}👩\u{200d}👧" | "👨\u{200d}👩\u{200d}👧"
+  control    | "\x1b"                   | "?"
+}
+
+type Repeats = Int where 1 <= it <= 9
+type Digits = Int where 1 <= it <= 19
+type ScreenWidth = Int where 40 <= it <= 200
+
+// `shown` is what a space of `room` columns has of a name, whose `/number` is `suffix`.
+fn expect_fitted(shown: Str, name: Str, suffix: Str, room: Int) {
+  if tui.display_width(name) <= room {
+    expect shown == name
+    return
+  }
+
+  (start, some(kept)) = shown.cut_text("…") else panic("no … in {shown}")
+  expect name.starts_with(start) and name.ends_with(kept)
+
+  // A wide character can leave a column spare, and can't be split between the two sides.
+  expect room - 1 <= tui.display_width(shown) <= room
+  expect not kept.starts_with("\u{301}") and not kept.starts_with("\u{200d}")
+  lean = tui.display_width(start) - tui.display_width(kept)
+  if suffix.size < room { expect kept.ends_with(suffix) }
+  expect lean <= 3 and (lean >= -3 or kept == suffix)
+}
+
+// Splits a row of the table into the name and the figures, which start at column `at`.
+fn split_row(row: Str, at: Int) -> (Text, Text) {
+  var name = "", figures = ""
+  for letter in unicode.graphemes(row) {
+    if tui.display_width(name) < at { name.add(letter) } else { figures.add(letter) }
+  }
+
+  (name.trim_prefix("▾").trim(), figures)
+}
+
+test "any name is fitted to its room, and the figures are as they are with a short one" (
+  runs: List<(Letter, Repeats)>,
+  digits: Digits,
+  width: ScreenWidth,
+) {
+  name = "n" + runs.first_items(12).map(((letter, n)) => letter.text.repeat(n)).join("")
+  drawn = "n" + runs.first_items(12).map(((letter, n)) => letter.drawn.repeat(n)).join("")
+  number = "1234567890123456789"[..digits]
+  (short, long) = (rewound_screen("q", "0", width), rewound_screen(name, number, width))
+
+  figures_at = tui.display_width(short[3].cut_text("  BEHIND").0)
+  for (row, indent, suffix) in [(4, 2, ""), (5, 4, "/{number}")] {
+    (shown, figures) = split_row(long[row], figures_at)
+    expect figures == split_row(short[row], figures_at).1
+    if figures_at - 1 > indent {
+      expect_fitted(shown, drawn + suffix, suffix, figures_at - 1 - indent)
+    }
+  }
+
+  if width < 80 { return }
+  for row in [19, 20, 22] {
+    (before, some(after)) = short[row].cut_text("q/0") else panic("no name in {short[row]}")
+    expect long[row].starts_with(before) and long[row].ends_with(after)
+
+    shown = long[row].trim_prefix(before).trim_suffix(after)
+    expect_fitted(shown, "{drawn}/{number}", "/{number}", width - before.size - after.size)
+  }
+}
+
+// A reader and its one queue, which share a name. Three of the sentences name the stream.
+fn rewound_screen(name: Str, number: Str, width: Int) -> List<Text> {
+  lines = "09:00:00 {name} {number} 3600 0 {name} 9\n09:01:00 {name} {number} 3601 0 {name} 0"
+  screen_after("a", lines, (width, 24)).lines().map(line => "{line}")
 }

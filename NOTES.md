@@ -22,6 +22,7 @@
    reader that has none.
 6. A damaged or half-written line never changes a number on the screen.
 7. A time behind that's marked `>`, or has no mark, is never a guess.
+8. Shortening a name never changes or hides a figure.
 
 ## Other rules
 - A reader is one name, in however many queues. Only streams that it has been reported in count.
@@ -48,6 +49,10 @@
 - The selection stays on the top row until the user picks one, and then follows it. Sorting sends it
   back to the top.
 - The backlog column is left out under 72 columns, and the details on a screen under about 16 rows.
+- A name fits if it fits its column. That's what the figures leave, or from 120 columns on, 30% of the
+  screen. A stream's number that has no room is shortened along with the rest of its name.
+- In every sentence below the table, the name gets the room that the rest leaves. If there's none, a
+  stream is shown as `…/number`, and the sentence is cut at the edge of the screen.
 - Rotation keeps what has been learned. A file that goes missing is waited for, but one that can't be
   read at the start exits with 1, as having no terminal does. A bad option exits with 2, and Ctrl-C
   with 130.

@@ -46,6 +46,11 @@ Everything is worked out as of the latest time in the file, so an old file shows
 then. The heading says so if that's more than two windows ago.
 
 ## The columns
+- **READER** is the reader's name, or `queue/number` for a stream. A name that doesn't fit loses its
+  middle, as in `production.pay….settled.v2/11`, and a stream's number stays whole if there's room.
+  Two names that differ only in the middle may still look alike. Names in the sentences below the
+  table are shortened too, so on 80 columns or more, the one about the next message always shows its
+  whole time and any "at a guess".
 - **BEHIND** is the age of the reader's next message, in the stream where that's oldest. It comes
   from the reports on either side of that message. For one that's older than the first report, `~`
   marks a guess from the stream's average speed, `>` means at least, and `?` means no idea yet.
@@ -79,6 +84,6 @@ then. The heading says so if that's more than two windows ago.
 - A line that's refused leaves all positions and histories as they were.
 
 The rest is only tested: parsing and following the file, matching lines to readers and streams,
-thinning old reports, how long labels last, sorting, keys and drawing. The forecasts are tested
-against a simulated queue, and the built program on a million lines. Overflow and indexes are checked
-at run time where they aren't proved.
+thinning old reports, how long labels last, sorting, keys, shortening names and drawing. The forecasts
+are tested against a simulated queue, names on generated screens, and the built program on a million
+lines. Overflow and indexes are checked at run time where they aren't proved.

@@ -116,7 +116,7 @@ test "no numbers or times make it panic" (lines: List<(When, Stream, Bool, [Extr
         wording.catch_up(row.standing),
         wording.data_loss(row.standing),
       ]
-      expect details.lines(row.standing).size == 4 and row.standing.lag >= 0s
+      expect details.lines(row.standing, 80).size == 4 and row.standing.lag >= 0s
     }
   }
 }

@@ -1,23 +1,36 @@
 // The sentences below the table, which give the figures behind the selected row.
 import time
+import ./names
 import ./position { Rate }
+import ./report { StreamId }
 import ./standing { ReaderStanding, StreamStanding }
-import ./wording { count, stream_name, timestamp }
+import ./wording { count, timestamp }
 
-pub fn lines(reader: ReaderStanding) -> List<Text> {
-  [place(reader), next_message(reader), speeds(reader), event(reader)]
+// Names are shortened so that each sentence fits in `width` columns.
+pub fn lines(reader: ReaderStanding, width: Size) -> List<Text> {
+  [place(reader, width), next_message(reader, width), speeds(reader), event(reader, width)]
 }
 
-fn place(reader: ReaderStanding) -> Text {
-  [stream] = reader.streams
-    else return "{reader.name} has {count(reader.backlog)} unread in {reader.streams.size} streams."
+// The name gets the room that the rest leaves. If there's none, the sentence will be cut at the
+// edge of the screen anyway, so it may as well say which stream it's about.
+fn naming_stream(before: Str, id: StreamId, after: Str, width: Size) -> Text {
+  room = width - before.size - after.size
+  before + names.fit_stream(id, if room > 0 { room } else { names.room_for_number(id) }) + after
+}
+
+fn place(reader: ReaderStanding, width: Size) -> Text {
+  [stream] = reader.streams else {
+    total = " has {count(reader.backlog)} unread in {reader.streams.size} streams."
+    return names.fit(reader.name, max(width - total.size, 1)) + total
+  }
 
   sample = stream.sample
-  "{stream_name(stream.id)}: oldest {sample.oldest.with_commas()}, "
+  numbers = ": oldest {sample.oldest.with_commas()}, "
     + "last read {sample.last_read.with_commas()}, newest {sample.newest.with_commas()}."
+  naming_stream("", stream.id, numbers, width)
 }
 
-fn next_message(reader: ReaderStanding) -> Text {
+fn next_message(reader: ReaderStanding, width: Size) -> Text {
   stream = reader.furthest_behind() else return "There's nothing to read."
   when = match stream.next_written else panic("the stream that's furthest behind has a backlog") {
     :measured(at) => "at {timestamp(at)}"
@@ -26,7 +39,7 @@ fn next_message(reader: ReaderStanding) -> Text {
     :by_then(at) => "by {timestamp(at)}"
   }
 
-  "Its next message in {stream_name(stream.id)} was written {when}."
+  naming_stream("Its next message in ", stream.id, " was written {when}.", width)
 }
 
 fn speeds(reader: ReaderStanding) -> Text {
@@ -57,9 +70,11 @@ fn per_second(rate: Rate) -> Text {
 }
 
 // A rewind in any stream comes first, as it does in the table.
-fn event(reader: ReaderStanding) -> Text {
+fn event(reader: ReaderStanding, width: Size) -> Text {
   for stream in reader.streams.sorted_by(each => each.rewind is none) {
-    if stream_event(stream) is some(words) { return "{stream_name(stream.id)} {words}." }
+    if stream_event(stream) is some(words) {
+      return naming_stream("", stream.id, " {words}.", width)
+    }
   }
 
   ""

@@ -1,6 +1,6 @@
 import ./helpers { monitor_of }
 
-fn details_of(reports: Str) -> List<Text> { lines(monitor_of(reports).standings()[0]) }
+fn details_of(reports: Str) -> List<Text> { lines(monitor_of(reports).standings()[0], 80) }
 
 test "one stream's numbers, date, speeds and rewind" {
   expect details_of("0 q 7 0 1 r 0\n10 q 7 5000 1 r 4005\n30 q 7 5000 1 r 2499") == [
@@ -38,4 +38,15 @@ test "a skip is explained, unless there's a rewind" {
   skip = "0 q 0 90 51 r 0\n0 q 1 9 1 r 9\n10 q 0 90 51 r 60"
   expect details_of(skip)[3] == "q/0 skipped 50 discarded messages at 1970-01-01T00:00:10Z."
   expect details_of(skip + "\n10 q 1 9 1 r 3")[3].starts_with("q/1 was rewound by 6")
+}
+
+test "a reader's long name leaves room for its backlog" {
+  name = "a".repeat(50) + "z".repeat(50)
+  expect details_of("0 q 0 9000 1 {name} 0\n0 q 1 5 1 {name} 0")[0]
+    == "{"a".repeat(24)}…{"z".repeat(24)} has 9,005 unread in 2 streams."
+}
+
+test "a sentence with no room for any name still says which stream it's about" {
+  reader = monitor_of("60 orders 7 50 1 r 9\n70 orders 7 60 1 r 9").standings()[0]
+  expect lines(reader, 60)[1].starts_with("Its next message in …/7 was written at ")
 }

@@ -4,6 +4,7 @@ import extra/tui { Run, Style }
 import ./app { App }
 import ./board { Board, Order, Row }
 import ./details
+import ./names
 import ./outlook { Outlook }
 import ./wording
 
@@ -35,7 +36,7 @@ pub fn show(edit app: App, clock: Moment) {
   } else {
     ui.with_size((width, height) => {
       readers(edit app.board, width)
-      if height >= min_height_for_details { selected_details(app.board) }
+      if height >= min_height_for_details { selected_details(app.board, width) }
     })
   }
 
@@ -106,15 +107,17 @@ fn column_width(column: Column, board: Board, screen_width: Size) -> ui.Length {
 
 fn widest(counts: [i128]) -> Size { wording.count(counts.max() else 0).size }
 
-fn selected_details(board: Board) {
+fn selected_details(board: Board, width: Size) {
   ui.separator()
-  for line in details.lines(board.rows[board.selected].standing) { ui.label(line) }
+  for line in details.lines(board.rows[board.selected].standing, width) { ui.label(line) }
 }
 
 fn cell(board: Board, row: Row, column: Column) {
   standing = row.standing
   match column {
-    :reader => ui.label(row_name(board, row), style: Style { bold: row.stream is none })
+    :reader => ui.with_size(height: :fixed(1), (width, _) => {
+      ui.label(row_name(board, row, width), style: Style { bold: row.stream is none })
+    })
     :behind => ui.label(wording.lag(standing), align: :right)
     :backlog => ui.label(wording.count(standing.backlog), align: :right)
     :catch_up => ui.label(wording.catch_up(standing), style: outlook_style(standing.outlook))
@@ -123,9 +126,11 @@ fn cell(board: Board, row: Row, column: Column) {
   }
 }
 
-fn row_name(board: Board, row: Row) -> Text {
-  if row.stream is some(id) { return "    {wording.stream_name(id)}" }
-  "{if board.is_unfolded(row.standing.name) { "▾" } else { "▸" }} {row.standing.name}"
+fn row_name(board: Board, row: Row, width: Size) -> Text {
+  if row.stream is some(id) { return "    {names.fit_stream(id, width - 4)}" }
+
+  arrow = if board.is_unfolded(row.standing.name) { "▾" } else { "▸" }
+  "{arrow} {names.fit(row.standing.name, width - 2)}"
 }
 
 table outlook_style(prospect: Outlook) -> Style {

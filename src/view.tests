@@ -118,7 +118,7 @@ fn lags(lines: Str) -> List<Text> {
   var app = app_of(lines)
   app.board.toggle_all()
   app.board.sort(:name)
-  app.board.rows.map(row => "{row_name(app.board, row).trim()} {wording.lag(row.standing)}")
+  app.board.rows.map(row => "{row_name(app.board, row, 80).trim()} {wording.lag(row.standing)}")
 }
 
 test "a guess is marked as one, beside a stream that's at least so far behind" {
@@ -178,8 +178,8 @@ test "a long name loses its middle, as the screen is resized" {
   session.send_keys("a")
   readers = ["payments-settle…ion-consumer-eu", "payments-settle…ion-consumer-us"]
   streams = ["production.pay…s.settled.v2/0", "production.pay….settled.v2/11"]
-  names = names_on(render(edit session, edit app).text())
-  expect names == [readers[0], streams[0], streams[1], readers[1], streams[0], streams[1]]
+  shown = names_on(render(edit session, edit app).text())
+  expect shown == [readers[0], streams[0], streams[1], readers[1], streams[0], streams[1]]
 
   session.resize((60, 24))
   for index, name in names_on(render(edit session, edit app).text()) {
@@ -285,4 +285,14 @@ test "any name is fitted to its room, and the figures are as they are with a sho
 fn rewound_screen(name: Str, number: Str, width: Int) -> List<Text> {
   lines = "09:00:00 {name} {number} 3600 0 {name} 9\n09:01:00 {name} {number} 3601 0 {name} 0"
   screen_after("a", lines, (width, 24)).lines().map(line => "{line}")
+}
+
+test "a name is fitted as soon as it scrolls into sight" {
+  lines = List.filled_by(100, n => "0 q 0 5 1 {long_reader}-{n.zero_pad(2)} 5").join("\n")
+  var app = app_of(lines), session = ui.Session.new((80, 24))
+  _ = render(edit session, edit app)
+  session.send_keys("\x1b[F")  // End
+  frame = render(edit session, edit app)
+  expect ui.highlighted_text(frame).starts_with("▸ payments-settl…ion-consumer-99 ")
+  expect frame.text().count("consumer-") == 14
 }

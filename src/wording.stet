@@ -1,10 +1,7 @@
 // The words and numbers in the table's cells.
 import time
 import ./outlook { Outlook }
-import ./report { StreamId }
 import ./standing { ReaderStanding }
-
-pub fn stream_name(id: StreamId) -> Text { "{id.queue}/{id.number}" }
 
 pub fn timestamp(moment: Moment) -> Text {
   time.format_ms(moment.round_down(1s)).replace(".000", "")

@@ -69,7 +69,20 @@ fn reads_a_million_lines() {
   })
 }
 
+// Each name takes up nearly half of the longest line that's allowed.
+fn shortens_the_longest_names() {
+  middle = "読".repeat(170_000)
+  io.save("positions.log", "2025-03-01T09:00:00Z q{middle}.v2 11 9 1 r{middle}-eu 5\n")
+  watch((terminal, edit screen) => {
+    wait_for(terminal, edit screen, "読-eu ")
+    terminal.add("\r".bytes)
+    wait_for(terminal, edit screen, "読.v2/11  ")
+    wait_for(terminal, edit screen, "読.v2/11 was written by 2025-03-01T09:00:00Z.")
+  })
+}
+
 fn main() {
   follows_a_growing_file()
   reads_a_million_lines()
+  shortens_the_longest_names()
 }

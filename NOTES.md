@@ -1,16 +1,7 @@
 # Notes
 
 ## Open questions
-- **What does the file look like?** SPEC.md gives no format, so README.md defines one: a line for
-  each reader in each stream, with a time and the three message numbers.
-- **Is a reader losing ground when its total shrinks, but one of its streams grows?** We say yes,
-  since at those speeds it never finishes. The screen says how many streams are affected.
-- **Over how long is it losing ground?** Over the window, a minute by default. One bad report doesn't
-  take away a catch-up time if the reader has still gained over that minute.
-- **What about a reader that rewinds over and over?** Rewinds are left out of its speed, as SPEC.md
-  asks, so it can show a catch-up time that it never meets. It's labeled as rewound all that time.
-- **Do discarded messages count in a backlog?** We say yes, until the reader moves past them.
-  Otherwise a dead reader's backlog would stop growing just when it began to lose messages.
+None.
 
 ## Rules that must always hold
 1. A reader's backlog is exactly the sum of its streams' backlogs.
@@ -26,6 +17,10 @@
 
 ## Other rules
 - A reader is one name, in however many queues. Only streams that it has been reported in count.
+- One growing stream takes away a reader's catch-up time, even if its total backlog shrinks.
+- Losing ground is judged over the window. One bad report doesn't take away a catch-up time if the
+  reader has still gained over the window.
+- Discarded messages count in a backlog until the reader moves past them.
 - A reader is judged by its own last line in each stream. After two windows with none, it's assumed
   not to have moved, and is set against what other readers report. It's never dropped until a restart
   on a file without it.

@@ -61,7 +61,8 @@ then. The heading says so if that's more than two windows ago.
 - **BACKLOG** is the newest message's number less the last one read, added up over the streams.
 - **CATCH-UP** is when the last of its streams will have caught up. Otherwise it says why there's no
   such time: `stalled`, `losing ground`, `no reports`, `not gaining` or `measuring`. `1/3` means in
-  one of its three streams.
+  one of its three streams. Rewinds are left out of the speed, so a reader that keeps rewinding may
+  show a catch-up time that it never meets, beside its `rewound` label.
 - **DATA LOSS** is how many unread messages have been discarded, or how soon the first could be.
 - **NOTE** is `rewound` after a move backward, `skipped` after a jump over discarded messages, and
   `ahead` if the last message read is past the newest. Neither kind of jump counts as speed.

@@ -1,5 +1,7 @@
 // One reader's progress through one stream: where it is, how fast it's going, and any jump that it
 // has made.
+part proofs/position
+
 import ./report { Count, Number, Sample }
 
 // What happened between two reports. `end` is the time of the second.
@@ -35,26 +37,43 @@ pub type Position {
   pub readonly rewind: Rewind? = none,
   pub readonly skip: Skip? = none,
 }
+  claim every step in @steps { step.end <= @latest.time }
 
-pub fn Position.new(first: Sample) -> Position { Position { latest: first } }
+pub fn Position.new(first: Sample) -> Position {
+  claim result.latest == first and result.steps.is_empty()
+  claim result.rewind is none and result.skip is none
+
+  Position { latest: first }
+}
 
 // `window` is how far back speeds are measured, and the least time for which a jump is labeled.
 pub fn Position.record(edit self, sample: Sample, window: Duration) {
   require sample.time >= @latest.time and window > 0s
 
-  spec is_rewind = sample.last_read < (old @latest).last_read
+  spec previous = old @latest
+  spec is_rewind = sample.last_read < previous.last_read
   claim @latest == sample
 
   // **A rewind is labeled,** and nothing else is.
   claim if is_rewind {
-    @rewind == Rewind { time: sample.time, from: (old @latest).last_read, to: sample.last_read }
+    @rewind == Rewind { time: sample.time, from: previous.last_read, to: sample.last_read }
   } else {
     @rewind is none or @rewind == old @rewind
   }
 
-  // **A rewind is left out of the speed.** The steps that count are those that would have anyway.
-  claim if is_rewind {
-    recent(@steps, sample.time - window) == recent(old @steps, sample.time - window)
+  // **A rewind is left out of the speed,** and so is a stream's being cut short. The steps that
+  // count are those that would have anyway.
+  spec is_left_out = is_rewind or sample.newest < previous.newest
+  claim if is_left_out {
+    ending_after(@steps, sample.time - window) == ending_after(old @steps, sample.time - window)
+  }
+
+  // **Any other report adds one step,** and no step that's still in the window is lost.
+  claim if not is_left_out {
+    @steps.last() is some(step)
+      and is_step_between(step, previous, sample)
+      and ending_after(@steps, sample.time - window)
+        == ending_after(old @steps + [step], sample.time - window)
   }
 
   before = @latest
@@ -87,6 +106,19 @@ pub fn Position.record(edit self, sample: Sample, window: Duration) {
   })
 }
 
+// A step has the time between two reports, the messages written, and those read less any skipped.
+spec fn is_step_between(step: Step, from: Sample, to: Sample) -> Bool {
+  step.end == to.time
+    and step.time == to.time - from.time
+    and step.written == to.newest - from.newest
+    and step.consumed == to.last_read - from.last_read - skipped_between(from, to)
+}
+
+// The messages that the reader has moved past, and that were already below the oldest.
+spec fn skipped_between(from: Sample, to: Sample) -> Int {
+  max(min(to.last_read, from.oldest - 1) - from.last_read, 0)
+}
+
 // A rewind stays labeled while the reader is still going over old ground.
 fn is_over(rewind: Rewind, sample: Sample, cutoff: Moment) -> Bool {
   is_rereading = sample.last_read < rewind.from <= sample.newest
@@ -94,6 +126,10 @@ fn is_over(rewind: Rewind, sample: Sample, cutoff: Moment) -> Bool {
 }
 
 fn recent(steps: [Step], cutoff: Moment) -> List<Step> { steps.filter(step => step.end > cutoff) }
+
+spec fn ending_after(steps: [Step], cutoff: Moment) -> [Step] {
+  steps.filter(step => step.end > cutoff)
+}
 
 // The window ends at the reader's own latest report, and a step that ends in it counts whole. So
 // there's a speed even if reports are further apart than the window.
@@ -115,19 +151,4 @@ pub fn Position.speed(self, window: Duration) -> Speed? {
     written: steps.sum(step => i128(step.written)),
     consumed: steps.sum(step => i128(step.consumed)),
   }
-}
-
-// **A rewind can't distort the speed.** However far back the reader goes, and whatever was written
-// meanwhile, the estimate comes out the same.
-pub proof fn rewinds_agree(position: Position, one: Sample, other: Sample, window: Duration) {
-  require one.time == other.time and one.time >= position.latest.time and window > 0s
-  require max(one.last_read, other.last_read) < position.latest.last_read
-  claim speed_after(position, one, window) == speed_after(position, other, window)
-}
-
-fn speed_after(take position: Position, sample: Sample, window: Duration) -> Speed? {
-  require sample.time >= position.latest.time and window > 0s
-
-  position.record(sample, window)
-  position.speed(window)
 }

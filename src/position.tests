@@ -89,3 +89,9 @@ test "the speed is what a plain count gives" (moves: List<(u8, u8, i8)>) {
   expect after(samples).speed(window)
     == if seconds > 0 { speed(seconds, written, consumed) } else { none }
 }
+
+test "a run of reports that fills the window gives the speed from the one before it" {
+  start = after([sample(0, 0, 0), sample(30, 900, 900)])
+  reports = [sample(60, 910, 905), sample(90, 920, 906)]
+  expect speed_over_window(start, reports, window) == speed(60, 20, 6)
+}

@@ -75,6 +75,7 @@ pub fn Sample.backlog(self) -> Count {
 pub fn Sample.lost(self) -> Count {
   claim (result > 0) == (@last_read + 1 < @oldest)
   claim result <= @backlog()
+  claim result == max(@oldest - (@last_read + 1), 0)
 
   if @last_read < @oldest { @oldest - 1 - @last_read } else { 0 }
 }

@@ -1,0 +1,85 @@
+// Rules about a position that take more than one call to state. The program runs none of this.
+part of position
+
+// **A rewind can't distort the speed.** However far back the reader goes, and whatever was written
+// meanwhile, the estimate comes out the same.
+pub proof fn rewinds_agree(position: Position, one: Sample, other: Sample, window: Duration) {
+  require one.time == other.time and one.time >= position.latest.time and window > 0s
+  require max(one.last_read, other.last_read) < position.latest.last_read
+  claim speed_after(position, one, window) == speed_after(position, other, window)
+}
+
+fn speed_after(take position: Position, sample: Sample, window: Duration) -> Speed? {
+  require sample.time >= position.latest.time and window > 0s
+
+  position.record(sample, window)
+  position.speed(window)
+}
+
+// **A reader whose backlog hasn't shrunk over the window is never measured as gaining,** unless it
+// rewound or its stream was cut short in that time.
+pub fn speed_over_window(take position: Position, reports: [Sample], window: Duration) -> Speed? {
+  require not reports.is_empty() and window > 0s
+  proved require fill_window(reports, position, window) and move_on(reports, position.latest)
+
+  spec first = (old position).latest
+  spec last = reports[reports.size - 1]
+  claim if result is some(speed) and speed.consumed > speed.written {
+    last.newest - last.last_read < first.newest - first.last_read
+  }
+
+  // The speed covers just the time since that first report, and all that was written in it.
+  claim (result is none) == (last.time == first.time)
+  claim if result is some(speed) {
+    speed.micros == (last.time - first.time).micros()
+      and speed.written == last.newest - first.newest
+  }
+
+  spec cutoff = last.time - window
+  for at, sample in reports {
+    invariant position.latest == if at == 0 { first } else { reports[at - 1] }
+    invariant add_up(ending_after(position.steps, cutoff), first, position.latest)
+
+    spec earlier = position.steps
+    spec previous = position.latest
+    position.record(sample, window)
+    spec step = position.steps[position.steps.size - 1]
+    proof later_cutoff(position.steps, sample.time - window, cutoff)
+    proof later_cutoff(earlier + [step], sample.time - window, cutoff)
+    prove ending_after(position.steps, cutoff) == ending_after(earlier, cutoff) + [step]
+    proof one_more_step(ending_after(earlier, cutoff), step, first, previous, sample)
+  }
+
+  position.speed(window)
+}
+
+// These are all of the window's reports. `start` is from before it, or from the reader's first.
+spec fn fill_window(reports: [Sample], start: Position, window: Duration) -> Bool {
+  last = reports.last() else return false
+  (start.latest.time <= last.time - window or start.steps.is_empty())
+    and every sample in reports { last.time - window < sample.time <= last.time }
+}
+
+// There's no rewind among them, and the stream isn't cut short.
+spec fn move_on(reports: [Sample], first: Sample) -> Bool {
+  every at, to in reports {
+    from = if at == 0 { first } else { reports[at - 1] }
+    from.time <= to.time and from.newest <= to.newest and from.last_read <= to.last_read
+  }
+}
+
+spec fn add_up(steps: [Step], from: Sample, to: Sample) -> Bool {
+  steps.sum(step => step.time.micros()) == (to.time - from.time).micros()
+    and steps.sum(step => step.written) == to.newest - from.newest
+    and steps.sum(step => step.consumed) <= to.last_read - from.last_read
+}
+
+proof fn one_more_step(steps: [Step], step: Step, first: Sample, from: Sample, to: Sample) {
+  require add_up(steps, first, from) and is_step_between(step, from, to)
+  claim add_up(steps + [step], first, to)
+}
+
+proof fn later_cutoff(steps: [Step], earlier: Moment, later: Moment) {
+  require earlier <= later
+  claim ending_after(ending_after(steps, earlier), later) == ending_after(steps, later)
+}

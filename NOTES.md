@@ -27,8 +27,9 @@ None.
 - Times behind tie only if they're exactly equal, and not if they just round to the same text. A
   stream that's caught up wins a tie with a guess of `0s`, but it has no next message, so the sentence
   below the table is then about the guess.
-- A rewind stays labeled for a window, and after that while the reader is still rereading. A skip
-  stays labeled for a window.
+- A rewind stays labeled for a window, and after that while the reader is still rereading, after it
+  or an earlier rewind. It isn't rereading if the stream has been cut short below where it had got
+  to. A skip stays labeled for a window.
 - A newest number that falls means that the stream was cut short or made anew. That step gives no
   speed, and the dates of higher numbers are forgotten.
 - A line is ignored if it's older than the last for its reader and stream, more than 5 minutes ahead

@@ -26,7 +26,9 @@ pub fn rate(messages: i128, micros: i128) -> Rate {
   (messages * 1_000_000_000_000).floor_div(micros)
 }
 
-pub data Rewind { time: Moment, from: Number, to: Number }
+// The reader is rereading until it's back at `furthest`. That's `from`, unless this rewind came
+// while it was still rereading after an earlier one.
+pub data Rewind { time: Moment, from: Number, to: Number, furthest: Number }
 
 // The reader moved past messages that had already been discarded.
 pub data Skip { time: Moment, messages: Count }
@@ -56,7 +58,8 @@ pub fn Position.record(edit self, sample: Sample, window: Duration) {
 
   // **A rewind is labeled,** and nothing else is.
   claim if is_rewind {
-    @rewind == Rewind { time: sample.time, from: previous.last_read, to: sample.last_read }
+    @rewind is some(label)
+      and (label.time, label.from, label.to) == (sample.time, previous.last_read, sample.last_read)
   } else {
     @rewind is none or @rewind == old @rewind
   }
@@ -83,7 +86,14 @@ pub fn Position.record(edit self, sample: Sample, window: Duration) {
   if @skip is some(skip) and skip.time <= cutoff { @skip = none }
 
   if sample.last_read < before.last_read {
-    @rewind = Rewind { time: sample.time, from: before.last_read, to: sample.last_read }
+    from = before.last_read
+    furthest = if @rewind is some(earlier) and is_rereading(earlier, sample) {
+      max(earlier.furthest, from)
+    } else {
+      from
+    }
+
+    @rewind = Rewind { time: sample.time, from, to: sample.last_read, furthest }
     return
   }
 
@@ -121,8 +131,11 @@ spec fn skipped_between(from: Sample, to: Sample) -> Int {
 
 // A rewind stays labeled while the reader is still going over old ground.
 fn is_over(rewind: Rewind, sample: Sample, cutoff: Moment) -> Bool {
-  is_rereading = sample.last_read < rewind.from <= sample.newest
-  rewind.time <= cutoff and not is_rereading
+  rewind.time <= cutoff and not is_rereading(rewind, sample)
+}
+
+fn is_rereading(rewind: Rewind, sample: Sample) -> Bool {
+  sample.last_read < rewind.furthest <= sample.newest
 }
 
 fn recent(steps: [Step], cutoff: Moment) -> List<Step> { steps.filter(step => step.end > cutoff) }

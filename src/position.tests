@@ -34,7 +34,8 @@ test "a rewind is labeled, and the speed comes from the steps around it" {
     sample(20, 1999, 100),
     sample(30, 2009, 200),
   ])
-  expect position.rewind == Rewind { time: Moment.from_seconds(20), from: 600, to: 100 }
+  expect position.rewind
+    == Rewind { time: Moment.from_seconds(20), from: 600, to: 100, furthest: 600 }
   expect position.speed(window) == speed(20, 20, 200)
 }
 
@@ -49,6 +50,17 @@ test "the label stays for a minute, and for as long as the reader is rereading" 
   expect after(start + [sample(69, 1000, 900)]).rewind is not none
   expect after(start + [sample(70, 1000, 600)]).rewind is none
   expect after(start + [sample(9000, 1000, 599)]).rewind is not none
+}
+
+test "a second rewind doesn't end the label while the first is still being reread" {
+  start = [
+    sample(0, 1000, 600),
+    sample(10, 1000, 100),
+    sample(20, 1000, 150),
+    sample(30, 1000, 120),
+  ]
+  expect after(start + [sample(9000, 1000, each(149, 150, 599))]).rewind is not none
+  expect after(start + [sample(9000, 1000, 600)]).rewind is none
 }
 
 test "a stream that's made anew gives no speed, and leaves nothing to reread" {

@@ -64,6 +64,33 @@ pub fn Position.record(edit self, sample: Sample, window: Duration) {
     @rewind is none or @rewind == old @rewind
   }
 
+  // **Its label stays for a window, and after that while the reader is rereading,** but no longer.
+  spec was_rereading =
+    old @rewind is some(label) and sample.last_read < label.furthest <= sample.newest
+  claim if not is_rewind and old @rewind is some(label) {
+    (@rewind is not none) == (sample.time - window < label.time or was_rereading)
+  }
+
+  claim if is_rewind and @rewind is some(label) {
+    label.furthest
+      == if was_rereading and old @rewind is some(earlier) {
+        max(earlier.furthest, label.from)
+      } else {
+        label.from
+      }
+  }
+
+  // A skip is labeled, for a window, and nothing else is.
+  claim if skipped_between(previous, sample) > 0 {
+    @skip is some(label)
+      and label.time == sample.time
+      and label.messages == skipped_between(previous, sample)
+  } else if old @skip is some(label) and sample.time - window < label.time {
+    @skip == label
+  } else {
+    @skip is none
+  }
+
   // **A rewind is left out of the speed,** and so is a stream's being cut short. The steps that
   // count are those that would have anyway.
   spec is_left_out = is_rewind or sample.newest < previous.newest

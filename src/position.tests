@@ -107,3 +107,13 @@ test "a run of reports that fills the window gives the speed from the one before
   reports = [sample(60, 910, 905), sample(90, 920, 906)]
   expect speed_over_window(start, reports, window) == speed(60, 20, 6)
 }
+
+test "a reader that keeps rewinding on its way back is still labeled" {
+  reports = [
+    sample(10, 1000, 100),
+    sample(900, 1000, 300),
+    sample(910, 1010, 5),
+    sample(9000, 1020, 599),
+  ]
+  expect label_while_rereading(after([sample(0, 1000, 600)]), reports, window)?.from == 300
+}

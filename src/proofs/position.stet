@@ -16,6 +16,42 @@ fn speed_after(take position: Position, sample: Sample, window: Duration) -> Spe
   position.speed(window)
 }
 
+// **A reader that's going over old ground is labeled,** however long that takes, and however often
+// it rewinds meanwhile. The first of `reports` is a rewind, and the stream isn't cut short.
+pub fn label_while_rereading(
+  take position: Position,
+  reports: [Sample],
+  window: Duration,
+) -> Rewind? {
+  require not reports.is_empty() and window > 0s
+  proved require stay_behind(reports, position.latest)
+
+  claim result is not none
+
+  spec first = position.latest
+  for at, sample in reports {
+    invariant position.latest == report_before(at, reports, first)
+    invariant if at > 0 {
+      position.rewind is some(label)
+        and position.latest.last_read < first.last_read <= label.furthest <= position.latest.newest
+    }
+
+    position.record(sample, window)
+  }
+
+  position.rewind
+}
+
+spec fn stay_behind(reports: [Sample], first: Sample) -> Bool {
+  first.last_read <= first.newest and every at, sample in reports {
+    sample.last_read < first.last_read and sample.newest >= report_before(at, reports, first).newest
+  }
+}
+
+spec fn report_before(at: Int, reports: [Sample], first: Sample) -> Sample {
+  reports.get(at - 1) else first
+}
+
 // **A reader whose backlog hasn't shrunk over the window is never measured as gaining,** unless it
 // rewound or its stream was cut short in that time.
 pub fn speed_over_window(take position: Position, reports: [Sample], window: Duration) -> Speed? {
@@ -37,7 +73,7 @@ pub fn speed_over_window(take position: Position, reports: [Sample], window: Dur
 
   spec cutoff = last.time - window
   for at, sample in reports {
-    invariant position.latest == if at == 0 { first } else { reports[at - 1] }
+    invariant position.latest == report_before(at, reports, first)
     invariant add_up(ending_after(position.steps, cutoff), first, position.latest)
 
     spec earlier = position.steps
@@ -63,7 +99,7 @@ spec fn fill_window(reports: [Sample], start: Position, window: Duration) -> Boo
 // There's no rewind among them, and the stream isn't cut short.
 spec fn move_on(reports: [Sample], first: Sample) -> Bool {
   every at, to in reports {
-    from = if at == 0 { first } else { reports[at - 1] }
+    from = report_before(at, reports, first)
     from.time <= to.time and from.newest <= to.newest and from.last_read <= to.last_read
   }
 }

@@ -37,9 +37,26 @@ pub fn of_stream(backlog: Count, is_fresh: Bool, speed: Speed?) -> Outlook {
   claim (result is :catching_up(_))
     == (backlog > 0 and not is_fresh and speed is some(s) and s.consumed > max(s.written, 0))
 
+  // Otherwise it gives the true reason why there's no such time.
+  claim result is not :unreported
+  claim if backlog > 0 and not is_fresh {
+    if speed is some(s) {
+      (result is :stalled) == (s.consumed <= 0)
+        and (result is :losing_ground) == (0 < s.consumed < s.written)
+        and (result is :not_gaining) == (0 < s.consumed == s.written)
+    } else {
+      result is :measuring
+    }
+  }
+
   // At these speeds the backlog is gone by then, unless that's beyond what a Duration holds.
   claim if result is :catching_up(time) and speed is some(s) {
     time.micros() * (s.consumed - s.written) >= backlog * s.micros or time.micros() == 1 << 60
+  }
+
+  // And it isn't gone a microsecond sooner.
+  claim if result is :catching_up(time) and speed is some(s) {
+    (time.micros() - 1) * (s.consumed - s.written) < backlog * s.micros
   }
 
   if backlog == 0 { return :caught_up }
@@ -69,8 +86,16 @@ pub fn of_reader(streams: [Outlook], gain: i128) -> Outlook {
     }
   }
 
+  // It's said to be losing ground only if a stream is, or its whole backlog is growing.
+  claim streams.has(result)
+    or streams.is_empty()
+    or (gain < 0 and result is :losing_ground)
+    or (gain == 0 and result is :not_gaining)
+
   var worst = Outlook.caught_up
-  for stream in streams {
+  for at, stream in streams {
+    invariant if at == 0 { worst is :caught_up } else { streams.has(worst) }
+
     if is_worse(stream, worst) { worst = stream }
   }
 

@@ -12,7 +12,7 @@ pub data Speed { micros: i128, written: i128, consumed: i128 } where micros > 0
 
 // How fast the backlog shrinks. It's rounded down, so a sum of these never flatters a reader.
 pub fn Speed.gain(self) -> Rate {
-  claim result * @micros <= (@consumed - @written) * 1_000_000_000_000
+  claim result * @micros <= (@consumed - @written) * 1_000_000_000_000 < (result + 1) * @micros
 
   rate(@consumed - @written, @micros)
 }

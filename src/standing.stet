@@ -46,11 +46,20 @@ pub fn StreamStanding.new(
   tuning: Tuning,
 ) -> StreamStanding {
   claim result.rewind == position.rewind and result.sample.last_read == position.latest.last_read
-  claim result.speed is none or result.speed == position.speed(tuning.window)
-  claim result.outlook is :unreported
-    or (result.sample == position.latest
+  claim result.id == id and result.skip == position.skip
+
+  // It goes by the reader's own line and speed for two windows, and then by the stream's last line.
+  claim if now - position.latest.time <= tuning.window * 2 {
+    result.sample == position.latest
+      and result.speed == position.speed(tuning.window)
       and result.outlook
-        == outlook.of_stream(position.latest.backlog(), result.is_fresh, result.speed))
+        == outlook.of_stream(position.latest.backlog(), result.is_fresh, result.speed)
+  } else {
+    result.outlook is :unreported
+      and result.speed is none
+      and (result.sample.time, result.sample.newest, result.sample.oldest)
+        == (now, history.latest.newest, history.latest.oldest)
+  }
 
   // Only a message with a real date can be fresh, and that date is the next message's.
   claim result.is_fresh
@@ -125,6 +134,12 @@ fn StreamStanding.backs_up(self, lag: Duration) -> Bool {
 }
 
 pub fn StreamStanding.gain(self) -> Rate {
+  claim if @speed is some(speed) {
+    result == ((speed.consumed - speed.written) * 1_000_000_000_000).floor_div(speed.micros)
+  } else {
+    result == 0
+  }
+
   if @speed is some(speed) { speed.gain() } else { 0 }
 }
 
@@ -148,6 +163,20 @@ pub type ReaderStanding {
   // **A reader that's losing ground has no catch-up time,** whether in one stream or in total.
   claim if @outlook is :catching_up(_) {
     @streams.sum(stream => stream.gain()) > 0 and every stream in @streams { is_doing_well(stream) }
+  }
+
+  // One that's gaining does have one, unless a stream holds it back.
+  claim if @streams.sum(stream => stream.gain()) > 0
+      and @streams.any(stream => stream.outlook is :catching_up(_)) {
+        @outlook is :catching_up(_)
+          or @streams.any(
+            stream => stream.outlook is not :caught_up | :keeping_up | :catching_up(_)
+          )
+      }
+
+  // It's never shown as better off than one of its streams.
+  claim every stream in @streams {
+    outlook.severity(stream.outlook) <= outlook.severity(@outlook)
   }
 
   // Its catch-up time is that of its slowest stream.

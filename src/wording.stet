@@ -56,6 +56,16 @@ pub fn lag(reader: ReaderStanding) -> Text {
 
 // Says how many streams are in trouble, if only some are.
 pub fn catch_up(reader: ReaderStanding) -> Text {
+  // **Only a reader that's catching up is shown a time,** and it's that reader's, rounded up.
+  claim result.starts_with("in ") == (reader.outlook is :catching_up(_))
+  claim if reader.outlook is :catching_up(span) { result == "in {duration(span.round_up(1s))}" }
+
+  // Any other reader's cell has only its reason, and perhaps how many streams that applies to.
+  spec sharing = reader.streams.count(stream => stream.outlook == reader.outlook)
+  claim if reason_for(reader.outlook) is some(reason) {
+    result == reason or result == "{reason} {sharing}/{reader.streams.size}"
+  }
+
   words = outlook_words(reader.outlook)
   if reader.outlook is :caught_up | :keeping_up | :catching_up(_) { return words }
 
@@ -64,6 +74,19 @@ pub fn catch_up(reader: ReaderStanding) -> Text {
     "{words} {affected}/{reader.streams.size}"
   } else {
     words
+  }
+}
+
+spec fn reason_for(prospect: Outlook) -> Str? {
+  match prospect {
+    :catching_up(_) => none
+    :caught_up => "caught up"
+    :keeping_up => "keeping up"
+    :measuring => "measuring"
+    :not_gaining => "not gaining"
+    :unreported => "no reports"
+    :losing_ground => "losing ground"
+    :stalled => "stalled"
   }
 }
 

@@ -14,6 +14,24 @@ pub data Pace { rate: Rate, overdue: i128 }
 // such marks, so that it doesn't swing between a flood and nothing as each batch passes. It's none
 // if the stream hasn't been seen to discard, or has stopped.
 pub fn pace(oldest: Timeline, now: Moment, window: Duration) -> Pace? {
+  // **A stream that has been seen to discard has a pace,** until it has stopped for two windows, or
+  // for twice as long as that was measured over.
+  spec to = oldest.marks[oldest.marks.size - 1]
+  spec from = oldest.marks.filter(mark => mark.time <= to.time - window).last() else oldest.marks[0]
+  spec measured = to.time - from.time
+  spec waited = max(now - to.time, 0s)
+  claim (result is not none)
+    == (from.number < to.number and (waited <= window * 2 or waited <= measured * 2))
+
+  // The rate is rounded up. What's overdue is the share of a batch that the wait has made due.
+  claim if result is some(found) {
+    (found.rate - 1) * measured.micros()
+        < (to.number - from.number) * 1_000_000_000_000
+        <= found.rate * measured.micros()
+      and found.overdue
+        == (to.number - from.number) * min(waited, measured).micros() / measured.micros()
+  }
+
   marks = oldest.marks
   last = oldest.latest()
   first = marks.last_where(mark => mark.time <= last.time - window) else marks[0]

@@ -22,6 +22,7 @@ pub type Rate = i128
 
 pub fn rate(messages: i128, micros: i128) -> Rate {
   require micros > 0
+  claim result * micros <= messages * 1_000_000_000_000 < (result + 1) * micros
 
   (messages * 1_000_000_000_000).floor_div(micros)
 }

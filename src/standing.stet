@@ -1,4 +1,6 @@
 // How a reader stands in each of its streams, and overall. This is all that the screen is told.
+part proofs/standing
+
 import ./discards { Pace }
 import ./outlook { Outlook }
 import ./position { Position, Rate, Rewind, Skip, Speed }
@@ -69,6 +71,10 @@ pub fn StreamStanding.new(
     result.next_written == history.newest.written(position.latest.last_read + 1)
   }
 
+  // **A stream that's discarding gets its forecast,** unless one of the exceptions applies.
+  claim result.loss_in
+    == forecast_for(result, discards.pace(history.oldest, result.sample.time, tuning.window))
+
   // A reader is judged by its own last line, since it has probably moved by the time of another
   // reader's. But once its lines stop, the safe guess is that it has stopped too.
   is_reported = now - position.latest.time <= tuning.window * 2
@@ -100,6 +106,24 @@ pub fn StreamStanding.new(
     rewind: position.rewind,
     skip: position.skip,
   }
+}
+
+// The exceptions are a reader with nothing to lose, one that has already lost something, one that's
+// keeping up and is less than halfway back to the oldest message, and one that catches up first.
+spec fn forecast_for(stream: StreamStanding, pace: Pace?) -> Duration? {
+  unread = stream.sample.newest - stream.sample.last_read
+  read_and_kept = stream.sample.last_read - stream.sample.oldest + 1
+  if unread <= 0 or read_and_kept < 0 { return none }
+  if stream.outlook is :keeping_up and unread < read_and_kept { return none }
+
+  reading = if stream.speed is some(speed) {
+    position.rate(speed.consumed, speed.micros)
+  } else {
+    0
+  }
+
+  time = try discards.time_to_loss(read_and_kept, try pace, reading)
+  if stream.outlook is :catching_up(finish) and finish < time { none } else { time }
 }
 
 fn date_next_message(sample: Sample, newest: Timeline) -> Written? {
@@ -192,6 +216,10 @@ pub type ReaderStanding {
       and if stream.loss_in is some(its) { @loss_in is some(soonest) and soonest <= its }
   }
 
+  // Nor is one made up. Its count of lost messages is exactly the sum of its streams'.
+  claim @loss_in is none or @streams.any(stream => stream.loss_in == @loss_in)
+  claim @lost == @streams.sum(stream => max(stream.sample.oldest - stream.sample.last_read - 1, 0))
+
 pub fn ReaderStanding.new(name: Str, take streams: List<StreamStanding>) -> ReaderStanding {
   claim result.streams == old streams
 
@@ -223,4 +251,10 @@ pub fn ReaderStanding.is_lag_a_guess(self) -> Bool {
   not @streams.is_empty() and not @streams.any(stream => stream.backs_up(@lag))
 }
 
-pub fn ReaderStanding.has_warning(self) -> Bool { @lost > 0 or @loss_in is not none }
+pub fn ReaderStanding.has_warning(self) -> Bool {
+  claim result == @streams.any(
+    stream => stream.sample.last_read + 1 < stream.sample.oldest or stream.loss_in is not none
+  )
+
+  @lost > 0 or @loss_in is not none
+}

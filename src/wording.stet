@@ -104,6 +104,14 @@ fn outlook_words(prospect: Outlook) -> Text {
 }
 
 pub fn data_loss(reader: ReaderStanding) -> Text {
+  // **A reader with a warning shows it,** and any other's cell is blank.
+  claim (result == "") == (reader.lost <= 0 and reader.loss_in is none)
+  claim if reader.lost > 0 {
+    result == "{count(reader.lost)} lost"
+  } else if reader.loss_in is some(span) {
+    result == if span < 1s { "any moment" } else { "in {duration(span)}" }
+  }
+
   if reader.lost > 0 { return "{count(reader.lost)} lost" }
 
   span = reader.loss_in else return ""

@@ -1,0 +1,48 @@
+// What must never happen to a reader, stated without the rules that are meant to prevent it.
+part of standing
+
+// **A loss that's on its way is warned of.** Let the reader and the discarding run on at their
+// measured speeds for any time under a week. If the oldest message has then passed the reader's
+// next one, and the reader hasn't caught up first, it has been told of a loss by then. Only a
+// reader that's keeping up is let off.
+pub proof fn no_loss_is_a_surprise(
+  place: Position,
+  history: History,
+  now: Moment,
+  tuning: Tuning,
+  id: StreamId,
+  wait: Duration,
+) {
+  require 0s <= wait < 24h * 7
+
+  spec stream = StreamStanding.new(id, place, history, now, tuning)
+  spec sample = stream.sample
+  spec read_rate = if stream.speed is some(s) { position.rate(s.consumed, s.micros) } else { 0 }
+  claim if discards.pace(history.oldest, sample.time, tuning.window) is some(pace)
+      and sample.last_read < sample.newest
+      and after(wait, sample.last_read + 1, read_rate)
+        < after(wait, sample.oldest + pace.overdue, pace.rate)
+      and stream.outlook is not :keeping_up
+      and not (stream.outlook is :catching_up(finish) and finish < wait) {
+    sample.lost() > 0 or (stream.loss_in is some(warning) and warning <= wait)
+  }
+
+  if discards.pace(history.oldest, sample.time, tuning.window) is some(pace) {
+    overtaking_is_forecast(sample, pace, read_rate, wait)
+  }
+}
+
+proof fn overtaking_is_forecast(sample: Sample, pace: Pace, read_rate: Rate, wait: Duration) {
+  require 0s <= wait < 24h * 7
+
+  claim if after(wait, sample.last_read + 1, read_rate)
+      < after(wait, sample.oldest + pace.overdue, pace.rate) {
+    discards.time_to_loss(sample.last_read - sample.oldest + 1, pace, read_rate) is some(time)
+      and time <= wait
+  }
+}
+
+// Where a number has got to after `wait`, in millionths of a millionth of a message.
+spec fn after(wait: Duration, number: Int, rate: Int) -> Int {
+  number * 1_000_000_000_000 + rate * wait.micros()
+}

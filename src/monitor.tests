@@ -68,3 +68,16 @@ test "a late line isn't taken for a rewind, and a wrong date doesn't block later
   stream = monitor.standings()[0].streams[0]
   expect stream.rewind is none and stream.sample.backlog() == 40 and monitor.now == at(20)
 }
+
+test "a stream that's reported again is counted once, and so are its lost messages" {
+  readers = monitor_of("""
+    0 q 0 100 11 r 0
+    0 q 1 100 21 r 0
+    0 other 0 100 41 r 0
+    0 q 0 100 11 s 5
+    10 q 0 110 12 r 0
+    """)
+    .standings()
+  expect readers.map(reader => "{reader.name} {reader.streams.size} {reader.lost}")
+    == ["r 3 71", "s 1 5"]
+}

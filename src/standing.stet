@@ -189,15 +189,6 @@ pub type ReaderStanding {
     @streams.sum(stream => stream.gain()) > 0 and every stream in @streams { is_doing_well(stream) }
   }
 
-  // One that's gaining does have one, unless a stream holds it back.
-  claim if @streams.sum(stream => stream.gain()) > 0
-      and @streams.any(stream => stream.outlook is :catching_up(_)) {
-        @outlook is :catching_up(_)
-          or @streams.any(
-            stream => stream.outlook is not :caught_up | :keeping_up | :catching_up(_)
-          )
-      }
-
   // It's never shown as better off than one of its streams.
   claim every stream in @streams {
     outlook.severity(stream.outlook) <= outlook.severity(@outlook)
@@ -221,7 +212,13 @@ pub type ReaderStanding {
   claim @lost == @streams.sum(stream => max(stream.sample.oldest - stream.sample.last_read - 1, 0))
 
 pub fn ReaderStanding.new(name: Str, take streams: List<StreamStanding>) -> ReaderStanding {
-  claim result.streams == old streams
+  claim result.name == name and result.streams == old streams
+
+  // A reader that's gaining does have a catch-up time, unless a stream holds it back.
+  claim (result.outlook is :catching_up(_))
+    == ((old streams).sum(stream => stream.gain()) > 0
+      and (old streams).any(stream => stream.outlook is :catching_up(_))
+      and (old streams).all(stream => stream.outlook is :caught_up | :keeping_up | :catching_up(_)))
 
   backlog = streams.sum(stream => i128(stream.sample.backlog()))
   gain = streams.sum(stream => stream.gain())

@@ -16,6 +16,13 @@ fn speed_after(take position: Position, sample: Sample, window: Duration) -> Spe
   position.speed(window)
 }
 
+// What a position is once `sample` is recorded, for claims that can't call `record` themselves.
+pub fn updated(take known: Position?, sample: Sample, window: Duration) -> Position {
+  var position = known else return Position.new(sample)
+  position.record(sample, window)
+  position
+}
+
 // **A reader that's going over old ground is labeled,** however long that takes, and however often
 // it rewinds meanwhile. The first of `reports` is a rewind, and the stream isn't cut short.
 pub fn label_while_rereading(

@@ -32,6 +32,8 @@ None.
   to. A skip stays labeled for a window.
 - A newest number that falls means that the stream was cut short or made anew. That step gives no
   speed, and the dates of higher numbers are forgotten.
+- A line that's older than another reader's for the same stream still dates that stream's messages,
+  unless its newest number is at odds with the reports before and after it.
 - A line is ignored if it's older than the last for its reader and stream, more than 5 minutes ahead
   of this machine's clock, or longer than 1 MiB. Message numbers run from -1 to 2^63 - 2.
 - A loss is forecast only once the stream has been seen to discard, and only up to a week ahead. The

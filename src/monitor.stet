@@ -87,10 +87,11 @@ fn Monitor.record_history(edit self, stream: StreamId, sample: Sample) {
     return
   }
 
+  // A line that comes after another reader's later one still tells when messages were written.
+  history.newest.record(newest)
   if sample.time < history.latest.time { return }
 
   history.latest = sample
-  history.newest.record(newest)
   if oldest.number != history.oldest.latest().number { history.oldest.record(oldest) }
 }
 

@@ -81,3 +81,46 @@ test "a stream that's reported again is counted once, and so are its lost messag
   expect readers.map(reader => "{reader.name} {reader.streams.size} {reader.lost}")
     == ["r 3 71", "s 1 5"]
 }
+
+test "a reader's own lines date its messages, though they come after another's later ones" {
+  readers = monitor_of("""
+    0 q 0 0 1 prompt 0
+    60 q 0 100 1 prompt 100
+    10 q 0 100 1 tardy 94
+    59 q 0 100 1 tardy 94
+    """)
+    .standings()
+  expect readers[1].outlook == :stalled and readers[1].lag == 49_500ms
+}
+
+type Second = Int where 0 <= it < 24
+type Burst = Int where 0 <= it <= 9
+
+// Each line has a reader of its own, so that none is out of order.
+test "a message is dated between the reports on either side, in whatever order they come" (
+  bursts: [Burst; 24],
+  lines: List<(Second, Burst)>,
+) {
+  reports = lines.first_items(30).map(((second, unread)) => {
+    newest = 10 + bursts[..=second].sum()
+    Sample { time: at(second), newest, oldest: 0, last_read: newest - unread - 1 }
+  })
+
+  var monitor = Monitor.new(Tuning {})
+  for reader, sample in reports {
+    monitor.add_line(
+      stamped("{sample.time.seconds()} q 0 {sample.newest} 0 r{reader} {sample.last_read}"),
+      at(99),
+    )
+  }
+
+  for index, reader in monitor.standings() {
+    next = reports[index].last_read + 1
+    last_without = reports.filter(other => other.newest < next).map(other => other.time).max()
+    first_with = reports.filter(other => other.newest >= next).map(other => other.time).min()
+    written = reader.streams[0].next_written else panic("it has a backlog")
+    expect (written is :measured(_)) == (last_without is not none)
+    expect first_with is some(latest) and written.time() <= latest
+    if last_without is some(earliest) { expect earliest <= written.time() }
+  }
+}

@@ -39,22 +39,55 @@ pub fn Timeline.new(first: Mark) -> Timeline { Timeline { marks: [first] } }
 
 pub fn Timeline.latest(self) -> Mark { @marks[@marks.size - 1] }
 
-// Several readers report the same stream, so marks can repeat or come late, and those add nothing.
+// Several readers report the same stream, so marks can repeat, which adds nothing, or come late.
+pub fn Timeline.record(edit self, mark: Mark) {
+  is_added = if mark.time < @latest().time {
+    insert_late(edit @marks, mark)
+  } else {
+    append(edit @marks, mark)
+  }
+
+  if not is_added { return }
+
+  @added += 1
+  if @added >= marks_between_thinnings {
+    self = Timeline { marks: thinned(@marks, @latest().time) }
+  }
+}
+
 // A number that falls means that the stream was cut short or made anew. The numbers above it will
 // be used again, so their old times are forgotten.
-pub fn Timeline.record(edit self, mark: Mark) {
-  latest = @latest()
-  if mark.time < latest.time or (mark.time == latest.time and mark.number <= latest.number) {
-    return
+fn append(edit marks: List<Mark>, mark: Mark) -> Bool {
+  proved require marks.size > 0 and is_rising(marks) and marks[marks.size - 1].time <= mark.time
+  claim marks.size > 0 and is_rising(marks)
+
+  latest = marks[marks.size - 1]
+  if mark.time == latest.time and mark.number <= latest.number { return false }
+
+  while marks.last() is some(last) and (last.time >= mark.time or last.number > mark.number) {
+    marks.pop()
   }
 
-  while @marks.last() is some(last) and (last.time >= mark.time or last.number > mark.number) {
-    @marks.pop()
+  marks.push(mark)
+  true
+}
+
+// A late mark goes in its place, unless its number is at odds with the marks on either side.
+fn insert_late(edit marks: List<Mark>, mark: Mark) -> Bool {
+  proved require marks.size > 0 and is_rising(marks) and mark.time < marks[marks.size - 1].time
+  claim marks.size > 0 and is_rising(marks)
+
+  at = marks.partition_point(other => other.time <= mark.time)
+  if marks[at].number < mark.number { return false }
+  if at > 0 and marks[at - 1].number > mark.number { return false }
+
+  if at > 0 and marks[at - 1].time == mark.time {
+    marks[at - 1] = mark
+    return false
   }
 
-  @marks.push(mark)
-  @added += 1
-  if @added >= marks_between_thinnings { self = Timeline { marks: thinned(@marks, mark.time) } }
+  marks.insert(at, mark)
+  true
 }
 
 fn thinned(marks: [Mark], now: Moment) -> List<Mark> {

@@ -33,9 +33,22 @@ test "a guess that's too old for a date is still in the past" {
   expect timeline.written(0) is some(:guessed(time)) and time < at(-100_000_000_000)
 }
 
-test "late and repeated marks add nothing, and the highest at one time counts" {
-  expect timeline_of([(0, 0), (10, 90), (10, 100), (10, 95), (5, 70)]).marks
+test "repeated marks add nothing, and the highest at one time counts" {
+  expect timeline_of([(0, 0), (10, 90), (10, 100), (10, 95)]).marks
     == timeline_of([(0, 0), (10, 100)]).marks
+}
+
+test "a late mark goes in its place, unless it's at odds with its neighbors" {
+  expect timeline_of([(2, 20), (10, 100), (5, 60), (5, 70), (5, 65), (0, 0)]).marks
+    == timeline_of([(0, 0), (2, 20), (5, 70), (10, 100)]).marks
+  expect timeline_of([(0, 20), (10, 100), (5, each(19, 101))]).marks
+    == timeline_of([(0, 20), (10, 100)]).marks
+}
+
+test "a history stays small if it's all late" {
+  var timeline = Timeline.new(Mark { time: at(20_000), number: 20_000 })
+  for second in 0..20_000 { timeline.record(Mark { time: at(second), number: second }) }
+  expect timeline.marks.size < 1200
 }
 
 test "numbers that are used again get new dates" {

@@ -1,5 +1,7 @@
 // The history of a number that rises, such as a stream's newest message. It tells when each message
 // was written.
+part proofs/timeline
+
 import ./report { Number }
 
 // An old mark is dropped if that leaves a gap of at most 1/64 of its age. A history then grows only
@@ -35,12 +37,55 @@ pub fn Written.time(self) -> Moment {
   }
 }
 
-pub fn Timeline.new(first: Mark) -> Timeline { Timeline { marks: [first] } }
+// The marks on either side of `time` are within 1/64 of their age of each other, or one is at it.
+spec fn is_precise_at(marks: [Mark], time: Moment) -> Bool {
+  marks.size > 0
+    and marks[0].time <= time <= marks[marks.size - 1].time
+    and every i in 1..marks.size {
+      if marks[i - 1].time < time < marks[i].time {
+        is_small_gap(marks[i - 1], marks[i], marks[marks.size - 1].time)
+      }
+    }
+}
 
-pub fn Timeline.latest(self) -> Mark { @marks[@marks.size - 1] }
+spec fn is_small_gap(from: Mark, to: Mark, now: Moment) -> Bool {
+  (to.time - from.time) * 64 <= now - to.time
+}
+
+// Both could be true of a stream that's never cut short.
+spec fn agree(one: Mark, other: Mark) -> Bool {
+  (one.time > other.time or one.number <= other.number)
+    and (one.time < other.time or one.number >= other.number)
+}
+
+// `marks` is precise at `time`, and wherever `earlier` was.
+spec fn adds_precision(marks: [Mark], earlier: [Mark], time: Moment) -> Bool {
+  is_precise_at(marks, time) and every other: Moment {
+    if is_precise_at(earlier, other) { is_precise_at(marks, other) }
+  }
+}
+
+pub fn Timeline.new(first: Mark) -> Timeline {
+  claim result.marks == [first]
+
+  Timeline { marks: [first] }
+}
+
+pub fn Timeline.latest(self) -> Mark {
+  claim @marks.has(result) and every mark in @marks { mark.time <= result.time }
+
+  @marks[@marks.size - 1]
+}
 
 // Several readers report the same stream, so marks can repeat, which adds nothing, or come late.
 pub fn Timeline.record(edit self, mark: Mark) {
+  // No mark is made up, and unless the numbers fall, none is forgotten by more than 1/64 of its
+  // age.
+  claim every kept in @marks { kept == mark or (old @marks).has(kept) }
+  claim if every other in old @marks { agree(mark, other) } {
+    adds_precision(@marks, old @marks, mark.time)
+  }
+
   is_added = if mark.time < @latest().time {
     insert_late(edit @marks, mark)
   } else {
@@ -60,6 +105,10 @@ pub fn Timeline.record(edit self, mark: Mark) {
 fn append(edit marks: List<Mark>, mark: Mark) -> Bool {
   proved require marks.size > 0 and is_rising(marks) and marks[marks.size - 1].time <= mark.time
   claim marks.size > 0 and is_rising(marks)
+  claim every kept in marks { kept == mark or (old marks).has(kept) }
+  claim if every other in old marks { agree(mark, other) } {
+    marks == if (old marks).last() == mark { old marks } else { old marks + [mark] }
+  }
 
   latest = marks[marks.size - 1]
   if mark.time == latest.time and mark.number <= latest.number { return false }
@@ -76,6 +125,10 @@ fn append(edit marks: List<Mark>, mark: Mark) -> Bool {
 fn insert_late(edit marks: List<Mark>, mark: Mark) -> Bool {
   proved require marks.size > 0 and is_rising(marks) and mark.time < marks[marks.size - 1].time
   claim marks.size > 0 and is_rising(marks)
+  claim every kept in marks { kept == mark or (old marks).has(kept) }
+  claim if every other in old marks { agree(mark, other) } {
+    adds_precision(marks, old marks, mark.time)
+  }
 
   at = marks.partition_point(other => other.time <= mark.time)
   if marks[at].number < mark.number { return false }
@@ -93,9 +146,26 @@ fn insert_late(edit marks: List<Mark>, mark: Mark) -> Bool {
 fn thinned(marks: [Mark], now: Moment) -> List<Mark> {
   proved require marks.size > 0 and is_rising(marks)
   claim result.size > 0 and is_rising(result)
+  claim every mark in result { marks.has(mark) }
+  claim result[0] == marks[0] and result[result.size - 1] == marks[marks.size - 1]
+
+  // Any gap that it widens is still small.
+  claim every i in 1..result.size {
+    is_small_gap(result[i - 1], result[i], now) or are_neighbors(result[i - 1], result[i], marks)
+  }
 
   var kept = List<Mark>()
   for at, mark in marks {
+    invariant if at > 0 { kept.size > 0 and kept[0] == marks[0] } else { kept.is_empty() }
+    invariant if at == marks.size { kept.last() == marks.last() }
+    invariant if 0 < at < marks.size {
+      kept[kept.size - 1] == marks[at - 1] or is_small_gap(kept[kept.size - 1], marks[at], now)
+    }
+
+    invariant every i in 1..kept.size {
+      is_small_gap(kept[i - 1], kept[i], now) or are_neighbors(kept[i - 1], kept[i], marks)
+    }
+
     is_spare = kept.last() is some(before)
       and marks.get(at + 1) is some(after)
       and (after.time - before.time) * precision <= now - after.time
@@ -103,6 +173,10 @@ fn thinned(marks: [Mark], now: Moment) -> List<Mark> {
   }
 
   kept
+}
+
+spec fn are_neighbors(one: Mark, other: Mark, marks: [Mark]) -> Bool {
+  any i in 1..marks.size { marks[i - 1] == one and marks[i] == other }
 }
 
 // Returns none for a message that the stream hasn't reached.

@@ -71,3 +71,8 @@ test "a long, uneven history stays small, and its ages are within 1/64 of the tr
       and (time - at(second)).abs() * 64 <= at(end) - at(second)
   }
 }
+
+test "reports in any order make the same timeline" {
+  marks = timeline_of([(0, 0), (5, 70), (10, 100)]).marks
+  expect timeline_after(marks.reversed()).marks == marks
+}

@@ -1,0 +1,60 @@
+// A rule about a timeline that takes more than one call to state. The program runs none of this.
+part of timeline
+
+// **A message is dated between the reports without it and those with it, give or take 1/64 of their
+// age.** That's for any number of reports in any order, of a stream that's never cut short.
+pub fn timeline_after(reports: [Mark]) -> Timeline {
+  require not reports.is_empty()
+  proved require every one in reports {
+    every other in reports { agree(one, other) }
+  }
+
+  claim every report in reports {
+    every message: Int {
+      if result.written(message) is some(written) {
+        is_true_to(report, message, written.time(), result.latest().time)
+      }
+    }
+  }
+
+  var timeline = Timeline.new(reports[0])
+  for at, report in reports {
+    invariant every mark in timeline.marks { reports.has(mark) }
+    invariant every i in 0..at { is_precise_at(timeline.marks, reports[i].time) }
+
+    timeline.record(report)
+  }
+
+  prove every report in reports {
+    every message: Int {
+      if timeline.written(message) is some(written) {
+        is_true_to(report, message, written.time(), timeline.latest().time)
+      }
+    }
+  } by {
+    date_is_true(timeline, report, message)
+  }
+
+  timeline
+}
+
+spec fn is_true_to(report: Mark, message: Int, date: Moment, now: Moment) -> Bool {
+  error = if report.number < message { report.time - date } else { date - report.time }
+  error * 64 <= now - report.time
+}
+
+proof fn date_is_true(timeline: Timeline, report: Mark, message: Int) {
+  require is_precise_at(timeline.marks, report.time)
+  require every mark in timeline.marks { agree(report, mark) }
+  require Int.min_value() <= message <= Int.max_value()
+  claim if timeline.written(message) is some(written) {
+    is_true_to(report, message, written.time(), timeline.latest().time)
+  }
+
+  spec at = timeline.marks.find_where(mark => mark.time >= report.time) else 0
+  prove timeline.marks[at].time >= report.time
+  prove timeline.marks[at].time == report.time
+    or (at > 0
+      and timeline.marks[at - 1].time < report.time
+      and is_small_gap(timeline.marks[at - 1], timeline.marks[at], timeline.latest().time))
+}

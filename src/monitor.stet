@@ -51,6 +51,15 @@ pub fn Monitor.add_line(edit self, line: [u8], clock: Moment) {
       and @now == max(old @now else it.sample.time, it.sample.time)
   }
 
+  // It goes to its own stream's history too, and to no other.
+  claim if succeeds and report.parse(line) returns some(it) {
+    @histories.get(it.stream) is some(history)
+      and is_history_after(history, (old @histories).get(it.stream), it.sample)
+      and every id: StreamId {
+        id == it.stream or @histories.get(id) == (old @histories).get(id)
+      }
+  }
+
   claim @tuning == old @tuning
 
   Report { reader, stream, sample } = report.parse(line) else return
@@ -72,6 +81,21 @@ spec fn others_agree(one: Monitor, other: Monitor, reader: Str, stream: StreamId
       (name == reader and id == stream) or one.position_of(name, id) == other.position_of(name, id)
     }
   }
+}
+
+// Every line gives a mark for the newest message. The oldest gets one when it changes.
+spec fn is_history_after(history: History, earlier: History?, sample: Sample) -> Bool {
+  is_late = earlier is some(known) and sample.time < known.latest.time
+  is_same_oldest = earlier is some(known) and known.oldest.latest().number == sample.oldest
+  history.latest == (if is_late { earlier?.latest } else { sample })
+    and history.newest
+      == timeline.updated(earlier?.newest, Mark { time: sample.time, number: sample.newest })
+    and history.oldest
+      == if is_late or is_same_oldest {
+        earlier?.oldest
+      } else {
+        timeline.updated(earlier?.oldest, Mark { time: sample.time, number: sample.oldest })
+      }
 }
 
 fn Monitor.record_history(edit self, stream: StreamId, sample: Sample) {

@@ -31,6 +31,7 @@ pub type StreamStanding {
   pub readonly skip: Skip?,
 }
   claim if @outlook is :caught_up | :keeping_up | :catching_up(_) { is_doing_well(self) }
+  claim if @next_written is some(written) { written.time() <= @sample.time }
 
 // There's nothing old to read, or else it's reading faster than messages are written.
 spec fn is_doing_well(stream: StreamStanding) -> Bool {
@@ -69,6 +70,18 @@ pub fn StreamStanding.new(
       and result.sample.time - time <= tuning.tolerance)
   claim if result.next_written is some(:measured(_) | :guessed(_)) {
     result.next_written == history.newest.written(position.latest.last_read + 1)
+  }
+
+  // Every backlog has a date. It's the history's, of the same kind, unless that has none by the
+  // time of the report. So a guess is never passed on as a lower bound.
+  claim (result.next_written is none) == (result.sample.last_read >= result.sample.newest)
+  claim if result.next_written is some(date) {
+    if history.newest.written(position.latest.last_read + 1) is some(known)
+        and known.time() <= result.sample.time {
+      date == known
+    } else {
+      date == :by_then(result.sample.time)
+    }
   }
 
   // **A stream that's discarding gets its forecast,** unless one of the exceptions applies.
@@ -149,6 +162,12 @@ fn forecast_loss(sample: Sample, prospect: Outlook, speed: Speed?, pace: Pace?) 
 
 // How far behind it is in time, which is the age of its next message.
 pub fn StreamStanding.lag(self) -> Duration {
+  claim result >= 0s
+  claim match @next_written {
+    some(:measured(time) | :guessed(time) | :by_then(time)) => time + result == @sample.time
+    none => result == 0s
+  }
+
   if @next_written is some(written) { @sample.time - written.time() } else { 0s }
 }
 

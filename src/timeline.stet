@@ -184,6 +184,9 @@ pub fn Timeline.written(self, message: Int) -> Written? {
   claim (result is none) == (message > @latest().number)
   claim (result is some(:measured(_))) == (@marks[0].number < message <= @latest().number)
 
+  // For an older message, only the first mark's time isn't called a guess.
+  claim if result is some(:by_then(time)) { time == @marks[0].time }
+
   // It's dated no earlier than a mark that's without it, and no later than a mark that has it.
   claim if result is some(written) {
     every mark in @marks {

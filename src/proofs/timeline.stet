@@ -1,5 +1,12 @@
-// A rule about a timeline that takes more than one call to state. The program runs none of this.
+// Rules about a timeline that take more than one call to state. The program runs none of this.
 part of timeline
+
+// What a timeline is once `mark` is recorded, for claims that can't call `record` themselves.
+pub fn updated(take known: Timeline?, mark: Mark) -> Timeline {
+  var timeline = known else return Timeline.new(mark)
+  timeline.record(mark)
+  timeline
+}
 
 // **A message is dated between the reports without it and those with it, give or take 1/64 of their
 // age.** That's for any number of reports in any order, of a stream that's never cut short.

@@ -24,19 +24,37 @@ pub type Board {
   // The row that the selection follows as rows move. Until the user picks one, it stays at the top.
   chosen: RowId? = none,
 }
+  // **In order of danger, a reader with a warning is above every reader without one.**
+  claim if @order is :danger { has_warnings_first(readers_in(@rows)) }
+  claim @selected < @rows.size or @rows.is_empty()
+
+spec fn readers_in(rows: [Row]) -> [ReaderStanding] {
+  rows.filter(row => row.stream is none).map(row => row.standing)
+}
+
+spec fn has_warnings_first(readers: [ReaderStanding]) -> Bool {
+  every i in 0..readers.size {
+    every j in i + 1..readers.size { is_warned(readers[i]) or not is_warned(readers[j]) }
+  }
+}
+
+spec fn is_warned(reader: ReaderStanding) -> Bool { reader.lost > 0 or reader.loss_in is not none }
 
 pub fn Board.new() -> Board { Board {} }
 
 pub fn Board.update(edit self, take readers: List<ReaderStanding>) {
+  claim is_permutation(readers_in(@rows), old readers)
+
   @readers = readers
-  @arrange()
+  @arrange(@order)
 }
 
 // This goes back to the top, where the new order puts what the user is looking for.
 pub fn Board.sort(edit self, order: Order) {
-  @order = order
+  claim @order == order
+
   @chosen = none
-  @arrange()
+  @arrange(order)
 }
 
 pub fn Board.select(edit self, index: Size) {
@@ -52,7 +70,7 @@ pub fn Board.set_unfolded(edit self, is_unfolded: Bool) {
   @select(@selected)
   chosen = @chosen else return
   if is_unfolded { @unfolded.add(chosen.reader) } else { @unfolded.swap_remove(chosen.reader) }
-  @arrange()
+  @arrange(@order)
 }
 
 pub fn Board.toggle(edit self) {
@@ -61,16 +79,24 @@ pub fn Board.toggle(edit self) {
 
 pub fn Board.toggle_all(edit self) {
   @unfolded = if @unfolded.is_empty() { Set.of(@readers.map(reader => reader.name)) } else { Set() }
-  @arrange()
+  @arrange(@order)
 }
 
-fn Board.arrange(edit self) {
+fn Board.arrange(edit self, order: Order) {
+  claim @order == order
+
+  // Every reader has one row.
+  claim is_permutation(@readers, old @readers) and readers_in(@rows) == @readers
+
+  @order = order
   @readers.sort_by(reader => reader.name[..])
   @readers.sort_by(reader => rank(reader, @order))
   @rows.clear()
-  for reader in @readers {
+  for at, reader in @readers {
+    invariant readers_in(@rows) == @readers[..at]
+
     @rows.push(Row { standing: reader })
-    if @is_unfolded(reader.name) { @rows.append(stream_rows(reader, @order)) }
+    if @unfolded.has(reader.name) { @rows.append(stream_rows(reader, @order)) }
   }
 
   // When a stream's row is folded away, its reader takes the selection.
@@ -81,10 +107,21 @@ fn Board.arrange(edit self) {
 }
 
 fn stream_rows(reader: ReaderStanding, order: Order) -> List<Row> {
-  reader.streams
-    .sorted_by(stream => (stream.id.queue[..], stream.id.number))
-    .map(stream => Row { standing: ReaderStanding.new(reader.name, [stream]), stream: stream.id })
-    .sorted_by(row => rank(row.standing, order))
+  // Each of the reader's streams has one row, with just that stream's figures.
+  claim result.size == reader.streams.size
+  claim every row in result {
+    row.standing.streams is [stream] and row.stream == stream.id and reader.streams.has(stream)
+  }
+
+  claim every stream in reader.streams { result.any(row => row.standing.streams == [stream]) }
+
+  var rows = List<Row>()
+  for stream in reader.streams.sorted_by(stream => (stream.id.queue[..], stream.id.number)) {
+    rows.push(Row { standing: ReaderStanding.new(reader.name, [stream]), stream: stream.id })
+  }
+
+  rows.sort_by(row => rank(row.standing, order))
+  rows
 }
 
 type Rank = (Int, i128, Int, Duration)

@@ -45,6 +45,39 @@ test "danger puts losses first, then the soonest warnings, then the worst outloo
   expect names(board) == "*lost sooner later stalled losing gaining done"
 }
 
+test "every outlook has its place in the order of danger" {
+  board = board_of("""
+    0 q 0 1000 1 f-unreported 900
+    150 q 0 1000 1 a-done 1000
+    150 q 0 1000 1 b-keeping 1000
+    150 q 0 1000 1 c-gaining 100
+    150 q 0 1000 1 e-level 800
+    150 q 0 1000 1 g-losing 900
+    150 q 0 1000 1 h-stalled 950
+    210 q 0 1100 1 a-done 1100
+    210 q 0 1100 1 b-keeping 1099
+    210 q 0 1100 1 c-gaining 400
+    210 q 0 1100 1 d-new 500
+    210 q 0 1100 1 e-level 900
+    210 q 0 1100 1 g-losing 950
+    210 q 0 1100 1 h-stalled 950
+    """)
+  expect names(board) == "*h-stalled g-losing f-unreported e-level d-new c-gaining b-keeping a-done"
+}
+
+test "the most lost comes first, and equal warnings go by outlook" {
+  expect names(board_of("0 q 0 90 50 few 40\n0 q 0 90 50 many 10")) == "*many few"
+
+  // Both may lose a message at any moment.
+  board = board_of("""
+    0 q 0 9000 0 stalled 700
+    60 q 0 9000 600 stalled 700
+    110 q 0 9000 600 stalled 700
+    110 q 0 9000 600 measuring 650
+    """)
+  expect names(board) == "*stalled measuring" and board.readers.all(reader => reader.loss_in == 0s)
+}
+
 test "each order applies to readers and to their streams" {
   var board = board_of(two_readers)
   board.toggle_all()

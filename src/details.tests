@@ -20,6 +20,10 @@ test "several streams, of which one has no speed" {
   ]
 }
 
+test "a slow reader isn't said to read nothing" {
+  expect details_of("0 q 0 9 1 r 1\n600 q 0 9 1 r 2")[2] == "Reading <0.01/s against 0/s written."
+}
+
 test "a guess says that it is one" {
   expect details_of("60 q 0 50 1 r 9\n70 q 0 60 1 r 9")[1].ends_with("00:00:20Z, at a guess.")
   expect details_of("0 q 0 99999999999999 1 r 9\n9 q 0 100000000000000 1 r 9")[1]

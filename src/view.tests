@@ -105,6 +105,63 @@ test "names come back after a resize, or a huge number" {
   expect render(edit session, edit app).text().contains("▸ billing")
 }
 
+test "a rewind and a loss are drawn for the reader and for the stream" {
+  lines = "0 q 0 9000000 1 r 5000000\n0 q 1 7 1 r 7\n10 q 0 9000000 2000001 r 0"
+  expect rows_after("a", lines) == [
+    "▾ r >10s 9,000,000 measuring 1/2 2,000,000 lost rewound",
+    "q/0 >10s 9,000,000 measuring 2,000,000 lost rewound",
+    "q/1 0s 0 caught up",
+  ]
+}
+
+test "a stalled reader counts as falling behind" {
+  expect screen_after("", stopped).contains("1 reader   1 falling behind")
+}
+
+test "the backlog column needs 72 columns" {
+  expect screen_after("", size: (72, 24)).contains("BACKLOG")
+  expect not screen_after("", size: (71, 24)).contains("BACKLOG")
+}
+
+type Few = Int where 0 <= it <= 2
+data Line { wait: u8, reader: Few, stream: Few, newest: u32, kept: u32, last_read: u32 }
+
+// The claims stop at each cell's text. This checks that it's drawn whole, and in its own row.
+test "every row is drawn with its own figures, and its backlog is the file's" (lines: List<Line>) {
+  var seconds = 0, file = "", unread = Map<(Text, Int), Int>()
+  for line in lines.first_items(15) {
+    seconds += line.wait % 9  // They're all within two windows, so every reader is still reported.
+    oldest = max(Int(line.newest) + 1 - line.kept, 0)
+    file.add("{seconds} q {line.stream} {line.newest} {oldest} r{line.reader} {line.last_read}\n")
+    unread[("r{line.reader}", line.stream)] = max(Int(line.newest) - line.last_read, 0)
+  }
+
+  var app = app_of(file), session = ui.Session.new((100, 30))
+  session.send_keys("a")
+  drawn = render(edit session, edit app).text().lines().map(line => line.words().list().join(" "))
+  expect app.board.rows.count(row => row.stream is not none) == unread.size
+  for index, Row { standing, stream } in app.board.rows {
+    backlog = unread
+      .filter_map(
+        (key, count) => if key.0 == standing.name and (stream is none or stream?.number == key.1) {
+          count
+        } else {
+          none
+        }
+      )
+      .sum()
+    cells: List<Text> = [
+      if stream is some(id) { "q/{id.number}" } else { "▾ {standing.name}" },
+      wording.lag(standing),
+      backlog.with_commas(),
+      wording.catch_up(standing),
+      wording.data_loss(standing),
+      wording.note(standing),
+    ]
+    expect drawn[4 + index] == cells.filter(text => text != "").join(" ")
+  }
+}
+
 // The reader has stopped in two streams, and the second is idle.
 const stopped = """
   09:00:00 q 0 3600 0 r 0

@@ -10,6 +10,21 @@ test "durations" {
     == ["0s", "<1s", "59s", "1m 00s", "59m 59s", "1h 05m", "1d 01h", "100d", "10y"]
 }
 
+// Each letter's seconds.
+const units = Map.of_pairs([("s", 1), ("m", 60), ("h", 3600), ("d", 86_400), ("y", 365 * 86_400)])
+
+test "a duration reads back as itself, less under one of its last unit" (number: u32, shift: u8) {
+  seconds = Int(number) >> (shift % 32)
+  var total = 0, last_unit = 0
+  for word in duration(1s * seconds).words() {
+    last_unit = units[word.last_bytes(1)]
+    total += last_unit * (word[..word.size - 1].to_int() else panic("no number in {word}"))
+  }
+
+  expect total <= seconds < total + last_unit
+  if seconds < 1000 * 86_400 { expect (seconds - total) * 24 <= seconds }
+}
+
 test "a count has commas as an Int does" (number: Int) {
   if number >= 0 { expect count(number) == number.with_commas() }
 }

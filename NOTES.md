@@ -35,7 +35,8 @@ None.
 - A line that's older than another reader's for the same stream still dates that stream's messages,
   unless its newest number is at odds with the reports before and after it.
 - A line is ignored if it's older than the last for its reader and stream, more than 5 minutes ahead
-  of this machine's clock, or longer than 1 MiB. Message numbers run from -1 to 2^63 - 2.
+  of this machine's clock, or longer than 1 MiB with its newline. Message numbers run from -1 to
+  2^63 - 2.
 - A loss is forecast only once the stream has been seen to discard, and only up to a week ahead. The
   warning ends if it discards nothing for two windows, or for twice as long as its pace was measured
   over, if that's longer. A reader with no speed is assumed not to be reading.

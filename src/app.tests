@@ -1,7 +1,11 @@
 // These tests go from the lines of a file to the words on the screen.
+import io
+import system { FakeDisk }
 import ./details
-import ./helpers { at, stamped }
+import ./helpers { at, monitor_of, stamped }
 import ./wording
+
+with Fs, Disk, FileInfo, FileControl = FakeDisk.new()
 
 type Small = Int where 0 <= it <= 40
 type Stream = Int where 0 <= it <= 2
@@ -119,4 +123,68 @@ test "no numbers or times make it panic" (lines: List<(When, Stream, Bool, [Extr
       expect details.lines(row.standing, 80).size == 4 and row.standing.lag >= 0s
     }
   }
+}
+
+fn append(bytes: [u8]) { io.open_to_write("log").add(bytes) }
+
+fn following(text: Str) -> (App, Follower) {
+  append(text)
+  (App.new(Tuning {}), Follower.open("log"))
+}
+
+// Each of these would change the reader's figures, or add a reader, if it counted.
+table Damage   | line: Str {
+  cut_short    | "1970-01-01T00:16:00Z q 0 99999 1 r"
+  run_together | "1970-01-01T00:16:00Z q 0 99999 1 r 71970-01-01T00:16:01Z q 0 99999 1 r 8"
+  no_start     | "70-01-01T00:16:00Z q 0 99999 1 r 7"
+  bad_number   | "1970-01-01T00:16:00Z q 0 99999 1 other 7x"
+  bad_oldest   | "1970-01-01T00:16:00Z q 0 5 99999 r 7"
+  too_old      | "1969-12-31T23:59:59Z q 0 99999 1 r 7"
+  too_new      | "1970-01-02T00:00:00Z q 0 99999 1 other 7"
+}
+
+type Entry = report(Turn) | damaged(Damage) | blank | comment
+
+test "the board is as if only the whole, sound lines had been written" (
+  entries: List<(Entry, u8)>,
+) {
+  var sound = "0 q 0 5000 4000 r 4300", truth = Truth {}, damaged = 0
+  var (app, follower) = following("{stamped(sound)}\n")
+  for index, (entry, cut) in entries.first_items(30) {
+    if entry is :report(turn) { truth.advance(turn) }
+    fields = "{index * 10} q 0 {truth.newest} {truth.oldest} r {truth.last_read}"
+    line: Text = match entry {
+      :report(_) => stamped(fields)
+      :damaged(damage) => damage.line
+      :blank => ""
+      :comment => "# {stamped(fields)}"
+    }
+
+    // It's cut from the end, where what's left most often looks like a whole line.
+    split = line.size - cut % (line.size + 1)
+    append(line[..split])
+    app.poll(edit follower, at(1000))
+    expect app.board.readers == monitor_of(sound).standings()
+
+    append("{line[split..]}\n")
+    if entry is :report(_) { sound.add("\n{fields}") }
+    if entry is :damaged(_) { damaged += 1 }
+    app.poll(edit follower, at(1000))
+    expect app.board.readers == monitor_of(sound).standings()
+    expect (app.ignored?.total else 0) == damaged
+  }
+}
+
+test "the last lines of a file that has gone missing are shown" {
+  var (app, follower) = following("{stamped("0 q 0 90 1 r 5")}\n")
+  io.remove("log")
+  app.poll(edit follower, at(0))
+  expect app.trouble is not none and app.board.readers.map(reader => reader.backlog) == [85]
+}
+
+test "readers are shown before all of a long file has been read" {
+  var (app, follower) =
+    following("{stamped("0 q 0 90 1 r 5")}\n" + "#{"x".repeat(99_999)}\n".repeat(200))
+  app.poll(edit follower, at(0))
+  expect app.has_more and app.board.readers.size == 1
 }

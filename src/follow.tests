@@ -46,6 +46,12 @@ test "a line that's refused or too long is numbered, and the rest are read" {
   expect drain(edit follower) == "one,four,2:wrong_fields,3:too_long,5:wrong_fields"
 }
 
+test "a line may be 1 MiB long with its newline, and no longer" {
+  longest = "x".repeat((1 << 20) - 1)
+  var follower = following("{longest}\n{longest}y\n")
+  expect drain(edit follower) == "{longest},2:too_long"
+}
+
 test "a rotated file is finished, and then the new one is read" {
   var follower = following("one\n")
   expect drain(edit follower) == "one"
@@ -64,6 +70,15 @@ test "a file that's emptied is read from its start, even if it has grown back" {
   io.open_to_write("log").resize(0)
   append("{line}\n")
   expect drain(edit follower) == line
+}
+
+test "a file that's rewritten with lines of the same length is read from its start" {
+  var follower = following("09:00 q 0 100 1 billing 50\n")
+  _ = drain(edit follower)
+
+  io.open_to_write("log").resize(0)
+  append("09:01 q 0 100 1 billing 50\nnext\n")
+  expect drain(edit follower) == "09:01 q 0 100 1 billing 50,next"
 }
 
 test "a file that's missing for a while is picked up again" {

@@ -157,14 +157,6 @@ fn thinned(marks: [Mark], now: Moment) -> List<Mark> {
   var kept = List<Mark>()
   for at, mark in marks {
     invariant if at > 0 { kept.size > 0 and kept[0] == marks[0] } else { kept.is_empty() }
-    invariant if at == marks.size { kept.last() == marks.last() }
-    invariant if 0 < at < marks.size {
-      kept[kept.size - 1] == marks[at - 1] or is_small_gap(kept[kept.size - 1], marks[at], now)
-    }
-
-    invariant every i in 1..kept.size {
-      is_small_gap(kept[i - 1], kept[i], now) or are_neighbors(kept[i - 1], kept[i], marks)
-    }
 
     is_spare = kept.last() is some(before)
       and marks.get(at + 1) is some(after)

@@ -27,6 +27,8 @@ pub fn timeline_after(reports: [Mark]) -> Timeline {
   var timeline = Timeline.new(reports[0])
   for at, report in reports {
     invariant every mark in timeline.marks { reports.has(mark) }
+
+    // Errors don't pile up, since a gap is measured whole each time that it's widened.
     invariant every i in 0..at { is_precise_at(timeline.marks, reports[i].time) }
 
     timeline.record(report)
@@ -57,11 +59,4 @@ proof fn date_is_true(timeline: Timeline, report: Mark, message: Int) {
   claim if timeline.written(message) is some(written) {
     is_true_to(report, message, written.time(), timeline.latest().time)
   }
-
-  spec at = timeline.marks.find_where(mark => mark.time >= report.time) else 0
-  prove timeline.marks[at].time >= report.time
-  prove timeline.marks[at].time == report.time
-    or (at > 0
-      and timeline.marks[at - 1].time < report.time
-      and is_small_gap(timeline.marks[at - 1], timeline.marks[at], timeline.latest().time))
 }

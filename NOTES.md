@@ -1,7 +1,10 @@
 # Notes
 
 ## Open questions
-None.
+- Should rule 4 hold for reports that have the same time, but different newest numbers? Today the
+  highest counts, so a message that arrived between two such lines is dated as if it came since the
+  report before them. That can overstate a time behind by up to the gap between reports, and never
+  understates it.
 
 ## Rules that must always hold
 1. A reader's backlog is exactly the sum of its streams' backlogs.

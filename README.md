@@ -68,23 +68,42 @@ then. The heading says so if that's more than two windows ago.
   `ahead` if the last message read is past the newest. Neither kind of jump counts as speed.
 
 ## What's proved
-- A reader's backlog is exactly the sum of its streams' backlogs.
-- A reader has a catch-up time only if its measured speeds shrink its total backlog, and each of its
-  streams is empty, within the tolerance, or being read faster than it's written. The time is that of
-  its slowest stream, and is long enough at that stream's speeds (up to 36,000 years).
-- Recording a rewind labels it and adds nothing to the speed, which comes out the same however far
-  back the reader went.
-- A message is dated no earlier than any kept report that's without it, and no later than any that
-  has it. Only one that's between two kept reports counts as measured.
-- A reader's time behind is the greatest of its streams'. Unless it's shown as `?`, it's marked `~`
-  exactly when only a guess reaches that figure, so one that's marked `>`, or has no mark, is never
-  a guess. Putting a length of time into words is only tested.
-- A reader has a data loss warning if any of its streams does. Given the speeds, a stream's time to
-  loss is never too long. Measuring the discarding, and choosing which streams to forecast, are only
-  tested.
-- A line that's refused leaves all positions and histories as they were.
+The proofs start at a parsed line, and stop at the table's rows and the text of their cells. Turning
+a count or a length of time into words is only tested.
 
-The rest is only tested: parsing and following the file, matching lines to readers and streams,
-thinning old reports, how long labels last, sorting, keys, shortening names and drawing. The forecasts
-are tested against a simulated queue, names on generated screens, and the built program on a million
-lines. Overflow and indexes are checked at run time where they aren't proved.
+- **Lines.** One that's refused changes nothing. One that parses is refused only if it's out of
+  order or in the future. Otherwise it goes to its own reader and stream, and to no other.
+- **Totals.** A reader has each stream that it was reported in exactly once. Its backlog and its
+  count of lost messages are exactly the sums of those streams'.
+- **Speeds.** Each report adds its time, the messages written, and those read less any skipped. A
+  rewind, or a stream's being cut short, adds nothing, however far back it goes. If neither happened
+  in the window, a reader is measured as gaining in a stream only if its backlog there has shrunk.
+- **Catching up.** CATCH-UP shows a time only if the reader's measured speeds shrink its total
+  backlog, and each of its streams is empty, within the tolerance, or being read faster than it's
+  written. It does show one then, unless all of its streams are caught up or keeping up, or one is
+  no longer reported. The time is that of the slowest stream at its speeds (up to 36,000 years),
+  rounded up to a second.
+- **Labels.** A rewind is shown as `rewound` for a window, and then for as long as the reader is
+  rereading, even if it rewinds again, unless the stream is cut short. A skip is remembered for a
+  window, but showing it as `skipped` is only tested.
+- **Dates.** A message is dated no earlier than any kept report that's without it, and no later than
+  any that has it. Only one that's between two kept reports counts as measured. Old reports are
+  thinned, but the same holds for every report, in any order, give or take 1/64 of its age. That
+  last part is proved if the newest number never falls, and reports with the same time agree on it.
+  How far back a guess goes, and where between two reports a date falls, are only tested.
+- **Time behind.** A reader's is the greatest of its streams'. Unless it's shown as `?`, it's marked
+  `~` exactly when only a guess reaches that figure, so one that's marked `>`, or has no mark, is
+  never a guess.
+- **Data loss.** Every stream that's seen to be discarding gets a forecast, with just the exceptions
+  in NOTES.md. If the measured speeds would lose a message within a week, before the reader catches
+  up, it's warned of a loss by that time, unless it's keeping up. DATA LOSS is blank exactly when
+  none of the reader's streams has a loss or a forecast. Nothing says that those speeds will last.
+- **Rows.** Each update gives each reader one row. In order of danger, one with a warning is above
+  every reader without one.
+
+The rest is only tested: parsing and following the file, passing the latest figures to the table,
+the rest of the sorting, unfolding and keys, shortening names, drawing the cells, and the sentences
+below the table. Forecasts are tested against a simulated queue, damaged and half-written lines on
+generated files, cells and names on generated screens, and the built program on a million lines.
+Overflow and indexes are checked at run time where they aren't proved, as is that every reader's
+stream has a history. The proofs say nothing of a call that fails such a check.

@@ -65,3 +65,9 @@ test "a reader whose lines have stopped is warned, and then counted as having lo
   stream = monitor_of(start + "400 q 0 9000 4000 other 9000").standings()[0].streams[0]
   expect stream.sample.lost() == 1000 and stream.loss_in is none
 }
+
+test "a warning keeps counting down when all of a stream's lines stop" {
+  start = "0 q 0 9000 0 r 2999\n60 q 0 9600 600 r 2999\n"
+  seconds = each(181, 299, 300, 9000)
+  expect loss_in(start + "{seconds} other 0 1 1 s 1") == max(5m - 1s * seconds, 0s)
+}

@@ -46,3 +46,19 @@ proof fn overtaking_is_forecast(sample: Sample, pace: Pace, read_rate: Rate, wai
 spec fn after(wait: Duration, number: Int, rate: Int) -> Int {
   number * 1_000_000_000_000 + rate * wait.micros()
 }
+
+// **Silence is never good news.** If a stream's last line left its reader with a warning, then the
+// reader still has one at any later time, and it gives no longer than it did.
+pub proof fn silence_keeps_a_warning(
+  place: Position,
+  history: History,
+  later: Moment,
+  tuning: Tuning,
+  id: StreamId,
+) {
+  require history.latest == place.latest and place.latest.time <= later
+
+  claim if StreamStanding.new(id, place, history, place.latest.time, tuning).loss_in is some(was) {
+    StreamStanding.new(id, place, history, later, tuning).loss_in is some(left) and left <= was
+  }
+}

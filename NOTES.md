@@ -41,8 +41,10 @@
   of this machine's clock, or longer than 1 MiB with its newline. Message numbers run from -1 to
   2^63 - 2.
 - A loss is forecast only once the stream has been seen to discard, and only up to a week ahead. The
-  warning ends if it discards nothing for two windows, or for twice as long as its pace was measured
-  over, if that's longer. A reader with no speed is assumed not to be reading.
+  warning ends if its reports show nothing discarded for two windows, or for twice as long as its
+  pace was measured over, if that's longer. If all of its reports stop, it's assumed to go on
+  discarding, so a warning counts down to `any moment` and stays. A reader with no speed is assumed
+  not to be reading.
 - There's no forecast for a reader that will catch up first, or for one that's keeping up and is less
   than halfway back to the oldest message.
 - The danger order is: most lost, soonest to lose, stalled, losing ground, no reports, not gaining,

@@ -12,24 +12,26 @@ pub data Pace { rate: Rate, overdue: i128 }
 
 // `oldest` has a mark for each time that the oldest message changed. The pace is measured between
 // such marks, so that it doesn't swing between a flood and nothing as each batch passes. It's none
-// if the stream hasn't been seen to discard, or has stopped.
-pub fn pace(oldest: Timeline, now: Moment, window: Duration) -> Pace? {
-  // **A stream that has been seen to discard has a pace,** until it has stopped for two windows, or
-  // for twice as long as that was measured over.
+// if the stream hasn't been seen to discard, or has been seen to stop. After its last report, at
+// `reported`, it's taken to carry on.
+pub fn pace(oldest: Timeline, reported: Moment, now: Moment, window: Duration) -> Pace? {
+  // **A stream that has been seen to discard has a pace,** until it's seen to have stopped for two
+  // windows, or for twice as long as that was measured over.
   spec to = oldest.marks[oldest.marks.size - 1]
   spec from = oldest.marks.filter(mark => mark.time <= to.time - window).last() else oldest.marks[0]
   spec measured = to.time - from.time
-  spec waited = max(now - to.time, 0s)
+  spec waited = max(min(now, reported) - to.time, 0s)
   claim (result is not none)
     == (from.number < to.number and (waited <= window * 2 or waited <= measured * 2))
 
-  // The rate is rounded up. What's overdue is the share of a batch that the wait has made due.
+  // The rate is rounded up. What's overdue is the share of a batch that the wait has made due, and
+  // all that has come due since the last report.
+  spec due_for = min(waited, measured).micros() + max(now - reported, 0s).micros()
   claim if result is some(found) {
     (found.rate - 1) * measured.micros()
         < (to.number - from.number) * 1_000_000_000_000
         <= found.rate * measured.micros()
-      and found.overdue
-        == (to.number - from.number) * min(waited, measured).micros() / measured.micros()
+      and found.overdue == (to.number - from.number) * due_for / measured.micros()
   }
 
   marks = oldest.marks
@@ -37,12 +39,13 @@ pub fn pace(oldest: Timeline, now: Moment, window: Duration) -> Pace? {
   first = marks.last_where(mark => mark.time <= last.time - window) else marks[0]
   discarded = i128(last.number) - first.number
   span = last.time - first.time
-  idle = max(now - last.time, 0s)
+  idle = max(min(now, reported) - last.time, 0s)
+  unseen = max(now - reported, 0s)
   if discarded == 0 or idle > max(span, window) * 2 { return none }
 
   Pace {
     rate: -position.rate(-discarded, span.micros()),  // Rounded up, to err toward an early warning.
-    overdue: discarded * min(idle, span).micros() / span.micros(),
+    overdue: discarded * (min(idle, span).micros() + unseen.micros()) / span.micros(),
   }
 }
 

@@ -16,6 +16,10 @@ pub data Tuning { window: Window = 1m, tolerance: Tolerance = 10s }
 // What all of a stream's readers have reported about it.
 pub data History { latest: Sample, newest: Timeline, oldest: Timeline }
 
+fn History.pace(self, now: Moment, window: Duration) -> Pace? {
+  discards.pace(@oldest, @latest.time, now, window)
+}
+
 pub type StreamStanding {
   pub readonly id: StreamId,
   pub readonly sample: Sample,
@@ -85,8 +89,7 @@ pub fn StreamStanding.new(
   }
 
   // **A stream that's discarding gets its forecast,** unless one of the exceptions applies.
-  claim result.loss_in
-    == forecast_for(result, discards.pace(history.oldest, result.sample.time, tuning.window))
+  claim result.loss_in == forecast_for(result, history.pace(result.sample.time, tuning.window))
 
   // A reader is judged by its own last line, since it has probably moved by the time of another
   // reader's. But once its lines stop, the safe guess is that it has stopped too.
@@ -106,7 +109,7 @@ pub fn StreamStanding.new(
     :unreported
   }
 
-  pace = discards.pace(history.oldest, sample.time, tuning.window)
+  pace = history.pace(sample.time, tuning.window)
   StreamStanding {
     id,
     sample,

@@ -18,7 +18,7 @@ pub proof fn no_loss_is_a_surprise(
   spec stream = StreamStanding.new(id, place, history, now, tuning)
   spec sample = stream.sample
   spec read_rate = if stream.speed is some(s) { position.rate(s.consumed, s.micros) } else { 0 }
-  claim if discards.pace(history.oldest, sample.time, tuning.window) is some(pace)
+  claim if history.pace(sample.time, tuning.window) is some(pace)
       and sample.last_read < sample.newest
       and after(wait, sample.last_read + 1, read_rate)
         < after(wait, sample.oldest + pace.overdue, pace.rate)
@@ -27,7 +27,7 @@ pub proof fn no_loss_is_a_surprise(
     sample.lost() > 0 or (stream.loss_in is some(warning) and warning <= wait)
   }
 
-  if discards.pace(history.oldest, sample.time, tuning.window) is some(pace) {
+  if history.pace(sample.time, tuning.window) is some(pace) {
     overtaking_is_forecast(sample, pace, read_rate, wait)
   }
 }
@@ -60,5 +60,32 @@ pub proof fn silence_keeps_a_warning(
 
   claim if StreamStanding.new(id, place, history, place.latest.time, tuning).loss_in is some(was) {
     StreamStanding.new(id, place, history, later, tuning).loss_in is some(left) and left <= was
+  }
+
+  overdue_grows(history, later, tuning.window)
+  if history.pace(place.latest.time, tuning.window) is some(before)
+      and history.pace(later, tuning.window) is some(since) {
+    spec speed = place.speed(tuning.window)
+    spec read_rate = if speed is some(s) { position.rate(s.consumed, s.micros) } else { 0 }
+    prove if speed is some(s) { s.consumed >= 0 }
+    stopping_is_no_safer(discards.margin(place.latest), before, since, read_rate)
+  }
+}
+
+proof fn overdue_grows(history: History, later: Moment, window: Duration) {
+  require history.latest.time <= later
+
+  claim if history.pace(history.latest.time, window) is some(before) {
+    history.pace(later, window) is some(since)
+      and since.rate == before.rate
+      and since.overdue >= before.overdue
+  }
+}
+
+proof fn stopping_is_no_safer(margin: i128, before: Pace, since: Pace, read_rate: Rate) {
+  require since.rate == before.rate and since.overdue >= before.overdue and read_rate >= 0
+
+  claim if discards.time_to_loss(margin, before, read_rate) is some(was) {
+    discards.time_to_loss(margin, since, 0) is some(left) and left <= was
   }
 }

@@ -93,6 +93,11 @@ test "a reader's own lines date its messages, though they come after another's l
   expect readers[1].outlook == :stalled and readers[1].lag == 49_500ms
 }
 
+test "a message that came between two lines with the same time is dated at that time" {
+  reader = first_reader("0 q 0 0 1 r 0\n60 q 0 100 1 other 100\n60 q 0 200 1 r 100")
+  expect reader.streams[0].next_written == :measured(at(60)) and reader.outlook == :keeping_up
+}
+
 type Second = Int where 0 <= it < 24
 type Burst = Int where 0 <= it <= 9
 

@@ -98,17 +98,18 @@ test "a message that came between two lines with the same time is dated at that 
   expect reader.streams[0].next_written == :measured(at(60)) and reader.outlook == :keeping_up
 }
 
-type Second = Int where 0 <= it < 24
+type Tick = Int where 0 <= it < 24
 type Burst = Int where 0 <= it <= 9
 
-// Each line has a reader of its own, so that none is out of order.
+// Each line has a reader of its own, so that none is out of order. There are three ticks in a
+// second, so lines with the same time can differ.
 test "a message is dated between the reports on either side, in whatever order they come" (
   bursts: [Burst; 24],
-  lines: List<(Second, Burst)>,
+  lines: List<(Tick, Burst)>,
 ) {
-  reports = lines.first_items(30).map(((second, unread)) => {
-    newest = 10 + bursts[..=second].sum()
-    Sample { time: at(second), newest, oldest: 0, last_read: newest - unread - 1 }
+  reports = lines.first_items(30).map(((tick, unread)) => {
+    newest = 10 + bursts[..=tick].sum()
+    Sample { time: at(tick / 3), newest, oldest: 0, last_read: newest - unread - 1 }
   })
 
   var monitor = Monitor.new(Tuning {})

@@ -11,6 +11,9 @@ const marks_between_thinnings = 256
 
 pub data Mark { time: Moment, number: Number }
 
+// Of two marks with the same time, the lower came first.
+Mark is Ordered
+
 pub type Timeline { pub readonly marks: List<Mark>, added: Size = 0 }
   claim @marks.size > 0 and is_rising(@marks)
 
@@ -37,30 +40,28 @@ pub fn Written.time(self) -> Moment {
   }
 }
 
-// The marks on either side of `time` are within 1/64 of their age of each other, or one is at it.
-spec fn is_precise_at(marks: [Mark], time: Moment) -> Bool {
-  marks.size > 0
-    and marks[0].time <= time <= marks[marks.size - 1].time
-    and every i in 1..marks.size {
-      if marks[i - 1].time < time < marks[i].time {
-        is_small_gap(marks[i - 1], marks[i], marks[marks.size - 1].time)
-      }
+// The marks on either side of `mark` are within 1/64 of their age of each other, or it's kept.
+spec fn is_precise_at(marks: [Mark], mark: Mark) -> Bool {
+  marks.size > 0 and marks[0] <= mark <= marks[marks.size - 1] and every i in 1..marks.size {
+    if marks[i - 1] < mark < marks[i] {
+      is_small_gap(marks[i - 1], marks[i], marks[marks.size - 1].time)
     }
+  }
 }
 
 spec fn is_small_gap(from: Mark, to: Mark, now: Moment) -> Bool {
   (to.time - from.time) * 64 <= now - to.time
 }
 
-// Both could be true of a stream that's never cut short.
+// Both could be true of a stream that's never cut short. It may grow between two marks at one time.
 spec fn agree(one: Mark, other: Mark) -> Bool {
-  (one.time > other.time or one.number <= other.number)
-    and (one.time < other.time or one.number >= other.number)
+  (one.time >= other.time or one.number <= other.number)
+    and (one.time <= other.time or one.number >= other.number)
 }
 
-// `marks` is precise at `time`, and wherever `earlier` was.
-spec fn adds_precision(marks: [Mark], earlier: [Mark], time: Moment) -> Bool {
-  is_precise_at(marks, time) and every other: Moment {
+// `marks` is precise at `mark`, and wherever `earlier` was.
+spec fn adds_precision(marks: [Mark], earlier: [Mark], mark: Mark) -> Bool {
+  is_precise_at(marks, mark) and every other: Mark {
     if is_precise_at(earlier, other) { is_precise_at(marks, other) }
   }
 }
@@ -83,7 +84,7 @@ pub fn Timeline.record(edit self, mark: Mark) {
   // age.
   claim every kept in @marks { kept == mark or (old @marks).has(kept) }
   claim if every other in old @marks { agree(mark, other) } {
-    adds_precision(@marks, old @marks, mark.time)
+    adds_precision(@marks, old @marks, mark)
   }
 
   is_added = if mark.time < @latest().time {
@@ -127,7 +128,7 @@ fn insert_late(edit marks: List<Mark>, mark: Mark) -> Bool {
   claim marks.size > 0 and is_rising(marks)
   claim every kept in marks { kept == mark or (old marks).has(kept) }
   claim if every other in old marks { agree(mark, other) } {
-    adds_precision(marks, old marks, mark.time)
+    adds_precision(marks, old marks, mark)
   }
 
   at = marks.partition_point(other => other.time <= mark.time)

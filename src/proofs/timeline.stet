@@ -29,7 +29,7 @@ pub fn timeline_after(reports: [Mark]) -> Timeline {
     invariant every mark in timeline.marks { reports.has(mark) }
 
     // Errors don't pile up, since a gap is measured whole each time that it's widened.
-    invariant every i in 0..at { is_precise_at(timeline.marks, reports[i].time) }
+    invariant every i in 0..at { is_precise_at(timeline.marks, reports[i]) }
 
     timeline.record(report)
   }
@@ -53,7 +53,7 @@ spec fn is_true_to(report: Mark, message: Int, date: Moment, now: Moment) -> Boo
 }
 
 proof fn date_is_true(timeline: Timeline, report: Mark, message: Int) {
-  require is_precise_at(timeline.marks, report.time)
+  require is_precise_at(timeline.marks, report)
   require every mark in timeline.marks { agree(report, mark) }
   require Int.min_value() <= message <= Int.max_value()
   claim if timeline.written(message) is some(written) {

@@ -1,10 +1,7 @@
 # Notes
 
 ## Open questions
-- Should rule 4 hold for reports that have the same time, but different newest numbers? Today the
-  highest counts, so a message that arrived between two such lines is dated as if it came since the
-  report before them. That can overstate a time behind by up to the gap between reports, and never
-  understates it.
+None.
 
 ## Rules that must always hold
 1. A reader's backlog is exactly the sum of its streams' backlogs.
@@ -37,6 +34,7 @@
   speed, and the dates of higher numbers are forgotten.
 - A line that's older than another reader's for the same stream still dates that stream's messages,
   unless its newest number is at odds with the reports before and after it.
+- Of lines with the same time, the one with the lower newest number is taken to have come first.
 - A line is ignored if it's older than the last for its reader and stream, more than 5 minutes ahead
   of this machine's clock, or longer than 1 MiB with its newline. Message numbers run from -1 to
   2^63 - 2.

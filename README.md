@@ -89,7 +89,7 @@ a count or a length of time into words is only tested.
 - **Dates.** A message is dated no earlier than any kept report that's without it, and no later than
   any that has it. Only one that's between two kept reports counts as measured. Old reports are
   thinned, but the same holds for every report, in any order, give or take 1/64 of its age. That
-  last part is proved if the newest number never falls, and reports with the same time agree on it.
+  last part is proved if the newest number never falls.
   How far back a guess goes, and where between two reports a date falls, are only tested.
 - **Time behind.** A reader's is the greatest of its streams'. Unless it's shown as `?`, it's marked
   `~` exactly when only a guess reaches that figure, so one that's marked `>`, or has no mark, is

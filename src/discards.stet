@@ -22,7 +22,9 @@ pub fn pace(oldest: Timeline, reported: Moment, now: Moment, window: Duration) -
   spec measured = to.time - from.time
   spec waited = max(min(now, reported) - to.time, 0s)
   claim (result is not none)
-    == (from.number < to.number and (waited <= window * 2 or waited <= measured * 2))
+    == (from.number < to.number
+      and measured > 0s
+      and (waited <= window * 2 or waited <= measured * 2))
 
   // The rate is rounded up. What's overdue is the share of a batch that the wait has made due, and
   // all that has come due since the last report.
@@ -41,7 +43,7 @@ pub fn pace(oldest: Timeline, reported: Moment, now: Moment, window: Duration) -
   span = last.time - first.time
   idle = max(min(now, reported) - last.time, 0s)
   unseen = max(now - reported, 0s)
-  if discarded == 0 or idle > max(span, window) * 2 { return none }
+  if discarded == 0 or span == 0s or idle > max(span, window) * 2 { return none }
 
   Pace {
     rate: -position.rate(-discarded, span.micros()),  // Rounded up, to err toward an early warning.

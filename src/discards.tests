@@ -71,3 +71,7 @@ test "a warning keeps counting down when all of a stream's lines stop" {
   seconds = each(181, 299, 300, 9000)
   expect loss_in(start + "{seconds} other 0 1 1 s 1") == max(5m - 1s * seconds, 0s)
 }
+
+test "a discard between the first two lines has no pace if they have the same time" {
+  expect loss_in("0 q 0 9000 0 r 3000\n0 q 0 9000 600 other 9000") is none
+}

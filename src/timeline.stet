@@ -19,9 +19,7 @@ pub type Timeline { pub readonly marks: List<Mark>, added: Size = 0 }
 
 spec fn is_rising(marks: [Mark]) -> Bool {
   every i in 0..marks.size {
-    every j in i + 1..marks.size {
-      marks[i].time < marks[j].time and marks[i].number <= marks[j].number
-    }
+    every j in i + 1..marks.size { marks[i] < marks[j] and marks[i].number <= marks[j].number }
   }
 }
 
@@ -87,7 +85,7 @@ pub fn Timeline.record(edit self, mark: Mark) {
     adds_precision(@marks, old @marks, mark)
   }
 
-  is_added = if mark.time < @latest().time {
+  is_added = if mark < @latest() {
     insert_late(edit @marks, mark)
   } else {
     append(edit @marks, mark)
@@ -104,19 +102,16 @@ pub fn Timeline.record(edit self, mark: Mark) {
 // A number that falls means that the stream was cut short or made anew. The numbers above it will
 // be used again, so their old times are forgotten.
 fn append(edit marks: List<Mark>, mark: Mark) -> Bool {
-  proved require marks.size > 0 and is_rising(marks) and marks[marks.size - 1].time <= mark.time
+  proved require marks.size > 0 and is_rising(marks) and marks[marks.size - 1] <= mark
   claim marks.size > 0 and is_rising(marks)
   claim every kept in marks { kept == mark or (old marks).has(kept) }
   claim if every other in old marks { agree(mark, other) } {
     marks == if (old marks).last() == mark { old marks } else { old marks + [mark] }
   }
 
-  latest = marks[marks.size - 1]
-  if mark.time == latest.time and mark.number <= latest.number { return false }
+  if marks.last() == mark { return false }
 
-  while marks.last() is some(last) and (last.time >= mark.time or last.number > mark.number) {
-    marks.pop()
-  }
+  while marks.last() is some(last) and last.number > mark.number { marks.pop() }
 
   marks.push(mark)
   true
@@ -124,21 +119,16 @@ fn append(edit marks: List<Mark>, mark: Mark) -> Bool {
 
 // A late mark goes in its place, unless its number is at odds with the marks on either side.
 fn insert_late(edit marks: List<Mark>, mark: Mark) -> Bool {
-  proved require marks.size > 0 and is_rising(marks) and mark.time < marks[marks.size - 1].time
+  proved require marks.size > 0 and is_rising(marks) and mark < marks[marks.size - 1]
   claim marks.size > 0 and is_rising(marks)
   claim every kept in marks { kept == mark or (old marks).has(kept) }
   claim if every other in old marks { agree(mark, other) } {
     adds_precision(marks, old marks, mark)
   }
 
-  at = marks.partition_point(other => other.time <= mark.time)
-  if marks[at].number < mark.number { return false }
+  at = marks.partition_point(other => other < mark)
+  if marks[at] == mark or marks[at].number < mark.number { return false }
   if at > 0 and marks[at - 1].number > mark.number { return false }
-
-  if at > 0 and marks[at - 1].time == mark.time {
-    marks[at - 1] = mark
-    return false
-  }
 
   marks.insert(at, mark)
   true
@@ -180,6 +170,11 @@ pub fn Timeline.written(self, message: Int) -> Written? {
   // For an older message, only the first mark's time isn't called a guess.
   claim if result is some(:by_then(time)) { time == @marks[0].time }
 
+  // A guess needs a speed to go by.
+  claim if result is some(:guessed(_)) {
+    @marks[0].time < @latest().time and @marks[0].number < @latest().number
+  }
+
   // It's dated no earlier than a mark that's without it, and no later than a mark that has it.
   claim if result is some(written) {
     every mark in @marks {
@@ -194,12 +189,12 @@ pub fn Timeline.written(self, message: Int) -> Written? {
   }
 
   latest = @latest()
-  if latest.number == after.number { return :by_then(after.time) }
+  if latest.number == after.number or latest.time == after.time { return :by_then(after.time) }
   :guessed(after.time - time_to_write(after.number - message, after, latest))
 }
 
 fn interpolate(before: Mark, after: Mark, message: Int) -> Moment {
-  require before.time < after.time and before.number < message <= after.number
+  require before.time <= after.time and before.number < message <= after.number
   claim before.time <= result <= after.time
 
   before.time + time_to_write(message - before.number, before, after)

@@ -33,14 +33,24 @@ test "a guess that's too old for a date is still in the past" {
   expect timeline.written(0) is some(:guessed(time)) and time < at(-100_000_000_000)
 }
 
-test "repeated marks add nothing, and the highest at one time counts" {
-  expect timeline_of([(0, 0), (10, 90), (10, 100), (10, 95)]).marks
-    == timeline_of([(0, 0), (10, 100)]).marks
+test "repeated marks add nothing, and those at one time go in order of number" {
+  timeline = timeline_of([(0, 0), (10, 90), (10, 100), (10, 95), (10, 90), (10, 100)])
+  expect timeline.marks.map(mark => mark.number) == [0, 90, 95, 100]
+}
+
+test "marks that all have one time give no speed to guess by" {
+  expect timeline_of([(0, 1000), (0, 1100)]).written(400) == :by_then(at(0))
+}
+
+test "a history stays small if it all has one time" {
+  var timeline = Timeline.new(Mark { time: at(0), number: 0 })
+  for number in 0..20_000 { timeline.record(Mark { time: at(0), number }) }
+  expect timeline.marks.size < 1200
 }
 
 test "a late mark goes in its place, unless it's at odds with its neighbors" {
   expect timeline_of([(2, 20), (10, 100), (5, 60), (5, 70), (5, 65), (0, 0)]).marks
-    == timeline_of([(0, 0), (2, 20), (5, 70), (10, 100)]).marks
+    == timeline_of([(0, 0), (2, 20), (5, 60), (5, 65), (5, 70), (10, 100)]).marks
   expect timeline_of([(0, 20), (10, 100), (5, each(19, 101))]).marks
     == timeline_of([(0, 20), (10, 100)]).marks
 }

@@ -75,3 +75,8 @@ test "a warning keeps counting down when all of a stream's lines stop" {
 test "a discard between the first two lines has no pace if they have the same time" {
   expect loss_in("0 q 0 9000 0 r 3000\n0 q 0 9000 600 other 9000") is none
 }
+
+test "a reader's own lines show the discarding, though they come after another's later one" {
+  monitor = monitor_of("61 q 0 9600 600 other 9600\n0 q 0 9000 0 r 999\n60 q 0 9600 600 r 999")
+  expect monitor.standings()[1].loss_in == 40s
+}

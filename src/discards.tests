@@ -80,3 +80,32 @@ test "a reader's own lines show the discarding, though they come after another's
   monitor = monitor_of("61 q 0 9600 600 other 9600\n0 q 0 9000 0 r 999\n60 q 0 9600 600 r 999")
   expect monitor.standings()[1].loss_in == 40s
 }
+
+type Tick = Int where 0 <= it < 12
+type Batch = Int where 0 <= it <= 2
+
+// Each line has a reader of its own, so that none is out of order. Each time has two ticks.
+test "a forecast is the same in whatever order the lines come" (
+  batches: [Batch; 12],
+  drawn: List<Tick>,
+) {
+  reports = drawn.first_items(30).map(tick => (tick / 2 * 20, batches[..=tick].sum() * 100))
+  sorted = reports.sorted()
+  expect loss_after(reports) == loss_after(sorted)
+
+  // There's one if the oldest message was seen to move on after the first report's time.
+  highest = reports.map(report => report.1).max()
+  expect (loss_after(reports) is not none)
+    == (sorted.first_where(report => report.1 == highest)?.0 != sorted.first()?.0)
+}
+
+// The forecast for a reader that's first reported after these times and oldest numbers.
+fn loss_after(reports: [(Int, Int)]) -> Duration? {
+  var lines = ""
+  for reader, (seconds, oldest) in reports {
+    lines.add("{seconds} q 0 9000 {oldest} r{reader} 9000\n")
+  }
+
+  lines.add("110 q 0 9000 {reports.map(report => report.1).max() else 0} last 5000")
+  monitor_of(lines).standings()[reports.size].loss_in
+}

@@ -33,7 +33,7 @@ None.
 - A newest number that falls means that the stream was cut short or made anew. That step gives no
   speed, and the dates of higher numbers are forgotten.
 - A line that's older than another reader's for the same stream still dates that stream's messages,
-  unless its newest number is at odds with the reports before and after it.
+  and shows its discarding, unless its number is at odds with the reports before and after it.
 - Of lines with the same time, the one with the lower newest number is taken to have come first.
 - A line is ignored if it's older than the last for its reader and stream, more than 5 minutes ahead
   of this machine's clock, or longer than 1 MiB with its newline. Message numbers run from -1 to

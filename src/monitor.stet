@@ -86,16 +86,11 @@ spec fn others_agree(one: Monitor, other: Monitor, reader: Str, stream: StreamId
 // Every line gives a mark for the newest message. The oldest gets one when it changes.
 spec fn is_history_after(history: History, earlier: History?, sample: Sample) -> Bool {
   is_late = earlier is some(known) and sample.time < known.latest.time
-  is_same_oldest = earlier is some(known) and known.oldest.latest().number == sample.oldest
   history.latest == (if is_late { earlier?.latest } else { sample })
     and history.newest
       == timeline.updated(earlier?.newest, Mark { time: sample.time, number: sample.newest })
     and history.oldest
-      == if is_late or is_same_oldest {
-        earlier?.oldest
-      } else {
-        timeline.updated(earlier?.oldest, Mark { time: sample.time, number: sample.oldest })
-      }
+      == timeline.changed(earlier?.oldest, Mark { time: sample.time, number: sample.oldest })
 }
 
 fn Monitor.record_history(edit self, stream: StreamId, sample: Sample) {
@@ -111,12 +106,10 @@ fn Monitor.record_history(edit self, stream: StreamId, sample: Sample) {
     return
   }
 
-  // A line that comes after another reader's later one still tells when messages were written.
+  // A line that comes after another reader's later one still tells when messages came and went.
   history.newest.record(newest)
-  if sample.time < history.latest.time { return }
-
-  history.latest = sample
-  if oldest.number != history.oldest.latest().number { history.oldest.record(oldest) }
+  history.oldest.record_change(oldest)
+  if sample.time >= history.latest.time { history.latest = sample }
 }
 
 fn Monitor.record_position(edit self, reader: Str, stream: StreamId, sample: Sample) {

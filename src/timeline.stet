@@ -99,6 +99,19 @@ pub fn Timeline.record(edit self, mark: Mark) {
   }
 }
 
+// Like `record`, but keeps only the earliest mark for each number.
+pub fn Timeline.record_change(edit self, mark: Mark) {
+  // However late it is, the timeline then reaches from the lowest number seen to the highest.
+  claim if every other in old @marks { agree(mark, other) } {
+    @marks[0].number == min((old @marks)[0].number, mark.number)
+      and @latest().number == max((old self).latest().number, mark.number)
+  }
+
+  at = @marks.partition_point(other => other <= mark)
+  if @marks.get(at - 1)?.number == mark.number { return }
+  if @marks.get(at)?.number == mark.number { @marks[at] = mark } else { @record(mark) }
+}
+
 // A number that falls means that the stream was cut short or made anew. The numbers above it will
 // be used again, so their old times are forgotten.
 fn append(edit marks: List<Mark>, mark: Mark) -> Bool {

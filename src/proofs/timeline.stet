@@ -8,6 +8,13 @@ pub fn updated(take known: Timeline?, mark: Mark) -> Timeline {
   timeline
 }
 
+// The same, for `record_change`.
+pub fn changed(take known: Timeline?, mark: Mark) -> Timeline {
+  var timeline = known else return Timeline.new(mark)
+  timeline.record_change(mark)
+  timeline
+}
+
 // **A message is dated between the reports without it and those with it, give or take 1/64 of their
 // age.** That's for any number of reports in any order, of a stream that's never cut short.
 pub fn timeline_after(reports: [Mark]) -> Timeline {

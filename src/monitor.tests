@@ -98,6 +98,16 @@ test "a message that came between two lines with the same time is dated at that 
   expect reader.streams[0].next_written == :measured(at(60)) and reader.outlook == :keeping_up
 }
 
+test "a message keeps its date when a later one is cut from the stream" {
+  reader = first_reader("""
+    0 q 0 100 1 r 100
+    10 q 0 200 1 r 198
+    3600 q 0 200 1 r 198
+    3610 q 0 199 1 r 198
+    """)
+  expect reader.lag == 1h and reader.outlook == :stalled
+}
+
 type Tick = Int where 0 <= it < 24
 type Burst = Int where 0 <= it <= 9
 

@@ -122,6 +122,15 @@ fn append(edit marks: List<Mark>, mark: Mark) -> Bool {
     marks == if (old marks).last() == mark { old marks } else { old marks + [mark] }
   }
 
+  // **No message that's left is made to look newer,** unless the number falls below every mark's.
+  claim if (old marks)[0].number <= mark.number {
+    every other in old marks {
+      any kept in marks {
+        kept.time <= other.time and kept.number >= min(other.number, mark.number)
+      }
+    }
+  }
+
   if marks.last() == mark { return false }
 
   while marks.last() is some(last) and last.number > mark.number { marks.pop() }

@@ -86,3 +86,27 @@ test "reports in any order make the same timeline" {
   marks = timeline_of([(0, 0), (5, 70), (10, 100)]).marks
   expect timeline_after(marks.reversed()).marks == marks
 }
+
+type Few = Int where 0 <= it <= 20
+
+test "a message is dated in the step that wrote it, however the stream grows and is cut" (
+  first: Few,
+  later: List<Few>,
+) {
+  var timeline = timeline_of([(0, first)])
+
+  // For each message that the stream has, the number of the first report that had it.
+  var arrivals = List.filled(first, 0)
+  for index, newest in later.first_items(30) {
+    timeline.record(Mark { time: at((index + 1) * 10), number: newest })
+    arrivals.truncate(newest)
+    arrivals.grow_to(newest, index + 1)
+    for before, arrival in arrivals {
+      written = timeline.written(before + 1) else panic("the stream has it")
+      expect (written is :measured(_)) == (arrival > 0)
+      if arrival > 0 {
+        expect at(arrival * 10 - 10) <= written.time() <= at(arrival * 10)
+      }
+    }
+  }
+}

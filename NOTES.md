@@ -31,7 +31,8 @@ None.
   or an earlier rewind. It isn't rereading if the stream has been cut short below where it had got
   to. A skip stays labeled for a window.
 - A newest number that falls means that the stream was cut short or made anew. That step gives no
-  speed, and the dates of higher numbers are forgotten.
+  speed, and the dates of higher numbers are forgotten. Lower ones keep theirs, unless it falls below
+  the stream's first report, when dating starts again.
 - A line that's older than another reader's for the same stream still dates that stream's messages,
   and shows its discarding, unless its number is at odds with the reports before and after it.
 - Of lines with the same time, the one with the lower newest number is taken to have come first.

@@ -81,6 +81,11 @@ test "a reader's own lines show the discarding, though they come after another's
   expect monitor.standings()[1].loss_in == 40s
 }
 
+test "a warning outlasts a small fall in the oldest number" {
+  expect loss_in(hourly_batches(70, 14_395) + "\n4260 q 0 99999 3599 r 14395") is some(time)
+    and time.round_down(1m) == 4h - 71m
+}
+
 type Tick = Int where 0 <= it < 12
 type Batch = Int where 0 <= it <= 2
 

@@ -64,6 +64,16 @@ spec fn adds_precision(marks: [Mark], earlier: [Mark], mark: Mark) -> Bool {
   }
 }
 
+// It's `mark`, one of `earlier`, or one of those that's been lowered to `mark`'s number.
+spec fn comes_from(kept: Mark, mark: Mark, earlier: [Mark]) -> Bool {
+  kept == mark or earlier.has(kept) or any other in earlier {
+    kept.time == other.time
+      and other.time < mark.time
+      and kept.number == mark.number
+      and mark.number < other.number
+  }
+}
+
 pub fn Timeline.new(first: Mark) -> Timeline {
   claim result.marks == [first]
 
@@ -80,7 +90,7 @@ pub fn Timeline.latest(self) -> Mark {
 pub fn Timeline.record(edit self, mark: Mark) {
   // No mark is made up, and unless the numbers fall, none is forgotten by more than 1/64 of its
   // age.
-  claim every kept in @marks { kept == mark or (old @marks).has(kept) }
+  claim every kept in @marks { comes_from(kept, mark, old @marks) }
   claim if every other in old @marks { agree(mark, other) } {
     adds_precision(@marks, old @marks, mark)
   }
@@ -110,14 +120,18 @@ pub fn Timeline.record_change(edit self, mark: Mark) {
   at = @marks.partition_point(other => other <= mark)
   if @marks.get(at - 1)?.number == mark.number { return }
   if @marks.get(at)?.number == mark.number { @marks[at] = mark } else { @record(mark) }
+
+  // A fall can leave a lowered mark just before this one.
+  if @marks.get(@marks.size - 2)?.number == @latest().number { @marks.pop() }
 }
 
 // A number that falls means that the stream was cut short or made anew. The numbers above it will
-// be used again, so their old times are forgotten.
+// be used again, so their old times are forgotten. The first mark above it is lowered, since that
+// still dates the messages that are left. If every mark is above it, the timeline starts again.
 fn append(edit marks: List<Mark>, mark: Mark) -> Bool {
   proved require marks.size > 0 and is_rising(marks) and marks[marks.size - 1] <= mark
   claim marks.size > 0 and is_rising(marks)
-  claim every kept in marks { kept == mark or (old marks).has(kept) }
+  claim every kept in marks { comes_from(kept, mark, old marks) }
   claim if every other in old marks { agree(mark, other) } {
     marks == if (old marks).last() == mark { old marks } else { old marks + [mark] }
   }
@@ -133,7 +147,12 @@ fn append(edit marks: List<Mark>, mark: Mark) -> Bool {
 
   if marks.last() == mark { return false }
 
-  while marks.last() is some(last) and last.number > mark.number { marks.pop() }
+  if marks[marks.size - 1].number > mark.number {
+    at = marks.partition_point(other => other.number <= mark.number)
+    lowered = Mark { time: marks[at].time, number: mark.number }
+    marks.truncate(at)
+    if at > 0 and marks[at - 1].number < mark.number { marks.push(lowered) }
+  }
 
   marks.push(mark)
   true

@@ -62,6 +62,17 @@ test "a rotated file is finished, and then the new one is read" {
   expect drain(edit follower) == "two,three"
 }
 
+test "a rotated file is followed until its writer moves to the new one" {
+  var follower = following("one\n")
+  io.rename("log", "log.1")
+  append("")
+  expect drain(edit follower) == "one"
+
+  io.open_to_write("log.1").add("two\n")
+  append("three\n")
+  expect drain(edit follower) == "two,three"
+}
+
 test "a file that's emptied is read from its start, even if it has grown back" {
   var follower = following("one\nhalf")
   expect drain(edit follower) == "one"

@@ -73,6 +73,37 @@ test "a rotated file is followed until its writer moves to the new one" {
   expect drain(edit follower) == "two,three"
 }
 
+type Event = write | poll | rotate_further
+
+// A rotation has three steps: the file is renamed, an empty one is made, and the writer opens that.
+test "every line is read once, wherever the polls and writes fall in a rotation" (
+  events: List<Event>,
+) {
+  var follower = following(""), step = 0, written = List<Text>(), seen = List<Text>()
+  for index, event in events + List.filled(3, Event.rotate_further) + [Event.poll] {
+    match event {
+      :write => {
+        name: Path = if step is 1..=2 { "log.1" } else { "log" }
+        io.open_to_write(name).add("{index}\n")
+        written.push("{index}")
+      }
+      :poll => while (follower.read_chunk(
+        line => seen.push(line.utf8_lossy()),
+        (_, _) => {},
+      ) catch io.Error { reason: :missing, .. } {
+        false
+      }) {}
+      :rotate_further => {
+        step += 1
+        if step == 1 { io.rename("log", "log.1") }
+        if step == 2 { append("") }
+      }
+    }
+  }
+
+  expect seen == written
+}
+
 test "a file that's emptied is read from its start, even if it has grown back" {
   var follower = following("one\nhalf")
   expect drain(edit follower) == "one"

@@ -56,6 +56,7 @@ None.
   screen. A stream's number that has no room is shortened along with the rest of its name.
 - In every sentence below the table, the name gets the room that the rest leaves. If there's none, a
   stream is shown as `…/number`, and the sentence is cut at the edge of the screen.
-- Rotation keeps what has been learned. A file that goes missing is waited for, but one that can't be
-  read at the start exits with 1, as having no terminal does. A bad option exits with 2, and Ctrl-C
-  with 130.
+- Rotation keeps what has been learned. The old file is followed until the new one has something in
+  it.
+- A file that goes missing is waited for, but one that can't be read at the start exits with 1, as
+  having no terminal does. A bad option exits with 2, and Ctrl-C with 130.

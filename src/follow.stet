@@ -37,9 +37,13 @@ pub fn Follower.read_chunk(
 
   var chunk = List<u8>()
   if not @file.read_more(@offset, edit chunk) {
-    // A rotated file is read to its end before its successor is opened.
     current = io.stat(@path) else fail io.error(@path, :missing)
-    return not current.is_same_file(@file.stat()) and @start_again()
+    if current.is_same_file(@file.stat()) { return false }
+
+    // A rotated file can still grow until its successor is written to, and is read to its end
+    // first.
+    if current.kind is :file and current.size == 0 { return false }
+    return @file.size() > @offset or @start_again()
   }
 
   @offset += chunk.size

@@ -37,6 +37,20 @@ test "a reader within the tolerance is keeping up, though its backlog has grown"
   expect first_reader("0 q 0 0 1 r 0\n60 q 0 600 1 r 498").outlook == :losing_ground
 }
 
+// In a minute, one stream's old backlog shrinks by `gained`, and each of the others slips a little.
+fn gaining_and_slipping(gained: Int, slipped: [Int]) -> ReaderStanding {
+  var lines = "0 q 0 1000 1 r 100\n60 q 0 1100 1 r {200 + gained}"
+  for stream, unread in slipped {
+    lines.add("\n0 busy {stream} 0 1 r 0\n60 busy {stream} 600 1 r {600 - unread}")
+  }
+
+  first_reader(lines)
+}
+
+test "a reader whose backlog is level isn't losing ground" {
+  expect gaining_and_slipping(1, [1]).outlook == :not_gaining
+}
+
 test "one line isn't enough to call a reader healthy" {
   expect first_reader("0 q 0 9000 1 r 5").outlook == :measuring
 }

@@ -51,6 +51,15 @@ test "a reader whose backlog is level isn't losing ground" {
   expect gaining_and_slipping(1, [1]).outlook == :not_gaining
 }
 
+test "a reader's verdict follows the exact change in its backlog" (slipped: [Burst; 5]) {
+  change = each(-1, 0, 1)
+  all_slipped: List<Int> = slipped.map(unread => unread + 1)
+  verdict = gaining_and_slipping(all_slipped.sum() - change, all_slipped).outlook
+  expect (verdict is :catching_up(_)) == (change < 0)
+  expect (verdict is :not_gaining) == (change == 0)
+  expect (verdict is :losing_ground) == (change > 0)
+}
+
 test "one line isn't enough to call a reader healthy" {
   expect first_reader("0 q 0 9000 1 r 5").outlook == :measuring
 }

@@ -243,7 +243,10 @@ pub fn ReaderStanding.new(name: Str, take streams: List<StreamStanding>) -> Read
       and (old streams).all(stream => stream.outlook is :caught_up | :keeping_up | :catching_up(_)))
 
   backlog = streams.sum(stream => i128(stream.sample.backlog()))
-  gain = streams.sum(stream => stream.gain())
+
+  // Each stream's gain is rounded down, and that alone mustn't make the total a loss.
+  least_gain = streams.sum(stream => stream.gain())
+  gain = if -streams.size < least_gain < 0 { 0 } else { least_gain }
   overall = outlook.of_reader(streams.map(stream => stream.outlook), gain)
   lag = streams.map(stream => stream.lag()).max() else 0s
   lost = streams.sum(stream => i128(stream.sample.lost()))

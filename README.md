@@ -84,8 +84,8 @@ a count or a length of time into words is only tested.
   no longer reported. The time is that of the slowest stream at its speeds (up to 36,000 years),
   rounded up to a second.
 - **Labels.** A rewind is shown as `rewound` for a window, and then for as long as the reader is
-  rereading, even if it rewinds again, unless the stream is cut short. A skip is remembered for a
-  window, but showing it as `skipped` is only tested.
+  rereading, even if it rewinds again, unless the stream is cut short. A skip is shown as `skipped`
+  for a window, unless `rewound` is shown. Both windows go by the reader's own reports.
 - **Dates.** A message is dated no earlier than any kept report that's without it, and no later than
   any that has it. Only one that's between two kept reports counts as measured. Old reports are
   thinned, but the same holds for every report, in any order, give or take 1/64 of its age. That

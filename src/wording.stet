@@ -121,6 +121,12 @@ pub fn data_loss(reader: ReaderStanding) -> Text {
 // The first of these that applies to any of its streams.
 pub fn note(reader: ReaderStanding) -> Str {
   claim (result == "rewound") == reader.streams.any(stream => stream.rewind is not none)
+  claim (result == "skipped")
+    == (result != "rewound" and reader.streams.any(stream => stream.skip is not none))
+  claim (result == "ahead")
+    == (result != "rewound"
+      and result != "skipped"
+      and reader.streams.any(stream => stream.sample.last_read > stream.sample.newest))
 
   if reader.streams.any(stream => stream.rewind is not none) { return "rewound" }
   if reader.streams.any(stream => stream.skip is not none) { return "skipped" }

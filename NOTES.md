@@ -1,7 +1,32 @@
 # Notes
 
 ## Open questions
-None.
+In each of these the reports can be read two ways, and SPEC.md doesn't say which.
+
+1. **Can one reader's lines carry an out-of-date newest number?** Today a later line with a lower
+   one cuts the stream short. So if a dead reader's lines keep repeating its last numbers, another
+   that's 30 minutes behind shows `<1s` and `keeping up`. We could believe a fall only when a
+   reader's own newest number falls, and notice some real cuts later.
+2. **Is it a skip if the discard and the jump both come between two reports?** Today it counts as
+   reading, since that's how a queue that discards what's been read looks. So a slow reader that's
+   pushed on by a purge shows no `skipped`, and has a catch-up time for a window. We could leave such
+   steps out of the speed, and readers of those queues would then never have one.
+3. **Is a jump forward reading?** Today it is, even if it just undoes a rewind. So one stray report
+   of -1 gives a reader that's losing ground a catch-up time for a window, beside `rewound`. We could
+   leave out the step that takes a reader back to where it was.
+4. **How long should a warning last after the first batch that's seen discarded?** Today its pace is
+   measured from the first report. If an hourly batch comes 5 minutes in, the warning ends 10 minutes
+   later, and the next batch comes unannounced. If steady discarding starts after a long time with
+   none, its warning can be a window late. We could keep a warning until a second batch is seen, and
+   a single purge would then leave one for good.
+5. **Was a stream whose newest number fell cut short, or made anew?** Today it was cut short, unless
+   it fell below its first report. So a stream that's watched from its start and then made anew gets
+   the old dates for its first few messages. We could mark the dates of lower numbers as guesses.
+6. **May collectors' clocks differ by minutes?** Today a line that's 3 minutes ahead is accepted, and
+   every other reader then shows `no reports`. We could refuse any that's more than a window ahead.
+7. **May the file be replaced by a longer copy, as rsync does?** Today that's a rotation, so its old
+   lines are counted as ignored, and a reader whose last two lines have the same time may show
+   `rewound`. We could carry on from the same place if the bytes just before it match.
 
 ## Rules that must always hold
 1. A reader's backlog is exactly the sum of its streams' backlogs.
@@ -17,7 +42,8 @@ None.
 
 ## Other rules
 - A reader is one name, in however many queues. Only streams that it has been reported in count.
-- One growing stream takes away a reader's catch-up time, even if its total backlog shrinks.
+- One growing stream takes away a reader's catch-up time, even if its total backlog shrinks, unless
+  the reader is keeping up in that stream.
 - Losing ground is judged over the window. One bad report doesn't take away a catch-up time if the
   reader has still gained over the window.
 - Discarded messages count in a backlog until the reader moves past them.
@@ -29,7 +55,7 @@ None.
   below the table is then about the guess.
 - A rewind stays labeled for a window, and after that while the reader is still rereading, after it
   or an earlier rewind. It isn't rereading if the stream has been cut short below where it had got
-  to. A skip stays labeled for a window.
+  to. A skip stays labeled for a window. Only the reader's own later line ends either label.
 - A newest number that falls means that the stream was cut short or made anew. That step gives no
   speed, and the dates of higher numbers are forgotten. Lower ones keep theirs, unless it falls below
   the stream's first report, when dating starts again.
@@ -39,11 +65,11 @@ None.
 - A line is ignored if it's older than the last for its reader and stream, more than 5 minutes ahead
   of this machine's clock, or longer than 1 MiB with its newline. Message numbers run from -1 to
   2^63 - 2.
-- A loss is forecast only once the stream has been seen to discard, and only up to a week ahead. The
-  warning ends if its reports show nothing discarded for two windows, or for twice as long as its
-  pace was measured over, if that's longer. If all of its reports stop, it's assumed to go on
-  discarding, so a warning counts down to `any moment` and stays. A reader with no speed is assumed
-  not to be reading.
+- A loss is forecast only once the stream has been seen to discard, after the time of its first
+  report, and only up to a week ahead. The warning ends if its reports show nothing discarded for two
+  windows, or for twice as long as its pace was measured over, if that's longer. If all of its reports
+  stop, it's assumed to go on discarding, so a warning counts down to `any moment` and stays. A reader
+  with no speed is assumed not to be reading.
 - There's no forecast for a reader that will catch up first, or for one that's keeping up and is less
   than halfway back to the oldest message.
 - The danger order is: most lost, soonest to lose, stalled, losing ground, no reports, not gaining,

@@ -65,7 +65,9 @@ then. The heading says so if that's more than two windows ago.
   show a catch-up time that it never meets, beside its `rewound` label.
 - **DATA LOSS** is how many unread messages have been discarded, or how soon the first could be.
 - **NOTE** is `rewound` after a move backward, `skipped` after a jump over discarded messages, and
-  `ahead` if the last message read is past the newest. Neither kind of jump counts as speed.
+  `ahead` if the last message read is past the newest. Neither kind of jump counts as speed. A skip
+  is only seen if the reader's line before it showed those messages gone. Any other move forward
+  counts as reading.
 
 ## What's proved
 The proofs start at a parsed line, and stop at the table's rows and the text of their cells. Turning
@@ -89,15 +91,18 @@ a count or a length of time into words is only tested.
 - **Dates.** A message is dated no earlier than any kept report that's without it, and no later than
   any that has it. Only one that's between two kept reports counts as measured. Old reports are
   thinned, but the same holds for every report, in any order, give or take 1/64 of its age. That
-  last part is proved if the newest number never falls.
-  How far back a guess goes, and where between two reports a date falls, are only tested.
+  last part is proved if the newest number never falls. If it does, but not below the first report,
+  each message that's left is still known to have been there as early as before. Its date after that
+  is only tested, as are how far back a guess goes, and where between two reports a date falls.
 - **Time behind.** A reader's is the greatest of its streams'. Unless it's shown as `?`, it's marked
   `~` exactly when only a guess reaches that figure, so one that's marked `>`, or has no mark, is
   never a guess.
 - **Data loss.** Every stream that's seen to be discarding gets a forecast, with just the exceptions
   in NOTES.md. If the measured speeds would lose a message within a week, before the reader catches
-  up, it's warned of a loss by that time, unless it's keeping up. DATA LOSS is blank exactly when
-  none of the reader's streams has a loss or a forecast. Nothing says that those speeds will last.
+  up, it's warned of a loss by that time, unless it's keeping up. If a stream's last line leaves
+  its reader with a forecast, silence never ends it or makes its figure longer. DATA LOSS is blank
+  exactly when none of the reader's streams has a loss or a forecast. Nothing says that those speeds
+  will last, and that each discard is timed by its first report is only tested.
 - **Rows.** Each update gives each reader one row. In order of danger, one with a warning is above
   every reader without one.
 

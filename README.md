@@ -92,8 +92,8 @@ a count or a length of time into words is only tested.
   any that has it. Only one that's between two kept reports counts as measured. Old reports are
   thinned, but the same holds for every report, in any order, give or take 1/64 of its age. That
   last part is proved if the newest number never falls. If it does, but not below the first report,
-  each message that's left is still known to have been there as early as before. Its date after that
-  is only tested, as are how far back a guess goes, and where between two reports a date falls.
+  the cut itself keeps the time by which each remaining message had come. Dating them afterward is
+  only tested, as are how far back a guess goes, and where between two reports a date falls.
 - **Time behind.** A reader's is the greatest of its streams'. Unless it's shown as `?`, it's marked
   `~` exactly when only a guess reaches that figure, so one that's marked `>`, or has no mark, is
   never a guess.

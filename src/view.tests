@@ -353,3 +353,62 @@ test "a name is fitted as soon as it scrolls into sight" {
   expect ui.highlighted_text(frame).starts_with("▸ payments-settl…ion-consumer-99 ")
   expect frame.text().count("consumer-") == 14
 }
+
+test "a dead reader's old newest number doesn't make a stalled reader look healthy" {
+  rows = rows_after(
+    "n",
+    """
+      09:00:00 orders 0 1000 0 billing 1000
+      09:00:00 orders 0 1000 0 audit   1000
+      09:00:10 orders 0 2000 0 billing 1499
+      09:30:00 orders 0 9000 0 billing 1499
+      09:30:05 orders 0 1000 0 audit   1000
+      09:30:10 orders 0 9100 0 billing 1499
+      """,
+  )
+  expect rows == ["▸ audit 0s 0 caught up", "▸ billing 30m 05s 7,601 stalled"]
+}
+
+test "an old oldest number doesn't take away another reader's warning" {
+  rows = rows_after(
+    "",
+    """
+      09:00:00 orders 0 5000 0   billing 2999
+      09:00:00 orders 0 5000 0   audit   5000
+      09:01:00 orders 0 5600 600 billing 2999
+      09:01:05 orders 0 5650 0   audit   5650
+      """,
+  )
+  expect rows[0] == "▸ billing ~4m 20s 2,601 stalled in 4m 00s"
+}
+
+const mailer_stops = """
+  09:00:00 orders 0 1000 0 billing 1000
+  09:00:00 orders 0 1000 0 audit   1000
+  09:00:00 orders 0 1000 0 mailer  1000
+  09:05:00 orders 0 4000 0 billing 4000
+  """
+
+test "an old number doesn't hide the backlog of a reader that's no longer reported" {
+  rows = rows_after("", mailer_stops + "\n09:05:05 orders 0 1000 0 audit 1000")
+  expect rows[0] == "▸ mailer 5m 04s 3,000 no reports"
+}
+
+test "nor does the lower of two numbers with the same time, which came first" {
+  rows = rows_after("", mailer_stops + "\n09:05:00 orders 0 1000 0 audit 1000")
+  expect rows[0].starts_with("▸ mailer ") and rows[0].ends_with(" 3,000 no reports")
+}
+
+test "a stream is made anew when a reader's own number falls" {
+  rows = rows_after(
+    "",
+    """
+      09:00:00 orders 0 1000 0 billing 1000
+      09:00:00 orders 0 1000 0 audit   1000
+      09:10:00 orders 0 0    0 audit   0
+      09:10:10 orders 0 100  0 audit   100
+      09:10:30 orders 0 300  0 billing 49
+      """,
+  )
+  expect rows[0] == "▸ billing 25s 251 measuring rewound"
+}

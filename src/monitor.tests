@@ -163,3 +163,87 @@ test "a message is dated between the reports on either side, in whatever order t
     if last_without is some(earliest) { expect earliest <= written.time() }
   }
 }
+
+// `dated` has a next message that the reports can date, and `at_risk` one that may be discarded.
+// Neither moves. `echo` has read everything, but its numbers may be out of date.
+table Who | last_read: Int {
+  dated   | 5010
+  at_risk | 2000
+  echo    | 9000
+}
+
+type Wait = Int where 0 <= it <= 3
+
+// A line of `who`'s, `wait` ticks after its last. A lag makes that number of echo's out of date.
+data Echoed { who: Who, wait: Wait, newest_lag: u8?, oldest_lag: u8? }
+
+// What's been reported of one of a stream's numbers: each true one with its tick, and echo's last.
+data Heard { truths: List<(Int, Int)>, echoed: Int = 0 }
+
+// A number that the stream had passed before `tick`, and that's no lower than echo's last.
+fn Heard.out_of_date(self, tick: Int, lag: u8?) -> Int? {
+  reached = try @truths.filter(truth => truth.0 < tick).map(truth => truth.1).max()
+  number = max(reached - 1 - try lag, @echoed)
+  if number < reached { number } else { none }
+}
+
+// Each reader has its own clock, so lines come late, share a time, and stop. The file is compared
+// with two true ones, which have a line in this stream only if its newest, or its oldest, was true.
+test "a number that's out of date never changes what's shown for another reader" (
+  growth: [(Burst, Burst); 12],
+  lines: List<Echoed>,
+) {
+  var file = "0 q 0 5000 100 dated 5010\n0 q 0 5000 100 at_risk 2000\n"
+  var true_newest = copy file, true_oldest = copy file, ticks = [0; 3]
+  var newests = Heard { truths: [(0, 5000)] }, oldests = Heard { truths: [(0, 100)] }
+  for Echoed { who, wait, newest_lag, oldest_lag } in lines.first_items(20) {
+    ticks[Int(who)] = min(ticks[Int(who)] + wait, 12)
+    tick = ticks[Int(who)]
+    newest = 5000 + growth[..tick].sum(step => step.0 * 10)
+    oldest = 100 + growth[..tick].sum(step => step.1 / 5 * 100)
+    old_newest = if who is :echo { newests.out_of_date(tick, newest_lag) } else { none }
+    old_oldest = if who is :echo { oldests.out_of_date(tick, oldest_lag) } else { none }
+    if old_newest is none { newests.truths.push((tick, newest)) }
+    if old_oldest is none { oldests.truths.push((tick, oldest)) }
+    if who is :echo {
+      (newests.echoed, oldests.echoed) = (old_newest else newest, old_oldest else oldest)
+    }
+
+    reader = "{who.name} {who.last_read}"
+    file.add("{tick * 40} q 0 {old_newest else newest} {old_oldest else oldest} {reader}\n")
+    true_line = "{tick * 40} q 0 {newest} {oldest} {reader}\n"
+    elsewhere = "{tick * 40} other 0 1 1 {reader}\n"
+    true_newest.add(if old_newest is none { true_line } else { elsewhere })
+    true_oldest.add(if old_oldest is none { true_line } else { elsewhere })
+
+    (got, want) = (stream_of(:dated, file), stream_of(:dated, true_newest))
+    expect (got.sample.newest, got.next_written, got.outlook)
+      == (want.sample.newest, want.next_written, want.outlook)
+
+    (warned, due) = (stream_of(:at_risk, file), stream_of(:at_risk, true_oldest))
+    expect (warned.sample.oldest, warned.loss_in) == (due.sample.oldest, due.loss_in)
+  }
+}
+
+fn stream_of(who: Who, lines: Str) -> StreamStanding {
+  monitor_of(lines).standings()[Int(who)].streams[0]
+}
+
+// `quiet` is no longer reported, so it's set against the numbers that are believed.
+test "a stream's number falls just when a reader's own does" (lines: List<(Wait, Burst, Burst)>) {
+  var monitor = monitor_of("0 q 0 5 2 quiet -1"), believed = [5, 2]
+  var own_last = Map<Int, [Int; 2]>()
+  for index, (reader, newest, kept) in lines.first_items(30) {
+    numbers = [newest, max(newest + 1 - kept, 0)]
+    for which, number in numbers {
+      has_fallen = own_last.get(reader) is some(last) and number < last[which]
+      if has_fallen or number > believed[which] { believed[which] = number }
+    }
+
+    own_last[reader] = numbers
+    monitor.add_line(stamped("{200 + index} q 0 {numbers[0]} {numbers[1]} r{reader} 0"), at(999))
+    sample = monitor.standings()[0].streams[0].sample
+    expect sample.newest == believed[0]
+    expect sample.oldest == min(believed[1], believed[0] + 1)
+  }
+}

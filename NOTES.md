@@ -3,10 +3,6 @@
 ## Open questions
 In each of these the reports can be read two ways, and SPEC.md doesn't say which.
 
-1. **Can one reader's lines carry an out-of-date newest number?** Today a later line with a lower
-   one cuts the stream short. So if a dead reader's lines keep repeating its last numbers, another
-   that's 30 minutes behind shows `<1s` and `keeping up`. We could believe a fall only when a
-   reader's own newest number falls, and notice some real cuts later.
 2. **Is it a skip if the discard and the jump both come between two reports?** Today it counts as
    reading, since that's how a queue that discards what's been read looks. So a slow reader that's
    pushed on by a purge shows no `skipped`, and has a catch-up time for a window. We could leave such
@@ -39,6 +35,7 @@ In each of these the reports can be read two ways, and SPEC.md doesn't say which
 6. A damaged or half-written line never changes a number on the screen.
 7. A time behind that's marked `>`, or has no mark, is never a guess.
 8. Shortening a name never changes or hides a figure.
+9. A number that's out of date never changes what's shown for another reader.
 
 ## Other rules
 - A reader is one name, in however many queues. Only streams that it has been reported in count.
@@ -56,12 +53,17 @@ In each of these the reports can be read two ways, and SPEC.md doesn't say which
 - A rewind stays labeled for a window, and after that while the reader is still rereading, after it
   or an earlier rewind. It isn't rereading if the stream has been cut short below where it had got
   to. A skip stays labeled for a window. Only the reader's own later line ends either label.
-- A newest number that falls means that the stream was cut short or made anew. That step gives no
-  speed, and the dates of higher numbers are forgotten. Lower ones keep theirs, unless it falls below
-  the stream's first report, when dating starts again.
+- A fall in the newest number that's believed means that the stream was cut short or made anew. That
+  step gives no speed, and the dates of higher numbers are forgotten. Lower ones keep theirs, unless
+  it falls below the stream's first report, when dating starts again.
+- If the newest number falls below the oldest that's believed, a reader that's no longer reported is
+  set against an empty stream.
+- A line with an out-of-date number still moves the file's time on. An out-of-date oldest number
+  doesn't count as a report that nothing was discarded.
 - A line that's older than another reader's for the same stream still dates that stream's messages,
   and shows its discarding, unless its number is at odds with the reports before and after it.
-- Of lines with the same time, the one with the lower newest number is taken to have come first.
+- Of lines with the same time, the one with the lower number is taken to have come first. So a reader
+  that's no longer reported is set against the higher, unless a reader's own number then falls.
 - A line is ignored if it's older than the last for its reader and stream, more than 5 minutes ahead
   of this machine's clock, or longer than 1 MiB with its newline. Message numbers run from -1 to
   2^63 - 2.

@@ -42,6 +42,11 @@ before the first message, which may be -1. An empty stream's oldest is one above
 counts once its newline is written. Damaged lines are ignored, and counted on the screen. The file
 may be rotated or emptied while it's being watched.
 
+A fall in a stream's newest or oldest number is believed only when it's below the one in the same
+reader's own last line for that stream. Any other number that's below what the stream had reached
+earlier is out of date. Its own reader is judged by it, but it changes no message's date, no pace of
+discarding and no other reader's figures. Each of a line's two numbers is judged separately.
+
 Everything is worked out as of the latest time in the file, so an old file shows how things stood
 then. The heading says so if that's more than two windows ago.
 
@@ -69,12 +74,20 @@ then. The heading says so if that's more than two windows ago.
   is only seen if the reader's line before it showed those messages gone. Any other move forward
   counts as reading.
 
+## What it can't tell
+- A reader whose lines are stale can itself look caught up.
+- A stream that's made anew isn't noticed until a reader that knew it before reports it.
+
 ## What's proved
 The proofs start at a parsed line, and stop at the table's rows and the text of their cells. Turning
 a count or a length of time into words is only tested.
 
 - **Lines.** One that's refused changes nothing. One that parses is refused only if it's out of
   order or in the future. Otherwise it goes to its own reader and stream, and to no other.
+- **Stale numbers.** A stream's newest or oldest number falls only when a reader's own does. Any
+  other that's below the stream's at an earlier time leaves all that's kept about that number as it
+  was. For a line that's late or shares its time, that goes by the reports that were kept. That other
+  readers' figures are then as they'd be without it is only tested.
 - **Totals.** A reader has each stream that it was reported in exactly once. Its backlog and its
   count of lost messages are exactly the sums of those streams'.
 - **Speeds.** Each report adds its time, the messages written, and those read less any skipped. A
@@ -100,9 +113,10 @@ a count or a length of time into words is only tested.
 - **Data loss.** Every stream that's seen to be discarding gets a forecast, with just the exceptions
   in NOTES.md. If the measured speeds would lose a message within a week, before the reader catches
   up, it's warned of a loss by that time, unless it's keeping up. If a stream's last line leaves
-  its reader with a forecast, silence never ends it or makes its figure longer. DATA LOSS is blank
-  exactly when none of the reader's streams has a loss or a forecast. Nothing says that those speeds
-  will last, and that each discard is timed by its first report is only tested.
+  its reader with a forecast, silence never makes its figure longer, and ends it only by showing a
+  loss that the line's out-of-date oldest number hid. DATA LOSS is blank exactly when none of the
+  reader's streams has a loss or a forecast. Nothing says that those speeds will last, and that each
+  discard is timed by its first report is only tested.
 - **Rows.** Each update gives each reader one row. In order of danger, one with a warning is above
   every reader without one.
 

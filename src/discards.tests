@@ -81,6 +81,17 @@ test "a reader's own lines show the discarding, though they come after another's
   expect monitor.standings()[1].loss_in == 40s
 }
 
+test "an out-of-date oldest number neither ends a warning nor holds up its countdown" {
+  start = "0 q 0 9000 0 r 2999\n0 q 0 9000 0 other 9000\n60 q 0 9600 600 r 2999\n"
+  expect loss_in(start + "200 q 0 9900 0 other 9900") == 100s
+}
+
+test "an oldest number is out of date, though only a late line had a higher one" {
+  start = "0 q 0 9000 0 r 2999\n65 q 0 9600 0 other 9600\n60 q 0 9600 600 r 2999\n"
+  expect loss_in(start + "75 q 0 9600 0 other 9600") == 4m
+  expect loss_in(start + "200 q 0 9600 0 other 9600") == 100s
+}
+
 test "a warning outlasts a small fall in the oldest number" {
   expect loss_in(hourly_batches(70, 14_395) + "\n4260 q 0 99999 3599 r 14395") is some(time)
     and time.round_down(1m) == 4h - 71m

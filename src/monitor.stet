@@ -1,8 +1,9 @@
 // Everything that the file has said so far.
+import ./gauge { Gauge }
 import ./position { Position }
 import ./report { Problem, Report, Sample, StreamId }
 import ./standing { History, ReaderStanding, StreamStanding, Tuning }
-import ./timeline { Mark, Timeline }
+import ./timeline { Mark }
 
 // How far the clock that stamps the lines may be ahead of ours. Without a limit, one wrong date
 // would make every later line look out of order.
@@ -54,7 +55,12 @@ pub fn Monitor.add_line(edit self, line: [u8], clock: Moment) {
   // It goes to its own stream's history too, and to no other.
   claim if succeeds and report.parse(line) returns some(it) {
     @histories.get(it.stream) is some(history)
-      and is_history_after(history, (old @histories).get(it.stream), it.sample)
+      and is_history_after(
+        history,
+        (old @histories).get(it.stream),
+        it.sample,
+        (old self).position_of(it.reader, it.stream)?.latest,
+      )
       and every id: StreamId {
         id == it.stream or @histories.get(id) == (old @histories).get(id)
       }
@@ -64,14 +70,12 @@ pub fn Monitor.add_line(edit self, line: [u8], clock: Moment) {
 
   Report { reader, stream, sample } = report.parse(line) else return
   if sample.time > clock + max_clock_skew { fail Problem.in_the_future }
-  if @readers.get(reader) is some(positions)
-      and positions.get(stream) is some(known)
-      and sample.time < known.latest.time {
-    fail Problem.out_of_order
-  }
+
+  own_last = @readers.get(reader)?.get(stream)?.latest
+  if own_last is some(last) and sample.time < last.time { fail Problem.out_of_order }
 
   @now = max(@now else sample.time, sample.time)
-  @record_history(stream, sample)
+  @record_history(stream, sample, own_last)
   @record_position(reader, stream, sample)
 }
 
@@ -83,33 +87,30 @@ spec fn others_agree(one: Monitor, other: Monitor, reader: Str, stream: StreamId
   }
 }
 
-// Every line gives a mark for the newest message. The oldest gets one when it changes.
-spec fn is_history_after(history: History, earlier: History?, sample: Sample) -> Bool {
-  is_late = earlier is some(known) and sample.time < known.latest.time
-  history.latest == (if is_late { earlier?.latest } else { sample })
-    and history.newest
-      == timeline.updated(earlier?.newest, Mark { time: sample.time, number: sample.newest })
-    and history.oldest
-      == timeline.changed(earlier?.oldest, Mark { time: sample.time, number: sample.oldest })
+// Each of a line's two numbers is judged separately, against the same one in `own_last`.
+spec fn is_history_after(
+  history: History,
+  earlier: History?,
+  sample: Sample,
+  own_last: Sample?,
+) -> Bool {
+  newest = Mark { time: sample.time, number: sample.newest }
+  oldest = Mark { time: sample.time, number: sample.oldest }
+  history.newest == gauge.updated(earlier?.newest, newest, own_last?.newest, :reports)
+    and history.oldest == gauge.updated(earlier?.oldest, oldest, own_last?.oldest, :changes)
 }
 
-fn Monitor.record_history(edit self, stream: StreamId, sample: Sample) {
+// `own_last` is the same reader's last line for the stream.
+fn Monitor.record_history(edit self, stream: StreamId, sample: Sample, own_last: Sample?) {
   newest = Mark { time: sample.time, number: sample.newest }
   oldest = Mark { time: sample.time, number: sample.oldest }
   edit history = @histories.get(stream) else {
-    @histories[stream] = History {
-      latest: sample,
-      newest: Timeline.new(newest),
-      oldest: Timeline.new(oldest),
-    }
-
+    @histories[stream] = History { newest: Gauge.new(newest), oldest: Gauge.new(oldest) }
     return
   }
 
-  // A line that comes after another reader's later one still tells when messages came and went.
-  history.newest.record(newest)
-  history.oldest.record_change(oldest)
-  if sample.time >= history.latest.time { history.latest = sample }
+  history.newest.record(newest, own_last?.newest, :reports)
+  history.oldest.record(oldest, own_last?.oldest, :changes)
 }
 
 fn Monitor.record_position(edit self, reader: Str, stream: StreamId, sample: Sample) {

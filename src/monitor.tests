@@ -78,8 +78,25 @@ test "another reader's later line doesn't put a reader behind, until its own lin
 }
 
 test "a message whose stream was then made anew has no date" {
-  reader = first_reader("0 q 0 900 1 r 800\n10 q 0 5 1 other 5\n20 q 0 {each(6, 2000)} 1 other 6")
+  start = "0 q 0 900 1 r 800\n0 q 0 900 1 other 900\n"
+  reader = first_reader(start + "10 q 0 5 1 other 5\n20 q 0 {each(6, 2000)} 1 other 6")
   expect reader.streams[0].next_written == :by_then(at(0)) and reader.outlook == :measuring
+}
+
+test "a reader's first line can't show a fall" {
+  reader = first_reader("0 q 0 800 1 r 800\n10 q 0 900 1 r 849\n20 q 0 5 1 other 5")
+  expect reader.streams[0].next_written == :measured(at(5))
+}
+
+test "a stream is made anew, though its reader's lines before and after have the same time" {
+  reader = first_reader("""
+    0 q 0 4000 1 r 4000
+    10 q 0 4100 1 r 4100
+    10 q 0 10 1 r 10
+    20 q 0 20 1 r 20
+    30 q 0 120 1 r 69
+    """)
+  expect reader.streams[0].next_written == :measured(at(25))
 }
 
 test "a late line isn't taken for a rewind, and a wrong date doesn't block later lines" {

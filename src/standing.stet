@@ -2,9 +2,10 @@
 part proofs/standing
 
 import ./discards { Pace }
+import ./gauge { Gauge }
 import ./outlook { Outlook }
 import ./position { Position, Rate, Rewind, Skip, Speed }
-import ./report { Sample, StreamId }
+import ./report { Number, Sample, StreamId }
 import ./timeline { Timeline, Written }
 
 pub type Window = Duration where it > 0s, "has to be more than 0s"
@@ -14,10 +15,17 @@ pub type Tolerance = Duration where it >= 0s, "can't be negative"
 pub data Tuning { window: Window = 1m, tolerance: Tolerance = 10s }
 
 // What all of a stream's readers have reported about it.
-pub data History { latest: Sample, newest: Timeline, oldest: Timeline }
+pub data History { newest: Gauge, oldest: Gauge }
 
 fn History.pace(self, now: Moment, window: Duration) -> Pace? {
-  discards.pace(@oldest, @latest.time, now, window)
+  discards.pace(@oldest.timeline, @oldest.latest.time, now, window)
+}
+
+// What a line would say of a reader that's at `last_read`. The newest number can be seen to fall
+// before the oldest is, and the stream is then taken to be empty.
+fn History.sample(self, time: Moment, last_read: Number) -> Sample {
+  newest = @newest.latest.number
+  Sample { time, newest, oldest: min(@oldest.latest.number, newest + 1), last_read }
 }
 
 pub type StreamStanding {
@@ -55,7 +63,7 @@ pub fn StreamStanding.new(
   claim result.rewind == position.rewind and result.sample.last_read == position.latest.last_read
   claim result.id == id and result.skip == position.skip
 
-  // It goes by the reader's own line and speed for two windows, and then by the stream's last line.
+  // It goes by the reader's own line and speed for two windows, and then by the stream's numbers.
   claim if now - position.latest.time <= tuning.window * 2 {
     result.sample == position.latest
       and result.speed == position.speed(tuning.window)
@@ -64,8 +72,8 @@ pub fn StreamStanding.new(
   } else {
     result.outlook is :unreported
       and result.speed is none
-      and (result.sample.time, result.sample.newest, result.sample.oldest)
-        == (now, history.latest.newest, history.latest.oldest)
+      and (result.sample.time, result.sample.newest) == (now, history.newest.latest.number)
+      and result.sample.oldest == min(history.oldest.latest.number, result.sample.newest + 1)
   }
 
   // Only a message with a real date can be fresh, and that date is the next message's.
@@ -73,14 +81,14 @@ pub fn StreamStanding.new(
     == (result.next_written is some(:measured(time))
       and result.sample.time - time <= tuning.tolerance)
   claim if result.next_written is some(:measured(_) | :guessed(_)) {
-    result.next_written == history.newest.written(position.latest.last_read + 1)
+    result.next_written == history.newest.timeline.written(position.latest.last_read + 1)
   }
 
   // Every backlog has a date. It's the history's, of the same kind, unless that has none by the
   // time of the report. So a guess is never passed on as a lower bound.
   claim (result.next_written is none) == (result.sample.last_read >= result.sample.newest)
   claim if result.next_written is some(date) {
-    if history.newest.written(position.latest.last_read + 1) is some(known)
+    if history.newest.timeline.written(position.latest.last_read + 1) is some(known)
         and known.time() <= result.sample.time {
       date == known
     } else {
@@ -97,11 +105,11 @@ pub fn StreamStanding.new(
   sample = if is_reported {
     position.latest
   } else {
-    Sample { ..history.latest, time: now, last_read: position.latest.last_read }
+    history.sample(now, position.latest.last_read)
   }
 
   speed = if is_reported { position.speed(tuning.window) } else { none }
-  next_written = date_next_message(sample, history.newest)
+  next_written = date_next_message(sample, history.newest.timeline)
   is_fresh = next_written is some(:measured(time)) and sample.time - time <= tuning.tolerance
   prospect = if is_reported {
     outlook.of_stream(sample.backlog(), is_fresh, speed)

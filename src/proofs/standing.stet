@@ -48,7 +48,8 @@ spec fn after(wait: Duration, number: Int, rate: Int) -> Int {
 }
 
 // **Silence is never good news.** If a stream's last line left its reader with a warning, then the
-// reader still has one at any later time, and it gives no longer than it did.
+// reader still has one at any later time, and it gives no longer than it did. That line's numbers
+// may be out of date, and if its oldest was, the reader may turn out to have lost messages already.
 pub proof fn silence_keeps_a_warning(
   place: Position,
   history: History,
@@ -56,36 +57,53 @@ pub proof fn silence_keeps_a_warning(
   tuning: Tuning,
   id: StreamId,
 ) {
-  require history.latest == place.latest and place.latest.time <= later
+  require history.oldest.latest.time <= place.latest.time <= later
+  require history.newest.latest.number >= place.latest.newest
+  require history.oldest.latest.number >= place.latest.oldest
 
+  spec silent = StreamStanding.new(id, place, history, later, tuning)
   claim if StreamStanding.new(id, place, history, place.latest.time, tuning).loss_in is some(was) {
-    StreamStanding.new(id, place, history, later, tuning).loss_in is some(left) and left <= was
+    (silent.loss_in is some(left) and left <= was)
+      or (silent.sample.lost() > 0 and history.oldest.latest.number > place.latest.oldest)
   }
 
-  overdue_grows(history, later, tuning.window)
+  overdue_grows(history, place.latest.time, later, tuning.window)
   if history.pace(place.latest.time, tuning.window) is some(before)
       and history.pace(later, tuning.window) is some(since) {
     spec speed = place.speed(tuning.window)
     spec read_rate = if speed is some(s) { position.rate(s.consumed, s.micros) } else { 0 }
     prove if speed is some(s) { s.consumed >= 0 }
-    stopping_is_no_safer(discards.margin(place.latest), before, since, read_rate)
+    stopping_is_no_safer(
+      discards.margin(place.latest),
+      discards.margin(silent.sample),
+      before,
+      since,
+      read_rate,
+    )
   }
 }
 
-proof fn overdue_grows(history: History, later: Moment, window: Duration) {
-  require history.latest.time <= later
+proof fn overdue_grows(history: History, now: Moment, later: Moment, window: Duration) {
+  require history.oldest.latest.time <= now <= later
 
-  claim if history.pace(history.latest.time, window) is some(before) {
+  claim if history.pace(now, window) is some(before) {
     history.pace(later, window) is some(since)
       and since.rate == before.rate
       and since.overdue >= before.overdue
   }
 }
 
-proof fn stopping_is_no_safer(margin: i128, before: Pace, since: Pace, read_rate: Rate) {
+proof fn stopping_is_no_safer(
+  margin: i128,
+  margin_since: i128,
+  before: Pace,
+  since: Pace,
+  read_rate: Rate,
+) {
+  require margin_since <= margin
   require since.rate == before.rate and since.overdue >= before.overdue and read_rate >= 0
 
   claim if discards.time_to_loss(margin, before, read_rate) is some(was) {
-    discards.time_to_loss(margin, since, 0) is some(left) and left <= was
+    discards.time_to_loss(margin_since, since, 0) is some(left) and left <= was
   }
 }

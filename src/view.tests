@@ -412,3 +412,35 @@ test "a stream is made anew when a reader's own number falls" {
   )
   expect rows[0] == "▸ billing 25s 251 measuring rewound"
 }
+
+// It reads 80 a second against 100 written, and then a line gives its last read as -1.
+const stray_report = """
+  09:00:00 orders 0 10000 0 billing 5000
+  09:00:10 orders 0 11000 0 billing 5800
+  09:00:20 orders 0 12000 0 billing -1
+  """
+
+test "a stray report gives no catch-up time to a reader that's losing ground" {
+  lines = stray_report + "\n09:00:30 orders 0 13000 0 billing 7400"
+  expect rows_after("", lines) == ["▸ billing ~55s 5,600 losing ground rewound"]
+  expect screen_after("", lines).contains("Reading 80/s against 100/s written.")
+}
+
+test "nor do two stray reports" {
+  lines =
+    stray_report + "\n09:00:30 orders 0 13000 0 billing -1\n09:00:40 orders 0 14000 0 billing 8200"
+  expect rows_after("", lines) == ["▸ billing ~57s 5,800 losing ground rewound"]
+  expect screen_after("", lines).contains("Reading 40/s against 100/s written.")
+}
+
+test "real rereading counts as speed" {
+  rows = rows_after(
+    "",
+    """
+      09:00:00 orders 0 10000 0 billing 9000
+      09:00:10 orders 0 11000 0 billing 1000
+      09:00:20 orders 0 12000 0 billing 4000
+      """,
+  )
+  expect rows == ["▸ billing ~1m 19s 8,000 in 40s rewound"]
+}

@@ -117,3 +117,47 @@ test "a reader that keeps rewinding on its way back is still labeled" {
   ]
   expect label_while_rereading(after([sample(0, 1000, 600)]), reports, window)?.from == 300
 }
+
+type Few = Int where 0 <= it <= 9
+
+// The reader really reads up to 9 messages in each step. It may start ahead of the newest number,
+// and may really go back once, by too far to be done with rereading. A line that strays gives any
+// place before the last true one that was reported.
+test "stray reports never make a reader look faster than it is" (
+  is_ahead: Bool,
+  goes_back: Bool,
+  moves: List<(Few, Few, u8?)>,
+) {
+  newest = if is_ahead { 900 } else { 9000 }
+  var position = after([sample(0, newest, 1000)]), seconds = 0, place = 1000
+  if goes_back {
+    place = 500
+    position.record(sample(0, newest, place), window)
+  }
+
+  var last_true = place, stray = 0
+  for (wait, read, strays) in moves.first_items(30) {
+    seconds += wait * 10
+    place += read
+    if strays is some(back) {
+      // Strays that rise can't be told from rereading, so those in a row stay or fall.
+      stray = if position.latest.last_read == last_true {
+        last_true - 1 - back
+      } else {
+        max(stray - back, -1)
+      }
+    } else {
+      last_true = place
+    }
+
+    position.record(sample(seconds, newest, if strays is none { place } else { stray }), window)
+    expect position.steps.all(step => step.consumed <= 9)
+  }
+}
+
+test "the jump that undoes a rewind is left out, however long after it comes" {
+  start = after([sample(0, 1000, 500), sample(10, 1000, 600)])
+  reports = [sample(20, 1000, 100), sample(900, 1010, 300)]
+  (_, undone) = around_undoing(start, reports, sample(910, 1020, each(600, 601)), window)
+  expect undone.speed(window) == speed(880, 10, 200)
+}

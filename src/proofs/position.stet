@@ -31,6 +31,7 @@ pub fn label_while_rereading(
   window: Duration,
 ) -> Rewind? {
   require not reports.is_empty() and window > 0s
+  proved require position.latest.last_read <= position.latest.newest
   proved require stay_behind(reports, position.latest)
 
   claim result is not none
@@ -49,8 +50,34 @@ pub fn label_while_rereading(
   position.rewind
 }
 
+// **The jump that undoes a rewind never counts as speed,** whatever came before the rewind, and
+// however long the reader takes. The first of `reports` is the rewind, and the stream isn't cut
+// short. It returns the position before `jump`, and after it.
+pub fn around_undoing(
+  take position: Position,
+  reports: [Sample],
+  jump: Sample,
+  window: Duration,
+) -> (Position, Position) {
+  require not reports.is_empty() and window > 0s and jump.last_read >= position.latest.last_read
+  proved require stay_behind(reports, position.latest)
+
+  claim result.1.latest == jump and result.1.steps == result.0.steps
+
+  spec first = position.latest
+  for at, sample in reports {
+    invariant position.latest == report_before(at, reports, first)
+
+    position.record(sample, window)
+  }
+
+  before = copy position
+  position.record(jump, window)
+  (before, position)
+}
+
 spec fn stay_behind(reports: [Sample], first: Sample) -> Bool {
-  first.last_read <= first.newest and every at, sample in reports {
+  every at, sample in reports {
     sample.last_read < first.last_read and sample.newest >= report_before(at, reports, first).newest
   }
 }

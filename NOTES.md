@@ -7,9 +7,6 @@ In each of these the reports can be read two ways, and SPEC.md doesn't say which
    reading, since that's how a queue that discards what's been read looks. So a slow reader that's
    pushed on by a purge shows no `skipped`, and has a catch-up time for a window. We could leave such
    steps out of the speed, and readers of those queues would then never have one.
-3. **Is a jump forward reading?** Today it is, even if it just undoes a rewind. So one stray report
-   of -1 gives a reader that's losing ground a catch-up time for a window, beside `rewound`. We could
-   leave out the step that takes a reader back to where it was.
 4. **How long should a warning last after the first batch that's seen discarded?** Today its pace is
    measured from the first report. If an hourly batch comes 5 minutes in, the warning ends 10 minutes
    later, and the next batch comes unannounced. If steady discarding starts after a long time with
@@ -27,7 +24,7 @@ In each of these the reports can be read two ways, and SPEC.md doesn't say which
 ## Rules that must always hold
 1. A reader's backlog is exactly the sum of its streams' backlogs.
 2. No catch-up time is shown for a reader that is losing ground.
-3. A rewind is labeled, and left out of the speed estimate.
+3. A rewind is labeled. Neither a rewind nor the jump that undoes it ever counts as speed.
 4. A reader's next message is dated between the last report without it and the first report with it,
    give or take 1/64 of its age. A date that the reports can't back up is marked as a guess.
 5. A reader whose unread messages are gone, or about to go, has a warning, and sorts above every
@@ -53,6 +50,9 @@ In each of these the reports can be read two ways, and SPEC.md doesn't say which
 - A rewind stays labeled for a window, and after that while the reader is still rereading, after it
   or an earlier rewind. It isn't rereading if the stream has been cut short below where it had got
   to. A skip stays labeled for a window. Only the reader's own later line ends either label.
+- Each rewind is undone by the first step back to the place that it left, even if the reader is still
+  short of an earlier rewind's, or the label has ended. But if the reader's own newest number falls
+  to below that place, on the rewind's line or a later one, passing it counts as reading.
 - A fall in the newest number that's believed means that the stream was cut short or made anew. That
   step gives no speed, and the dates of higher numbers are forgotten. Lower ones keep theirs, unless
   it falls below the stream's first report, when dating starts again.

@@ -66,13 +66,15 @@ then. The heading says so if that's more than two windows ago.
 - **BACKLOG** is the newest message's number less the last one read, added up over the streams.
 - **CATCH-UP** is when the last of its streams will have caught up. Otherwise it says why there's no
   such time: `stalled`, `losing ground`, `no reports`, `not gaining` or `measuring`. `1/3` means in
-  one of its three streams. Rewinds are left out of the speed, so a reader that keeps rewinding may
-  show a catch-up time that it never meets, beside its `rewound` label.
+  one of its three streams. A rewind is left out of the speed, and so is the whole step that takes
+  the reader back to where it had got to, or past there. Rereading that stops short of there counts,
+  so a reader that keeps rewinding may show a catch-up time that it never meets, beside its `rewound`
+  label.
 - **DATA LOSS** is how many unread messages have been discarded, or how soon the first could be.
 - **NOTE** is `rewound` after a move backward, `skipped` after a jump over discarded messages, and
   `ahead` if the last message read is past the newest. Neither kind of jump counts as speed. A skip
   is only seen if the reader's line before it showed those messages gone. Any other move forward
-  counts as reading.
+  counts as reading, unless it undoes a rewind.
 
 ## What it can't tell
 - A reader whose lines are stale can itself look caught up.
@@ -91,8 +93,10 @@ a count or a length of time into words is only tested.
 - **Totals.** A reader has each stream that it was reported in exactly once. Its backlog and its
   count of lost messages are exactly the sums of those streams'.
 - **Speeds.** Each report adds its time, the messages written, and those read less any skipped. A
-  rewind, or a stream's being cut short, adds nothing, however far back it goes. If neither happened
-  in the window, a reader is measured as gaining in a stream only if its backlog there has shrunk.
+  rewind, or a stream's being cut short, adds nothing, however far back it goes. Nor does the step
+  that undoes a rewind, however long after, unless that place was cut from the stream. If none of
+  those happened in the window, a reader is measured as gaining in a stream only if its backlog there
+  has shrunk.
 - **Catching up.** CATCH-UP shows a time only if the reader's measured speeds shrink its total
   backlog, and each of its streams is empty, within the tolerance, or being read faster than it's
   written. It does show one then, unless all of its streams are caught up or keeping up, or one is

@@ -39,12 +39,21 @@ pub type Position {
   pub readonly steps: List<Step> = [],
   pub readonly rewind: Rewind? = none,
   pub readonly skip: Skip? = none,
+  // Each place that the reader was rewound from and isn't yet back at, the furthest first.
+  rewound_from: Deque<Number> = Deque(),
 }
   claim every step in @steps { step.end <= @latest.time }
+  claim are_ahead_of(@latest, @rewound_from)
+
+spec fn are_ahead_of(sample: Sample, places: Deque<Number>) -> Bool {
+  every i in 0..places.size {
+    places[i] > sample.last_read and every j in i + 1..places.size { places[i] > places[j] }
+  }
+}
 
 pub fn Position.new(first: Sample) -> Position {
   claim result.latest == first and result.steps.is_empty()
-  claim result.rewind is none and result.skip is none
+  claim result.rewind is none and result.skip is none and result.rewound_from.is_empty()
 
   Position { latest: first }
 }
@@ -92,9 +101,11 @@ pub fn Position.record(edit self, sample: Sample, window: Duration) {
     @skip is none
   }
 
-  // **A rewind is left out of the speed,** and so is a stream's being cut short. The steps that
-  // count are those that would have anyway.
-  spec is_left_out = is_rewind or sample.newest < previous.newest
+  // **A rewind is left out of the speed,** and so are the step that undoes one and a stream's being
+  // cut short. The steps that count are those that would have anyway.
+  spec is_cut = sample.newest < previous.newest
+  spec is_left_out =
+    is_rewind or is_cut or (old @rewound_from).any(place => place <= sample.last_read)
   claim if is_left_out {
     ending_after(@steps, sample.time - window) == ending_after(old @steps, sample.time - window)
   }
@@ -109,6 +120,8 @@ pub fn Position.record(edit self, sample: Sample, window: Duration) {
 
   before = @latest
   cutoff = sample.time - window
+  is_undoing = @rewound_from.last() is some(nearest) and nearest <= sample.last_read
+  track_rewinds(edit @rewound_from, before, sample)
   @latest = sample
   if @rewind is some(rewind) and is_over(rewind, sample, cutoff) { @rewind = none }
   if @skip is some(skip) and skip.time <= cutoff { @skip = none }
@@ -128,8 +141,9 @@ pub fn Position.record(edit self, sample: Sample, window: Duration) {
   skipped = min(sample.last_read - before.last_read, before.lost())
   if skipped > 0 { @skip = Skip { time: sample.time, messages: skipped } }
 
-  // When a stream is cut short, there's no telling how much was written.
-  if sample.newest < before.newest { return }
+  // When a stream is cut short, there's no telling how much was written. When a rewind is undone,
+  // there's no telling how much was read, since it may have been just a stray report.
+  if sample.newest < before.newest or is_undoing { return }
 
   // Waiting until half of the steps are old makes each report cheap, however many there are.
   if @steps.get(@steps.size / 2) is some(middle) and middle.end <= cutoff {
@@ -142,6 +156,40 @@ pub fn Position.record(edit self, sample: Sample, window: Duration) {
     written: sample.newest - before.newest,
     consumed: sample.last_read - before.last_read - skipped,
   })
+}
+
+// The place that a rewind left is kept until the reader is back there, or it's cut from the stream.
+fn track_rewinds(edit places: Deque<Number>, before: Sample, sample: Sample) {
+  proved require are_ahead_of(before, places)
+  claim are_ahead_of(sample, places)
+  claim every place: Number {
+    places.has(place)
+      == (((old places).has(place) or place == before.last_read)
+        and sample.last_read < place
+        and not (sample.newest < before.newest and sample.newest < place))
+  }
+
+  if sample.last_read < before.last_read { places.push_back(before.last_read) }
+
+  spec all = places
+  while places.last() is some(nearest) and nearest <= sample.last_read {
+    invariant places.size <= all.size and every i in 0..all.size {
+      if i < places.size { places[i] == all[i] } else { all[i] <= sample.last_read }
+    }
+
+    places.pop_back()
+  }
+
+  if sample.newest >= before.newest { return }
+
+  spec unreached = places
+  while places.first() is some(furthest) and furthest > sample.newest {
+    invariant places.size <= unreached.size
+      and every i in 0..unreached.size - places.size { unreached[i] > sample.newest }
+    invariant every i in 0..places.size { places[i] == unreached[i + unreached.size - places.size] }
+
+    places.pop_front()
+  }
 }
 
 // A step has the time between two reports, the messages written, and those read less any skipped.

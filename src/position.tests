@@ -68,6 +68,11 @@ test "a stream that's made anew gives no speed, and leaves nothing to reread" {
   expect after([sample(0, 1000, 900), sample(10, 20, 10), sample(70, 30, 25)]).rewind is none
 }
 
+test "passing its old place in a stream that was made anew counts as reading" {
+  expect after([sample(0, 1000, 900), sample(10, 20, 10), sample(20, 2000, 950)]).speed(window)
+    == speed(10, 1980, 940)
+}
+
 test "a jump over discarded messages is labeled, and isn't reading" {
   start = [sample(0, 9000, 99, oldest: 5000), sample(10, 9010, 5029, oldest: 5000)]
   expect after(start).skip?.messages == 4900
@@ -91,7 +96,14 @@ test "the speed is what a plain count gives" (moves: List<(u8, u8, i8)>) {
   var seconds = 0, written = 0, consumed = 0
   end = samples[samples.size - 1].time
   for at, (wait, more, moved) in moves {
-    if moved >= 0 and end - samples[at + 1].time < 1m {
+    // It undoes a rewind if it's the first step since then to reach the place that was left.
+    is_undoing = List.filled_by(at, index => index).any(earlier => {
+      place = samples[earlier].last_read
+      samples[earlier + 1..=at].all(since => since.last_read < place)
+        and place <= samples[at + 1].last_read
+    })
+
+    if moved >= 0 and not is_undoing and end - samples[at + 1].time < 1m {
       seconds += wait % 40
       written += more
       consumed += moved

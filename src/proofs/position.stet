@@ -67,6 +67,7 @@ pub fn around_undoing(
   spec first = position.latest
   for at, sample in reports {
     invariant position.latest == report_before(at, reports, first)
+    invariant at == 0 or position.rewound_from.has(first.last_read)
 
     position.record(sample, window)
   }
@@ -87,10 +88,13 @@ spec fn report_before(at: Int, reports: [Sample], first: Sample) -> Sample {
 }
 
 // **A reader whose backlog hasn't shrunk over the window is never measured as gaining,** unless it
-// rewound or its stream was cut short in that time.
+// rewound or undid a rewind, or its stream was cut short in that time.
 pub fn speed_over_window(take position: Position, reports: [Sample], window: Duration) -> Speed? {
   require not reports.is_empty() and window > 0s
   proved require fill_window(reports, position, window) and move_on(reports, position.latest)
+  proved require every place in position.rewound_from {
+    every sample in reports { sample.last_read < place }
+  }
 
   spec first = (old position).latest
   spec last = reports[reports.size - 1]
@@ -108,6 +112,7 @@ pub fn speed_over_window(take position: Position, reports: [Sample], window: Dur
   spec cutoff = last.time - window
   for at, sample in reports {
     invariant position.latest == report_before(at, reports, first)
+    invariant every place in position.rewound_from { (old position).rewound_from.has(place) }
     invariant add_up(ending_after(position.steps, cutoff), first, position.latest)
 
     spec earlier = position.steps

@@ -1,7 +1,12 @@
 // A Session runs the view with no terminal.
+import io
+import system { FakeDisk }
 import unicode
+import ./follow { Follower }
 import ./helpers { at, monitor_of }
 import ./standing { Tuning }
+
+with Fs, Disk, FileInfo, FileControl = FakeDisk.new()
 
 const down = "\x1b[B"
 const right = "\x1b[C"
@@ -443,4 +448,33 @@ test "real rereading counts as speed" {
       """,
   )
   expect rows == ["▸ billing ~1m 19s 8,000 in 40s rewound"]
+}
+
+test "a long name that's whole on 100 columns is whole on a wider screen" {
+  name = "{long_reader}-eu"
+  width = each(100, 119, 120, 121, 160, 200)
+  screen = screen_after("", "09:00:00 orders 0 1000 0 {name} 500", (width, 24))
+  expect screen.lines()[4].starts_with("▸ {name} ")
+}
+
+// The message about the file takes two lines of a narrow screen, and one of a wider one.
+test "a row that a wider screen brings into sight takes no room from the names" {
+  io.open_to_write("log").add("damaged\n")
+  var app = App.new(Tuning {}), follower = Follower.open("log")
+  app.poll(edit follower, at(60))
+  app.board.sort(:name)
+
+  var session = ui.Session.new((72, 24)), shown = 0
+  lines = List.filled_by(each(12..24), n => "0 q 0 5 1 {long_reader}-{n.zero_pad(2)} 5").join("\n")
+  for file in [lines, lines + "\n0 q 1 100 1 z 0\n0 q 2 0 1 z 0\n60 q 1 200 1 z 1"] {
+    app.board.update(monitor_of(file).standings())
+    _ = render(edit session, edit app)
+  }
+
+  for width in 72..120 {
+    session.resize((width, 24))
+    name = render(edit session, edit app).text().lines()[4].words().get(1) else ""
+    expect name.char_count() >= shown
+    shown = name.char_count()
+  }
 }

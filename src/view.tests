@@ -478,3 +478,58 @@ test "a row that a wider screen brings into sight takes no room from the names" 
     shown = name.char_count()
   }
 }
+
+type TableWidth = Int where 72 <= it <= 200
+type NameSize = Int where 0 <= it <= 90
+
+// A reader of `streams` streams, which is losing ground in the first. It has lost messages there,
+// and those counts have about `digits` digits.
+fn unfolded_table(reader: Str, queue: Str, streams: Int, digits: Int, width: Int) -> List<Text> {
+  newest = 10.pow(digits - 1) + 10
+  var lines = "0 {queue} 0 {newest} 0 {reader} 0\n60 {queue} 0 {newest + 9} {newest} {reader} 1"
+  for stream in 1..streams { lines.add("\n60 q {stream} 5 1 {reader} 5") }
+  screen_after("a", lines, (width, 24)).lines()[3..6].map(line => "{line}")
+}
+
+// The figures are measured on a screen that has no room to spare for names as short as these.
+test "a wider screen never shows less of a name, which gets all the room that it needs" (
+  letter: Letter,
+  start: NameSize,
+  end: NameSize,
+  is_readers: Bool,
+  streams: Repeats,
+  digits: Digits,
+  width: TableWidth,
+  wider_by: Repeats,
+) {
+  name = "n" + letter.text.repeat(start) + "x".repeat(end)
+  drawn = "n" + letter.drawn.repeat(start) + "x".repeat(end)
+  (row, indent, suffix) = if is_readers { (1, 2, "") } else { (2, 4, "/0") }
+  short = unfolded_table("r", "q", streams * 2, digits, 119)
+  short_at = tui.display_width(short[0].cut_text("  BEHIND").0)
+
+  var least = 0
+  for columns in [width, width + wider_by, 119, 120, 200].sorted() {
+    long = if is_readers {
+      unfolded_table(name, "q", streams * 2, digits, columns)
+    } else {
+      unfolded_table("r", name, streams * 2, digits, columns)
+    }
+
+    room = short_at + columns - 119 - 1 - indent
+    if room <= 0 { continue }
+
+    (shown, figures) = split_row(long[row], tui.display_width(long[0].cut_text("  BEHIND").0))
+    expect tui.display_width(shown) >= least
+    least = tui.display_width(shown)
+    expect_fitted(shown, drawn + suffix, suffix, room)
+    expect figures.trim_suffix("┃").trim()
+      == split_row(short[row], short_at).1.trim_suffix("┃").trim()
+  }
+}
+
+test "short names keep to 30% of a wide screen, so their figures are near them" {
+  width = each(120..=140)
+  expect screen_after("a", size: (width, 24)).lines()[3].cut_text("   BEHIND").0.size
+    == (width - 6) * 30 / 100
+}

@@ -33,6 +33,7 @@ In each of these the reports can be read two ways, and SPEC.md doesn't say which
 7. A time behind that's marked `>`, or has no mark, is never a guess.
 8. Shortening a name never changes or hides a figure.
 9. A number that's out of date never changes what's shown for another reader.
+10. From 72 columns on, a wider screen never shows less of a name in the table.
 
 ## Other rules
 - A reader is one name, in however many queues. Only streams that it has been reported in count.
@@ -80,8 +81,9 @@ In each of these the reports can be read two ways, and SPEC.md doesn't say which
 - The selection stays on the top row until the user picks one, and then follows it. Sorting sends it
   back to the top.
 - The backlog column is left out under 72 columns, and the details on a screen under about 16 rows.
-- A name fits if it fits its column. That's what the figures leave, or from 120 columns on, 30% of the
-  screen. A stream's number that has no room is shortened along with the rest of its name.
+- A name fits if it fits its column. That's what the figures of all the rows leave. From 120 columns
+  on, if there's room to spare, it's just as wide as the longest name, or 30% of the screen if that's
+  more. A stream's number that has no room is shortened along with the rest of its name.
 - In every sentence below the table, the name gets the room that the rest leaves. If there's none, a
   stream is shown as `…/number`, and the sentence is cut at the edge of the screen.
 - Rotation keeps what has been learned. The old file is followed until the new one has something in

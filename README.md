@@ -51,11 +51,12 @@ Everything is worked out as of the latest time in the file, so an old file shows
 then. The heading says so if that's more than two windows ago.
 
 ## The columns
-- **READER** is the reader's name, or `queue/number` for a stream. A name that doesn't fit loses its
-  middle, as in `production.pay….settled.v2/11`, and a stream's number stays whole if there's room.
-  Two names that differ only in the middle may still look alike. Names in the sentences below the
-  table are shortened too, so on 80 columns or more, the one about the next message always shows its
-  whole time and any "at a guess".
+- **READER** is the reader's name, or `queue/number` for a stream. A name that doesn't fit beside the
+  figures loses its middle, as in `production.pay….settled.v2/11`, and a stream's number stays whole
+  if there's room. From 72 columns on, a wider screen never shows less of it. Two names that differ
+  only in the middle may still look alike. Names in the sentences below the table are shortened too,
+  so on 80 columns or more, the one about the next message always shows its whole time and any "at a
+  guess".
 - **BEHIND** is the age of the reader's next message, in the stream where that's oldest. It comes
   from the reports on either side of that message. For one that's older than the first report, `~`
   marks a guess from the stream's average speed, `>` means at least, and `?` means no idea yet.

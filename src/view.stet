@@ -78,8 +78,13 @@ fn tally(board: Board) {
 
 fn readers(edit board: Board, width: Size) {
   shown = Column.all.filter(column => column is not :backlog or width >= min_width_for_backlog)
+
+  // A `:fit` column goes by the rows near those in sight, and a wider screen may have more of them.
+  // Padding its title to suit every row keeps it from taking room from the names then.
+  verdicts = board.rows.map(row => wording.catch_up(row.standing).size)
+  catch_up_title = Column.catch_up.title.pad_end(verdicts.max() else 0)
   columns = shown.map(column => ui.TableColumn {
-    title: column.title,
+    title: if column is :catch_up { catch_up_title } else { column.title },
     width: column_width(column, board, width),
     align: column.align,
   })
@@ -92,17 +97,49 @@ fn readers(edit board: Board, width: Size) {
   if selected != board.selected { board.select(selected) }
 }
 
-// Names give way to numbers on a narrow screen, and stay near them on a wide one. A `:fit` column
-// never shrinks, so counts are measured here, or one huge number would hide the names for good.
+// A `:fit` column never shrinks, so counts are measured here, or one huge number would hide the
+// names for good.
 fn column_width(column: Column, board: Board, screen_width: Size) -> ui.Length {
   match column {
-    :reader => if screen_width >= wide_screen { :percent(30) } else { :fill }
-    :backlog => :fixed(max(widest(board.readers.map(reader => reader.backlog)), column.title.size))
-    :data_loss => :fixed(
-      max(widest(board.readers.map(reader => reader.lost)) + " lost".size, "any moment".size)
-    )
+    :reader => names_width(board, screen_width)
+    :backlog => :fixed(backlog_width(board))
+    :data_loss => :fixed(data_loss_width(board))
     :behind | :catch_up | :note => :fit
   }
+}
+
+// Names get what the figures leave. On a wide screen with room to spare, they get just what they
+// need, or 30% if that's more, so that they stay near their figures.
+fn names_width(board: Board, screen_width: Size) -> ui.Length {
+  if screen_width < wide_screen { return :fill }
+
+  room = screen_width - Column.all.size  // There's a gap after each column, or the scroll bar.
+  spare = room - most_for_figures(board)
+  var wanted = room * 30 / 100
+  for row in board.rows {
+    wanted = max(wanted, tui.display_width(row_name(board, row, room)))
+    if wanted > spare { return :fill }
+  }
+
+  :fixed(wanted)
+}
+
+// CATCH-UP is at its widest with "losing ground 9/10". BEHIND and NOTE never outgrow their titles.
+fn most_for_figures(board: Board) -> Int {
+  streams = board.readers.map(reader => reader.streams.size).max() else 0
+  Column.behind.title.size
+    + backlog_width(board)
+    + "losing ground {streams}/{streams}".size
+    + data_loss_width(board)
+    + Column.note.title.size
+}
+
+fn backlog_width(board: Board) -> Size {
+  max(widest(board.readers.map(reader => reader.backlog)), Column.backlog.title.size)
+}
+
+fn data_loss_width(board: Board) -> Size {
+  max(widest(board.readers.map(reader => reader.lost)) + " lost".size, "any moment".size)
 }
 
 fn widest(counts: [i128]) -> Size { wording.count(counts.max() else 0).size }

@@ -304,6 +304,9 @@ fn expect_fitted(shown: Str, name: Str, suffix: Str, room: Int) {
   expect lean <= 3 and (lean >= -3 or kept == suffix)
 }
 
+// The column at which the figures start, going by the table's heading.
+fn behind_column(heading: Str) -> Int { tui.display_width(heading.cut_text("  BEHIND").0) }
+
 // Splits a row of the table into the name and the figures, which start at column `at`.
 fn split_row(row: Str, at: Int) -> (Text, Text) {
   var name = "", figures = ""
@@ -324,10 +327,13 @@ test "any name is fitted to its room, and the figures are as they are with a sho
   number = "1234567890123456789"[..digits]
   (short, long) = (rewound_screen("q", "0", width), rewound_screen(name, number, width))
 
-  figures_at = tui.display_width(short[3].cut_text("  BEHIND").0)
+  // On a wide screen, the figures move over for a name that needs more room.
+  (short_at, figures_at) = (behind_column(short[3]), behind_column(long[3]))
+  needed = 4 + tui.display_width("{drawn}/{number}")
+  if width < 120 or needed < short_at { expect figures_at == short_at }
   for (row, indent, suffix) in [(4, 2, ""), (5, 4, "/{number}")] {
     (shown, figures) = split_row(long[row], figures_at)
-    expect figures == split_row(short[row], figures_at).1
+    expect figures == split_row(short[row], short_at).1
     if figures_at - 1 > indent {
       expect_fitted(shown, drawn + suffix, suffix, figures_at - 1 - indent)
     }
@@ -506,7 +512,7 @@ test "a wider screen never shows less of a name, which gets all the room that it
   drawn = "n" + letter.drawn.repeat(start) + "x".repeat(end)
   (row, indent, suffix) = if is_readers { (1, 2, "") } else { (2, 4, "/0") }
   short = unfolded_table("r", "q", streams * 2, digits, 119)
-  short_at = tui.display_width(short[0].cut_text("  BEHIND").0)
+  short_at = behind_column(short[0])
 
   var least = 0
   for columns in [width, width + wider_by, 119, 120, 200].sorted() {
@@ -519,7 +525,7 @@ test "a wider screen never shows less of a name, which gets all the room that it
     room = short_at + columns - 119 - 1 - indent
     if room <= 0 { continue }
 
-    (shown, figures) = split_row(long[row], tui.display_width(long[0].cut_text("  BEHIND").0))
+    (shown, figures) = split_row(long[row], behind_column(long[0]))
     expect tui.display_width(shown) >= least
     least = tui.display_width(shown)
     expect_fitted(shown, drawn + suffix, suffix, room)

@@ -1,25 +1,15 @@
 # Notes
 
 ## Open questions
-In each of these the reports can be read two ways, and SPEC.md doesn't say which.
-
-2. **Is it a skip if the discard and the jump both come between two reports?** Today it counts as
-   reading, since that's how a queue that discards what's been read looks. So a slow reader that's
-   pushed on by a purge shows no `skipped`, and has a catch-up time for a window. We could leave such
-   steps out of the speed, and readers of those queues would then never have one.
-4. **How long should a warning last after the first batch that's seen discarded?** Today its pace is
-   measured from the first report. If an hourly batch comes 5 minutes in, the warning ends 10 minutes
-   later, and the next batch comes unannounced. If steady discarding starts after a long time with
-   none, its warning can be a window late. We could keep a warning until a second batch is seen, and
-   a single purge would then leave one for good.
-5. **Was a stream whose newest number fell cut short, or made anew?** Today it was cut short, unless
-   it fell below its first report. So a stream that's watched from its start and then made anew gets
-   the old dates for its first few messages. We could mark the dates of lower numbers as guesses.
-6. **May collectors' clocks differ by minutes?** Today a line that's 3 minutes ahead is accepted, and
-   every other reader then shows `no reports`. We could refuse any that's more than a window ahead.
-7. **May the file be replaced by a longer copy, as rsync does?** Today that's a rotation, so its old
-   lines are counted as ignored, and a reader whose last two lines have the same time may show
-   `rewound`. We could carry on from the same place if the bytes just before it match.
+- **Should a late line overrule a stale one that was written before it?** Today it doesn't, since late
+  lines keep their rules. If a stale line stamped 09:05:05 repeats the stream's newest number, a higher
+  one stamped 09:05:00 that follows it is at odds with it, and counts only for its own reader. The
+  next line that isn't late puts that right.
+- **Can a number be out of date by being too high?** Today a rise is always believed. So if a dead
+  reader repeats its old numbers after the stream is made anew, it's the live readers' numbers that
+  are out of date until they pass those, and they look further behind than they are.
+- **Is a line whose newest number and last read both fall ever a stray report?** Today it's a stream
+  that's made anew, so if the next line is back where it was, that jump counts as reading.
 
 ## Rules that must always hold
 1. A reader's backlog is exactly the sum of its streams' backlogs.

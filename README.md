@@ -74,12 +74,20 @@ then. The heading says so if that's more than two windows ago.
 - **DATA LOSS** is how many unread messages have been discarded, or how soon the first could be.
 - **NOTE** is `rewound` after a move backward, `skipped` after a jump over discarded messages, and
   `ahead` if the last message read is past the newest. Neither kind of jump counts as speed. A skip
-  is only seen if the reader's line before it showed those messages gone. Any other move forward
-  counts as reading, unless it undoes a rewind.
+  is only seen if the reader's line before it showed those messages gone.
 
-## What it can't tell
+## Limits
 - A reader whose lines are stale can itself look caught up.
 - A stream that's made anew isn't noticed until a reader that knew it before reports it.
+- A discard and a jump between the same two reports count as reading, so that loss isn't shown.
+- Any other jump forward counts as reading too, unless it undoes a rewind or is labeled `skipped`.
+- A warning that rests on one batch of discards may end before the next batch comes.
+- A loss warning stays when all of a stream's reports stop.
+- A stream that's made anew may have old dates for its first messages.
+- Collectors' clocks have to agree to within two windows, or the readers on the slower one show
+  `no reports`.
+- A file that's replaced by a longer copy counts as rotated, so it's read again from the start, and
+  its old lines are counted as ignored.
 
 ## What's proved
 The proofs start at a parsed line, and stop at the table's rows and the text of their cells. Turning

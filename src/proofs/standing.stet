@@ -72,7 +72,6 @@ pub proof fn silence_keeps_a_warning(
       and history.pace(later, tuning.window) is some(since) {
     spec speed = place.speed(tuning.window)
     spec read_rate = if speed is some(s) { position.rate(s.consumed, s.micros) } else { 0 }
-    prove if speed is some(s) { s.consumed >= 0 }
     stopping_is_no_safer(
       discards.margin(place.latest),
       discards.margin(silent.sample),

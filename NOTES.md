@@ -1,10 +1,10 @@
 # Notes
 
 ## Open questions
-- **Should a late line overrule a stale one that was written before it?** Today it doesn't, since late
-  lines keep their rules. If a stale line stamped 09:05:05 repeats the stream's newest number, a higher
-  one stamped 09:05:00 that follows it is at odds with it, and counts only for its own reader. The
-  next line that isn't late puts that right.
+- **Should a late line overrule a stale one that was written before it?** Today it doesn't, since
+  late lines keep their rules. If a stale line stamped 09:05:05 repeats the stream's newest number,
+  a higher one stamped 09:05:00 that follows it is at odds with it, and counts only for its own
+  reader. The next line that isn't late puts that right.
 - **Can a number be out of date by being too high?** Today a rise is always believed. So if a dead
   reader repeats its old numbers after the stream is made anew, it's the live readers' numbers that
   are out of date until they pass those, and they look further behind than they are.
@@ -36,8 +36,8 @@
   not to have moved, and is set against what other readers report. It's never dropped until a restart
   on a file without it.
 - Times behind tie only if they're exactly equal, and not if they just round to the same text. A
-  stream that's caught up wins a tie with a guess of `0s`, but it has no next message, so the sentence
-  below the table is then about the guess.
+  stream that's caught up wins a tie with a guess of `0s`, but it has no next message, so the
+  sentence below the table is then about the guess.
 - A rewind stays labeled for a window, and after that while the reader is still rereading, after it
   or an earlier rewind. It isn't rereading if the stream has been cut short below where it had got
   to. A skip stays labeled for a window. Only the reader's own later line ends either label.
@@ -59,10 +59,10 @@
   of this machine's clock, or longer than 1 MiB with its newline. Message numbers run from -1 to
   2^63 - 2.
 - A loss is forecast only once the stream has been seen to discard, after the time of its first
-  report, and only up to a week ahead. The warning ends if its reports show nothing discarded for two
-  windows, or for twice as long as its pace was measured over, if that's longer. If all of its reports
-  stop, it's assumed to go on discarding, so a warning counts down to `any moment` and stays. A reader
-  with no speed is assumed not to be reading.
+  report, and only up to a week ahead. The warning ends if its reports show nothing discarded for
+  two windows, or for twice as long as its pace was measured over, if that's longer. If all of its
+  reports stop, it's assumed to go on discarding, so a warning counts down to `any moment` and
+  stays. A reader with no speed is assumed not to be reading.
 - There's no forecast for a reader that will catch up first, or for one that's keeping up and is less
   than halfway back to the oldest message.
 - The danger order is: most lost, soonest to lose, stalled, losing ground, no reports, not gaining,

@@ -25,8 +25,7 @@ pub fn Gauge.record(edit self, mark: Mark, own_last: Number?, keeps: Keeps) {
   spec is_out_of_date = not is_own_fall and had_passed(old self, mark)
   claim if is_out_of_date { identical(self, old self) }
 
-  // The rest go to the timeline, however late. Any that's the last so far is where the stream
-  // stands.
+  // The rest go to the timeline, however late.
   claim if not is_out_of_date {
     @timeline == match keeps {
       :reports => timeline.updated(old @timeline, mark)
@@ -34,8 +33,18 @@ pub fn Gauge.record(edit self, mark: Mark, own_last: Number?, keeps: Keeps) {
     }
   }
 
-  claim if not is_out_of_date and mark > old @latest { @latest == mark }
-  claim @latest == mark or @latest == old @latest
+  // The stream stands at the last of them. Of those with one time that's the highest, unless a
+  // reader's own then falls. A late one counts only if it's the highest and the timeline's last.
+  spec stood = old @latest
+  claim @latest == mark or @latest == stood
+  claim if not is_out_of_date and mark != stood {
+    (@latest == mark)
+      == if mark.time == stood.time {
+        is_own_fall or mark.number > stood.number
+      } else {
+        mark.time > stood.time or (mark.number > stood.number and mark == @timeline.latest())
+      }
+  }
 
   has_fallen = own_last is some(last) and mark.number < last
   if not has_fallen and @number_before(mark.time) is some(reached) and mark.number < reached {

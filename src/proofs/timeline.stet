@@ -2,15 +2,13 @@
 part of timeline
 
 // What a timeline is once `mark` is recorded, for claims that can't call `record` themselves.
-pub fn updated(take known: Timeline?, mark: Mark) -> Timeline {
-  var timeline = known else return Timeline.new(mark)
+pub fn updated(take timeline: Timeline, mark: Mark) -> Timeline {
   timeline.record(mark)
   timeline
 }
 
 // The same, for `record_change`.
-pub fn changed(take known: Timeline?, mark: Mark) -> Timeline {
-  var timeline = known else return Timeline.new(mark)
+pub fn changed(take timeline: Timeline, mark: Mark) -> Timeline {
   timeline.record_change(mark)
   timeline
 }

@@ -1,16 +1,5 @@
 # Notes
 
-## Open questions
-- **Should a late line overrule a stale one that was written before it?** Today it doesn't, since
-  late lines keep their rules. If a stale line stamped 09:05:05 repeats the stream's newest number,
-  a higher one stamped 09:05:00 that follows it is at odds with it, and counts only for its own
-  reader. The next line that isn't late puts that right.
-- **Can a number be out of date by being too high?** Today a rise is always believed. So if a dead
-  reader repeats its old numbers after the stream is made anew, it's the live readers' numbers that
-  are out of date until they pass those, and they look further behind than they are.
-- **Is a line whose newest number and last read both fall ever a stray report?** Today it's a stream
-  that's made anew, so if the next line is back where it was, that jump counts as reading.
-
 ## Rules that must always hold
 1. A reader's backlog is exactly the sum of its streams' backlogs.
 2. No catch-up time is shown for a reader that is losing ground.

@@ -78,7 +78,13 @@ then. The heading says so if that's more than two windows ago.
 
 ## Limits
 - A reader whose lines are stale can itself look caught up.
+- A late line doesn't overrule a stale one that was written before it. Its higher number counts only
+  for its own reader, until a line comes that isn't late.
 - A stream that's made anew isn't noticed until a reader that knew it before reports it.
+- A rise is always believed. If a dead reader repeats its old numbers after a stream is made anew,
+  the live readers look further behind than they are, until their numbers pass those.
+- A stray line that lowers both the newest number and the last read is taken for a stream that's
+  made anew. If the next line is back where it was, that jump counts as reading.
 - A discard and a jump between the same two reports count as reading, so that loss isn't shown.
 - Any other jump forward counts as reading too, unless it undoes a rewind or is labeled `skipped`.
 - A warning that rests on one batch of discards may end before the next batch comes.

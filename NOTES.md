@@ -13,6 +13,12 @@
 8. Shortening a name never changes or hides a figure.
 9. A number that's out of date never changes what's shown for another reader.
 10. From 72 columns on, a wider screen never shows less of a name in the table.
+11. Stating a retention never removes or delays a warning, and never changes a row's BEHIND, BACKLOG,
+    CATCH-UP, NOTE or count of lost messages.
+12. A reader that's further behind in a stream than its retention always has a warning, and sorts by
+    danger above every reader that has none.
+13. Reading at the speed advised, with all else the same, would leave that stream with no expiry
+    forecast.
 
 ## Other rules
 - A reader is one name, in however many queues. Only streams that it has been reported in count.
@@ -47,13 +53,22 @@
 - A line is ignored if it's older than the last for its reader and stream, more than 5 minutes ahead
   of this machine's clock, or longer than 1 MiB with its newline. Message numbers run from -1 to
   2^63 - 2.
-- A loss is forecast only once the stream has been seen to discard, after the time of its first
-  report, and only up to a week ahead. The warning ends if its reports show nothing discarded for
-  two windows, or for twice as long as its pace was measured over, if that's longer. If all of its
-  reports stop, it's assumed to go on discarding, so a warning counts down to `any moment` and
-  stays. A reader with no speed is assumed not to be reading.
-- There's no forecast for a reader that will catch up first, or for one that's keeping up and is less
-  than halfway back to the oldest message.
+- A loss is forecast from discards only once the stream has been seen to discard, after the time of
+  its first report, and only up to a week ahead. The warning ends if its reports show nothing
+  discarded for two windows, or for twice as long as its pace was measured over, if that's longer. If
+  all of its reports stop, it's assumed to go on discarding, so a warning counts down to `any moment`
+  and stays. A reader with no speed is assumed not to be reading.
+- There's no forecast from discards for a reader that will catch up first, or for one that's keeping
+  up and is less than halfway back to the oldest message.
+- Forecasts tie only if they're equal to the microsecond. One of either kind that's under a second
+  shows as `any moment`. A message that's exactly as old as its retention hasn't expired yet.
+- The line about retention is there whenever one of the row's streams has an expiry forecast, even if
+  DATA LOSS shows a sooner forecast from discards, or what another stream has lost. Streams that tie
+  go by queue and then by number, so `orders/2` is before `orders/10`.
+- That line comes last. It takes a row from the table only if all four other sentences are there.
+- The least speed that's advised is `0.01/s`, and never `<0.01/s`.
+- `No queue named …` first appears when the end of the file is reached, and stays while more is read.
+  It takes one row, so a long name is shortened. Queue names have to match exactly, in case too.
 - The danger order is: most lost, soonest to lose, stalled, losing ground, no reports, not gaining,
   measuring, catching up, keeping up, caught up. Ties go to the furthest behind, except among those
   that are keeping up, and then by name.

@@ -4,7 +4,7 @@ import ./report { Sample }
 import ./timeline { Timeline }
 
 // Two speeds that are nearly equal meet some day, but that's nothing to warn about.
-const horizon = 24h * 7
+pub const horizon = 24h * 7
 
 // How a stream has been discarding. Many do so in batches, so `overdue` is the number of messages
 // that have probably expired since the last one, and may go at any moment.

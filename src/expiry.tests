@@ -1,0 +1,80 @@
+fn per_minute(consumed: Int, written: Int) -> Speed {
+  Speed { micros: 60_000_000, written, consumed }
+}
+
+const behind = Backlog { messages: 600, lag: 5m }
+
+test "a reader that isn't reading has until its next message expires" {
+  expect time_to_expiry(behind, per_minute(0, each(0, 900)), 8m) == 3m
+  expect time_to_expiry(behind, none, 8m) == 3m
+}
+
+test "a message that has expired is due now, however fast the reader is" {
+  expect time_to_expiry(behind, per_minute(9000, 0), 5m - 1us) == 0s
+}
+
+test "a message that's exactly as old as the retention can still be read" {
+  expect time_to_expiry(behind, per_minute(120, 120), 5m) is none
+  expect time_to_expiry(behind, per_minute(119, 0), 5m) == 0s
+}
+
+test "a slow reader loses a message in today's backlog, whatever is written" {
+  expect time_to_expiry(behind, per_minute(20, each(0, 9000)), 10m) == 6m
+}
+
+test "one that clears its backlog in time loses a later message only if it's losing ground" {
+  expect time_to_expiry(behind, per_minute(100, 200), 10m) == 14m
+  expect time_to_expiry(behind, per_minute(60, 61), 10m) == 10m
+  expect time_to_expiry(behind, per_minute(60, each(0, 60)), 10m) is none
+}
+
+test "there's no forecast of a week or more" {
+  expect time_to_expiry(behind, none, 24h * 7 + 5m - 1us) == 24h * 7 - 1us
+  expect time_to_expiry(behind, none, 24h * 7 + 5m) is none
+  expect time_to_expiry(behind, per_minute(1066, 1067), 10m) == 24h * 7 - 10m
+  expect time_to_expiry(behind, per_minute(1067, 1068), 10m) is none
+}
+
+test "the forecast is exact for the largest numbers" {
+  backlog = Backlog { messages: 1 << 62, lag: 24h }
+  speed = Speed { micros: (24h * 4).micros(), written: 0, consumed: 1 << 62 }
+  expect time_to_expiry(backlog, speed, 48h) == 32h
+}
+
+type Few = Int where 0 <= it <= 12
+
+// Follows each message in turn, in ticks that every speed here divides. Returns the number of
+// messages that the reader gets through before it comes to one that has expired.
+fn read_in_time(unread: Int, lag: Int, reading: Int, writing: Int, kept: Int) -> Int? {
+  minute = unread * reading * max(writing, 1)
+  for message in 0..4000 {
+    if message > unread and writing == 0 { break }
+
+    written_at = if message <= unread {
+      (message - unread) * lag * minute / unread
+    } else {
+      (message - unread) * minute / writing
+    }
+
+    if message * minute / reading - written_at > kept * minute { return message }
+  }
+
+  none
+}
+
+test "the forecast falls while the reader is on the last message that it gets to in time" (
+  size: Few,
+  lag: Few,
+  pace: Few,
+  writing: Few,
+  span: Few,
+) {
+  (unread, reading, kept) = (size * 3 + 1, pace + 1, span + 1)
+  backlog = Backlog { messages: unread, lag: 1m * lag }
+  forecast = time_to_expiry(backlog, per_minute(reading, writing), 1m * kept)
+  if read_in_time(unread, lag, reading, writing, kept) is some(count) {
+    expect forecast is some(time) and 1m * (count - 1) / reading <= time <= 1m * count / reading
+  } else {
+    expect forecast is none
+  }
+}

@@ -1,6 +1,7 @@
 // Ways to write a positions file in a test.
 import time
 import ./monitor { Monitor }
+import ./retentions
 import ./standing { Tuning }
 
 pub fn at(seconds: Int) -> Moment { Moment.from_seconds(seconds) }
@@ -13,8 +14,13 @@ pub fn stamped(line: Str) -> Text {
   "{time.format(at(when.to_int() else panic("no time")))} {rest else ""}"
 }
 
-pub fn monitor_of(lines: Str) -> Monitor {
-  var monitor = Monitor.new(Tuning {})
+// Each word of `retention` is one use of that option.
+pub fn tuning_of(retention: Str) -> Tuning {
+  Tuning { retentions: retentions.parse(retention.words().map(word => "{word}")) }
+}
+
+pub fn monitor_of(lines: Str, retention: Str = "") -> Monitor {
+  var monitor = Monitor.new(tuning_of(retention))
   for line in lines.lines() { monitor.add_line(stamped(line), at(2_000_000_000)) }
   monitor
 }

@@ -8,6 +8,7 @@ import terminal
 import extra/term_ui as ui
 import ./app { App }
 import ./follow { Follower }
+import ./retentions
 import ./standing { Tolerance, Tuning, Window }
 import ./view
 
@@ -17,9 +18,10 @@ data Options {
   file: cli.File,
   window: Window = 1m,         // measure speeds over this long
   tolerance: Tolerance = 10s,  // a reader that's no further behind is keeping up
+  retention: List<Text>,       // how long QUEUE keeps messages, or every queue that isn't named
 }
 
-Options is cli.Cli { file as "FILE" }
+Options is cli.Cli { file as "FILE", retention as "--retention [QUEUE=]TIME" }
 
 const poll_interval = 250ms
 
@@ -46,8 +48,13 @@ fn run_on_screen(edit app: App, edit follower: Follower) -> ui.Ending {
 
 fn main() -> u8 {
   options = cli.read<Options>("lagwatch") catch e { return cli.report(e) }
+  stated = retentions.parse(options.retention) catch mistake {
+    return cli.report(cli.invalid("lagwatch", mistake.message))
+  }
+
   var follower = Follower.open(options.file.path()) catch e { return io.report(1, "lagwatch: {e}") }
-  var app = App.new(Tuning { window: options.window, tolerance: options.tolerance })
+  var app =
+    App.new(Tuning { window: options.window, tolerance: options.tolerance, retentions: stated })
   ending = run_on_screen(edit app, edit follower) catch e {
     return io.report(1, "lagwatch: can't use the terminal: {e}")
   }

@@ -89,6 +89,31 @@ test "the options set the tolerance and the window" {
   })
 }
 
+test "a retention is stated for a queue, and for the rest" {
+  Env.arguments = ["log", "--retention", "a=b=1h", "--retention", "10m"]
+  watching(() => {
+    for queue in ["a=b", "a"] { append_now("{queue} 0 0 1 of-{queue} 0\n") }
+    _ = tasks.sleep(30s)
+    for queue in ["a=b", "a"] { append_now("{queue} 0 30 1 of-{queue} 0\n") }
+    screen = screen_in(1s)
+    expect screen.contains("of-a=b 29s 30 stalled in 59m 31s")
+    expect screen.contains("of-a 29s 30 stalled in 9m 31s")
+  })
+}
+
+test "a bad retention exits with 2, and says why" {
+  run_as_written()
+  (stated, why) = each(
+    ("=1h", "needs a queue's name"),
+    ("orders", "needs a length of time"),
+    ("orders=0s", "has to be more than 0s"),
+    ("orders=1h --retention orders=1h", "names the same queue twice"),
+    ("1h --retention 2h", "can be given only once without"),
+  )
+  Env.arguments = "log --retention {stated}".words().map(word => "{word}")
+  expect main() == 2 and Log.lines.any(line => line.contains("lagwatch: --retention {why}"))
+}
+
 test "Ctrl-C isn't a success" {
   run_as_written()
   Stdin.after(1s, "\x03")

@@ -2,17 +2,23 @@
 part proofs/standing
 
 import ./discards { Pace }
+import ./expiry { Backlog, Retention }
 import ./gauge { Gauge }
 import ./outlook { Outlook }
 import ./position { Position, Rate, Rewind, Skip, Speed }
 import ./report { Number, Sample, StreamId }
+import ./retentions { Retentions }
 import ./timeline { Timeline, Written }
 
 pub type Window = Duration where it > 0s, "has to be more than 0s"
 pub type Tolerance = Duration where it >= 0s, "can't be negative"
 
 // Speeds are measured over `window`. A reader that's within `tolerance` is keeping up.
-pub data Tuning { window: Window = 1m, tolerance: Tolerance = 10s }
+pub data Tuning {
+  window: Window = 1m,
+  tolerance: Tolerance = 10s,
+  retentions: Retentions = Retentions {},
+}
 
 // What all of a stream's readers have reported about it.
 pub data History { newest: Gauge, oldest: Gauge }
@@ -37,13 +43,27 @@ pub type StreamStanding {
   pub readonly is_fresh: Bool,
   pub readonly speed: Speed?,
   pub readonly outlook: Outlook,
-  // How soon an unread message may be discarded. It's none once one has been.
+  pub readonly retention: Retention?,
+  // How soon an unread message may be lost: going by the pace of discarding, going by the
+  // retention, and the sooner of those. They're none once one has been discarded.
+  pub readonly discard_in: Duration?,
+  pub readonly expiry_in: Duration?,
   pub readonly loss_in: Duration?,
   pub readonly rewind: Rewind?,
   pub readonly skip: Skip?,
 }
   claim if @outlook is :caught_up | :keeping_up | :catching_up(_) { is_doing_well(self) }
   claim if @next_written is some(written) { written.time() <= @sample.time }
+  claim is_soonest(@loss_in, @discard_in, @expiry_in)
+
+spec fn is_soonest(soonest: Duration?, one: Duration?, other: Duration?) -> Bool {
+  (soonest == one or soonest == other) and is_no_later(soonest, one) and is_no_later(soonest, other)
+}
+
+// If `other` is a warning, then so is `forecast`, and it gives no longer.
+spec fn is_no_later(forecast: Duration?, other: Duration?) -> Bool {
+  if other is some(limit) { forecast is some(time) and time <= limit } else { true }
+}
 
 // There's nothing old to read, or else it's reading faster than messages are written.
 spec fn is_doing_well(stream: StreamStanding) -> Bool {
@@ -97,7 +117,11 @@ pub fn StreamStanding.new(
   }
 
   // **A stream that's discarding gets its forecast,** unless one of the exceptions applies.
-  claim result.loss_in == forecast_for(result, history.pace(result.sample.time, tuning.window))
+  claim result.discard_in == forecast_for(result, history.pace(result.sample.time, tuning.window))
+
+  // **So does one whose queue has a retention.**
+  claim result.retention == tuning.retentions.of_queue(id.queue)
+  claim result.expiry_in == expiry_for(result)
 
   // A reader is judged by its own last line, since it has probably moved by the time of another
   // reader's. But once its lines stop, the safe guess is that it has stopped too.
@@ -118,6 +142,9 @@ pub fn StreamStanding.new(
   }
 
   pace = history.pace(sample.time, tuning.window)
+  discard_in = forecast_loss(sample, prospect, speed, pace)
+  retention = tuning.retentions.of_queue(id.queue)
+  expiry_in = forecast_expiry(sample, next_written, prospect, speed, retention)
   StreamStanding {
     id,
     sample,
@@ -126,7 +153,10 @@ pub fn StreamStanding.new(
     is_fresh,
     speed,
     outlook: prospect,
-    loss_in: forecast_loss(sample, prospect, speed, pace),
+    retention,
+    discard_in,
+    expiry_in,
+    loss_in: sooner(discard_in, expiry_in),
     rewind: position.rewind,
     skip: position.skip,
   }
@@ -150,6 +180,19 @@ spec fn forecast_for(stream: StreamStanding, pace: Pace?) -> Duration? {
   if stream.outlook is :catching_up(finish) and finish < time { none } else { time }
 }
 
+// The exceptions are a reader with nothing to lose, one that has already lost something, and one
+// that's keeping up and is less than half the retention behind.
+spec fn expiry_for(stream: StreamStanding) -> Duration? {
+  retention = try stream.retention
+  unread = stream.sample.newest - stream.sample.last_read
+  if unread <= 0 or stream.sample.last_read + 1 < stream.sample.oldest { return none }
+  if stream.outlook is :keeping_up and stream.lag().micros() * 2 < retention.micros() {
+    return none
+  }
+
+  expiry.time_to_expiry(Backlog { messages: unread, lag: stream.lag() }, stream.speed, retention)
+}
+
 fn date_next_message(sample: Sample, newest: Timeline) -> Written? {
   if sample.backlog() == 0 { return none }
 
@@ -169,6 +212,28 @@ fn forecast_loss(sample: Sample, prospect: Outlook, speed: Speed?, pace: Pace?) 
   read_rate = if speed is some(known) { position.rate(known.consumed, known.micros) } else { 0 }
   time = try discards.time_to_loss(margin, try pace, read_rate)
   if prospect is :catching_up(finish) and finish < time { none } else { time }
+}
+
+fn forecast_expiry(
+  sample: Sample,
+  next_written: Written?,
+  prospect: Outlook,
+  speed: Speed?,
+  stated: Retention?,
+) -> Duration? {
+  retention = try stated
+  lag = sample.time - (try next_written).time()
+  if sample.lost() > 0 or (prospect is :keeping_up and lag * 2 < retention) { return none }
+
+  expiry.time_to_expiry(Backlog { messages: sample.backlog(), lag }, speed, retention)
+}
+
+fn sooner(one: Duration?, other: Duration?) -> Duration? {
+  if one is some(time) and other is some(other_time) {
+    min(time, other_time)
+  } else {
+    one else other
+  }
 }
 
 // How far behind it is in time, which is the age of its next message.

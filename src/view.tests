@@ -21,9 +21,9 @@ const reports = """
   60 orders 0 10600 1600 audit 3699
   """
 
-fn app_of(lines: Str) -> App {
+fn app_of(lines: Str, retention: Str = "") -> App {
   var app = App.new(Tuning {})
-  app.board.update(monitor_of(lines).standings())
+  app.board.update(monitor_of(lines, retention).standings())
   app
 }
 
@@ -31,15 +31,20 @@ fn render(edit session: ui.Session, edit app: App) -> tui.Frame {
   session.render((edit provider) => with ui.View = edit provider { show(edit app, at(60)) })
 }
 
-fn screen_after(keys: Str, lines: Str = reports, size: (Int, Int) = (80, 24)) -> Text {
-  var app = app_of(lines), session = ui.Session.new(size)
+fn screen_after(
+  keys: Str,
+  lines: Str = reports,
+  size: (Int, Int) = (80, 24),
+  retention: Str = "",
+) -> Text {
+  var app = app_of(lines, retention), session = ui.Session.new(size)
   session.send_keys(keys)
   render(edit session, edit app).text()
 }
 
 // The table's rows, with one space between cells.
-fn rows_after(keys: Str, lines: Str = reports) -> List<Text> {
-  screen_after(keys, lines)
+fn rows_after(keys: Str, lines: Str = reports, retention: Str = "") -> List<Text> {
+  screen_after(keys, lines, retention: retention)
     .lines()[4..]
     .filter(line => line.starts_with("▸") or line.starts_with("▾") or line.starts_with("    "))
     .map(line => line.words().list().join(" "))
@@ -538,4 +543,80 @@ test "short names keep to 30% of a wide screen, so their figures are near them" 
   width = each(120..=140)
   expect screen_after("a", size: (width, 24)).lines()[3].cut_text("   BEHIND").0.size
     == (width - 6) * 30 / 100
+}
+
+const stalled_early = """
+  09:00:00 orders 0 1000  0 billing 999
+  09:01:00 orders 0 7000  0 billing 6999
+  09:10:00 orders 0 61000 0 billing 6999
+  """
+
+test "a retention warns a stalled reader before any discard" {
+  row = "▸ billing 9m 00s 54,001 stalled"
+  expect rows_after("", stalled_early, "orders=15m") == ["{row} in 6m 00s"]
+  expect rows_after("", stalled_early, "orders=8m") == ["{row} any moment"]
+  expect rows_after("", stalled_early, "7d") == ["{row} in 6d 23h"]
+  expect rows_after("", stalled_early, each("", "8d", "ordrs=15m")) == [row]
+  expect screen_after("", stalled_early, retention: "orders=15m").contains("1 at risk of data loss")
+}
+
+const half_speed = """
+  09:00:00 orders 0 0     0 billing 0
+  09:09:00 orders 0 54000 0 billing 26999
+  09:10:00 orders 0 60000 0 billing 29999
+  """
+
+const writing_stopped = """
+  09:00:00 orders 0 0     0 billing 0
+  09:09:00 orders 0 54000 0 billing 28799
+  09:10:00 orders 0 54000 0 billing 29999
+  """
+
+const writing_doubled = """
+  09:00:00 orders 0 0     0 billing 0
+  09:09:00 orders 0 54000 0 billing 23999
+  09:10:00 orders 0 66000 0 billing 29999
+  """
+
+test "a reader that's losing ground is told when it will come to an expired message" {
+  expect rows_after("", half_speed, "8m") == ["▸ billing 5m 00s 30,001 losing ground in 5m 59s"]
+  expect rows_after("", writing_doubled, "10m")
+    == ["▸ billing 5m 00s 36,001 losing ground in 13m 59s"]
+}
+
+test "so is one that's catching up too slowly" {
+  expect rows_after("", writing_stopped, "10m") == ["▸ billing 5m 00s 24,001 in 20m 01s in 6m 39s"]
+  expect rows_after("", writing_stopped, "30m") == ["▸ billing 5m 00s 24,001 in 20m 01s"]
+}
+
+const discarding = """
+  09:00:00 orders 0 5000 0   billing 2999
+  09:01:00 orders 0 5600 600 billing 2999
+  """
+
+test "a retention doesn't delay the warning of a stream that's seen to discard" {
+  expect rows_after("", discarding, each("", "1h")) == ["▸ billing ~4m 20s 2,601 stalled in 4m 00s"]
+}
+
+const audit_stops = """
+  09:00:00 orders 0 1000 0 audit   1000
+  09:00:00 orders 0 1000 0 billing 1000
+  09:05:00 orders 0 1300 0 billing 1295
+  """
+
+test "a retention warns a reader that's no longer reported, but not one that's keeping up" {
+  expect rows_after("", audit_stops, "10m")
+    == ["▸ audit 4m 59s 300 no reports in 5m 01s", "▸ billing 4s 5 keeping up"]
+}
+
+test "a reader that's keeping up is warned once it's half the retention behind" {
+  expect rows_after("", audit_stops, "8001ms")[1] == "▸ billing 4s 5 keeping up"
+  expect rows_after("", audit_stops, "8s")[1] == "▸ billing 4s 5 keeping up in 3m 00s"
+  expect rows_after("", audit_stops, "3s")[1] == "▸ billing 4s 5 keeping up any moment"
+}
+
+test "both kinds of forecast share the order of danger" {
+  lines = discarding + "\n09:00:00 mail 0 0 0 mailer 0\n09:01:00 mail 0 60 0 mailer 0"
+  expect rows_after("", lines, "mail=4m")[0] == "▸ mailer 59s 60 stalled in 3m 01s"
+  expect rows_after("", lines, "mail=5m")[1] == "▸ mailer 59s 60 stalled in 4m 01s"
 }

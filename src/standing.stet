@@ -247,6 +247,28 @@ pub fn StreamStanding.lag(self) -> Duration {
   if @next_written is some(written) { @sample.time - written.time() } else { 0s }
 }
 
+// How far a forecast can be trusted. Of those that tie, the first of these is shown.
+pub table Basis | mark: Str {
+  measured      | ""
+  upper_bound   | "<"
+  guess         | "~"
+}
+
+// An expiry forecast is as good as the next message's date. One from discards wins a tie with it.
+pub fn StreamStanding.loss_basis(self) -> Basis {
+  spec is_expiry = not is_no_later(@discard_in, @expiry_in)
+  claim (result is :guess) == (is_expiry and @next_written is some(:guessed(_)))
+  claim (result is :upper_bound) == (is_expiry and @next_written is some(:by_then(_)))
+
+  if @loss_in == @discard_in { return :measured }
+
+  match @next_written {
+    some(:guessed(_)) => :guess
+    some(:by_then(_)) => :upper_bound
+    some(:measured(_)) | none => :measured
+  }
+}
+
 // It's this far behind, and that isn't a guess.
 fn StreamStanding.backs_up(self, lag: Duration) -> Bool {
   @lag() == lag and @next_written is not some(:guessed(_))
@@ -344,6 +366,22 @@ pub fn ReaderStanding.furthest_behind(self) -> read StreamStanding? {
 
 pub fn ReaderStanding.is_lag_a_guess(self) -> Bool {
   not @streams.is_empty() and not @streams.any(stream => stream.backs_up(@lag))
+}
+
+pub fn ReaderStanding.loss_basis(self) -> Basis {
+  // It's that of a stream with the soonest forecast, and none of those has a better one.
+  claim @streams.is_empty()
+    or @streams.any(stream => stream.loss_in == @loss_in and stream.loss_basis() == result)
+  claim every stream in @streams {
+    if stream.loss_in == @loss_in { Int(result) <= Int(stream.loss_basis()) }
+  }
+
+  if @has_soonest_loss(:measured) { return :measured }
+  if @has_soonest_loss(:upper_bound) { :upper_bound } else { :guess }
+}
+
+fn ReaderStanding.has_soonest_loss(self, basis: Basis) -> Bool {
+  @streams.any(stream => stream.loss_in == @loss_in and stream.loss_basis() == basis)
 }
 
 pub fn ReaderStanding.has_warning(self) -> Bool {

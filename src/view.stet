@@ -139,7 +139,9 @@ fn backlog_width(board: Board) -> Size {
 }
 
 fn data_loss_width(board: Board) -> Size {
-  max(widest(board.readers.map(reader => reader.lost)) + " lost".size, "any moment".size)
+  has_mark = board.rows.any(row => row.standing.loss_basis() is not :measured)
+  forecast = if has_mark { "in ~59m 59s" } else { "any moment" }
+  max(widest(board.readers.map(reader => reader.lost)) + " lost".size, forecast.size)
 }
 
 fn widest(counts: [i128]) -> Size { wording.count(counts.max() else 0).size }

@@ -620,3 +620,30 @@ test "both kinds of forecast share the order of danger" {
   expect rows_after("", lines, "mail=4m")[0] == "▸ mailer 59s 60 stalled in 3m 01s"
   expect rows_after("", lines, "mail=5m")[1] == "▸ mailer 59s 60 stalled in 4m 01s"
 }
+
+const two_queues = """
+  09:00:00 orders 0 10000 0 billing 3999
+  09:00:00 mail   0 500   0 billing 100
+  09:00:00 mail   0 500   0 mailer  100
+  09:01:00 orders 0 10600 0 billing 3999
+  09:01:00 mail   0 500   0 billing 100
+  09:01:00 mail   0 500   0 mailer  100
+  """
+
+test "a reader shows its soonest forecast whole, with that one's mark" {
+  expect rows_after("a", two_queues, each("orders=1h 30m", "30m orders=1h")) == [
+    "▾ billing ~11m 00s 7,001 stalled in <29m 00s",
+    "mail/0 >1m 00s 400 stalled in <29m 00s",
+    "orders/0 ~11m 00s 6,601 stalled in ~49m 00s",
+    "▾ mailer >1m 00s 400 stalled in <29m 00s",
+    "mail/0 >1m 00s 400 stalled in <29m 00s",
+  ]
+  expect rows_after("", two_queues, "orders=20m 30m")[0]
+    == "▸ billing ~11m 00s 7,001 stalled in ~9m 00s"
+  expect rows_after("", discarding, "5m") == ["▸ billing ~4m 20s 2,601 stalled in ~40s"]
+}
+
+test "a stream's mark has room, though its reader has none" {
+  rows = rows_after("a", discarding + "\n09:01:00 mail 0 500 0 billing 100", "mail=30m")
+  expect rows[0].ends_with(" in 4m 00s") and rows[2] == "mail/0 ? 400 measuring in <30m 00s"
+}

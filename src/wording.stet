@@ -109,13 +109,13 @@ pub fn data_loss(reader: ReaderStanding) -> Text {
   claim if reader.lost > 0 {
     result == "{count(reader.lost)} lost"
   } else if reader.loss_in is some(span) {
-    result == if span < 1s { "any moment" } else { "in {duration(span)}" }
+    result == if span < 1s { "any moment" } else { "in {reader.loss_basis().mark}{duration(span)}" }
   }
 
   if reader.lost > 0 { return "{count(reader.lost)} lost" }
 
   span = reader.loss_in else return ""
-  if span < 1s { "any moment" } else { "in {duration(span)}" }
+  if span < 1s { "any moment" } else { "in {reader.loss_basis().mark}{duration(span)}" }
 }
 
 // The first of these that applies to any of its streams.

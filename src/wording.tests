@@ -1,7 +1,7 @@
 import ./helpers { monitor_of }
 
-fn cells(lines: Str) -> Text {
-  reader = monitor_of(lines).standings()[0]
+fn cells(lines: Str, retention: Str = "") -> Text {
+  reader = monitor_of(lines, retention).standings()[0]
   "{lag(reader)}|{catch_up(reader)}|{data_loss(reader)}|{note(reader)}"
 }
 
@@ -59,4 +59,35 @@ test "jumps are labeled" {
   expect cells("0 q 0 0 1 r 0\n10 q 0 90 1 r 90\n30 q 0 90 1 r 44") == "25s|not gaining||rewound"
   expect cells("0 q 0 90 50 r 0\n10 q 0 90 50 r 90") == "0s|caught up||skipped"
   expect cells("0 q 0 90 1 r 95") == "0s|caught up||ahead"
+}
+
+// In each of these, the reader has stalled, and its next message is dated a minute ago.
+const measured = "-60 m 0 0 0 r 0\n60 m 0 2 0 r 0\n"
+const undated = "0 u 0 900 0 r 99\n60 u 0 900 0 r 99\n"
+const guessed = "0 g 0 900 0 r 899\n60 g 0 960 0 r 899\n"
+
+test "an expiry forecast is marked by its message's date, unless it's any moment" {
+  expect cells(measured, "5m") == "1m 00s|stalled|in 4m 00s|"
+  expect cells(undated, "5m") == ">1m 00s|stalled|in <4m 00s|"
+  expect cells(guessed, "5m") == "~1m 00s|stalled|in ~4m 00s|"
+  expect cells("0 q 0 900 1 r 99", "5m") == "?|measuring|in <5m 00s|"
+  expect cells(each(measured, undated, guessed), each("59s", "1m", "60999ms"))
+    .ends_with("|any moment|")
+}
+
+test "in a tie no mark wins, and then <, but a microsecond sooner is no tie" {
+  expect cells(each(guessed + undated + measured, measured + undated + guessed), "5m")
+    .ends_with("|in 4m 00s|")
+  expect cells(each(guessed + undated, undated + guessed), "5m").ends_with("|in <4m 00s|")
+  expect cells(measured + undated + guessed, "g=5m 5m1us").ends_with("|in ~4m 00s|")
+}
+
+test "a forecast from discards wins a tie, and has no mark" {
+  lines = "0 q 0 900 0 r 599\n60 q 0 900 60 r 599"
+  expect cells(lines, "10m") == ">1m 00s|stalled|in 9m 00s|"
+  expect cells(lines, "599s") == ">1m 00s|stalled|in <8m 59s|"
+}
+
+test "only reported discards count as lost" {
+  expect cells(undated + "60 q 0 900 11 r 0", "1s").ends_with("|10 lost|")
 }

@@ -4,11 +4,24 @@ import ./names
 import ./position { Rate }
 import ./report { StreamId }
 import ./standing { ReaderStanding, StreamStanding }
-import ./wording { count, timestamp }
+import ./wording { count, duration, timestamp }
 
 // Names are shortened so that each sentence fits in `width` columns.
 pub fn lines(reader: ReaderStanding, width: Size) -> List<Text> {
-  [place(reader, width), next_message(reader, width), speeds(reader), event(reader, width)]
+  var sentences: List<Text> = [
+    place(reader, width),
+    next_message(reader, width),
+    speeds(reader),
+    event(reader, width),
+  ]
+  if advice(reader, width) is some(sentence) {
+    // With no event it takes that one's row, so the table seldom changes height as the selection
+    // moves.
+    sentences.retain(other => not other.is_empty())
+    sentences.push(sentence)
+  }
+
+  sentences
 }
 
 // The name gets the room that the rest leaves. If there's none, the sentence will be cut at the
@@ -67,6 +80,27 @@ fn per_second(rate: Rate) -> Text {
   } else {
     "{hundredths / 100}.{(hundredths % 100).zero_pad(2)}/s"
   }
+}
+
+fn advice(reader: ReaderStanding, width: Size) -> Text? {
+  stream = try reader.soonest_to_expire()
+  retention = stream.retention else panic("an expiry forecast comes from a retention")
+  remedy = if stream.safe_rate() is some(rate) {
+    " Reading {per_second(rounded_up(rate))} would stay within that."
+  } else {
+    ""
+  }
+
+  naming_stream("", stream.id, " keeps {duration(retention)}.{remedy}", width)
+}
+
+// Rounds up to a speed that `per_second` writes exactly.
+fn rounded_up(rate: Rate) -> Rate {
+  spec last_digit = if rate >= 100_000_000 { 1_000_000 } else { 10_000 }
+  claim rate <= result < rate + last_digit and result % last_digit == 0
+
+  step: Rate = if rate >= 100_000_000 { 1_000_000 } else { 10_000 }
+  (rate + step - 1).floor_div(step) * step
 }
 
 // A rewind in any stream comes first, as it does in the table.

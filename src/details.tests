@@ -1,6 +1,8 @@
 import ./helpers { monitor_of }
 
-fn details_of(reports: Str) -> List<Text> { lines(monitor_of(reports).standings()[0], 80) }
+fn details_of(reports: Str, retention: Str = "") -> List<Text> {
+  lines(monitor_of(reports, retention).standings()[0], 80)
+}
 
 test "one stream's numbers, date, speeds and rewind" {
   expect details_of("0 q 7 0 1 r 0\n10 q 7 5000 1 r 4005\n30 q 7 5000 1 r 2499") == [
@@ -53,4 +55,60 @@ test "a reader's long name leaves room for its backlog" {
 test "a sentence with no room for any name still says which stream it's about" {
   reader = monitor_of("60 orders 7 50 1 r 9\n70 orders 7 60 1 r 9").standings()[0]
   expect lines(reader, 60)[1].starts_with("Its next message in …/7 was written at ")
+}
+
+test "the speed advised is rounded up" {
+  (unread, advised) = each(
+    (1, "0.01"),
+    (1000, "1"),
+    (1001, "1.01"),
+    (99_990, "99.99"),
+    (99_991, "100"),
+    (100_001, "101"),
+    (1_234_001, "1,235"),
+  )
+  expect details_of("0 q 0 {unread} 0 r 0\n60 q 0 {unread} 0 r 0", "1000s")[3..]
+    == ["q/0 keeps 16m 40s. Reading {advised}/s would stay within that."]
+}
+
+test "no speed is advised without one to go by, or once the next message has expired" {
+  first = "0 q 0 60 0 r 0\n"
+  expect details_of(first + each("", "121 q 0 60 0 other 60"), "5m").last() == "q/0 keeps 5m 00s."
+  expect details_of(first + "301 q 0 60 0 r 0", "5m").last() == "q/0 keeps 5m 00s."
+  expect details_of(first + "300 q 0 60 0 r 0", "5m").last()
+    == "q/0 keeps 5m 00s. Reading 0.20/s would stay within that."
+}
+
+test "the advice is about the stream that expires soonest, or the first by name" {
+  file = "0 z 0 9 0 r 0\n0 q 10 9 0 r 0\n0 q 2 9 0 r 0\n0 a 0 9 0 r 9"
+  expect details_of(file, "5m").last() == "q/2 keeps 5m 00s."
+  expect details_of(file, "5m z=4m").last() == "z/0 keeps 4m 00s."
+}
+
+test "a stream that has lost messages gets no advice, and doesn't hide another's" {
+  expect details_of("0 q 0 9 5 r 0", "5m").last() == ""
+  expect details_of("0 q 0 9 5 r 0\n0 q 1 9 0 r 0", "5m").last() == "q/1 keeps 5m 00s."
+}
+
+// The second file differs only in where the reader started from, and so in its speed.
+test "reading at the speed that's shown leaves no expiry forecast" (
+  written: u32,
+  unread: u32,
+  spare_seconds: u16,
+) {
+  last_read = 1 << 60
+  newest = last_read + 1 + unread
+  start = "0 q 0 {newest - written} 0 r"
+  end = "100 q 0 {newest} 0 r {last_read}"
+  stalled = "{start} {last_read}\n{end}"
+  retention = "{monitor_of(stalled).standings()[0].lag.seconds() + 1 + spare_seconds}s"
+  (_, some(rest)) = details_of(stalled, retention)[3].cut_text("Reading ") else {
+    expect monitor_of(stalled).standings()[0].outlook is :keeping_up
+    return
+  }
+
+  (whole, decimals) = rest.cut('/').0.cut('.')
+  hundredths = (whole.replace(",", "") + (decimals else "00")).to_int() else panic("no speed")
+  advised = monitor_of("{start} {last_read - hundredths}\n{end}", retention)
+  expect advised.standings()[0].loss_in is none
 }

@@ -1,6 +1,6 @@
 // Whether a reader's messages will outlive their queue's stated retention before it gets to them.
 import ./discards { horizon }
-import ./position { Speed }
+import ./position { Rate, Speed }
 import ./report { Count }
 import ./timeline
 
@@ -45,4 +45,14 @@ fn expiry_after_backlog(backlog: Backlog, speed: Speed, retention: Retention) ->
 
   room = speed.written * retention.micros() - backlog.messages * speed.micros
   room / (speed.written - speed.consumed)
+}
+
+// The least speed of reading at which no message would ever expire unread, rounded up. It's none if
+// the next one already has.
+pub fn safe_rate(backlog: Backlog, speed: Speed, retention: Retention) -> Rate? {
+  if backlog.lag > retention { return none }
+
+  writing = -position.rate(-speed.written, speed.micros)
+  clearing = -position.rate(-backlog.messages, retention.micros())
+  max(writing, clearing)
 }

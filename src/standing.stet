@@ -269,6 +269,12 @@ pub fn StreamStanding.loss_basis(self) -> Basis {
   }
 }
 
+// The least speed of reading that would keep it within the retention.
+pub fn StreamStanding.safe_rate(self) -> Rate? {
+  if @sample.backlog() == 0 { return none }
+  expiry.safe_rate(Backlog { messages: @sample.backlog(), lag: @lag() }, try @speed, try @retention)
+}
+
 // It's this far behind, and that isn't a guess.
 fn StreamStanding.backs_up(self, lag: Duration) -> Bool {
   @lag() == lag and @next_written is not some(:guessed(_))
@@ -382,6 +388,18 @@ pub fn ReaderStanding.loss_basis(self) -> Basis {
 
 fn ReaderStanding.has_soonest_loss(self, basis: Basis) -> Bool {
   @streams.any(stream => stream.loss_in == @loss_in and stream.loss_basis() == basis)
+}
+
+// The stream with the soonest expiry forecast, or the first by name of those that tie.
+pub fn ReaderStanding.soonest_to_expire(self) -> read StreamStanding? {
+  claim if result is some(chosen) { chosen.expiry_in is not none and @streams.has(chosen) }
+  claim every stream in @streams { is_no_later(result?.expiry_in, stream.expiry_in) }
+
+  first = try @streams.min_by(stream => {
+    (stream.expiry_in is none, stream.expiry_in else 0s, stream.id.queue[..], stream.id.number)
+  })
+
+  if first.expiry_in is none { none } else { first }
 }
 
 pub fn ReaderStanding.has_warning(self) -> Bool {

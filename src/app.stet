@@ -17,9 +17,19 @@ pub type App {
   // Why the last poll couldn't read the file.
   pub readonly trouble: Text? = none,
   pub readonly has_more: Bool = true,
+  has_reached_end: Bool = false,
+  // The queues that were named with a retention and have no accepted line, in the order given.
+  unseen_queues: List<Text>,
 }
 
-pub fn App.new(tuning: Tuning) -> App { App { monitor: Monitor.new(tuning) } }
+pub fn App.new(tuning: Tuning) -> App {
+  App { monitor: Monitor.new(tuning), unseen_queues: tuning.retentions.named.keys() }
+}
+
+// A queue's name is in doubt only once the whole file has been read.
+pub fn App.unknown_queue(self) -> read Text? {
+  if @has_reached_end { @unseen_queues.first() } else { none }
+}
 
 // A failure to read is shown, and the next poll tries again.
 pub fn App.poll(edit self, edit follower: Follower, clock: Moment) {
@@ -36,6 +46,9 @@ pub fn App.poll(edit self, edit follower: Follower, clock: Moment) {
       },
     ) catch e {
       @trouble = "{e.unquoted()}"
+
+      // A file isn't found to be missing until all of it has been read.
+      if e.reason is :missing { @has_reached_end = true }
       false
     }
 
@@ -43,5 +56,9 @@ pub fn App.poll(edit self, edit follower: Follower, clock: Moment) {
   }
 
   @ignored = ignored
-  if chunks > 0 { @board.update(@monitor.standings()) }
+  if not @has_more and @trouble is none { @has_reached_end = true }
+  if chunks > 0 {
+    @board.update(@monitor.standings())
+    @unseen_queues.retain(queue => not @monitor.has_queue(queue))
+  }
 }

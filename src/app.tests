@@ -2,7 +2,7 @@
 import io
 import system { FakeDisk }
 import ./details
-import ./helpers { at, monitor_of, stamped }
+import ./helpers { at, monitor_of, stamped, tuning_of }
 import ./wording
 
 with Fs, Disk, FileInfo, FileControl = FakeDisk.new()
@@ -127,9 +127,9 @@ test "no numbers or times make it panic" (lines: List<(When, Stream, Bool, [Extr
 
 fn append(bytes: [u8]) { io.open_to_write("log").add(bytes) }
 
-fn following(text: Str) -> (App, Follower) {
+fn following(text: Str, retention: Str = "") -> (App, Follower) {
   append(text)
-  (App.new(Tuning {}), Follower.open("log"))
+  (App.new(tuning_of(retention)), Follower.open("log"))
 }
 
 // Each of these would change the reader's figures, or add a reader, if it counted.
@@ -187,4 +187,25 @@ test "readers are shown before all of a long file has been read" {
     following("{stamped("0 q 0 90 1 r 5")}\n" + "#{"x".repeat(99_999)}\n".repeat(200))
   app.poll(edit follower, at(0))
   expect app.has_more and app.board.readers.size == 1
+}
+
+test "a queue is unknown only once the file is read, and stays so while more is" {
+  padding = "#{"x".repeat(99_999)}\n".repeat(200)
+  var (app, follower) = following("{padding}{stamped("0 last 0 90 1 r 5")}\n", "last=1h typo=1h")
+  while app.has_more {
+    expect app.unknown_queue() is none
+    app.poll(edit follower, at(0))
+  }
+
+  expect app.unknown_queue() == "typo"
+  append(padding)
+  app.poll(edit follower, at(0))
+  expect app.has_more and app.unknown_queue() == "typo"
+}
+
+test "a file that goes missing while it's being read still counts as read" {
+  var (app, follower) = following("{stamped("0 q 0 90 1 r 5")}\n", "q=1h typo=1h")
+  io.remove("log")
+  app.poll(edit follower, at(0))
+  expect app.trouble is not none and app.unknown_queue() == "typo"
 }

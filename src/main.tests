@@ -101,6 +101,48 @@ test "a retention is stated for a queue, and for the rest" {
   })
 }
 
+test "the first named queue with no accepted line is pointed out, until it has one" {
+  Env.arguments = ["log", "--retention=orders=1h", "--retention=ordrs=15m", "--retention=mail=1h"]
+  watching(() => {
+    screen = screen_in(1s)
+    expect screen.contains("Waiting for a line") and screen.contains("No queue named orders.")
+
+    append_now("orders 0 1000 1 billing 500\n")
+    append_now("ordrs 0 1000 1 billing x\n")
+    append("9999-01-01T00:00:00Z ordrs 0 1000 1 billing 500\n")
+    expect screen_in(1s).contains("No queue named ordrs.")
+
+    append_now("ordrs 3 1000 1 billing 500\n")
+    expect screen_in(1s).contains("No queue named mail.")
+    append_now("mail 0 1000 1 billing 500\n")
+    expect not screen_in(1s).contains("No queue")
+  })
+}
+
+test "that notice hides no other notice or sentence, however long the name" {
+  Env.arguments = ["log", "--retention", "{"x".repeat(2000)}.v2=1h", "--retention", "15m"]
+  watching(() => {
+    append_now("orders 0 1000 1 billing 500\nnonsense\n")
+    append_now("orders 0 1000 1 billing 400\n")
+    _ = tasks.sleep(1s)
+    io.remove("log")
+    screen = screen_in(1s)
+    for text in [
+      "orders/0: oldest 1",
+      "Its next message",
+      "There's no speed",
+      "was rewound by 100",
+      "orders/0 keeps 15m 00s.",
+      "Can't read log",
+      "Ignored 1 line.",
+      "No queue named {"x".repeat(31)}…{"x".repeat(29)}.v2.",
+      "q quit",
+    ] {
+      expect screen.contains(text)
+    }
+  })
+}
+
 test "a bad retention exits with 2, and says why" {
   run_as_written()
   (stated, why) = each(

@@ -124,6 +124,9 @@ fn Monitor.record_position(edit self, reader: Str, stream: StreamId, sample: Sam
   }
 }
 
+// Whether a line has been accepted for any of its streams.
+pub fn Monitor.has_queue(self, queue: Str) -> Bool { @histories.any((id, _) => id.queue == queue) }
+
 pub fn Monitor.standings(self) -> List<ReaderStanding> {
   // **Each reader is there once, and has just its own streams.**
   claim result.map(reader => reader.name) == @readers.keys()

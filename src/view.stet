@@ -41,6 +41,7 @@ pub fn show(edit app: App, clock: Moment) {
   }
 
   file_problems(app)
+  if app.unknown_queue() is some(queue) { unknown_queue(queue) }
   keys(edit app.board)
 }
 
@@ -186,6 +187,14 @@ fn file_problems(app: App) {
     total = ignored.total.with_noun("line", "lines")
     ui.text("Ignored {total}. Line {ignored.last_line}: {ignored.problem.message}", style: caution)
   }
+}
+
+// It keeps to one row, so that a long name can't push anything else off the screen.
+fn unknown_queue(queue: Str) {
+  ui.component("unknown queue", () => ui.with_size(height: :fixed(1), (width, _) => {
+    name = names.fit(queue, max(width - "No queue named .".size, 1))
+    ui.label("No queue named {name}.", style: caution)
+  }))
 }
 
 fn keys(edit board: Board) {

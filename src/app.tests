@@ -125,6 +125,68 @@ test "no numbers or times make it panic" (lines: List<(When, Stream, Bool, [Extr
   }
 }
 
+table Kept | stated: Str {
+  instant  | "1us"
+  minute   | "1m"
+  week     | "7d"
+  ages     | "10000y"
+  longest  | "13000000d"
+}
+
+test "nor does any retention" (kept: Kept, lines: List<(When, Stream, [Extreme; 3])>) {
+  var monitor = Monitor.new(tuning_of(kept.stated))
+  for (when, stream, [a, b, c]) in lines.first_items(30) {
+    line = "{when.stamp} q {stream} {max(a.value, b.value)} {min(a.value, b.value)} r {c.value}"
+    monitor.add_line(line, at(300_000_000_000)) catch :out_of_order { continue }
+    reader = monitor.standings()[0]
+    expect details.lines(reader, 80).any(sentence => sentence.contains(" keeps "))
+      == reader.streams.any(its => its.expiry_in is not none)
+  }
+}
+
+type Who = ann | bo | cy
+
+fn fixed_cells(reader: standing.ReaderStanding) -> Text {
+  "{wording.lag(reader)}|{reader.backlog}|{wording.catch_up(reader)}|{wording.note(reader)}|{reader.lost}"
+}
+
+// Three readers share three queues. Their lines come at uneven times, so some go unreported.
+test "a retention only adds warnings, and warns every reader that's further behind than it" (
+  steps: List<(Who, Stream, Small, Turn)>,
+  kept: [Small; 2],
+) {
+  var file = "", seconds = 0, queues = [Truth {}; 3], places = [[4300; 3], [4990; 3], [5000; 3]]
+  for (who, queue, wait, turn) in steps.first_items(40) {
+    seconds += wait
+    edit truth = queues[queue]
+    truth.last_read = places[Int(who)][queue]
+    truth.advance(turn)
+    places[Int(who)][queue] = truth.last_read
+    file.add("{seconds} q{queue} 0 {truth.newest} {truth.oldest} {who.name} {truth.last_read}\n")
+  }
+
+  (named, others) = (1s + 5s * kept[0], 1s + 1m * kept[1])
+  var plain = Board.new(), stated = Board.new()
+  plain.update(monitor_of(file).standings())
+  stated.update(monitor_of(file, "q0={named} {others}").standings())
+  expect stated.readers.map(reader => wording.data_loss(reader) == "").is_sorted()
+
+  plain.toggle_all()
+  stated.toggle_all()
+  plain.sort(:name)
+  stated.sort(:name)
+  expect stated.rows.size == plain.rows.size
+  for index, row in stated.rows {
+    (before, after) = (plain.rows[index].standing, row.standing)
+    expect fixed_cells(after) == fixed_cells(before)
+    if before.loss_in is some(was) { expect after.loss_in is some(time) and time <= was }
+    if after.streams.any(its => its.lag() > if its.id.queue == "q0" { named } else { others }) {
+      expect wording.data_loss(after)
+        == if after.lost > 0 { wording.data_loss(before) } else { "any moment" }
+    }
+  }
+}
+
 fn append(bytes: [u8]) { io.open_to_write("log").add(bytes) }
 
 fn following(text: Str, retention: Str = "") -> (App, Follower) {

@@ -2,7 +2,6 @@
 import exec
 import io
 import net
-import settings
 import tasks
 import time
 import extra/tui
@@ -16,8 +15,8 @@ fn wait_for(terminal: net.Conn, edit screen: tui.Pane, text: Str) {
 }
 
 // Runs the program on positions.log while `use` drives it, and then quits it.
-fn watch<E>(use: fn(net.Conn, edit tui.Pane) fails E) {
-  program = settings.program("PROGRAM") else panic("PROGRAM isn't set")
+fn watch<E>(has_retention: Bool = false, use: fn(net.Conn, edit tui.Pane) fails E) {
+  program = Env.get("PROGRAM") else panic("PROGRAM isn't set")
   options = exec.Start {
     input: :terminal,
     output: :terminal,
@@ -26,7 +25,13 @@ fn watch<E>(use: fn(net.Conn, edit tui.Pane) fails E) {
     input_permit: exec.any_input(),
   }
 
-  :started(child) = exec.start("{program} positions.log", options) else panic("it didn't start")
+  started = if has_retention {
+    exec.start("{program} positions.log --retention 10m --retention ordrs=1h", options)
+  } else {
+    exec.start("{program} positions.log", options)
+  }
+
+  :started(child) = started else panic("it didn't start")
   terminal = Exec.stream(child, :input) else panic("it has no terminal")
   var screen = tui.Pane.new(80, 24, 0)
   use(terminal, edit screen)
@@ -67,6 +72,12 @@ fn reads_a_million_lines() {
     terminal.add("a\x1b[F".bytes)  // Unfolds them all, and goes to the last row.
     wait_for(terminal, edit screen, "orders/199: oldest 1, last read 10,000, newest 10,000")
   })
+
+  watch(has_retention: true, (terminal, edit screen) => {
+    wait_for(terminal, edit screen, "No queue named ordrs.")
+    wait_for(terminal, edit screen, "losing ground in 3m 44s")
+    wait_for(terminal, edit screen, "orders/0 keeps 10m 00s. Reading 10/s would stay within that.")
+  })
 }
 
 // Each name takes up nearly half of the longest line that's allowed.
@@ -78,6 +89,10 @@ fn shortens_the_longest_names() {
     terminal.add("\r".bytes)
     wait_for(terminal, edit screen, "読.v2/11  ")
     wait_for(terminal, edit screen, "読.v2/11 was written by 2025-03-01T09:00:00Z.")
+  })
+
+  watch(has_retention: true, (terminal, edit screen) => {
+    wait_for(terminal, edit screen, "読.v2/11 keeps 10m 00s.")
   })
 }
 

@@ -1,4 +1,7 @@
 // Whether a reader's messages will outlive their queue's stated retention before it gets to them.
+part proofs/expiry
+
+import big { Integer }
 import ./discards { horizon }
 import ./position { Rate, Speed }
 import ./report { Count }
@@ -12,6 +15,17 @@ pub data Backlog { messages: Count, lag: Duration } where messages > 0 and lag >
 
 // Returns how soon the reader's next message will be an expired one, if that's within the horizon.
 pub fn time_to_expiry(backlog: Backlog, speed: Speed?, retention: Retention) -> Duration? {
+  // A reader that isn't reading has just the time that its next message has left, and reading never
+  // gives it less.
+  spec left = max(retention - backlog.lag, 0s)
+  claim if speed is none or backlog.lag > retention {
+    if left < 24h * 7 { result == left } else { result is none }
+  }
+
+  claim if result is some(time) and speed is some(s) and s.consumed >= 0 {
+    time >= left and left < 24h * 7
+  }
+
   if backlog.lag > retention { return 0s }
 
   // With no speed to go by, the safe guess is that it isn't reading.
@@ -27,20 +41,52 @@ pub fn time_to_expiry(backlog: Backlog, speed: Speed?, retention: Retention) -> 
 
 // The backlog's last message is new, so the reader has the whole retention to get to it.
 fn is_cleared_in_time(backlog: Backlog, speed: Speed, retention: Retention) -> Bool {
+  claim result == (speed.consumed * retention.micros() >= backlog.messages * speed.micros)
+
   speed.consumed > (backlog.messages * speed.micros - 1) / retention.micros()
 }
 
 // Each second makes the next message a second older, less the time that it took to write what's
-// read in that second. The answer is in microseconds, and is none if it's too far off for an i128.
+// read in that second. The answer is in microseconds, and is none only if it's past the horizon.
 fn expiry_in_backlog(backlog: Backlog, speed: Speed, retention: Retention) -> i128? {
+  proved require backlog.lag <= retention
+  proved require speed.consumed * retention.micros() < backlog.messages * speed.micros
+  claim if result is some(micros) and speed.consumed >= 0 {
+    micros >= (retention - backlog.lag).micros()
+  }
+
+  spec unread = backlog.messages * speed.micros
+  spec slipping = unread - speed.consumed * backlog.lag.micros()
+  claim if result is some(micros) {
+    micros * slipping <= (retention - backlog.lag).micros() * unread
+  } else {
+    (retention - backlog.lag).micros() * unread > horizon.micros() * slipping
+  }
+
   whole = backlog.messages * speed.micros
   aging = whole - speed.consumed * backlog.lag.micros()
-  i128((retention - backlog.lag).micros()).mul_div(whole, aging, :floor)
+  scaled((retention - backlog.lag).micros(), whole, aging)
+}
+
+// The product may not fit in an i128. `mul_div` would do, but a proof can't tell when that's none.
+fn scaled(micros: i128, numerator: i128, denominator: i128) -> i128? {
+  proved require micros >= 0 and numerator > 0 and denominator > 0
+  claim if result is some(share) {
+    share * denominator <= micros * numerator < (share + 1) * denominator
+  } else {
+    micros * numerator > horizon.micros() * denominator
+  }
+
+  product = Integer.from_i128(micros).mul(Integer.from_i128(numerator))
+  (try product.div_rem_floor(Integer.from_i128(denominator))).quotient.to_i128()
 }
 
 // Once today's backlog is read, a message expires when more are unread than are written in one
 // retention. That takes at least the retention.
 fn expiry_after_backlog(backlog: Backlog, speed: Speed, retention: Retention) -> i128? {
+  proved require speed.consumed * retention.micros() >= backlog.messages * speed.micros
+  claim if result is some(micros) { micros >= retention.micros() }
+
   if speed.consumed >= speed.written or retention >= horizon { return none }
 
   room = speed.written * retention.micros() - backlog.messages * speed.micros
@@ -50,9 +96,20 @@ fn expiry_after_backlog(backlog: Backlog, speed: Speed, retention: Retention) ->
 // The least speed of reading at which no message would ever expire unread, rounded up. It's none if
 // the next one already has.
 pub fn safe_rate(backlog: Backlog, speed: Speed, retention: Retention) -> Rate? {
+  claim (result is none) == (backlog.lag > retention)
+  claim if result is some(rate) {
+    is_fast_enough(rate, backlog, speed, retention)
+      and not is_fast_enough(rate - 1, backlog, speed, retention)
+  }
+
   if backlog.lag > retention { return none }
 
   writing = -position.rate(-speed.written, speed.micros)
   clearing = -position.rate(-backlog.messages, retention.micros())
   max(writing, clearing)
+}
+
+spec fn is_fast_enough(rate: Int, backlog: Backlog, speed: Speed, retention: Retention) -> Bool {
+  rate * speed.micros >= speed.written * 1_000_000_000_000
+    and rate * retention.micros() >= backlog.messages * 1_000_000_000_000
 }

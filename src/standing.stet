@@ -271,6 +271,12 @@ pub fn StreamStanding.loss_basis(self) -> Basis {
 
 // The least speed of reading that would keep it within the retention.
 pub fn StreamStanding.safe_rate(self) -> Rate? {
+  claim (result is not none)
+    == (@sample.last_read < @sample.newest
+      and @speed is not none
+      and @retention is some(kept)
+      and @lag() <= kept)
+
   if @sample.backlog() == 0 { return none }
   expiry.safe_rate(Backlog { messages: @sample.backlog(), lag: @lag() }, try @speed, try @retention)
 }

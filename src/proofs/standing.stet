@@ -106,3 +106,40 @@ proof fn stopping_is_no_safer(
     discards.time_to_loss(margin_since, since, 0) is some(left) and left <= was
   }
 }
+
+// **Stating a retention never removes or delays a warning,** and changes nothing that BEHIND,
+// BACKLOG, CATCH-UP, NOTE or the count of lost messages comes from.
+pub proof fn a_retention_only_adds_warnings(
+  place: Position,
+  history: History,
+  now: Moment,
+  tuning: Tuning,
+  id: StreamId,
+) {
+  spec unstated = Tuning { window: tuning.window, tolerance: tuning.tolerance }
+  spec plain = StreamStanding.new(id, place, history, now, unstated)
+  spec stated = StreamStanding.new(id, place, history, now, tuning)
+  claim is_no_later(stated.loss_in, plain.loss_in)
+  claim (
+    stated.sample,
+    stated.next_written,
+    stated.speed,
+    stated.outlook,
+    stated.rewind,
+    stated.skip,
+  ) == (plain.sample, plain.next_written, plain.speed, plain.outlook, plain.rewind, plain.skip)
+}
+
+// **A reader that's further behind than the retention always has a warning,** whatever its outlook.
+pub proof fn an_expired_message_is_warned_of(
+  place: Position,
+  history: History,
+  now: Moment,
+  tuning: Tuning,
+  id: StreamId,
+) {
+  spec stream = StreamStanding.new(id, place, history, now, tuning)
+  claim if tuning.retentions.of_queue(id.queue) is some(retention) and stream.lag() > retention {
+    stream.sample.lost() > 0 or stream.loss_in == 0s
+  }
+}

@@ -1,0 +1,103 @@
+// The forecast and the advice, set against the age of the message that the reader is at.
+part of expiry
+
+// Whether the reader's next message is an expired one after `wait` microseconds at these speeds.
+// Counts are scaled by `speed.micros`, so that nothing is rounded.
+spec fn is_expired_after(wait: Int, backlog: Backlog, speed: Speed, retention: Retention) -> Bool {
+  whole = backlog.messages * speed.micros
+  left = whole - speed.consumed * wait
+  oldest_kept = wait - retention.micros()
+  if left >= 0 {
+    // It's in today's backlog, and was written `left / whole` of the lag ago.
+    -backlog.lag.micros() * left < oldest_kept * whole
+  } else {
+    // It's yet to be written, after `-left` others.
+    -left < oldest_kept * speed.written
+  }
+}
+
+// **No expiry is a surprise.** If the reader would be at an expired message at any time under a
+// week, it has been told so, and was promised no longer.
+pub proof fn no_expiry_is_a_surprise(
+  backlog: Backlog,
+  speed: Speed,
+  retention: Retention,
+  wait: Duration,
+) {
+  require speed.consumed >= 0 and speed.written >= 0 and 0s <= wait < 24h * 7
+
+  claim if is_expired_after(wait.micros(), backlog, speed, retention) {
+    time_to_expiry(backlog, speed, retention) is some(time) and time <= wait
+  }
+
+  if backlog.lag <= retention and is_expired_after(wait.micros(), backlog, speed, retention) {
+    if speed.consumed * retention.micros() < backlog.messages * speed.micros {
+      slow_reader_expires_in_backlog(backlog, speed, retention, wait.micros())
+      prove if expiry_in_backlog(backlog, speed, retention) returns found {
+        found is some(micros) and micros < wait.micros()
+      }
+    } else {
+      quick_reader_expires_after_backlog(backlog, speed, retention, wait.micros())
+    }
+  }
+}
+
+proof fn slow_reader_expires_in_backlog(
+  backlog: Backlog,
+  speed: Speed,
+  retention: Retention,
+  wait: Int,
+) {
+  require speed.consumed >= 0 and speed.written >= 0 and wait >= 0 and backlog.lag <= retention
+  require speed.consumed * retention.micros() < backlog.messages * speed.micros
+  require is_expired_after(wait, backlog, speed, retention)
+
+  spec whole = backlog.messages * speed.micros
+  spec aging = whole - speed.consumed * backlog.lag.micros()
+  claim aging > 0 and (retention - backlog.lag).micros() * whole < wait * aging
+}
+
+proof fn quick_reader_expires_after_backlog(
+  backlog: Backlog,
+  speed: Speed,
+  retention: Retention,
+  wait: Int,
+) {
+  require speed.consumed >= 0 and speed.written >= 0 and wait >= 0 and backlog.lag <= retention
+  require speed.consumed * retention.micros() >= backlog.messages * speed.micros
+  require is_expired_after(wait, backlog, speed, retention)
+
+  spec room = speed.written * retention.micros() - backlog.messages * speed.micros
+  claim wait > retention.micros() and speed.written > speed.consumed
+  claim room < wait * (speed.written - speed.consumed)
+}
+
+// **Nor is one made up.** Its message has expired already, or has within a microsecond of the time
+// given. In that microsecond it may also pass the backlog's last message, which it's too late for.
+pub proof fn no_expiry_is_made_up(backlog: Backlog, speed: Speed, retention: Retention) {
+  require speed.consumed >= 0 and speed.written >= 0
+
+  claim if time_to_expiry(backlog, speed, retention) is some(time) {
+    0s <= time < 24h * 7
+      and (backlog.lag > retention
+        or is_expired_after(time.micros() + 1, backlog, speed, retention)
+        or speed.consumed * retention.micros()
+          < backlog.messages * speed.micros
+          < speed.consumed * (time.micros() + 1))
+  }
+}
+
+// **The advice works.** Reading at least as fast, against the same writing, leaves no forecast.
+pub proof fn the_safe_rate_is_safe(
+  backlog: Backlog,
+  speed: Speed,
+  faster: Speed,
+  retention: Retention,
+) {
+  require faster.micros == speed.micros and faster.written == speed.written
+
+  claim if safe_rate(backlog, speed, retention) is some(rate)
+      and faster.consumed * 1_000_000_000_000 >= rate * faster.micros {
+    time_to_expiry(backlog, faster, retention) is none
+  }
+}

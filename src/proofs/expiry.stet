@@ -100,4 +100,18 @@ pub proof fn the_safe_rate_is_safe(
       and faster.consumed * 1_000_000_000_000 >= rate * faster.micros {
     time_to_expiry(backlog, faster, retention) is none
   }
+
+  if safe_rate(backlog, speed, retention) returns some(rate)
+      and faster.consumed * 1_000_000_000_000 >= rate * faster.micros {
+    fast_enough_keeps_pace(rate, backlog, faster, retention)
+  }
+}
+
+// The prover can find this by itself, but only by a long search.
+proof fn fast_enough_keeps_pace(rate: Int, backlog: Backlog, speed: Speed, retention: Retention) {
+  require is_fast_enough(rate, backlog, speed, retention)
+  require speed.consumed * 1_000_000_000_000 >= rate * speed.micros
+
+  claim speed.consumed >= speed.written
+  claim speed.consumed * retention.micros() >= backlog.messages * speed.micros
 }

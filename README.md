@@ -30,6 +30,30 @@ behind it is in time, when it will catch up, and whether its messages will be di
 `--window 1m` is how long speeds are measured over. Make it at least as long as the time between a
 reader's reports. `--tolerance 10s` is how far behind a reader can be and still be keeping up.
 
+## Retention
+Unless you say how long a queue keeps messages, there's no warning until a stream has been seen to
+discard. `--retention orders=24h` covers every stream of that queue, and may be repeated for other
+queues. `--retention 7d` covers every queue that isn't named. Times are written as for `--window`,
+and the name ends at the last `=`. An empty name, a time that's unreadable or not above zero, a queue
+named twice, or two bare times exits with 2. Once the file is read, the screen says
+`No queue named ordrs.` for the first named queue that has no accepted line.
+
+A message expires when it's older than its retention. Where a reader has a backlog in a stream and
+has lost nothing there, the expiry forecast is how soon its next message will be an expired one. It
+takes the backlog to have been written evenly over the time behind, and reading and writing to go on
+at their measured speeds. A reader with no speed, or with `no reports`, is taken not to be reading.
+If its next message has already expired, it shows `any moment`, even if it's catching up. Only
+reported discards count as lost. There's no expiry forecast of a week or more, or for a reader that's
+keeping up in that stream and is less than half the retention behind.
+
+When the selected row has an expiry forecast, a line below the table is about the stream where it's
+soonest, or the first by name in a tie:
+
+    orders/0 keeps 15m 00s. Reading 100/s would stay within that.
+
+That speed is the greater of the speed of writing, and the backlog divided by the retention, rounded
+up. It's left out if there's no speed to go by, or the next message has already expired.
+
 ## The file
 Have your collector add a line for each reader in each stream, every few seconds or minutes:
 
@@ -72,11 +96,17 @@ then. The heading says so if that's more than two windows ago.
   so a reader that keeps rewinding may show a catch-up time that it never meets, beside its `rewound`
   label.
 - **DATA LOSS** is how many unread messages have been discarded, or how soon the first could be.
+  That's the sooner of the forecast from the pace of discarding and the expiry forecast, and the
+  former if they tie. An expiry forecast shows as `in ~9m 00s` if the next message's date is a guess,
+  and as `in <29m 00s` if that stream's BEHIND is marked `>` or `?`. `any moment` has no mark. A
+  reader shows the soonest of its streams' forecasts, with that one's mark. In an exact tie, no mark
+  wins, and then `<`.
 - **NOTE** is `rewound` after a move backward, `skipped` after a jump over discarded messages, and
   `ahead` if the last message read is past the newest. Neither kind of jump counts as speed. A skip
   is only seen if the reader's line before it showed those messages gone.
 
 ## Limits
+- Uneven traffic makes the expiry forecast inexact, and the speed advised with it.
 - A reader whose lines are stale can itself look caught up.
 - A late line doesn't overrule a stale one that was written before it. Its higher number counts only
   for its own reader, until a line comes that isn't late.
@@ -136,12 +166,24 @@ a count or a length of time into words is only tested.
   loss that the line's out-of-date oldest number hid. DATA LOSS is blank exactly when none of the
   reader's streams has a loss or a forecast. Nothing says that those speeds will last, and that each
   discard is timed by its first report is only tested.
+- **Retention.** In each stream, stating one never removes or delays a warning, and changes none of
+  the numbers, dates, speeds or labels that the other columns come from. That whole rows then read
+  the same is only tested. A reader that's further behind than the retention always has a warning.
+  Every stream with a retention gets the expiry forecast, with just the exceptions above. If even
+  traffic at the measured speeds would bring the reader to an expired message within a week, that
+  forecast is no later, and at most a microsecond earlier. A forecast's mark is that of a stream
+  where it's soonest, and goes by that stream's date.
+- **Advice.** It's about a stream with the soonest expiry forecast. The speed that's worked out from
+  a backlog, a speed of writing and a retention is the one given above, rounded up to a millionth of
+  a message a second, and reading at least that fast leaves no expiry forecast. That the sentence
+  shows that speed, rounded up, is only tested, as is which stream wins a tie.
 - **Rows.** Each update gives each reader one row. In order of danger, one with a warning is above
   every reader without one.
 
-The rest is only tested: parsing and following the file, passing the latest figures to the table,
-the rest of the sorting, unfolding and keys, shortening names, drawing the cells, and the sentences
-below the table. Forecasts are tested against a simulated queue, damaged and half-written lines on
-generated files, cells and names on generated screens, and the built program on a million lines.
-Overflow and indexes are checked at run time where they aren't proved, as is that every reader's
-stream has a history. The proofs say nothing of a call that fails such a check.
+The rest is only tested: the options and the notice of an unknown queue, parsing and following the
+file, passing the latest figures to the table, the rest of the sorting, unfolding and keys,
+shortening names, drawing the cells, and the sentences below the table. Forecasts are tested against
+a simulated queue, damaged and half-written lines on generated files, cells and names on generated
+screens, and the built program on a million lines. Overflow and indexes are checked at run time
+where they aren't proved, as is that every reader's stream has a history. The proofs say nothing of
+a call that fails such a check.

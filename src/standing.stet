@@ -388,7 +388,7 @@ pub fn ReaderStanding.loss_basis(self) -> Basis {
     if stream.loss_in == @loss_in { Int(result) <= Int(stream.loss_basis()) }
   }
 
-  if @has_soonest_loss(:measured) { return :measured }
+  if @loss_in is none or @has_soonest_loss(:measured) { return :measured }
   if @has_soonest_loss(:upper_bound) { :upper_bound } else { :guess }
 }
 

@@ -1,5 +1,12 @@
 # Notes
 
+## Open questions
+- **Should a muted reader sink even if it has a warning of data loss?** Today it doesn't, since rules
+  5 and 12 outrank muting. So a nightly export on a queue that discards, or has a retention of under a
+  week, may stay at the top though it's muted.
+- **Should `muted` replace `rewound` under NOTE?** Today it doesn't, since rule 3 outranks muting, and
+  the column has room for one word. The row is still dimmed, and the heading counts it as muted.
+
 ## Rules that must always hold
 1. A reader's backlog is exactly the sum of its streams' backlogs.
 2. No catch-up time is shown for a reader that is losing ground.
@@ -19,6 +26,9 @@
     danger above every reader that has none.
 13. Reading at the speed advised, with all else the same, would leave that stream with no expiry
     forecast.
+14. Muting changes no figure in any row, and no sentence below the table.
+15. Once a reader is unmuted, its row, its place and the heading are as they'd be if it had never been
+    muted.
 
 ## Other rules
 - A reader is one name, in however many queues. Only streams that it has been reported in count.
@@ -72,8 +82,13 @@
 - The danger order is: most lost, soonest to lose, stalled, losing ground, no reports, not gaining,
   measuring, catching up, keeping up, caught up. Ties go to the furthest behind, except among those
   that are keeping up, and then by name.
-- The selection stays on the top row until the user picks one, and then follows it. Sorting sends it
-  back to the top.
+- By danger, a muted reader with no warning is below every reader that isn't muted. One with a warning
+  is placed by what it has lost or how soon it will, and loses a tie in that to one that isn't muted.
+  The heading still counts it as `at risk of data loss`.
+- `muted` replaces `skipped` or `ahead` in a reader's own row. That row keeps its colors when it's
+  dimmed, and its streams' rows aren't dimmed.
+- The selection stays on the top row until the user picks one, and then follows it. Muting picks the
+  row that it's on. Sorting sends it back to the top.
 - The backlog column is left out under 72 columns, and the details on a screen under about 16 rows.
 - A name fits if it fits its column. That's what the figures of all the rows leave. From 120 columns
   on, if there's room to spare, it's just as wide as the longest name, or 30% of the screen if that's

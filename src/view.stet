@@ -10,7 +10,7 @@ import ./wording
 
 const alarm = Style { color: :red, bold: true }
 const caution = Style { color: :yellow }
-const muted = Style { dim: true }
+const faint = Style { dim: true }
 
 const min_height_for_details = 12
 const min_width_for_backlog = 72
@@ -73,7 +73,7 @@ fn tally(board: Board) {
 
   ui.row(gap: 2, () => {
     ui.styled_text(runs, wraps: false, width: :fill)
-    ui.label("by {board.order.name}", style: muted)
+    ui.label("by {board.order.name}", style: faint)
   })
 }
 
@@ -176,7 +176,7 @@ fn row_name(board: Board, row: Row, width: Size) -> Text {
 table outlook_style(prospect: Outlook) -> Style {
   :caught_up or :keeping_up   => Style { color: :green }
   :catching_up(_)             => Style { color: :cyan }
-  :measuring                  => muted
+  :measuring                  => faint
   :not_gaining or :unreported => caution
   :losing_ground or :stalled  => Style { color: :red }
 }
@@ -200,7 +200,7 @@ fn unknown_queue(queue: Str) {
 fn keys(edit board: Board) {
   ui.label(
     "↑↓ move  enter unfold  a all  sort: d danger t time b backlog n name  q quit",
-    style: muted,
+    style: faint,
   )
   for order in Order.all {
     if ui.is_pressed(:char(order.key)) { board.sort(order) }

@@ -1,4 +1,4 @@
-// The rows of the table: their order, which readers are unfolded, and which row is selected.
+// The table's rows: their order, which readers are unfolded or muted, and which row is selected.
 import ./outlook
 import ./report { StreamId }
 import ./standing { ReaderStanding }
@@ -20,6 +20,7 @@ pub type Board {
   pub readonly rows: List<Row> = [],
   pub readonly order: Order = :danger,
   pub readonly selected: Size = 0,
+  pub readonly muted: Set<Text> = Set(),
   unfolded: Set<Text> = Set(),
   // The row that the selection follows as rows move. Until the user picks one, it stays at the top.
   chosen: RowId? = none,
@@ -82,6 +83,15 @@ pub fn Board.toggle_all(edit self) {
   @arrange(@order)
 }
 
+// Acts on the selected reader, or on the one whose stream is selected.
+pub fn Board.toggle_muted(edit self) {
+  row = @rows.get(@selected) else return
+  reader = row.standing.name
+  if @muted.has(reader) { @muted.swap_remove(reader) } else { @muted.add(reader) }
+  @select(@selected)
+  @arrange(@order)
+}
+
 fn Board.arrange(edit self, order: Order) {
   claim @order == order
 
@@ -90,7 +100,7 @@ fn Board.arrange(edit self, order: Order) {
 
   @order = order
   @readers.sort_by(reader => reader.name[..])
-  @readers.sort_by(reader => rank(reader, @order))
+  @readers.sort_by(reader => rank(reader, @order, is_muted: @muted.has(reader.name)))
   @rows.clear()
   for at, reader in @readers {
     invariant readers_in(@rows) == @readers[..at]
@@ -120,30 +130,31 @@ fn stream_rows(reader: ReaderStanding, order: Order) -> List<Row> {
     rows.push(Row { standing: ReaderStanding.new(reader.name, [stream]), stream: stream.id })
   }
 
-  rows.sort_by(row => rank(row.standing, order))
+  rows.sort_by(row => rank(row.standing, order, is_muted: false))
   rows
 }
 
-type Rank = (Int, i128, Int, Duration)
+type Rank = (Int, i128, Bool, Int, Duration)
 
 // The lowest comes first. Rows that tie stay in order of name.
-fn rank(reader: ReaderStanding, order: Order) -> Rank {
+fn rank(reader: ReaderStanding, order: Order, is_muted: Bool) -> Rank {
   match order {
-    :danger => danger(reader)
-    :time => (0, 0, 0, -reader.lag)
-    :backlog => (0, -reader.backlog, 0, 0s)
-    :name => (0, 0, 0, 0s)
+    :danger => danger(reader, is_muted)
+    :time => (0, 0, false, 0, -reader.lag)
+    :backlog => (0, -reader.backlog, false, 0, 0s)
+    :name => (0, 0, false, 0, 0s)
   }
 }
 
-fn danger(reader: ReaderStanding) -> Rank {
+// Muting outweighs a reader's outlook and lag, but not what it has lost or is about to.
+fn danger(reader: ReaderStanding, is_muted: Bool) -> Rank {
   // **A reader with a warning sorts above every reader without one.**
   claim (result.0 < 2) == (reader.lost > 0 or reader.loss_in is not none)
 
   severity = outlook.severity(reader.outlook)
-  if reader.lost > 0 { return (0, -reader.lost, -severity, -reader.lag) }
-  if reader.loss_in is some(time) { return (1, time.micros(), -severity, -reader.lag) }
+  if reader.lost > 0 { return (0, -reader.lost, is_muted, -severity, -reader.lag) }
+  if reader.loss_in is some(time) { return (1, time.micros(), is_muted, -severity, -reader.lag) }
 
   // The lags of rows that are keeping up are noise, which would shuffle them at every report.
-  (2, 0, -severity, if reader.outlook is :keeping_up { 0s } else { -reader.lag })
+  (2, 0, is_muted, -severity, if reader.outlook is :keeping_up { 0s } else { -reader.lag })
 }

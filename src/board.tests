@@ -124,10 +124,60 @@ test "an empty board takes any action" {
   board.toggle()
   board.set_unfolded(true)
   board.toggle_all()
+  board.toggle_muted()
   board.select(3)
   expect names(board) == "" and board.selected == 0
 }
 
 test "readers that are keeping up stay in order of name" {
   expect names(board_of("0 q 0 0 1 b 0\n60 q 0 600 1 b 550\n60 q 0 600 1 a 590")) == "*a b"
+}
+
+fn Board.mute(edit self, reader: Str) {
+  @select(@rows.find_where(row => row.standing.name == reader) else panic("no row for {reader}"))
+  @toggle_muted()
+}
+
+test "a muted reader with a warning keeps its place" {
+  var board = board_of("""
+    0 safe 0 1000 1 stalled 900
+    0 trimmed 0 1000 100 later 900
+    0 trimmed 0 1000 100 sooner 300
+    60 safe 0 1100 1 stalled 900
+    60 trimmed 0 1100 200 later 900
+    60 trimmed 0 1100 200 sooner 350
+    60 trimmed 0 1100 200 lost 150
+    """)
+  reader = each("lost", "sooner", "later")
+  board.mute(reader)
+  expect names(board) == "lost sooner later stalled".replace(reader, "*{reader}")
+}
+
+test "a muted reader's lag doesn't win it a tie between warnings" {
+  var board = board_of("0 p 0 90 50 far 40\n60 p 0 90 50 far 40\n60 q 0 90 50 near 40")
+  expect names(board) == "*far near"
+
+  board.toggle_muted()
+  expect names(board) == "near *far"
+}
+
+test "a muted reader rises when it gets a warning, and sinks again when that ends" {
+  lines = "0 q 0 0 1 a 0\n60 q 0 60 1 a 0\n60 q 0 60 1 b 60"
+  var board = board_of(lines)
+  board.toggle_muted()
+  expect names(board) == "b *a"
+
+  board.update(monitor_of(lines + "\n70 q 0 60 9 a 0").standings())
+  expect names(board) == "*a b"
+
+  board.update(monitor_of(lines + "\n70 q 0 60 9 a 0\n80 q 0 60 9 a 60").standings())
+  expect names(board) == "b *a"
+}
+
+test "muted readers keep their usual order, whichever was muted first" {
+  var board =
+    board_of("0 q 0 0 1 z 0\n0 q 0 0 1 y 0\n60 q 0 60 1 z 0\n60 q 0 60 1 y 9\n60 q 0 60 1 x 60")
+  for reader in each(["x", "y", "z"], ["z", "x", "y"]) { board.mute(reader) }
+  board.sort(:danger)
+  expect names(board) == "*z y x"
 }

@@ -199,7 +199,7 @@ fn unknown_queue(queue: Str) {
 
 fn keys(edit board: Board) {
   ui.label(
-    "↑↓ move  enter unfold  a all  sort: d danger t time b backlog n name  q quit",
+    "↑↓ move  enter unfold  a all  m mute  d danger t time b backlog n name  q quit",
     style: faint,
   )
   for order in Order.all {
@@ -211,5 +211,6 @@ fn keys(edit board: Board) {
   if ui.is_pressed(:right) { board.set_unfolded(true) }
   if ui.is_pressed(:left) { board.set_unfolded(false) }
   if ui.is_pressed(:char('a')) { board.toggle_all() }
+  if ui.is_pressed(:char('m')) { board.toggle_muted() }
   if ui.is_pressed(:char('q')) { ui.quit() }
 }

@@ -11,6 +11,7 @@ with Fs, Disk, FileInfo, FileControl = FakeDisk.new()
 const down = "\x1b[B"
 const right = "\x1b[C"
 const left = "\x1b[D"
+const home = "\x1b[H"
 
 const reports = """
   0 orders 0 10000 1000 billing 9000
@@ -685,4 +686,53 @@ test "it displaces neither another sentence nor the selected row, and a long nam
   expect frame.text().lines()[18..22] == screen_after("n\x1b[F", lines).lines()[19..23]
   expect frame.text().lines()[22]
     == "production.pay…s.settled.v2/7 keeps 15m 00s. Reading 1/s would stay within that."
+}
+
+const nightly_export = """
+  09:00:00 orders 0 1000 0 billing 1000
+  09:00:00 orders 0 1000 0 export  1000
+  09:00:00 orders 0 1000 0 search  1000
+  09:00:00 mail   0 100  0 export  100
+  09:01:00 orders 0 1600 0 billing 1600
+  09:01:00 orders 0 1600 0 export  1000
+  09:01:00 orders 0 1600 0 search  1299
+  09:01:00 mail   0 100  0 export  100
+  """
+
+// The names in the table, from the top.
+fn order_after(keys: Str, retention: Str = "") -> Text {
+  rows_after(keys, nightly_export, retention)
+    .map(row => "{row.trim_prefix("▸ ").trim_prefix("▾ ").cut(' ').0}")
+    .join(" ")
+}
+
+test "m sinks the selected reader, which stays selected, and another m undoes that" {
+  expect order_after("") == "export search billing"
+  expect order_after("m") == "search billing export"
+  expect screen_after("m", nightly_export).lines()[19] == "export has 600 unread in 2 streams."
+  expect screen_after("mm", nightly_export) == screen_after("", nightly_export)
+}
+
+test "several readers can be muted" { expect order_after("m{home}m") == "billing export search" }
+
+test "muting changes only the order of danger" {
+  expect order_after(each("mt", "mb")) == "export search billing"
+  expect order_after("mn") == "billing export search"
+  expect order_after(each("md", "mtbnd")) == "search billing export"
+}
+
+test "on a stream's row, m mutes its reader, and that row stays selected" {
+  expect order_after("\r{down}m") == "search billing export orders/0 mail/0"
+  expect screen_after("\r{down}m", nightly_export).lines()[19]
+    == "orders/0: oldest 0, last read 1,000, newest 1,600."
+  expect order_after("\r{down}m" + each("\r", "a")) == "search billing export"
+}
+
+test "a muted reader that's further behind than the retention stays on top" {
+  expect order_after("m", "45s") == "export search billing"
+}
+
+test "the line of keys fits on 80 columns" {
+  expect screen_after("").lines()[23]
+    == "↑↓ move  enter unfold  a all  m mute  d danger t time b backlog n name  q quit"
 }

@@ -154,15 +154,28 @@ fn selected_details(board: Board, width: Size) {
 
 fn cell(board: Board, row: Row, column: Column) {
   standing = row.standing
+  is_muted = row.stream is none and board.muted.has(standing.name)
+  usual = cell_style(row, column)
+  style = if is_muted { Style { color: usual.color, dim: true } } else { usual }
   match column {
     :reader => ui.with_size(height: :fixed(1), (width, _) => {
-      ui.label(row_name(board, row, width), style: Style { bold: row.stream is none })
+      ui.label(row_name(board, row, width), style)
     })
-    :behind => ui.label(wording.lag(standing), align: :right)
-    :backlog => ui.label(wording.count(standing.backlog), align: :right)
-    :catch_up => ui.label(wording.catch_up(standing), style: outlook_style(standing.outlook))
-    :data_loss => ui.label(wording.data_loss(standing), style: alarm)
-    :note => ui.label(wording.note(standing), style: Style { color: :magenta })
+    :behind => ui.label(wording.lag(standing), style, align: :right)
+    :backlog => ui.label(wording.count(standing.backlog), style, align: :right)
+    :catch_up => ui.label(wording.catch_up(standing), style)
+    :data_loss => ui.label(wording.data_loss(standing), style)
+    :note => ui.label(wording.note(standing, is_muted), style)
+  }
+}
+
+fn cell_style(row: Row, column: Column) -> Style {
+  match column {
+    :reader => Style { bold: row.stream is none }
+    :behind | :backlog => Style {}
+    :catch_up => outlook_style(row.standing.outlook)
+    :data_loss => alarm
+    :note => Style { color: :magenta }
   }
 }
 

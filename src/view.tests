@@ -32,15 +32,24 @@ fn render(edit session: ui.Session, edit app: App) -> tui.Frame {
   session.render((edit provider) => with ui.View = edit provider { show(edit app, at(60)) })
 }
 
+fn frame_after(
+  keys: Str,
+  lines: Str,
+  size: (Int, Int) = (80, 24),
+  retention: Str = "",
+) -> tui.Frame {
+  var app = app_of(lines, retention), session = ui.Session.new(size)
+  session.send_keys(keys)
+  render(edit session, edit app)
+}
+
 fn screen_after(
   keys: Str,
   lines: Str = reports,
   size: (Int, Int) = (80, 24),
   retention: Str = "",
 ) -> Text {
-  var app = app_of(lines, retention), session = ui.Session.new(size)
-  session.send_keys(keys)
-  render(edit session, edit app).text()
+  frame_after(keys, lines, size, retention).text()
 }
 
 // The table's rows, with one space between cells.
@@ -735,4 +744,40 @@ test "a muted reader that's further behind than the retention stays on top" {
 test "the line of keys fits on 80 columns" {
   expect screen_after("").lines()[23]
     == "↑↓ move  enter unfold  a all  m mute  d danger t time b backlog n name  q quit"
+}
+
+const muted_export = "▸ export 59s 600 stalled 1/2 muted"
+
+test "a muted reader's row says so in every order, and has the same figures" {
+  expect rows_after("", nightly_export) == [
+    "▸ export 59s 600 stalled 1/2",
+    "▸ search 30s 301 losing ground",
+    "▸ billing 0s 0 caught up",
+  ]
+  expect rows_after(each("m", "mt", "mb", "mn", "md"), nightly_export).sorted()
+    == ["▸ billing 0s 0 caught up", muted_export, "▸ search 30s 301 losing ground"]
+  expect rows_after("m{home}m", nightly_export)
+    == ["▸ billing 0s 0 caught up", muted_export, "▸ search 30s 301 losing ground muted"]
+}
+
+test "its streams' rows read as they did" {
+  rows = rows_after("\r{down}m", nightly_export)
+  expect rows[2] == muted_export.replace("▸", "▾")
+  expect rows[3..] == rows_after("\r", nightly_export)[1..3]
+}
+
+test "muting hides no rewind, but takes the place of the other notes" {
+  expect rows_after("m", stray_report)[0].ends_with(" rewound")
+  expect rows_after("am", "0 q 0 90 50 r 0\n10 q 0 90 50 r 90")
+    == ["▾ r 0s 0 caught up muted", "q/0 0s 0 caught up skipped"]
+  expect rows_after("am", "0 q 0 90 1 r 95")
+    == ["▾ r 0s 0 caught up muted", "q/0 0s 0 caught up ahead"]
+}
+
+test "all of a muted reader's row is dimmed, selected or not, and no other row is" {
+  lines = each(nightly_export, stray_report, reports)
+  move = each("", down)
+  (usual, muted) = (frame_after("an{move}", lines).runs(), frame_after("anm{move}", lines).runs())
+  expect muted[4].all(run => run.text.is_blank() or (run.style.dim and not run.style.bold))
+  expect not usual[4].any(run => run.style.dim) and muted[5..] == usual[5..]
 }

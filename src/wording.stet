@@ -118,17 +118,22 @@ pub fn data_loss(reader: ReaderStanding) -> Text {
   if span < 1s { "any moment" } else { "in {reader.loss_basis().mark}{duration(span)}" }
 }
 
-// The first of these that applies to any of its streams.
-pub fn note(reader: ReaderStanding) -> Str {
+// The first of these that applies to it or to any of its streams. Not even muting hides a rewind.
+pub fn note(reader: ReaderStanding, is_muted: Bool = false) -> Str {
   claim (result == "rewound") == reader.streams.any(stream => stream.rewind is not none)
+  claim (result == "muted") == (result != "rewound" and is_muted)
   claim (result == "skipped")
-    == (result != "rewound" and reader.streams.any(stream => stream.skip is not none))
+    == (result != "rewound"
+      and not is_muted
+      and reader.streams.any(stream => stream.skip is not none))
   claim (result == "ahead")
     == (result != "rewound"
+      and not is_muted
       and result != "skipped"
       and reader.streams.any(stream => stream.sample.last_read > stream.sample.newest))
 
   if reader.streams.any(stream => stream.rewind is not none) { return "rewound" }
+  if is_muted { return "muted" }
   if reader.streams.any(stream => stream.skip is not none) { return "skipped" }
   if reader.streams.any(stream => stream.sample.last_read > stream.sample.newest) {
     "ahead"

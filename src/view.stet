@@ -61,7 +61,10 @@ fn heading(app: App, clock: Moment) {
 
 fn tally(board: Board) {
   warned = board.readers.count(reader => reader.has_warning())
-  slipping = board.readers.count(reader => reader.outlook is :losing_ground | :stalled)
+  slipping = board.readers.count(reader => {
+    reader.outlook is :losing_ground | :stalled and not board.muted.has(reader.name)
+  })
+
   var runs: List<Run> = [Run { text: board.readers.size.with_noun("reader", "readers") }]
   if warned > 0 {
     runs.push(Run { text: "   {warned} at risk of data loss", style: alarm })
@@ -69,6 +72,10 @@ fn tally(board: Board) {
 
   if slipping > 0 {
     runs.push(Run { text: "   {slipping} falling behind", style: caution })
+  }
+
+  if not board.muted.is_empty() {
+    runs.push(Run { text: "   {board.muted.size} muted", style: faint })
   }
 
   ui.row(gap: 2, () => {

@@ -3,7 +3,7 @@ import io
 import system { FakeDisk }
 import unicode
 import ./follow { Follower }
-import ./helpers { at, monitor_of }
+import ./helpers { at, monitor_of, stamped }
 import ./standing { Tuning }
 
 with Fs, Disk, FileInfo, FileControl = FakeDisk.new()
@@ -53,11 +53,14 @@ fn screen_after(
 }
 
 // The table's rows, with one space between cells.
-fn rows_after(keys: Str, lines: Str = reports, retention: Str = "") -> List<Text> {
-  screen_after(keys, lines, retention: retention)
-    .lines()[4..]
+fn rows_on(screen: Str) -> List<Text> {
+  screen.lines()[4..]
     .filter(line => line.starts_with("▸") or line.starts_with("▾") or line.starts_with("    "))
     .map(line => line.words().list().join(" "))
+}
+
+fn rows_after(keys: Str, lines: Str = reports, retention: Str = "") -> List<Text> {
+  rows_on(screen_after(keys, lines, retention: retention))
 }
 
 const audit = "▸ audit ~11m 30s 6,901 losing ground in 7m 00s"
@@ -780,4 +783,65 @@ test "all of a muted reader's row is dimmed, selected or not, and no other row i
   (usual, muted) = (frame_after("an{move}", lines).runs(), frame_after("anm{move}", lines).runs())
   expect muted[4].all(run => run.text.is_blank() or (run.style.dim and not run.style.bold))
   expect not usual[4].any(run => run.style.dim) and muted[5..] == usual[5..]
+}
+
+fn counts_on(screen: Str) -> Text { screen.lines()[1].cut_text(" by ").0.trim() }
+
+test "the heading counts a muted reader as muted, and not as falling behind" {
+  (keys, counts) = each(
+    ("", "3 readers   2 falling behind"),
+    ("m", "3 readers   1 falling behind   1 muted"),
+    ("m{home}m", "3 readers   2 muted"),
+    ("nm", "3 readers   2 falling behind   1 muted"),
+  )
+  expect counts_on(screen_after(keys, nightly_export)) == counts
+}
+
+test "a muted reader's warning is still shown and counted" {
+  expect rows_after("m") == ["{audit} muted", billing]
+  expect counts_on(screen_after("m")) == "2 readers   1 at risk of data loss   1 muted"
+}
+
+fn as_file(lines: Str) -> Text { lines.lines().map(line => "{stamped(line)}\n").join("") }
+
+fn press(edit session: ui.Session, edit app: App, keys: Str) -> Text {
+  session.send_keys(keys)
+  render(edit session, edit app).text()
+}
+
+test "a reader stays muted through a rotation, and once it has caught up" {
+  io.save("log", as_file(nightly_export))
+  var app = App.new(Tuning {}), follower = Follower.open("log"), session = ui.Session.new((80, 24))
+  app.poll(edit follower, at(2_000_000_000))
+  _ = press(edit session, edit app, "m")
+
+  io.rename("log", "log.1")
+  io.save("log", as_file("""
+    09:02:00 orders 0 2200 0 billing 2200
+    09:02:00 orders 0 2200 0 export  2200
+    09:02:00 orders 0 2200 0 search  2200
+    09:02:00 mail   0 100  0 export  100
+    """))
+  app.poll(edit follower, at(2_000_000_000))
+  rotated = render(edit session, edit app).text()
+  expect counts_on(rotated) == "3 readers   1 muted"
+  expect rows_on(rotated)
+    == ["▸ billing 0s 0 caught up", "▸ search 0s 0 caught up", "▸ export 0s 0 caught up muted"]
+
+  unmuted = press(edit session, edit app, "m")
+  expect counts_on(unmuted) == "3 readers"
+  expect rows_on(unmuted)
+    == ["▸ billing 0s 0 caught up", "▸ export 0s 0 caught up", "▸ search 0s 0 caught up"]
+}
+
+test "with no rows, m does nothing, then or later" {
+  io.save("log", "")
+  var app = App.new(Tuning {}), follower = Follower.open("log"), session = ui.Session.new((80, 24))
+  app.poll(edit follower, at(2_000_000_000))
+  waiting = render(edit session, edit app).text()
+  expect press(edit session, edit app, "m") == waiting
+
+  io.append_lines("log", as_file(nightly_export))
+  app.poll(edit follower, at(2_000_000_000))
+  expect render(edit session, edit app).runs()[1..] == frame_after("", nightly_export).runs()[1..]
 }

@@ -845,3 +845,95 @@ test "with no rows, m does nothing, then or later" {
   app.poll(edit follower, at(2_000_000_000))
   expect render(edit session, edit app).runs()[1..] == frame_after("", nightly_export).runs()[1..]
 }
+
+// A line of the file, and then what the user does.
+data Step { wait: u8, reader: Few, stream: Few, unread: u8, action: Action }
+type Action = mute(row: u8) | sort(Order) | toggle_all
+
+// The text of each row of the table, by its reader and stream.
+fn drawn_rows(board: Board, screen: Str) -> Map<(Text, Int?), Text> {
+  var drawn = Map<(Text, Int?), Text>()
+  for index, row in board.rows {
+    drawn[(row.standing.name, row.stream?.number)] = screen.lines()[4 + index]
+  }
+
+  drawn
+}
+
+// Two apps get the same lines and the same keys, except that `plain` never gets an m.
+test "muting changes no figure or sentence, hides no warning or rewind, and can be undone" (
+  steps: List<Step>,
+  width: TableWidth,
+) {
+  var app = app_of(""), session = ui.Session.new((width, 30))
+  var plain = app_of(""), plain_session = ui.Session.new((width, 30))
+  var file = "", seconds = 0, muted = Set<Text>()
+  for step in steps.first_items(20) {
+    seconds += step.wait % 40
+    newest = 1000 + seconds * 5
+    oldest = if step.stream == 2 { newest - 200 } else { 0 }
+    file.add("{seconds} q {step.stream} {newest} {oldest} r{step.reader} {newest - step.unread}\n")
+    app.board.update(monitor_of(file).standings())
+    plain.board.update(monitor_of(file).standings())
+
+    var key = ""
+    match step.action {
+      :sort(order) => key = "{order.key}"
+      :toggle_all => key = "a"
+      :mute(row) => {
+        app.board.select(row % app.board.rows.size)
+        reader = app.board.rows[app.board.selected].standing.name
+        if muted.has(reader) { muted.swap_remove(reader) } else { muted.add(reader) }
+        _ = press(edit session, edit app, "m")
+      }
+    }
+
+    screen = press(edit session, edit app, key)
+    _ = press(edit plain_session, edit plain, key)
+    select_same_row(edit plain.board, app.board)
+    plain_screen = render(edit plain_session, edit plain).text()
+    expect screen.lines()[20..] == plain_screen.lines()[20..]
+    expect_usual_order(app.board, plain.board, muted)
+
+    drawn = drawn_rows(app.board, screen)
+    for (reader, stream), usual in drawn_rows(plain.board, plain_screen) {
+      row = drawn[(reader, stream)]
+      if stream is none and muted.has(reader) and not usual.ends_with("rewound") {
+        expect row.strip_suffix("muted")?.trim() == usual.trim_suffix("skipped").trim()
+      } else {
+        expect row == usual
+      }
+    }
+  }
+
+  for reader in muted {
+    app.board.select(
+      app.board.rows.find_where(row => row.standing.name == reader) else panic("no row")
+    )
+    _ = press(edit session, edit app, "m")
+  }
+
+  select_same_row(edit plain.board, app.board)
+  expect render(edit session, edit app).runs() == render(edit plain_session, edit plain).runs()
+}
+
+fn select_same_row(edit board: Board, other: Board) {
+  row = other.rows.get(other.selected) else return
+  board.select(board.rows.find(row) else panic("the boards have different rows"))
+}
+
+fn expect_usual_order(board: Board, plain: Board, muted: Set<Text>) {
+  if board.order is not :danger {
+    expect board.rows == plain.rows
+    return
+  }
+
+  for is_muted in [true, false] {
+    expect board.rows.filter(row => muted.has(row.standing.name) == is_muted)
+      == plain.rows.filter(row => muted.has(row.standing.name) == is_muted)
+  }
+
+  expect board.readers
+    .map(reader => if reader.has_warning() { 0 } else if muted.has(reader.name) { 2 } else { 1 })
+    .is_sorted()
+}

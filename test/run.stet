@@ -71,6 +71,10 @@ fn reads_a_million_lines() {
     wait_for(terminal, edit screen, "reader-49 has 980,000 unread in 200 streams")
     terminal.add("a\x1b[F".bytes)  // Unfolds them all, and goes to the last row.
     wait_for(terminal, edit screen, "orders/199: oldest 1, last read 10,000, newest 10,000")
+    terminal.add("\x1b[Hm".bytes)  // Mutes the top reader, whose streams are then the last rows.
+    wait_for(terminal, edit screen, "1 muted")
+    terminal.add("\x1b[F".bytes)
+    wait_for(terminal, edit screen, "orders/199: oldest 1, last read 5,100, newest 10,000")
   })
 
   watch(has_retention: true, (terminal, edit screen) => {
@@ -89,6 +93,8 @@ fn shortens_the_longest_names() {
     terminal.add("\r".bytes)
     wait_for(terminal, edit screen, "読.v2/11  ")
     wait_for(terminal, edit screen, "読.v2/11 was written by 2025-03-01T09:00:00Z.")
+    terminal.add("m".bytes)
+    wait_for(terminal, edit screen, "1 reader   1 muted")
   })
 
   watch(has_retention: true, (terminal, edit screen) => {

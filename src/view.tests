@@ -937,3 +937,12 @@ fn expect_usual_order(board: Board, plain: Board, muted: Set<Text>) {
     .map(reader => if reader.has_warning() { 0 } else if muted.has(reader.name) { 2 } else { 1 })
     .is_sorted()
 }
+
+test "a long table scrolls to keep a muted row in sight, and back" {
+  lines = nightly_export + List.filled_by(50, n => "\n09:01:00 q 0 5 1 r{n} 5").join("")
+  var app = app_of(lines), session = ui.Session.new((80, 24))
+  first = render(edit session, edit app).text()
+  expect rows_on(press(edit session, edit app, "m")).last() is some(row)
+    and row.starts_with(muted_export)
+  expect press(edit session, edit app, "m") == first
+}

@@ -1,4 +1,6 @@
 // The table's rows: their order, which readers are unfolded or muted, and which row is selected.
+part proofs/board
+
 import ./outlook
 import ./report { StreamId }
 import ./standing { ReaderStanding }
@@ -29,6 +31,12 @@ pub type Board {
   claim if @order is :danger { has_warnings_first(readers_in(@rows)) }
   claim @selected < @rows.size or @rows.is_empty()
 
+  // A muted reader with no warning is then below every reader that isn't muted.
+  claim if @order is :danger { has_muted_last(readers_in(@rows), @muted) }
+
+  // No new line, sorting or folding mutes or unmutes a reader.
+  claim every pub method except [toggle_muted] { identical(@muted, old @muted) }
+
 spec fn readers_in(rows: [Row]) -> [ReaderStanding] {
   rows.filter(row => row.stream is none).map(row => row.standing)
 }
@@ -36,6 +44,14 @@ spec fn readers_in(rows: [Row]) -> [ReaderStanding] {
 spec fn has_warnings_first(readers: [ReaderStanding]) -> Bool {
   every i in 0..readers.size {
     every j in i + 1..readers.size { is_warned(readers[i]) or not is_warned(readers[j]) }
+  }
+}
+
+spec fn has_muted_last(readers: [ReaderStanding], muted: Set<Text>) -> Bool {
+  every i in 0..readers.size {
+    every j in i + 1..readers.size {
+      if muted.has(readers[i].name) and not is_warned(readers[i]) { muted.has(readers[j].name) }
+    }
   }
 }
 
@@ -47,7 +63,7 @@ pub fn Board.update(edit self, take readers: List<ReaderStanding>) {
   claim is_permutation(readers_in(@rows), old readers)
 
   @readers = readers
-  @arrange(@order)
+  @arrange(@order, @muted)
 }
 
 // This goes back to the top, where the new order puts what the user is looking for.
@@ -55,7 +71,7 @@ pub fn Board.sort(edit self, order: Order) {
   claim @order == order
 
   @chosen = none
-  @arrange(order)
+  @arrange(order, @muted)
 }
 
 pub fn Board.select(edit self, index: Size) {
@@ -71,7 +87,7 @@ pub fn Board.set_unfolded(edit self, is_unfolded: Bool) {
   @select(@selected)
   chosen = @chosen else return
   if is_unfolded { @unfolded.add(chosen.reader) } else { @unfolded.swap_remove(chosen.reader) }
-  @arrange(@order)
+  @arrange(@order, @muted)
 }
 
 pub fn Board.toggle(edit self) {
@@ -80,25 +96,36 @@ pub fn Board.toggle(edit self) {
 
 pub fn Board.toggle_all(edit self) {
   @unfolded = if @unfolded.is_empty() { Set.of(@readers.map(reader => reader.name)) } else { Set() }
-  @arrange(@order)
+  @arrange(@order, @muted)
 }
 
 // Acts on the selected reader, or on the one whose stream is selected.
 pub fn Board.toggle_muted(edit self) {
+  claim every name: Text {
+    (@muted.has(name) != (old @muted).has(name))
+      == ((old @rows).get(old @selected) is some(picked) and picked.standing.name == name)
+  }
+
+  // **Muting changes no reader's figures,** in total or in any of its streams.
+  claim is_permutation(@readers, old @readers)
+  claim (old @rows).is_empty() or readers_in(@rows) == @readers
+
   row = @rows.get(@selected) else return
   reader = row.standing.name
-  if @muted.has(reader) { @muted.swap_remove(reader) } else { @muted.add(reader) }
+  var muted = @muted
+  if muted.has(reader) { muted.swap_remove(reader) } else { muted.add(reader) }
   @select(@selected)
-  @arrange(@order)
+  @arrange(@order, muted)
 }
 
-fn Board.arrange(edit self, order: Order) {
-  claim @order == order
+fn Board.arrange(edit self, order: Order, take muted: Set<Text>) {
+  claim @order == order and identical(@muted, old muted)
 
   // Every reader has one row.
   claim is_permutation(@readers, old @readers) and readers_in(@rows) == @readers
 
   @order = order
+  @muted = muted
   @readers.sort_by(reader => reader.name[..])
   @readers.sort_by(reader => rank(reader, @order, is_muted: @muted.has(reader.name)))
   @rows.clear()

@@ -128,6 +128,9 @@ fn Board.arrange(edit self, order: Order, take muted: Set<Text>) {
   @muted = muted
   @readers.sort_by(reader => reader.name[..])
   @readers.sort_by(reader => rank(reader, @order, is_muted: @muted.has(reader.name)))
+  prove if order is :danger { has_warnings_first(@readers) }
+  prove if order is :danger { has_muted_last(@readers, @muted) }
+
   @rows.clear()
   for at, reader in @readers {
     invariant readers_in(@rows) == @readers[..at]

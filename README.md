@@ -24,11 +24,22 @@ behind it is in time, when it will catch up, and whether its messages will be di
 | ↑ ↓, Page Up, Page Down, Home, End | Select a row, whose figures appear below the table |
 | Enter or Space, → ← | Unfold a reader into its streams, or fold it |
 | `a` | Unfold every reader, or fold them all if any is unfolded |
+| `m` | Mute the selected reader, or unmute it. On a stream's row, it acts on that stream's reader |
 | `d` `t` `b` `n` | Sort by danger, time behind, backlog or name |
 | `q` | Quit |
 
 `--window 1m` is how long speeds are measured over. Make it at least as long as the time between a
 reader's reports. `--tolerance 10s` is how far behind a reader can be and still be keeping up.
+
+## Muting
+`m` quiets a reader that's behind on purpose, such as a nightly export. Its row is dimmed and says
+`muted`, and in order of danger it sinks below the readers that are caught up. The heading counts it
+as `muted`, and not as `falling behind`. Its figures, its streams' rows and the other three orders
+don't change. It stays muted until you press `m` on it again, or quit.
+
+Muting never hides data loss or a rewind. A muted reader with something under DATA LOSS still sorts
+by danger above every reader without, and is counted as `at risk of data loss`. One that's rewound
+says `rewound` in place of `muted`.
 
 ## Retention
 Unless you say how long a queue keeps messages, there's no warning until a stream has been seen to
@@ -103,7 +114,8 @@ then. The heading says so if that's more than two windows ago.
   wins, and then `<`.
 - **NOTE** is `rewound` after a move backward, `skipped` after a jump over discarded messages, and
   `ahead` if the last message read is past the newest. Neither kind of jump counts as speed. A skip
-  is only seen if the reader's line before it showed those messages gone.
+  is only seen if the reader's line before it showed those messages gone. A muted reader says
+  `muted`, unless it's `rewound`.
 
 ## Limits
 - Uneven traffic makes the expiry forecast inexact, and the speed advised with it.
@@ -149,7 +161,7 @@ a count or a length of time into words is only tested.
   rounded up to a second.
 - **Labels.** A rewind is shown as `rewound` for a window, and then for as long as the reader is
   rereading, even if it rewinds again, unless the stream is cut short. A skip is shown as `skipped`
-  for a window, unless `rewound` is shown. Both windows go by the reader's own reports.
+  for a window, unless `rewound` or `muted` is shown. Both windows go by the reader's own reports.
 - **Dates.** A message is dated no earlier than any kept report that's without it, and no later than
   any that has it. Only one that's between two kept reports counts as measured. Old reports are
   thinned, but the same holds for every report, in any order, give or take 1/64 of its age. That
@@ -178,7 +190,12 @@ a count or a length of time into words is only tested.
   a message a second, and reading at least that fast leaves no expiry forecast. That the sentence
   shows that speed, rounded up, is only tested, as is which stream wins a tie.
 - **Rows.** Each update gives each reader one row. In order of danger, one with a warning is above
-  every reader without one.
+  every reader without one, whichever of them is muted.
+- **Muting.** It mutes or unmutes just the selected row's reader, and changes no reader's figures, in
+  total or in any stream. No update, sorting or folding changes who's muted. In order of danger, a
+  muted reader with no warning is below every reader that isn't muted. Two muted readers are ranked
+  as they'd be unmuted, and so are any two in the other orders. The heading, the dimming, which rows
+  say `muted`, and that unmuting brings back the same screen are only tested.
 
 The rest is only tested: the options and the notice of an unknown queue, parsing and following the
 file, passing the latest figures to the table, the rest of the sorting, unfolding and keys,

@@ -141,61 +141,67 @@ then. The heading says so if that's more than two windows ago.
 The proofs start at a parsed line, and stop at the table's rows and the text of their cells. Turning
 a count or a length of time into words is only tested.
 
+Catch-up times and warnings are proved to follow from the measured speeds. It isn't proved that those
+are the speeds right now, or that they'll last. For a window after a gap in a reader's reports, its
+speed is averaged over the whole gap. For a window after a stream starts or resumes discarding, that
+pace is averaged over the whole quiet spell. At those times a stalled reader can show a catch-up
+time, and a loss can come with no warning.
+
 - **Lines.** One that's refused changes nothing. One that parses is refused only if it's out of
   order or in the future. Otherwise it goes to its own reader and stream, and to no other.
-- **Stale numbers.** A stream's newest or oldest number falls only when a reader's own does. Any
-  other that's below the stream's at an earlier time leaves all that's kept about that number as it
-  was. For a line that's late or shares its time, that goes by the reports that were kept. That other
-  readers' figures are then as they'd be without it is only tested.
+- **Stale numbers.** A stream's newest or oldest number falls only when a reader's own does. An
+  out-of-date number changes nothing in the stream's history. That other readers' figures are then as
+  they'd be without it is only tested.
 - **Totals.** A reader has each stream that it was reported in exactly once. Its backlog and its
   count of lost messages are exactly the sums of those streams'.
-- **Speeds.** Each report adds its time, the messages written, and those read less any skipped. A
-  rewind, or a stream's being cut short, adds nothing, however far back it goes. Nor does the step
-  that undoes a rewind, however long after, unless that place was cut from the stream. If none of
-  those happened in the window, a reader is measured as gaining in a stream only if its backlog there
-  has shrunk.
-- **Catching up.** CATCH-UP shows a time only if the reader's measured speeds shrink its total
-  backlog, and each of its streams is empty, within the tolerance, or being read faster than it's
-  written. It does show one then, unless all of its streams are caught up or keeping up, or one is
-  no longer reported. The time is that of the slowest stream at its speeds (up to 36,000 years),
-  rounded up to a second.
-- **Labels.** A rewind is shown as `rewound` for a window, and then for as long as the reader is
-  rereading, even if it rewinds again, unless the stream is cut short. A skip is shown as `skipped`
-  for a window, unless `rewound` or `muted` is shown. Both windows go by the reader's own reports.
-- **Dates.** A message is dated no earlier than any kept report that's without it, and no later than
-  any that has it. Only one that's between two kept reports counts as measured. Old reports are
-  thinned, but the same holds for every report, in any order, give or take 1/64 of its age. That
-  last part is proved if the newest number never falls. If it does, but not below the first report,
-  the cut itself keeps the time by which each remaining message had come. Dating them afterward is
-  only tested, as are how far back a guess goes, and where between two reports a date falls.
+- **Speeds.** A speed counts the time between reports, the messages written, and those read less any
+  skipped. It leaves out a rewind, and a step in which the stream is cut short. It also leaves out
+  the step that undoes a rewind, however long after, unless that place was cut from the stream. With
+  none of those in the window, a reader is measured as gaining in a stream only if it has gained on
+  the newest message since its last report before the window.
+- **Catching up.** CATCH-UP shows a time only if the reader reads faster than messages are written,
+  both in total and in each stream where it isn't caught up or keeping up. It does show one then,
+  unless it has no such stream, or one is no longer reported. The time is that of the slowest stream,
+  rounded up to a second. The total includes any stream where the reader is `ahead`, so for such a
+  reader it doesn't tell whether the backlog is shrinking.
+- **Labels.** A rewind is shown as `rewound` for a window. The label then stays while the reader is
+  rereading, even if it rewinds again, unless it had been `ahead` or the stream is cut short. A skip
+  that's seen is shown as `skipped` for a window, unless `rewound` or `muted` is shown. Both windows
+  go by the reader's own reports.
+- **Dates.** If the reports of a stream's newest number never fall as time goes on, a message is
+  dated between the last report without it and the first with it, give or take 1/64 of its age. The
+  lines may come in any order. If the number does fall, a date is proved to agree only with the
+  reports that are still kept, and a fall to below the first report drops all the earlier ones. A
+  date that isn't between two kept reports counts as a guess or a bound. How far back a guess goes,
+  and where between two reports a date falls, are only tested.
 - **Time behind.** A reader's is the greatest of its streams'. Unless it's shown as `?`, it's marked
   `~` exactly when only a guess reaches that figure, so one that's marked `>`, or has no mark, is
   never a guess.
-- **Data loss.** Every stream that's seen to be discarding gets a forecast, with just the exceptions
-  in NOTES.md. If the measured speeds would lose a message within a week, before the reader catches
-  up, it's warned of a loss by that time, unless it's keeping up. If a stream's last line leaves
-  its reader with a forecast, silence never makes its figure longer, and ends it only by showing a
-  loss that the line's out-of-date oldest number hid. DATA LOSS is blank exactly when none of the
-  reader's streams has a loss or a forecast. Nothing says that those speeds will last, and that each
-  discard is timed by its first report is only tested.
+- **Data loss.** If the measured speeds of reading and discarding would lose a message within a week,
+  before the reader catches up, it's warned of a loss by that time, unless it's keeping up. When a
+  stream's reports stop, a warning that its last line left never ends or gives more time. DATA LOSS
+  is blank exactly when none of the reader's streams has a loss or a forecast. Finding when each
+  discard happened is only tested.
 - **Retention.** In each stream, stating one never removes or delays a warning, and changes none of
   the numbers, dates, speeds or labels that the other columns come from. That whole rows then read
-  the same is only tested. A reader that's further behind than the retention always has a warning.
-  Every stream with a retention gets the expiry forecast, with just the exceptions above. If even
-  traffic at the measured speeds would bring the reader to an expired message within a week, that
-  forecast is no later, and at most a microsecond earlier. A forecast's mark is that of a stream
-  where it's soonest, and goes by that stream's date.
-- **Advice.** It's about a stream with the soonest expiry forecast. The speed that's worked out from
-  a backlog, a speed of writing and a retention is the one given above, rounded up to a millionth of
-  a message a second, and reading at least that fast leaves no expiry forecast. That the sentence
-  shows that speed, rounded up, is only tested, as is which stream wins a tie.
+  the same is only tested. A reader whose BEHIND in a stream is more than the retention always has a
+  warning. Where that's marked `~`, `>` or `?`, its messages may really have expired without one.
+- **Expiry.** Every stream with a retention gets the expiry forecast, with just the exceptions in the
+  section on retention. If even traffic at the measured speeds would bring the reader to an expired
+  message within a week, that forecast is no later, and at most a microsecond earlier. Its mark comes
+  from the next message's date, in a stream where the forecast is soonest.
+- **Advice.** It's about a stream with the soonest expiry forecast. The speed is worked out as
+  described above, and reading at least that fast, against the same writing, leaves that stream with
+  no expiry forecast. That the sentence shows that speed, rounded up, is only tested, as is which
+  stream wins a tie.
 - **Rows.** Each update gives each reader one row. In order of danger, one with a warning is above
   every reader without one, whichever of them is muted.
 - **Muting.** It mutes or unmutes just the selected row's reader, and changes no reader's figures, in
   total or in any stream. No update, sorting or folding changes who's muted. In order of danger, a
   muted reader with no warning is below every reader that isn't muted. Two muted readers are ranked
-  as they'd be unmuted, and so are any two in the other orders. The heading, the dimming, which rows
-  say `muted`, and that unmuting brings back the same screen are only tested.
+  as they'd be unmuted, and so are any two in the other orders. That the rows follow that ranking is
+  only tested, as are the heading, the dimming, which rows say `muted`, and that unmuting brings back
+  the same screen.
 
 The rest is only tested: the options and the notice of an unknown queue, parsing and following the
 file, passing the latest figures to the table, the rest of the sorting, unfolding and keys,

@@ -946,3 +946,18 @@ test "a long table scrolls to keep a muted row in sight, and back" {
     and row.starts_with(muted_export)
   expect press(edit session, edit app, "m") == first
 }
+
+test "discarding that starts after a quiet spell is warned of from its second rise" {
+  one_rise = """
+    09:00:00 orders 0 9000 0    billing 0
+    09:59:00 orders 0 9000 0    billing 3540
+    10:00:00 orders 0 9000 0    billing 3600
+    10:00:10 orders 0 9000 1000 billing 3610
+    """
+  two_rises = one_rise + "\n10:00:20 orders 0 9000 2000 billing 3620"
+  three_rises = two_rises + "\n10:00:30 orders 0 9000 3000 billing 3630"
+  expect rows_after("", one_rise) == ["▸ billing >1h 00m 5,390 in 1h 29m"]
+  expect rows_after("", two_rises) == ["▸ billing >1h 00m 5,380 in 1h 29m in 16s"]
+  expect rows_after("", three_rises) == ["▸ billing >1h 00m 5,370 in 1h 29m in 6s"]
+  expect counts_on(screen_after("", three_rises)) == "1 reader   1 at risk of data loss"
+}

@@ -125,3 +125,32 @@ fn loss_after(reports: [(Int, Int)]) -> Duration? {
   lines.add("110 q 0 9000 {reports.map(report => report.1).max() else 0} last 5000")
   monitor_of(lines).standings()[reports.size].loss_in
 }
+
+type Gap = Int where 1 <= it <= 30
+
+// Whatever the stream did before, it now discards `per_second` messages a second, and the stalled
+// reader has `left` to spare. The reports of that are `gap` seconds apart.
+test "no past hides discarding that's been steady for two reports" (
+  past: List<(u16, Batch)>,
+  gap: Gap,
+  more_reports: Tick,
+  per_second: Gap,
+  left: u16,
+) {
+  var reports: List<(Int, Int)> = [(0, 0)], seconds = 0, oldest = 0
+  for (wait, batch) in past.first_items(10) {
+    seconds += wait
+    oldest += batch
+    reports.push((seconds, oldest))
+  }
+
+  seconds += 60
+  for _ in 0..more_reports + 2 {
+    seconds += gap
+    oldest += gap * per_second
+    reports.push((seconds, oldest))
+  }
+
+  lines = reports.map(((time, number)) => "{time} q 0 999999 {number} r {oldest + left - 1}")
+  expect loss_in(lines.join("\n")) is some(time) and time <= 1s * left / per_second
+}

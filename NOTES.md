@@ -68,6 +68,9 @@
   discarded for two windows, or for twice as long as its pace was measured over, if that's longer. If
   all of its reports stop, it's assumed to go on discarding, so a warning counts down to `any moment`
   and stays. A reader with no speed is assumed not to be reading.
+- If the oldest number also rose no more than a window before its latest rise, a second pace is
+  measured from the earliest such rise to the latest. It ends and counts down by the same rules, and
+  the sooner forecast is shown. One rise alone is a batch, and the first report isn't a rise.
 - There's no forecast from discards for a reader that will catch up first, or for one that's keeping
   up and is less than halfway back to the oldest message.
 - Forecasts tie only if they're equal to the microsecond. One of either kind that's under a second

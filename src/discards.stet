@@ -1,7 +1,7 @@
 // Whether a stream will discard messages before a reader gets to them.
 import ./position { Rate }
 import ./report { Sample }
-import ./timeline { Timeline }
+import ./timeline { Mark, Timeline }
 
 // Two speeds that are nearly equal meet some day, but that's nothing to warn about.
 pub const horizon = 24h * 7
@@ -10,15 +10,32 @@ pub const horizon = 24h * 7
 // that have probably expired since the last one, and may go at any moment.
 pub data Pace { rate: Rate, overdue: i128 }
 
+// A pace is measured up to the oldest number's latest rise, in each of two ways.
+pub type Measure =
+  // Over a window or more, if the reports go back that far. This spans the wait between batches.
+  | long
+  // From the earliest rise that's within a window. This leaves out any quiet spell before that.
+  | short
+
 // `oldest` has a mark for each time that the oldest message changed. The pace is measured between
 // such marks, so that it doesn't swing between a flood and nothing as each batch passes. It's none
 // if the stream hasn't been seen to discard, or has been seen to stop. After its last report, at
 // `reported`, it's taken to carry on.
-pub fn pace(oldest: Timeline, reported: Moment, now: Moment, window: Duration) -> Pace? {
+pub fn pace(
+  oldest: Timeline,
+  measure: Measure,
+  reported: Moment,
+  now: Moment,
+  window: Duration,
+) -> Pace? {
   // **A stream that has been seen to discard has a pace,** until it's seen to have stopped for two
   // windows, or for twice as long as that was measured over.
   spec to = oldest.marks[oldest.marks.size - 1]
-  spec from = oldest.marks.filter(mark => mark.time <= to.time - window).last() else oldest.marks[0]
+  spec from = match measure {
+    :long => oldest.marks.last_where(mark => mark.time <= to.time - window) else oldest.marks[0]
+    :short => oldest.marks[1..].first_where(mark => mark.time >= to.time - window) else to
+  }
+
   spec measured = to.time - from.time
   spec waited = max(min(now, reported) - to.time, 0s)
   claim (result is not none)
@@ -36,9 +53,8 @@ pub fn pace(oldest: Timeline, reported: Moment, now: Moment, window: Duration) -
       and found.overdue == (to.number - from.number) * due_for / measured.micros()
   }
 
-  marks = oldest.marks
   last = oldest.latest()
-  first = marks.last_where(mark => mark.time <= last.time - window) else marks[0]
+  first = start(oldest.marks, measure, last.time - window)
   discarded = i128(last.number) - first.number
   span = last.time - first.time
   idle = max(min(now, reported) - last.time, 0s)
@@ -49,6 +65,16 @@ pub fn pace(oldest: Timeline, reported: Moment, now: Moment, window: Duration) -
     rate: -position.rate(-discarded, span.micros()),  // Rounded up, to err toward an early warning.
     overdue: discarded * (min(idle, span).micros() + unseen.micros()) / span.micros(),
   }
+}
+
+// The first mark is the stream's first report, and so isn't a rise.
+fn start(marks: [Mark], measure: Measure, cutoff: Moment) -> Mark {
+  at = match measure {
+    :long => max(marks.partition_point(mark => mark.time <= cutoff) - 1, 0)
+    :short => min(max(marks.partition_point(mark => mark.time < cutoff), 1), marks.size - 1)
+  }
+
+  marks[at]
 }
 
 // The messages that can still be discarded before an unread one is.

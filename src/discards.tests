@@ -154,3 +154,25 @@ test "no past hides discarding that's been steady for two reports" (
   lines = reports.map(((time, number)) => "{time} q 0 999999 {number} r {oldest + left - 1}")
   expect loss_in(lines.join("\n")) is some(time) and time <= 1s * left / per_second
 }
+
+// After a quiet week, 600 are discarded, and then 600 more `gap` seconds later.
+fn two_rises(gap: Int) -> Text {
+  "0 q 0 9000 0 r 4199\n604800 q 0 9000 600 r 4199\n{604_800 + gap} q 0 9000 1200 r 4199\n"
+}
+
+test "a second pace takes two rises that are no more than a window apart" {
+  expect loss_in(two_rises(60)) == 5m and loss_in(two_rises(30)) == 150s
+  expect loss_in(two_rises(0)) is none
+}
+
+test "the second pace counts down and ends as the first does" {
+  start = two_rises(30)
+  expect loss_in(start + "604840 q 0 9000 1200 r 4199") == 140s
+  expect loss_in(start + "604950 q 0 9000 1200 r 4199") == 120s
+  expect loss_in(start + "604951 q 0 9000 1200 r 4199") is none
+  expect loss_in(start + "604960 other 0 1 1 s 1") == 20s
+}
+
+test "the first pace is shown if it's the sooner" {
+  expect loss_in("0 q 0 9000 0 r 2999\n30 q 0 9000 599 r 2999\n60 q 0 9000 600 r 2999") == 4m
+}

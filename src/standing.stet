@@ -1,7 +1,7 @@
 // How a reader stands in each of its streams, and overall. This is all that the screen is told.
 part proofs/standing
 
-import ./discards { Pace }
+import ./discards { Measure, Pace }
 import ./expiry { Backlog, Retention }
 import ./gauge { Gauge }
 import ./outlook { Outlook }
@@ -23,8 +23,8 @@ pub data Tuning {
 // What all of a stream's readers have reported about it.
 pub data History { newest: Gauge, oldest: Gauge }
 
-fn History.pace(self, now: Moment, window: Duration) -> Pace? {
-  discards.pace(@oldest.timeline, @oldest.latest.time, now, window)
+fn History.pace(self, measure: Measure, now: Moment, window: Duration) -> Pace? {
+  discards.pace(@oldest.timeline, measure, @oldest.latest.time, now, window)
 }
 
 // What a line would say of a reader that's at `last_read`. The newest number can be seen to fall
@@ -116,8 +116,13 @@ pub fn StreamStanding.new(
     }
   }
 
-  // **A stream that's discarding gets its forecast,** unless one of the exceptions applies.
-  claim result.discard_in == forecast_for(result, history.pace(result.sample.time, tuning.window))
+  // **A stream that's discarding gets the sooner of its two forecasts,** unless one of the
+  // exceptions applies.
+  claim is_soonest(
+    result.discard_in,
+    forecast_for(result, history.pace(:long, result.sample.time, tuning.window)),
+    forecast_for(result, history.pace(:short, result.sample.time, tuning.window)),
+  )
 
   // **So does one whose queue has a retention.**
   claim result.retention == tuning.retentions.of_queue(id.queue)
@@ -141,8 +146,10 @@ pub fn StreamStanding.new(
     :unreported
   }
 
-  pace = history.pace(sample.time, tuning.window)
-  discard_in = forecast_loss(sample, prospect, speed, pace)
+  discard_in = sooner(
+    forecast_loss(sample, prospect, speed, history.pace(:long, sample.time, tuning.window)),
+    forecast_loss(sample, prospect, speed, history.pace(:short, sample.time, tuning.window)),
+  )
   retention = tuning.retentions.of_queue(id.queue)
   expiry_in = forecast_expiry(sample, next_written, prospect, speed, retention)
   StreamStanding {

@@ -2,15 +2,16 @@
 part of standing
 
 // **A loss that's on its way is warned of.** Let the reader and the discarding run on at their
-// measured speeds for any time under a week. If the oldest message has then passed the reader's
-// next one, and the reader hasn't caught up first, it has been told of a loss by then. Only a
-// reader that's keeping up is let off.
+// speeds, by either measure, for any time under a week. If the oldest message has then passed the
+// reader's next one, and the reader hasn't caught up first, it has been told of a loss by then.
+// Only a reader that's keeping up is let off.
 pub proof fn no_loss_is_a_surprise(
   place: Position,
   history: History,
   now: Moment,
   tuning: Tuning,
   id: StreamId,
+  measure: Measure,
   wait: Duration,
 ) {
   require 0s <= wait < 24h * 7
@@ -18,7 +19,7 @@ pub proof fn no_loss_is_a_surprise(
   spec stream = StreamStanding.new(id, place, history, now, tuning)
   spec sample = stream.sample
   spec read_rate = if stream.speed is some(s) { position.rate(s.consumed, s.micros) } else { 0 }
-  claim if history.pace(sample.time, tuning.window) is some(pace)
+  claim if history.pace(measure, sample.time, tuning.window) is some(pace)
       and sample.last_read < sample.newest
       and after(wait, sample.last_read + 1, read_rate)
         < after(wait, sample.oldest + pace.overdue, pace.rate)
@@ -27,7 +28,7 @@ pub proof fn no_loss_is_a_surprise(
     sample.lost() > 0 or (stream.loss_in is some(warning) and warning <= wait)
   }
 
-  if history.pace(sample.time, tuning.window) is some(pace) {
+  if history.pace(measure, sample.time, tuning.window) is some(pace) {
     overtaking_is_forecast(sample, pace, read_rate, wait)
   }
 }
@@ -67,26 +68,49 @@ pub proof fn silence_keeps_a_warning(
       or (silent.sample.lost() > 0 and history.oldest.latest.number > place.latest.oldest)
   }
 
-  overdue_grows(history, place.latest.time, later, tuning.window)
-  if history.pace(place.latest.time, tuning.window) is some(before)
-      and history.pace(later, tuning.window) is some(since) {
-    spec speed = place.speed(tuning.window)
-    spec read_rate = if speed is some(s) { position.rate(s.consumed, s.micros) } else { 0 }
-    stopping_is_no_safer(
-      discards.margin(place.latest),
-      discards.margin(silent.sample),
-      before,
-      since,
-      read_rate,
-    )
+  silence_is_no_safer(place, history, :long, later, tuning.window, discards.margin(silent.sample))
+  silence_is_no_safer(place, history, :short, later, tuning.window, discards.margin(silent.sample))
+}
+
+proof fn silence_is_no_safer(
+  place: Position,
+  history: History,
+  measure: Measure,
+  later: Moment,
+  window: Window,
+  margin_since: i128,
+) {
+  require history.oldest.latest.time <= place.latest.time <= later
+
+  spec speed = place.speed(window)
+  spec read_rate = if speed is some(s) { position.rate(s.consumed, s.micros) } else { 0 }
+  spec margin = discards.margin(place.latest)
+  claim if history.pace(measure, place.latest.time, window) is some(before)
+      and discards.time_to_loss(margin, before, read_rate) is some(was) {
+    history.pace(measure, later, window) is some(since)
+      and (margin_since > margin
+        or (discards.time_to_loss(margin_since, since, 0) is some(left) and left <= was))
+  }
+
+  overdue_grows(history, measure, place.latest.time, later, window)
+  if history.pace(measure, place.latest.time, window) is some(before)
+      and history.pace(measure, later, window) is some(since)
+      and margin_since <= margin {
+    stopping_is_no_safer(margin, margin_since, before, since, read_rate)
   }
 }
 
-proof fn overdue_grows(history: History, now: Moment, later: Moment, window: Duration) {
+proof fn overdue_grows(
+  history: History,
+  measure: Measure,
+  now: Moment,
+  later: Moment,
+  window: Duration,
+) {
   require history.oldest.latest.time <= now <= later
 
-  claim if history.pace(now, window) is some(before) {
-    history.pace(later, window) is some(since)
+  claim if history.pace(measure, now, window) is some(before) {
+    history.pace(measure, later, window) is some(since)
       and since.rate == before.rate
       and since.overdue >= before.overdue
   }

@@ -961,3 +961,47 @@ test "discarding that starts after a quiet spell is warned of from its second ri
   expect rows_after("", three_rises) == ["▸ billing >1h 00m 5,370 in 1h 29m in 6s"]
   expect counts_on(screen_after("", three_rises)) == "1 reader   1 at risk of data loss"
 }
+
+test "a stray newest number doesn't make a dead reader look healthy" {
+  before = """
+    09:00:00 orders 0 0      0 export  0
+    09:00:00 orders 0 0      0 billing 0
+    09:00:10 orders 0 1000   0 export  499
+    09:58:10 orders 0 349000 0 export  499
+    09:58:10 orders 0 349000 0 billing 349000
+    """
+  stray = "\n09:58:15 orders 0 -1 0 billing -1"
+  after = "\n09:58:20 orders 0 350000 0 export 499"
+  export = "▸ export 58m 15s 349,501 stalled in 1m 45s"
+  expect rows_after("", before + after, "1h")[0] == export
+  expect rows_after("", before + stray + after, "1h")
+    == [export, "▸ billing 0s 0 caught up rewound"]
+}
+
+test "a stray oldest number raises no false alarm, though it comes twice" {
+  rows = rows_after(
+    "",
+    """
+      09:00:00 orders 0 5000 1000 billing 2999
+      09:00:00 orders 0 5000 1000 audit   5000
+      09:01:00 orders 0 5600 1600 billing 2999
+      09:01:10 orders 0 5700 0    audit   5700
+      09:01:20 orders 0 5800 0    audit   5800
+      09:01:30 orders 0 5900 1900 billing 2999
+      """,
+  )
+  expect rows[0] == "▸ billing ~4m 50s 2,901 stalled in 1m 50s"
+}
+
+test "a stream that's made anew gets new dates, though it later passes its old number" {
+  rows = rows_after(
+    "",
+    """
+      09:00:00 orders 0 1000 0 billing 1000
+      09:10:00 orders 0 0    0 billing 0
+      09:10:10 orders 0 100  0 billing 49
+      09:10:30 orders 0 1200 0 billing 49
+      """,
+  )
+  expect rows == ["▸ billing 25s 1,151 losing ground rewound"]
+}

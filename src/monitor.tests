@@ -264,3 +264,61 @@ test "a stream's number falls just when a reader's own does" (lines: List<(Wait,
     expect sample.oldest == min(believed[1], believed[0] + 1)
   }
 }
+
+// What happens in a stream, `wait` ticks after the last thing did.
+data Event { wait: Wait, kind: Happening }
+
+type Happening =
+  // The numbers grow, and `dated` or `at_risk` reports them.
+  | grows(written: Burst, discarded: Burst, is_dated: Bool)
+  // They really fall, as `echo` reports.
+  | shrinks(newest: Burst, oldest: Burst)
+  // `echo` gives ever lower numbers, and then `dated` gives the true ones. In between may come a
+  // line of `at_risk`'s from before all that.
+  | strays(drops: List<(Wait, Burst, Burst)>, has_late_line: Bool)
+
+// The file is compared with one in which `echo` sends its stray lines to another stream.
+test "once a stray low number is taken back, it changes nothing that's shown for another reader" (
+  events: List<Event>,
+) {
+  var seconds = 0, newest = 5050, oldest = 900
+  var file = Who.all.map(who => "0 q 0 5050 900 {who.name} {who.last_read}\n").join("")
+  var twin = copy file
+  for Event { wait, kind } in events.first_items(12) {
+    seconds += wait * 20
+    var both = "{seconds} q 0 {newest} {oldest} echo 9000\n"
+    match kind {
+      :grows(written, discarded, is_dated) => {
+        (newest, oldest) = (newest + written * 10, oldest + discarded * 10)
+        reader = if is_dated { "dated 5010" } else { "at_risk 2000" }
+        both = "{seconds} q 0 {newest} {oldest} {reader}\n"
+      }
+      :shrinks(cut, restored) => {
+        (newest, oldest) = (newest - cut * 5, oldest - restored * 5)
+        both.add("{seconds} q 0 {newest} {oldest} echo 9000\n")
+      }
+      :strays(drops, has_late_line) => {
+        file.add(both)
+        twin.add(both)
+        late_line = "{seconds + 1} q 0 {newest} {oldest} at_risk 2000\n"
+        seconds += 2
+
+        var low_newest = newest, low_oldest = oldest
+        for (pause, newest_drop, oldest_drop) in drops.first_items(3) {
+          seconds += pause * 20
+          low_newest = max(low_newest - 1 - newest_drop.pow(4), -1)
+          low_oldest = (low_oldest - 1 - oldest_drop.pow(3)).clamp(0, low_newest + 1)
+          file.add("{seconds} q 0 {low_newest} {low_oldest} echo 9000\n")
+          twin.add("{seconds} other 0 1 1 echo 1\n")
+        }
+
+        both = if has_late_line { late_line } else { "" }
+        both.add("{seconds} q 0 {newest} {oldest} dated 5010\n")
+      }
+    }
+
+    file.add(both)
+    twin.add(both)
+    expect monitor_of(file, "10m").standings()[..2] == monitor_of(twin, "10m").standings()[..2]
+  }
+}

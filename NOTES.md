@@ -29,6 +29,7 @@
 14. Muting changes no figure in any row, and no sentence below the table.
 15. Once a reader is unmuted, its row, its place and the heading are as they'd be if it had never been
     muted.
+16. Once a stray low number is taken back, it changes nothing that's shown for another reader.
 
 ## Other rules
 - A reader is one name, in however many queues. Only streams that it has been reported in count.
@@ -52,6 +53,11 @@
 - A fall in the newest number that's believed means that the stream was cut short or made anew. That
   step gives no speed, and the dates of higher numbers are forgotten. Lower ones keep theirs, unless
   it falls below the stream's first report, when dating starts again.
+- If the next rise after a fall in either number takes it straight back to where it had been, or
+  higher, the fall was stray, and the lower numbers in between are from then on out of date. Of several
+  falls in a row, a rise takes back each one that it gets back from. The rest are real, unless it only
+  returns to where they had left the number. A fall in a late line is out of date at once. The reader
+  that had the stray line keeps the speeds and labels that the line gave it.
 - If the newest number falls below the oldest that's believed, a reader that's no longer reported is
   set against an empty stream.
 - A line with an out-of-date number still moves the file's time on. An out-of-date oldest number

@@ -1,4 +1,6 @@
 // A stream's newest or oldest number, as far as its readers' lines are believed.
+part proofs/gauge
+
 import ./report { Number }
 import ./timeline { Mark, Timeline }
 
@@ -6,32 +8,136 @@ import ./timeline { Mark, Timeline }
 pub type Keeps = reports | changes
 
 // `latest` is the number that the stream stands at, and the last time that a line said so.
-pub type Gauge { pub readonly latest: Mark, pub readonly timeline: Timeline }
+pub type Belief { pub readonly latest: Mark, pub readonly timeline: Timeline }
+
+// `from` is where the stream stood when a reader's own number took it lower.
+data Fall { from: Mark, to: Mark }
+
+// What would be believed if only the first `falls` of a gauge's falls had come.
+data Backup { falls: Size, belief: Belief }
+
+// So that a long slide doesn't keep a timeline for each line, only its first fall and its latest
+// ones have backups. Any other is worked out from an earlier one.
+const max_backups = 16
+
+// `falls` are those since the number last rose, any of which may turn out to be stray.
+pub type Gauge { pub readonly belief: Belief, falls: List<Fall> = [], backups: List<Backup> = [] }
+  claim @backups.first()?.falls == if @falls.is_empty() { none } else { 0 }
+  claim every at, backup in @backups {
+    backup.falls < @falls.size and (at == 0 or backup.falls > 0)
+  }
+
+spec fn Gauge.before_falls(self) -> Belief { @backups.first()?.belief else @belief }
 
 pub fn Gauge.new(first: Mark) -> Gauge {
-  claim result.latest == first and result.timeline.marks == [first]
+  claim result.belief.latest == first and result.belief.timeline.marks == [first]
+  claim result.falls.is_empty()
 
-  Gauge { latest: first, timeline: Timeline.new(first) }
+  Gauge { belief: Belief { latest: first, timeline: Timeline.new(first) } }
 }
 
 // `own_last` is the number in the same reader's last line for the stream, if it has one.
 pub fn Gauge.record(edit self, mark: Mark, own_last: Number?, keeps: Keeps) {
-  spec is_own_fall = own_last is some(last) and mark.number < last
+  // A late line's fall doesn't count, since the stream is known to have been back since.
+  spec was = (old self).belief
+  spec is_own_fall = own_last is some(last) and mark.number < last and mark.time >= was.latest.time
 
   // **The number falls only when a reader's own does.**
-  claim is_own_fall or @latest.number >= (old @latest).number
+  claim is_own_fall or @belief.latest.number >= was.latest.number
 
   // **Any other that's lower than the stream was at an earlier time changes nothing.**
+  claim if not is_own_fall and had_passed(was, mark) { identical(self, old self) }
+
+  // Every fall stands, unless this takes the number back to where one of them was from.
+  claim if every fall in old @falls { mark.number < fall.from.number } {
+    @belief == believed(was, mark, is_own_fall, keeps)
+  }
+
+  // What was believed before the falls is kept while the number stays that low, and comes back when
+  // it returns.
+  spec before = (old self).before_falls()
+  spec is_fall = is_own_fall and mark.number < was.latest.number
+  claim if is_fall {
+    @falls == old @falls + [Fall { from: was.latest, to: mark }] and @before_falls() == before
+  } else if (old @falls).last() is some(fall) and had_passed(before, mark) {
+    if mark.number <= fall.to.number and mark.number < fall.from.number {
+      @falls == old @falls and @before_falls() == before
+    }
+  }
+
+  claim if not (old @falls).is_empty()
+      and (every fall in old @falls { fall.from.number <= mark.number })
+      and was.latest.time < mark.time
+      and was.latest.number < mark.number {
+    @falls.is_empty()
+      and @belief.latest == mark
+      and @belief.timeline == with_mark(before.timeline, mark, keeps)
+  }
+
+  stood = @belief.latest
+  has_fallen = own_last is some(last) and mark.number < last and mark.time >= stood.time
+  if not has_fallen and @belief.is_out_of_date(mark) { return }
+
+  if has_fallen and mark.number < stood.number {
+    if @backups.size >= max_backups { @backups.remove(1) }
+    @backups.push(Backup { falls: @falls.size, belief: @belief })
+    @falls.push(Fall { from: stood, to: mark })
+    @belief.record(mark, has_fallen, keeps)
+    return
+  }
+
+  @belief.record(mark, has_fallen, keeps)
+  if @falls.is_empty() { return }
+
+  if @belief.latest == mark { @settle(mark, keeps) }
+
+  // A late line may be at odds only with a stray number, and would have counted without it.
+  for edit backup in @backups { backup.belief.record(mark, false, keeps) }
+}
+
+// Takes back the falls that `mark` gets back from. If it's a rise, any others were real.
+fn Gauge.settle(edit self, mark: Mark, keeps: Keeps) {
+  claim @belief == old @belief or @belief.latest == mark
+  claim if every fall in old @falls { mark.number < fall.from.number } { @belief == old @belief }
+  claim if (old @falls).last() is some(fall)
+      and mark.number <= fall.to.number
+      and mark.number < fall.from.number {
+    self == old self
+  }
+
+  claim if not (old @falls).is_empty()
+      and every fall in old @falls { fall.from.number <= mark.number } {
+    @falls.is_empty()
+      and @belief.latest == mark
+      and @belief.timeline == with_mark((old self).before_falls().timeline, mark, keeps)
+  }
+
+  real = (@falls.find_last_where(fall => fall.from.number > mark.number) else -1) + 1
+  if @falls.get(real) is some(stray) {
+    nearest = @backups.last_where(backup => backup.falls <= real) else panic("the first is kept")
+    @belief = nearest.belief
+    if nearest.falls < real { @belief.add(stray.from, keeps) }
+    @belief.add(mark, keeps)
+    @belief.latest = mark
+  }
+
+  is_rise = @falls.get(real - 1) is some(fall)
+    and mark.number > fall.to.number
+    and mark.time >= fall.to.time
+  in_doubt = if is_rise { 0 } else { real }
+  @falls.truncate(in_doubt)
+  @backups.retain(backup => backup.falls < in_doubt)
+}
+
+// `is_own_fall` says that the number is below the one in the same reader's last line.
+fn Belief.record(edit self, mark: Mark, is_own_fall: Bool, keeps: Keeps) {
+  claim is_own_fall or @latest.number >= (old @latest).number
+
   spec is_out_of_date = not is_own_fall and had_passed(old self, mark)
   claim if is_out_of_date { identical(self, old self) }
 
   // The rest go to the timeline, however late.
-  claim if not is_out_of_date {
-    @timeline == match keeps {
-      :reports => timeline.updated(old @timeline, mark)
-      :changes => timeline.changed(old @timeline, mark)
-    }
-  }
+  claim if not is_out_of_date { @timeline == with_mark(old @timeline, mark, keeps) }
 
   // The stream stands at the last of them. Of those with one time that's the highest, unless a
   // reader's own then falls. A late one counts only if it's the highest and the timeline's last.
@@ -46,37 +152,37 @@ pub fn Gauge.record(edit self, mark: Mark, own_last: Number?, keeps: Keeps) {
       }
   }
 
-  has_fallen = own_last is some(last) and mark.number < last
-  if not has_fallen and @number_before(mark.time) is some(reached) and mark.number < reached {
-    return
-  }
+  if not is_own_fall and @is_out_of_date(mark) { return }
 
   // A line that comes after another reader's later one still tells when messages came and went.
+  @add(mark, keeps)
+
+  // If such a line takes the timeline higher, the later one turns out to have been out of date.
+  is_highest = mark.number > @latest.number and mark == @timeline.latest()
+  if mark > @latest or is_highest or (is_own_fall and mark.time == @latest.time) { @latest = mark }
+}
+
+fn Belief.add(edit self, mark: Mark, keeps: Keeps) {
+  claim @timeline == with_mark(old @timeline, mark, keeps) and @latest == old @latest
+
   match keeps {
     :reports => @timeline.record(mark)
     :changes => @timeline.record_change(mark)
   }
-
-  // If such a line takes the timeline higher, the later one turns out to have been out of date.
-  is_highest = mark.number > @latest.number and mark == @timeline.latest()
-  if mark > @latest or is_highest or (has_fallen and mark.time == @latest.time) { @latest = mark }
 }
 
-spec fn had_passed(gauge: Gauge, mark: Mark) -> Bool {
-  if gauge.latest.time < mark.time { return mark.number < gauge.latest.number }
-  gauge.timeline.marks.any(earlier => earlier.time < mark.time and mark.number < earlier.number)
+spec fn had_passed(belief: Belief, mark: Mark) -> Bool {
+  if belief.latest.time < mark.time { return mark.number < belief.latest.number }
+  belief.timeline.marks.any(earlier => earlier.time < mark.time and mark.number < earlier.number)
 }
 
-fn Gauge.number_before(self, time: Moment) -> Number? {
+fn Belief.is_out_of_date(self, mark: Mark) -> Bool {
+  @number_before(mark.time) is some(reached) and mark.number < reached
+}
+
+fn Belief.number_before(self, time: Moment) -> Number? {
   if @latest.time < time { return @latest.number }
 
   marks = @timeline.marks
   marks.get(marks.partition_point(mark => mark.time < time) - 1)?.number
-}
-
-// What a gauge is once `mark` is recorded, for claims that can't call `record` themselves.
-pub fn updated(take known: Gauge?, mark: Mark, own_last: Number?, keeps: Keeps) -> Gauge {
-  var gauge = known else return Gauge.new(mark)
-  gauge.record(mark, own_last, keeps)
-  gauge
 }

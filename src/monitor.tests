@@ -79,8 +79,33 @@ test "another reader's later line doesn't put a reader behind, until its own lin
 
 test "a message whose stream was then made anew has no date" {
   start = "0 q 0 900 1 r 800\n0 q 0 900 1 other 900\n"
-  reader = first_reader(start + "10 q 0 5 1 other 5\n20 q 0 {each(6, 2000)} 1 other 6")
+  reader = first_reader(start + "10 q 0 5 1 other 5\n20 q 0 {each(6, 899)} 1 other 6")
   expect reader.streams[0].next_written == :by_then(at(0)) and reader.outlook == :measuring
+}
+
+test "a stream that's made anew, and regrows that far in one step, keeps its old dates" {
+  start = "0 q 0 800 1 r 800\n10 q 0 900 1 r 849\n10 q 0 900 1 other 900\n20 q 0 5 1 other 5\n"
+  reader = first_reader(start + "30 q 0 {each(900, 2000)} 1 other 6")
+  expect reader.streams[0].next_written == :measured(at(5))
+}
+
+test "a rise takes back just the falls that it gets back from, however many there are" {
+  start = "0 q 0 0 1 r 0\n100 q 0 1000 1 other 1000\n"
+  slide = List.filled_by(100, n => "{101 + n} q 0 {990 - n * 10} 1 other 0\n").join("")
+  back = each(1000, 990, 500, 20)
+  lines = start + slide + "201 q 0 {back + 5} 1 other 0\n"
+  expect first_reader(lines + "201 q 0 {back + 5} 1 r {back - 1}").streams[0].next_written
+      is some(:measured(time))
+    and time <= at(100)
+  expect first_reader(lines + "201 q 0 {back + 5} 1 r {back}").streams[0].next_written
+      is some(:measured(time))
+    and time > at(100)
+}
+
+test "a stray oldest number in a late line is out of date at once" {
+  start = "0 q 0 9000 900 r 3899\n0 q 0 9000 900 other 9000\n60 q 0 9000 1500 r 3899\n"
+  start_and_pause = start + "70 q 0 9000 1500 r 3899\n"
+  expect first_reader(start_and_pause + "65 q 0 9000 0 other 9000").loss_in == 230s
 }
 
 test "a reader's first line can't show a fall" {

@@ -24,14 +24,14 @@ pub data Tuning {
 pub data History { newest: Gauge, oldest: Gauge }
 
 fn History.pace(self, measure: Measure, now: Moment, window: Duration) -> Pace? {
-  discards.pace(@oldest.timeline, measure, @oldest.latest.time, now, window)
+  discards.pace(@oldest.belief.timeline, measure, @oldest.belief.latest.time, now, window)
 }
 
 // What a line would say of a reader that's at `last_read`. The newest number can be seen to fall
 // before the oldest is, and the stream is then taken to be empty.
 fn History.sample(self, time: Moment, last_read: Number) -> Sample {
-  newest = @newest.latest.number
-  Sample { time, newest, oldest: min(@oldest.latest.number, newest + 1), last_read }
+  newest = @newest.belief.latest.number
+  Sample { time, newest, oldest: min(@oldest.belief.latest.number, newest + 1), last_read }
 }
 
 pub type StreamStanding {
@@ -92,8 +92,8 @@ pub fn StreamStanding.new(
   } else {
     result.outlook is :unreported
       and result.speed is none
-      and (result.sample.time, result.sample.newest) == (now, history.newest.latest.number)
-      and result.sample.oldest == min(history.oldest.latest.number, result.sample.newest + 1)
+      and (result.sample.time, result.sample.newest) == (now, history.newest.belief.latest.number)
+      and result.sample.oldest == min(history.oldest.belief.latest.number, result.sample.newest + 1)
   }
 
   // Only a message with a real date can be fresh, and that date is the next message's.
@@ -101,14 +101,14 @@ pub fn StreamStanding.new(
     == (result.next_written is some(:measured(time))
       and result.sample.time - time <= tuning.tolerance)
   claim if result.next_written is some(:measured(_) | :guessed(_)) {
-    result.next_written == history.newest.timeline.written(position.latest.last_read + 1)
+    result.next_written == history.newest.belief.timeline.written(position.latest.last_read + 1)
   }
 
   // Every backlog has a date. It's the history's, of the same kind, unless that has none by the
   // time of the report. So a guess is never passed on as a lower bound.
   claim (result.next_written is none) == (result.sample.last_read >= result.sample.newest)
   claim if result.next_written is some(date) {
-    if history.newest.timeline.written(position.latest.last_read + 1) is some(known)
+    if history.newest.belief.timeline.written(position.latest.last_read + 1) is some(known)
         and known.time() <= result.sample.time {
       date == known
     } else {
@@ -138,7 +138,7 @@ pub fn StreamStanding.new(
   }
 
   speed = if is_reported { position.speed(tuning.window) } else { none }
-  next_written = date_next_message(sample, history.newest.timeline)
+  next_written = date_next_message(sample, history.newest.belief.timeline)
   is_fresh = next_written is some(:measured(time)) and sample.time - time <= tuning.tolerance
   prospect = if is_reported {
     outlook.of_stream(sample.backlog(), is_fresh, speed)

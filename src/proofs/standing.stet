@@ -58,14 +58,14 @@ pub proof fn silence_keeps_a_warning(
   tuning: Tuning,
   id: StreamId,
 ) {
-  require history.oldest.latest.time <= place.latest.time <= later
-  require history.newest.latest.number >= place.latest.newest
-  require history.oldest.latest.number >= place.latest.oldest
+  require history.oldest.belief.latest.time <= place.latest.time <= later
+  require history.newest.belief.latest.number >= place.latest.newest
+  require history.oldest.belief.latest.number >= place.latest.oldest
 
   spec silent = StreamStanding.new(id, place, history, later, tuning)
   claim if StreamStanding.new(id, place, history, place.latest.time, tuning).loss_in is some(was) {
     (silent.loss_in is some(left) and left <= was)
-      or (silent.sample.lost() > 0 and history.oldest.latest.number > place.latest.oldest)
+      or (silent.sample.lost() > 0 and history.oldest.belief.latest.number > place.latest.oldest)
   }
 
   silence_is_no_safer(place, history, :long, later, tuning.window, discards.margin(silent.sample))
@@ -80,7 +80,7 @@ proof fn silence_is_no_safer(
   window: Window,
   margin_since: i128,
 ) {
-  require history.oldest.latest.time <= place.latest.time <= later
+  require history.oldest.belief.latest.time <= place.latest.time <= later
 
   spec speed = place.speed(window)
   spec read_rate = if speed is some(s) { position.rate(s.consumed, s.micros) } else { 0 }
@@ -107,7 +107,7 @@ proof fn overdue_grows(
   later: Moment,
   window: Duration,
 ) {
-  require history.oldest.latest.time <= now <= later
+  require history.oldest.belief.latest.time <= now <= later
 
   claim if history.pace(measure, now, window) is some(before) {
     history.pace(measure, later, window) is some(since)

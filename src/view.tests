@@ -1005,3 +1005,17 @@ test "a stream that's made anew gets new dates, though it later passes its old n
   )
   expect rows == ["▸ billing 25s 1,151 losing ground rewound"]
 }
+
+test "a warning stays when another reader is the first to report the batch" {
+  lines = """
+    09:00:00 orders 0 9000  0    billing 100
+    09:10:00 orders 0 9600  600  billing 700
+    09:18:50 orders 0 10130 600  billing 1000
+    09:19:50 orders 0 10190 600  billing 1060
+    09:20:00 orders 0 10200 1200 search  10200
+    """
+  expect rows_after("", lines)[0] == "▸ billing ~2h 32m 9,130 not gaining any moment"
+  expect counts_on(screen_after("", lines)) == "2 readers   1 at risk of data loss"
+  expect rows_after("", lines + "\n09:20:50 orders 0 10250 1200 billing 1120")[0]
+    .ends_with(" 79 lost")
+}

@@ -1,4 +1,6 @@
-import ./helpers { at, monitor_of }
+import ./helpers { at, monitor_of, stamped }
+import ./monitor { Monitor }
+import ./standing { Tuning }
 
 fn loss_in(lines: Str) -> Duration? { monitor_of(lines).standings()[0].streams[0].loss_in }
 
@@ -175,4 +177,54 @@ test "the second pace counts down and ends as the first does" {
 
 test "the first pace is shown if it's the sooner" {
   expect loss_in("0 q 0 9000 0 r 2999\n30 q 0 9000 599 r 2999\n60 q 0 9000 600 r 2999") == 4m
+}
+
+// A line `wait` ticks after the last, once `batch` more have gone. If it's `r`'s, it has read
+// `read` more, and may repeat its last oldest number in place of the true one.
+data Line { wait: Tick, batch: Batch, is_own: Bool, read: Batch, is_stale: Bool }
+
+test "another reader's later line never ends or delays the warning of a reader that's reported" (
+  lines: List<Line>,
+) {
+  tick = each(5, 40)
+  var file = "0 q 0 99999 0 r 2000", seconds = 0, oldest = 0
+  var own = Mark { time: at(0), number: 0 }, last_read = 2000, is_true = true
+  var due: Duration? = none
+  for line in lines.first_items(20) {
+    seconds += line.wait * tick
+    oldest += line.batch * 100
+    if line.is_own {
+      own = Mark { time: at(seconds), number: if line.is_stale { own.number } else { oldest } }
+      last_read += line.read * 50
+      file.add("\n{seconds} q 0 99999 {own.number} r {last_read}")
+    } else {
+      file.add("\n{seconds} q 0 99999 {oldest} other 99999")
+    }
+
+    // Of lines with the same time, the one with the higher number is the later.
+    is_later = not line.is_own and (at(seconds) > own.time or (is_true and oldest > own.number))
+    if line.is_own { is_true = own.number == oldest }
+    if not is_later {
+      due = loss_in(file)
+    } else if at(seconds) - own.time <= 2m and due is some(limit) {
+      expect loss_in(file) is some(time) and time <= limit
+    }
+  }
+}
+
+// There's a rise every second, so the stream's history is thinned. The discarding speeds up until
+// `r`'s one line, and then nearly stops.
+test "nor do so many later lines that old rises are forgotten" {
+  var monitor = Monitor.new(Tuning { window: 10m }), oldest = 0, due: Duration? = none
+  own = each(700, 750, 801)
+  for second in 0..=own + 1200 {
+    oldest += if second <= own { second } else { 1 }
+    monitor.add_line(stamped("{second} q 0 9999999 {oldest} other 9999999"), at(9999))
+    if second == own {
+      monitor.add_line(stamped("{second} q 0 9999999 {oldest} r 999999"), at(9999))
+      due = monitor.standings()[1].loss_in
+    }
+  }
+
+  expect due is not none and monitor.standings()[1].loss_in == due
 }

@@ -30,6 +30,8 @@
 15. Once a reader is unmuted, its row, its place and the heading are as they'd be if it had never been
     muted.
 16. Once a stray low number is taken back, it changes nothing that's shown for another reader.
+17. Unless a stream's numbers fall, another reader's later line never ends or delays the warning from
+    discards that a reader's own last line calls for, while that reader is still reported.
 
 ## Other rules
 - A reader is one name, in however many queues. Only streams that it has been reported in count.
@@ -77,6 +79,10 @@
 - If the oldest number also rose no more than a window before its latest rise, a second pace is
   measured from the earliest such rise to the latest. It ends and counts down by the same rules, and
   the sooner forecast is shown. One rise alone is a batch, and the first report isn't a rise.
+- While a reader is still reported, its forecast is also worked out from just the discards reported up
+  to the time of its own last line, and the sooner is shown. Since a higher number at that very time
+  came later, it's worked out both with and without those. That goes on after two windows only if the
+  stream's reports stopped with that line.
 - There's no forecast from discards for a reader that will catch up first, or for one that's keeping
   up and is less than halfway back to the oldest message.
 - Forecasts tie only if they're equal to the microsecond. One of either kind that's under a second

@@ -1,7 +1,7 @@
 // Whether a stream will discard messages before a reader gets to them.
 import ./position { Rate }
 import ./report { Sample }
-import ./timeline { Mark, Timeline }
+import ./timeline { Mark, is_rising }
 
 // Two speeds that are nearly equal meet some day, but that's nothing to warn about.
 pub const horizon = 24h * 7
@@ -22,18 +22,20 @@ pub type Measure =
 // if the stream hasn't been seen to discard, or has been seen to stop. After its last report, at
 // `reported`, it's taken to carry on.
 pub fn pace(
-  oldest: Timeline,
+  oldest: [Mark],
   measure: Measure,
   reported: Moment,
   now: Moment,
   window: Duration,
 ) -> Pace? {
+  proved require oldest.size > 0 and is_rising(oldest)
+
   // **A stream that has been seen to discard has a pace,** until it's seen to have stopped for two
   // windows, or for twice as long as that was measured over.
-  spec to = oldest.marks[oldest.marks.size - 1]
+  spec to = oldest[oldest.size - 1]
   spec from = match measure {
-    :long => oldest.marks.last_where(mark => mark.time <= to.time - window) else oldest.marks[0]
-    :short => oldest.marks[1..].first_where(mark => mark.time >= to.time - window) else to
+    :long => oldest.last_where(mark => mark.time <= to.time - window) else oldest[0]
+    :short => oldest[1..].first_where(mark => mark.time >= to.time - window) else to
   }
 
   spec measured = to.time - from.time
@@ -53,8 +55,8 @@ pub fn pace(
       and found.overdue == (to.number - from.number) * due_for / measured.micros()
   }
 
-  last = oldest.latest()
-  first = start(oldest.marks, measure, last.time - window)
+  last = oldest[oldest.size - 1]
+  first = start(oldest, measure, last.time - window)
   discarded = i128(last.number) - first.number
   span = last.time - first.time
   idle = max(min(now, reported) - last.time, 0s)

@@ -5,10 +5,15 @@ import ./report { Number }
 import ./timeline { Mark, Timeline }
 
 // The newest number needs a mark for every report, and the oldest just one for each change.
-pub type Keeps = reports | changes
+pub type Keeps = reports | changes(window: Duration)
 
 // `latest` is the number that the stream stands at, and the last time that a line said so.
-pub type Belief { pub readonly latest: Mark, pub readonly timeline: Timeline }
+pub type Belief {
+  pub readonly latest: Mark,
+  pub readonly timeline: Timeline,
+  // If only changes are kept, the times of its reports, back to one that's over two windows old.
+  reported: List<Moment> = [],
+}
 
 // `from` is where the stream stood when a reader's own number took it lower.
 data Fall { from: Mark, to: Mark }
@@ -118,7 +123,7 @@ fn Gauge.settle(edit self, mark: Mark, keeps: Keeps) {
     @belief = nearest.belief
     if nearest.falls < real { @belief.add(stray.from, keeps) }
     @belief.add(mark, keeps)
-    @belief.latest = mark
+    @belief.stand_at(mark, keeps)
   }
 
   is_rise = @falls.get(real - 1) is some(fall)
@@ -159,7 +164,27 @@ fn Belief.record(edit self, mark: Mark, is_own_fall: Bool, keeps: Keeps) {
 
   // If such a line takes the timeline higher, the later one turns out to have been out of date.
   is_highest = mark.number > @latest.number and mark == @timeline.latest()
-  if mark > @latest or is_highest or (is_own_fall and mark.time == @latest.time) { @latest = mark }
+  if mark > @latest or is_highest or (is_own_fall and mark.time == @latest.time) {
+    @stand_at(mark, keeps)
+  }
+}
+
+fn Belief.stand_at(edit self, mark: Mark, keeps: Keeps) {
+  claim @latest == mark and @timeline == old @timeline
+
+  @latest = mark
+  :changes(window) = keeps else return
+  while @reported.last() is some(time) and time >= mark.time { @reported.pop() }
+  @reported.push(mark.time)
+
+  // Waiting until half of the times are old makes each report cheap, however many there are.
+  half = @reported.size / 2
+  if @reported[half] < mark.time - window * 2 { @reported.remove_range(0, half) }
+}
+
+// When the number was last reported, as of a `time` in the last two windows.
+pub fn Belief.reported_by(self, time: Moment) -> Moment? {
+  @reported.get(@reported.partition_point(other => other <= time) - 1)
 }
 
 fn Belief.add(edit self, mark: Mark, keeps: Keeps) {
@@ -167,7 +192,7 @@ fn Belief.add(edit self, mark: Mark, keeps: Keeps) {
 
   match keeps {
     :reports => @timeline.record(mark)
-    :changes => @timeline.record_change(mark)
+    :changes(window) => @timeline.record_change(mark, window)
   }
 }
 

@@ -60,6 +60,7 @@ pub fn Monitor.add_line(edit self, line: [u8], clock: Moment) {
         (old @histories).get(it.stream),
         it.sample,
         (old self).position_of(it.reader, it.stream)?.latest,
+        @tuning.window,
       )
       and every id: StreamId {
         id == it.stream or @histories.get(id) == (old @histories).get(id)
@@ -93,11 +94,12 @@ spec fn is_history_after(
   earlier: History?,
   sample: Sample,
   own_last: Sample?,
+  window: Duration,
 ) -> Bool {
   newest = Mark { time: sample.time, number: sample.newest }
   oldest = Mark { time: sample.time, number: sample.oldest }
   history.newest == gauge.updated(earlier?.newest, newest, own_last?.newest, :reports)
-    and history.oldest == gauge.updated(earlier?.oldest, oldest, own_last?.oldest, :changes)
+    and history.oldest == gauge.updated(earlier?.oldest, oldest, own_last?.oldest, :changes(window))
 }
 
 // `own_last` is the same reader's last line for the stream.
@@ -110,7 +112,7 @@ fn Monitor.record_history(edit self, stream: StreamId, sample: Sample, own_last:
   }
 
   history.newest.record(newest, own_last?.newest, :reports)
-  history.oldest.record(oldest, own_last?.oldest, :changes)
+  history.oldest.record(oldest, own_last?.oldest, :changes(@tuning.window))
 }
 
 fn Monitor.record_position(edit self, reader: Str, stream: StreamId, sample: Sample) {

@@ -8,7 +8,7 @@ import ./outlook { Outlook }
 import ./position { Position, Rate, Rewind, Skip, Speed }
 import ./report { Number, Sample, StreamId }
 import ./retentions { Retentions }
-import ./timeline { Timeline, Written }
+import ./timeline { Mark, Timeline, Written }
 
 pub type Window = Duration where it > 0s, "has to be more than 0s"
 pub type Tolerance = Duration where it >= 0s, "can't be negative"
@@ -23,8 +23,51 @@ pub data Tuning {
 // What all of a stream's readers have reported about it.
 pub data History { newest: Gauge, oldest: Gauge }
 
-fn History.pace(self, measure: Measure, now: Moment, window: Duration) -> Pace? {
-  discards.pace(@oldest.belief.timeline, measure, @oldest.belief.latest.time, now, window)
+// Which discards a pace goes by. A reader's margin comes from its own last line, so a batch that's
+// reported after that line mustn't stop counting as overdue.
+type Scope =
+  | all
+  // Those up to the time of the reader's last line.
+  | own_time
+  // The same, less any at that time that came after the line, as their higher numbers show.
+  | own_line
+
+// `own` is the reader's last line, and `now` is later only if the reader is no longer reported.
+// That line then counts for no more than any other, unless the stream's reports stopped with it.
+fn History.pace(
+  self,
+  scope: Scope,
+  measure: Measure,
+  own: Sample,
+  now: Moment,
+  window: Duration,
+) -> Pace? {
+  oldest = @oldest.belief
+  marks = oldest.timeline.marks
+  if scope is :all {
+    return discards.pace(marks, measure, oldest.latest.time, now, window)
+  }
+
+  if own.time < now and own.time < oldest.latest.time { return none }
+
+  line = Mark { time: own.time, number: own.oldest }
+  seen = marks[
+    ..marks.partition_point(mark => if scope is :own_line {
+      mark <= line
+    } else {
+      mark.time <= line.time
+    })
+  ]
+  last = try seen.last()
+
+  // An out-of-date number doesn't count as a report that nothing was discarded.
+  reported = if own.oldest >= last.number {
+    own.time
+  } else {
+    max(oldest.reported_by(own.time) else last.time, last.time)
+  }
+
+  discards.pace(seen, measure, reported, now, window)
 }
 
 // What a line would say of a reader that's at `last_read`. The newest number can be seen to fall
@@ -116,13 +159,9 @@ pub fn StreamStanding.new(
     }
   }
 
-  // **A stream that's discarding gets the sooner of its two forecasts,** unless one of the
-  // exceptions applies.
-  claim is_soonest(
-    result.discard_in,
-    forecast_for(result, history.pace(:long, result.sample.time, tuning.window)),
-    forecast_for(result, history.pace(:short, result.sample.time, tuning.window)),
-  )
+  // **A stream that's discarding gets its forecast.**
+  claim result.discard_in
+    == history.forecast(position.latest, result.sample, result.outlook, result.speed, tuning.window)
 
   // **So does one whose queue has a retention.**
   claim result.retention == tuning.retentions.of_queue(id.queue)
@@ -146,10 +185,7 @@ pub fn StreamStanding.new(
     :unreported
   }
 
-  discard_in = sooner(
-    forecast_loss(sample, prospect, speed, history.pace(:long, sample.time, tuning.window)),
-    forecast_loss(sample, prospect, speed, history.pace(:short, sample.time, tuning.window)),
-  )
+  discard_in = history.forecast(position.latest, sample, prospect, speed, tuning.window)
   retention = tuning.retentions.of_queue(id.queue)
   expiry_in = forecast_expiry(sample, next_written, prospect, speed, retention)
   StreamStanding {
@@ -169,22 +205,57 @@ pub fn StreamStanding.new(
   }
 }
 
+// `own` is the reader's last line, and `sample` is what it's judged by.
+fn History.forecast(
+  self,
+  own: Sample,
+  sample: Sample,
+  prospect: Outlook,
+  speed: Speed?,
+  window: Duration,
+) -> Duration? {
+  sooner(
+    @forecast_in(:all, own, sample, prospect, speed, window),
+    sooner(
+      @forecast_in(:own_time, own, sample, prospect, speed, window),
+      @forecast_in(:own_line, own, sample, prospect, speed, window),
+    ),
+  )
+}
+
+fn History.forecast_in(
+  self,
+  scope: Scope,
+  own: Sample,
+  sample: Sample,
+  prospect: Outlook,
+  speed: Speed?,
+  window: Duration,
+) -> Duration? {
+  // **It's the sooner of the two paces' forecasts,** unless one of the exceptions applies.
+  claim is_soonest(
+    result,
+    forecast_for(sample, prospect, speed, @pace(scope, :long, own, sample.time, window)),
+    forecast_for(sample, prospect, speed, @pace(scope, :short, own, sample.time, window)),
+  )
+
+  sooner(
+    forecast_loss(sample, prospect, speed, @pace(scope, :long, own, sample.time, window)),
+    forecast_loss(sample, prospect, speed, @pace(scope, :short, own, sample.time, window)),
+  )
+}
+
 // The exceptions are a reader with nothing to lose, one that has already lost something, one that's
 // keeping up and is less than halfway back to the oldest message, and one that catches up first.
-spec fn forecast_for(stream: StreamStanding, pace: Pace?) -> Duration? {
-  unread = stream.sample.newest - stream.sample.last_read
-  read_and_kept = stream.sample.last_read - stream.sample.oldest + 1
+spec fn forecast_for(sample: Sample, prospect: Outlook, speed: Speed?, pace: Pace?) -> Duration? {
+  unread = sample.newest - sample.last_read
+  read_and_kept = sample.last_read - sample.oldest + 1
   if unread <= 0 or read_and_kept < 0 { return none }
-  if stream.outlook is :keeping_up and unread < read_and_kept { return none }
+  if prospect is :keeping_up and unread < read_and_kept { return none }
 
-  reading = if stream.speed is some(speed) {
-    position.rate(speed.consumed, speed.micros)
-  } else {
-    0
-  }
-
+  reading = if speed is some(known) { position.rate(known.consumed, known.micros) } else { 0 }
   time = try discards.time_to_loss(read_and_kept, try pace, reading)
-  if stream.outlook is :catching_up(finish) and finish < time { none } else { time }
+  if prospect is :catching_up(finish) and finish < time { none } else { time }
 }
 
 // The exceptions are a reader with nothing to lose, one that has already lost something, and one

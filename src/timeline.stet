@@ -17,7 +17,7 @@ Mark is Ordered
 pub type Timeline { pub readonly marks: List<Mark>, added: Size = 0 }
   claim @marks.size > 0 and is_rising(@marks)
 
-spec fn is_rising(marks: [Mark]) -> Bool {
+pub spec fn is_rising(marks: [Mark]) -> Bool {
   every i in 0..marks.size {
     every j in i + 1..marks.size { marks[i] < marks[j] and marks[i].number <= marks[j].number }
   }
@@ -87,7 +87,8 @@ pub fn Timeline.latest(self) -> Mark {
 }
 
 // Several readers report the same stream, so marks can repeat, which adds nothing, or come late.
-pub fn Timeline.record(edit self, mark: Mark) {
+// With a `window`, thinning spares the marks that a reader's pace may still be measured from.
+pub fn Timeline.record(edit self, mark: Mark, window: Duration? = none) {
   // No mark is made up, and unless the numbers fall, none is forgotten by more than 1/64 of its
   // age.
   claim every kept in @marks { comes_from(kept, mark, old @marks) }
@@ -104,13 +105,22 @@ pub fn Timeline.record(edit self, mark: Mark) {
   if not is_added { return }
 
   @added += 1
-  if @added >= marks_between_thinnings {
-    self = Timeline { marks: thinned(@marks, @latest().time) }
+  if @added >= max(marks_between_thinnings, @marks.size / 8) {
+    self = Timeline { marks: thinned(@marks, @spared_after(window)) }
   }
 }
 
+// A reader's last line counts for two windows, and its pace goes back a window from the mark
+// before.
+fn Timeline.spared_after(self, window: Duration?) -> Moment {
+  now = @latest().time
+  span = window else return now
+  earlier = @marks.last_where(mark => mark.time < now - span * 2) else @marks[0]
+  min(earlier.time - span, now)
+}
+
 // Like `record`, but keeps only the earliest mark for each number.
-pub fn Timeline.record_change(edit self, mark: Mark) {
+pub fn Timeline.record_change(edit self, mark: Mark, window: Duration) {
   // However late it is, the timeline then reaches from the lowest number seen to the highest.
   claim if every other in old @marks { agree(mark, other) } {
     @marks[0].number == min((old @marks)[0].number, mark.number)
@@ -119,7 +129,7 @@ pub fn Timeline.record_change(edit self, mark: Mark) {
 
   at = @marks.partition_point(other => other <= mark)
   if @marks.get(at - 1)?.number == mark.number { return }
-  if @marks.get(at)?.number == mark.number { @marks[at] = mark } else { @record(mark) }
+  if @marks.get(at)?.number == mark.number { @marks[at] = mark } else { @record(mark, window) }
 
   // A fall can leave a lowered mark just before this one.
   if @marks.get(@marks.size - 2)?.number == @latest().number { @marks.pop() }

@@ -17,7 +17,7 @@ fn believed(take belief: Belief, mark: Mark, is_own_fall: Bool, keeps: Keeps) ->
 fn with_mark(earlier: Timeline, mark: Mark, keeps: Keeps) -> Timeline {
   match keeps {
     :reports => timeline.updated(earlier, mark)
-    :changes => timeline.changed(earlier, mark)
+    :changes(window) => timeline.changed(earlier, mark, window)
   }
 }
 

@@ -2,7 +2,7 @@
 part of standing
 
 // **A loss that's on its way is warned of.** Let the reader and the discarding run on at their
-// speeds, by either measure, for any time under a week. If the oldest message has then passed the
+// speeds, by any measure, for any time under a week. If the oldest message has then passed the
 // reader's next one, and the reader hasn't caught up first, it has been told of a loss by then.
 // Only a reader that's keeping up is let off.
 pub proof fn no_loss_is_a_surprise(
@@ -11,6 +11,7 @@ pub proof fn no_loss_is_a_surprise(
   now: Moment,
   tuning: Tuning,
   id: StreamId,
+  scope: Scope,
   measure: Measure,
   wait: Duration,
 ) {
@@ -19,7 +20,7 @@ pub proof fn no_loss_is_a_surprise(
   spec stream = StreamStanding.new(id, place, history, now, tuning)
   spec sample = stream.sample
   spec read_rate = if stream.speed is some(s) { position.rate(s.consumed, s.micros) } else { 0 }
-  claim if history.pace(measure, sample.time, tuning.window) is some(pace)
+  claim if history.pace(scope, measure, place.latest, sample.time, tuning.window) is some(pace)
       and sample.last_read < sample.newest
       and after(wait, sample.last_read + 1, read_rate)
         < after(wait, sample.oldest + pace.overdue, pace.rate)
@@ -28,7 +29,7 @@ pub proof fn no_loss_is_a_surprise(
     sample.lost() > 0 or (stream.loss_in is some(warning) and warning <= wait)
   }
 
-  if history.pace(measure, sample.time, tuning.window) is some(pace) {
+  if history.pace(scope, measure, place.latest, sample.time, tuning.window) is some(pace) {
     overtaking_is_forecast(sample, pace, read_rate, wait)
   }
 }
@@ -68,49 +69,91 @@ pub proof fn silence_keeps_a_warning(
       or (silent.sample.lost() > 0 and history.oldest.belief.latest.number > place.latest.oldest)
   }
 
-  silence_is_no_safer(place, history, :long, later, tuning.window, discards.margin(silent.sample))
-  silence_is_no_safer(place, history, :short, later, tuning.window, discards.margin(silent.sample))
+  spec heard = StreamStanding.new(id, place, history, place.latest.time, tuning)
+  if StreamStanding.new(id, place, history, later, tuning) returns _
+      and StreamStanding.new(id, place, history, place.latest.time, tuning) returns _
+      and silent.outlook is :unreported {
+    silence_keeps_a_forecast(
+      history, :all, heard.sample, heard.outlook, heard.speed, silent.sample, tuning.window,
+    )
+    silence_keeps_a_forecast(
+      history, :own_time, heard.sample, heard.outlook, heard.speed, silent.sample, tuning.window,
+    )
+    silence_keeps_a_forecast(
+      history, :own_line, heard.sample, heard.outlook, heard.speed, silent.sample, tuning.window,
+    )
+  }
+}
+
+// `silent` is what the reader is judged by once it's no longer reported.
+spec fn has_gone_silent(history: History, own: Sample, speed: Speed?, silent: Sample) -> Bool {
+  history.oldest.belief.latest.time <= own.time <= silent.time
+    and silent.last_read == own.last_read
+    and silent.newest >= own.newest
+    and silent.oldest >= own.oldest
+    and (speed?.consumed else 0) >= 0
+}
+
+proof fn silence_keeps_a_forecast(
+  history: History,
+  scope: Scope,
+  own: Sample,
+  prospect: Outlook,
+  speed: Speed?,
+  silent: Sample,
+  window: Window,
+) {
+  require has_gone_silent(history, own, speed, silent)
+
+  claim silent.lost() > 0
+    or is_no_later(
+      history.forecast_in(scope, own, silent, :unreported, none, window),
+      history.forecast_in(scope, own, own, prospect, speed, window),
+    )
+
+  silence_is_no_safer(history, scope, :long, own, prospect, speed, silent, window)
+  silence_is_no_safer(history, scope, :short, own, prospect, speed, silent, window)
 }
 
 proof fn silence_is_no_safer(
-  place: Position,
   history: History,
+  scope: Scope,
   measure: Measure,
-  later: Moment,
+  own: Sample,
+  prospect: Outlook,
+  speed: Speed?,
+  silent: Sample,
   window: Window,
-  margin_since: i128,
 ) {
-  require history.oldest.belief.latest.time <= place.latest.time <= later
+  require has_gone_silent(history, own, speed, silent)
 
-  spec speed = place.speed(window)
-  spec read_rate = if speed is some(s) { position.rate(s.consumed, s.micros) } else { 0 }
-  spec margin = discards.margin(place.latest)
-  claim if history.pace(measure, place.latest.time, window) is some(before)
-      and discards.time_to_loss(margin, before, read_rate) is some(was) {
-    history.pace(measure, later, window) is some(since)
-      and (margin_since > margin
-        or (discards.time_to_loss(margin_since, since, 0) is some(left) and left <= was))
-  }
+  spec before = history.pace(scope, measure, own, own.time, window)
+  spec since = history.pace(scope, measure, own, silent.time, window)
+  claim silent.lost() > 0
+    or is_no_later(
+      forecast_for(silent, :unreported, none, since),
+      forecast_for(own, prospect, speed, before),
+    )
 
-  overdue_grows(history, measure, place.latest.time, later, window)
-  if history.pace(measure, place.latest.time, window) is some(before)
-      and history.pace(measure, later, window) is some(since)
-      and margin_since <= margin {
-    stopping_is_no_safer(margin, margin_since, before, since, read_rate)
+  overdue_grows(history, scope, measure, own, silent.time, window)
+  if before is some(one) and since is some(other) {
+    spec read_rate = if speed is some(s) { position.rate(s.consumed, s.micros) } else { 0 }
+    stopping_is_no_safer(discards.margin(own), discards.margin(silent), one, other, read_rate)
   }
 }
 
 proof fn overdue_grows(
   history: History,
+  scope: Scope,
   measure: Measure,
-  now: Moment,
+  own: Sample,
   later: Moment,
   window: Duration,
 ) {
-  require history.oldest.belief.latest.time <= now <= later
+  require history.oldest.belief.latest.time <= own.time <= later
 
-  claim if history.pace(measure, now, window) is some(before) {
-    history.pace(measure, later, window) is some(since)
+  claim if history.pace(scope, measure, own, own.time, window) is some(before) {
+    history.pace(scope, measure, own, later, window) is some(since)
       and since.rate == before.rate
       and since.overdue >= before.overdue
   }

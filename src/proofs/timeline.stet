@@ -8,8 +8,8 @@ pub fn updated(take timeline: Timeline, mark: Mark) -> Timeline {
 }
 
 // The same, for `record_change`.
-pub fn changed(take timeline: Timeline, mark: Mark) -> Timeline {
-  timeline.record_change(mark)
+pub fn changed(take timeline: Timeline, mark: Mark, window: Duration) -> Timeline {
+  timeline.record_change(mark, window)
   timeline
 }
 

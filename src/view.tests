@@ -1019,3 +1019,18 @@ test "a warning stays when another reader is the first to report the batch" {
   expect rows_after("", lines + "\n09:20:50 orders 0 10250 1200 billing 1120")[0]
     .ends_with(" 79 lost")
 }
+
+test "after a gap in the reports, a stalled reader has a warning and no catch-up time" {
+  gap = """
+    09:00:00 orders 0 100000 0     billing 0
+    10:00:00 orders 0 136000 36000 billing 36550
+    """
+  lines = gap + """
+
+    10:00:25 orders 0 136250 36250 billing 36550
+    10:00:50 orders 0 136500 36500 billing 36550
+    """
+  expect rows_after("", gap) == ["▸ billing ~2h 45m 99,450 in 7d 12h"]
+  expect rows_after("", lines) == ["▸ billing ~2h 46m 99,950 stalled in 5s"]
+  expect screen_after("", lines).contains("Reading 0/s against 10/s written.")
+}

@@ -173,3 +173,29 @@ test "the jump that undoes a rewind is left out, however long after it comes" {
   (_, undone) = around_undoing(start, reports, sample(910, 1020, each(600, 601)), window)
   expect undone.speed(window) == speed(880, 10, 200)
 }
+
+// Each step is a wait, and the messages written and read in it.
+test "once there's a speed since a gap in the reports, nothing before that changes it" (
+  before: List<(u8, u8, u8)>,
+  gap: (u16, u16, u16),
+  since: List<(u8, u8, u8)>,
+) {
+  var samples: List<Sample> = [sample(0, 100_000, 1000)]
+  for (wait, written, read) in before.first_items(5) {
+    samples.push(moved_on(samples, wait, written, read))
+  }
+
+  samples.push(moved_on(samples, 61 + gap.0, gap.1, gap.2))
+  gap_end = samples.size - 1
+  for (wait, written, read) in since.first_items(8) {
+    samples.push(moved_on(samples, wait % 40, written, read))
+    if after(samples[gap_end..]).speed(window) is some(fresh) {
+      expect after(samples).speed(window) == fresh
+    }
+  }
+}
+
+fn moved_on(samples: [Sample], wait: Int, written: Int, read: Int) -> Sample {
+  last = samples[samples.size - 1]
+  sample(last.time.seconds() + wait, last.newest + written, last.last_read + read)
+}

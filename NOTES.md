@@ -39,6 +39,8 @@
   the reader is keeping up in that stream.
 - Losing ground is judged over the window. One bad report doesn't take away a catch-up time if the
   reader has still gained over the window.
+- A step between two reports that's longer than the window is left out of both speeds once later
+  steps give a speed without it. Until then it counts whole.
 - Discarded messages count in a backlog until the reader moves past them.
 - A reader is judged by its own last line in each stream. After two windows with none, it's assumed
   not to have moved, and is set against what other readers report. It's never dropped until a restart

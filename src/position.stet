@@ -220,10 +220,17 @@ spec fn ending_after(steps: [Step], cutoff: Moment) -> [Step] {
   steps.filter(step => step.end > cutoff)
 }
 
+spec fn no_longer_than(steps: [Step], window: Duration) -> [Step] {
+  steps.filter(step => step.time <= window)
+}
+
 // The window ends at the reader's own latest report, and a step that ends in it counts whole. So
-// there's a speed even if reports are further apart than the window.
+// there's a speed even if reports are further apart than the window. But a step that long would
+// swamp the later ones, so it counts only until they give a speed.
 pub fn Position.speed(self, window: Duration) -> Speed? {
-  spec counted = @steps.filter(step => step.end > @latest.time - window)
+  spec all = ending_after(@steps, @latest.time - window)
+  spec short = no_longer_than(all, window)
+  spec counted = if short.sum(step => step.time.micros()) > 0 { short } else { all }
   claim (result is none) == (counted.sum(step => step.time.micros()) <= 0)
   claim if result is some(speed) {
     speed.micros == counted.sum(step => step.time.micros())
@@ -232,6 +239,10 @@ pub fn Position.speed(self, window: Duration) -> Speed? {
   }
 
   steps = recent(@steps, @latest.time - window)
+  speed_over(steps.filter(step => step.time <= window)) else speed_over(steps)
+}
+
+fn speed_over(steps: [Step]) -> Speed? {
   micros = steps.sum(step => i128(step.time.micros()))
   if micros <= 0 { return none }
 

@@ -199,3 +199,12 @@ fn moved_on(samples: [Sample], wait: Int, written: Int, read: Int) -> Sample {
   last = samples[samples.size - 1]
   sample(last.time.seconds() + wait, last.newest + written, last.last_read + read)
 }
+
+test "a step of exactly a window still counts, and a longer one does until time moves on" {
+  expect after([sample(0, 0, 0), sample(60, 70, 60), sample(70, 75, 61)]).speed(window)
+    == speed(70, 75, 61)
+
+  gap = [sample(0, 0, 0), sample(61, 70, 60)]
+  expect after(gap + [sample(61, 75, 61)]).speed(window) == speed(61, 75, 61)
+  expect after(gap + [sample(62, 75, 61)]).speed(window) == speed(1, 5, 1)
+}

@@ -88,7 +88,8 @@ spec fn report_before(at: Int, reports: [Sample], first: Sample) -> Sample {
 }
 
 // **A reader whose backlog hasn't shrunk over the window is never measured as gaining,** unless it
-// rewound or undid a rewind, or its stream was cut short in that time.
+// rewound or undid a rewind, or its stream was cut short in that time. After a gap in the reports
+// that's longer than the window, that goes by the report that ends the gap, once time has moved on.
 pub fn speed_over_window(take position: Position, reports: [Sample], window: Duration) -> Speed? {
   require not reports.is_empty() and window > 0s
   proved require fill_window(reports, position, window) and move_on(reports, position.latest)
@@ -96,8 +97,10 @@ pub fn speed_over_window(take position: Position, reports: [Sample], window: Dur
     every sample in reports { sample.last_read < place }
   }
 
-  spec first = (old position).latest
+  spec start = (old position).latest
   spec last = reports[reports.size - 1]
+  spec after_gap = if reports[0].time - start.time > window { reports[0] } else { start }
+  spec first = if after_gap.time < last.time { after_gap } else { start }
   claim if result is some(speed) and speed.consumed > speed.written {
     last.newest - last.last_read < first.newest - first.last_read
   }
@@ -111,9 +114,14 @@ pub fn speed_over_window(take position: Position, reports: [Sample], window: Dur
 
   spec cutoff = last.time - window
   for at, sample in reports {
-    invariant position.latest == report_before(at, reports, first)
+    invariant position.latest == report_before(at, reports, start)
     invariant every place in position.rewound_from { (old position).rewound_from.has(place) }
-    invariant add_up(ending_after(position.steps, cutoff), first, position.latest)
+    invariant add_up(ending_after(position.steps, cutoff), start, position.latest)
+    invariant add_up(
+      no_longer_than(ending_after(position.steps, cutoff), window),
+      if at == 0 { start } else { after_gap },
+      position.latest,
+    )
 
     spec earlier = position.steps
     spec previous = position.latest
@@ -122,7 +130,10 @@ pub fn speed_over_window(take position: Position, reports: [Sample], window: Dur
     proof later_cutoff(position.steps, sample.time - window, cutoff)
     proof later_cutoff(earlier + [step], sample.time - window, cutoff)
     prove ending_after(position.steps, cutoff) == ending_after(earlier, cutoff) + [step]
-    proof one_more_step(ending_after(earlier, cutoff), step, first, previous, sample)
+    proof one_more_step(ending_after(earlier, cutoff), step, start, previous, sample)
+    prove no_longer_than(ending_after(position.steps, cutoff), window)
+      == no_longer_than(ending_after(earlier, cutoff), window) + no_longer_than([step], window)
+    prove (step.time > window) == (at == 0 and reports[0].time - start.time > window)
   }
 
   position.speed(window)

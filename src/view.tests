@@ -1034,3 +1034,26 @@ test "after a gap in the reports, a stalled reader has a warning and no catch-up
   expect rows_after("", lines) == ["▸ billing ~2h 46m 99,950 stalled in 5s"]
   expect screen_after("", lines).contains("Reading 0/s against 10/s written.")
 }
+
+test "a burst of writing as rereading ends is counted" {
+  lines = """
+    09:00:00 orders 0 10000  0 billing 1000
+    09:00:10 orders 0 10100  0 billing 0
+    09:01:00 orders 0 10600  0 billing 900
+    09:01:10 orders 0 110600 0 billing 1080
+    """
+  expect rows_after("", lines) == ["▸ billing ~1m 16s 109,520 losing ground"]
+  expect screen_after("", lines).contains("Reading 18/s against 1,675/s written.")
+  expect counts_on(screen_after("", lines)) == "1 reader   1 falling behind"
+}
+
+test "so is one in a rewind's own step, and a lull there isn't" {
+  start = "09:00:00 orders 0 10000 0 billing 9000\n09:00:10 orders 0 10100 0 billing 9300\n"
+  lull = start + "09:00:20 orders 0 10100 0 billing 9299"
+  expect rows_after("", lull)[0].ends_with(" 801 in 41s rewound")
+  expect screen_after("", lull).contains("Reading 30/s against 10/s written.")
+
+  burst = start + "09:00:20 orders 0 110100 0 billing 9299"
+  expect rows_after("", burst) == ["▸ billing ~20s 100,801 losing ground rewound"]
+  expect screen_after("", burst).contains("Reading 30/s against 5,005/s written.")
+}

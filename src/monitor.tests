@@ -347,3 +347,18 @@ test "once a stray low number is taken back, it changes nothing that's shown for
     expect monitor_of(file, "10m").standings()[..2] == monitor_of(twin, "10m").standings()[..2]
   }
 }
+
+// The reader reads 10 a second, except in the steps where it goes back by `back`. The whole file
+// fits in one window, and the reader is far behind.
+test "no catch-up time is shown while more is written than the reader reads, however it rewinds" (
+  steps: List<(Burst, u8, u8?)>,
+) {
+  var seconds = 0, written = 0, last_read = 5000, file = "0 q 0 99999 0 r 5000"
+  for (wait, more, back) in steps.first_items(6) {
+    seconds += wait + 1
+    written += more
+    last_read += if back is some(distance) { -1 - distance } else { (wait + 1) * 10 }
+    file.add("\n{seconds} q 0 {99_999 + written} 0 r {last_read}")
+    if written >= seconds * 10 { expect first_reader(file).outlook is not :catching_up(_) }
+  }
+}

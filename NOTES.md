@@ -10,7 +10,7 @@
 ## Rules that must always hold
 1. A reader's backlog is exactly the sum of its streams' backlogs.
 2. No catch-up time is shown for a reader that is losing ground.
-3. A rewind is labeled. Neither a rewind nor the jump that undoes it ever counts as speed.
+3. A rewind is labeled. Neither a rewind nor the jump that undoes it ever counts as reading.
 4. A reader's next message is dated between the last report without it and the first report with it,
    give or take 1/64 of its age. A date that the reports can't back up is marked as a guess.
 5. A reader whose unread messages are gone, or about to go, has a warning, and sorts above every
@@ -41,6 +41,8 @@
   reader has still gained over the window.
 - A step between two reports that's longer than the window is left out of both speeds once later
   steps give a speed without it. Until then it counts whole.
+- The speed of writing is the faster of two: with the steps that rewind or undo a rewind, and without.
+  A reader with no speed of reading has no speed at all, so such steps alone don't displace a long one.
 - Discarded messages count in a backlog until the reader moves past them.
 - A reader is judged by its own last line in each stream. After two windows with none, it's assumed
   not to have moved, and is set against what other readers report. It's never dropped until a restart

@@ -60,7 +60,7 @@ fn speeds(reader: ReaderStanding) -> Text {
   if known.is_empty() { return "There's no speed to go by." }
 
   reading = known.sum(speed => position.rate(speed.consumed, speed.micros))
-  writing = known.sum(speed => position.rate(speed.written, speed.micros))
+  writing = known.sum(speed => position.rate(speed.written, speed.writing_micros))
   scope = if known.size < reader.streams.size {
     ", in {known.size} of {reader.streams.size} streams"
   } else {

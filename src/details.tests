@@ -112,3 +112,9 @@ test "reading at the speed that's shown leaves no expiry forecast" (
   advised = monitor_of("{start} {last_read - hundredths}\n{end}", retention)
   expect advised.standings()[0].loss_in is none
 }
+
+test "the faster speed of writing is the one that's shown and advised" {
+  sentences = details_of("0 q 0 100 0 r 90\n10 q 0 110 0 r 91\n20 q 0 201 0 r 89", "1m")
+  expect sentences[2] == "Reading 0.10/s against 5.05/s written."
+  expect sentences[4] == "q/0 keeps 1m 00s. Reading 5.05/s would stay within that."
+}

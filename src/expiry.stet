@@ -3,6 +3,7 @@ part proofs/expiry
 
 import big { Integer }
 import ./discards { horizon }
+import ./exact { product, quotient }
 import ./position { Rate, Speed }
 import ./report { Count }
 import ./timeline
@@ -29,7 +30,7 @@ pub fn time_to_expiry(backlog: Backlog, speed: Speed?, retention: Retention) -> 
   if backlog.lag > retention { return 0s }
 
   // With no speed to go by, the safe guess is that it isn't reading.
-  known = speed else Speed { micros: 1, written: 0, consumed: 0 }
+  known = speed else Speed { consumed: 0, micros: 1, written: 0, writing_micros: 1 }
   micros = try if is_cleared_in_time(backlog, known, retention) {
     expiry_after_backlog(backlog, known, retention)
   } else {
@@ -68,7 +69,7 @@ fn expiry_in_backlog(backlog: Backlog, speed: Speed, retention: Retention) -> i1
   scaled((retention - backlog.lag).micros(), whole, aging)
 }
 
-// The product may not fit in an i128. `mul_div` would do, but a proof can't tell when that's none.
+// The product may not fit in an i128.
 fn scaled(micros: i128, numerator: i128, denominator: i128) -> i128? {
   proved require micros >= 0 and numerator > 0 and denominator > 0
   claim if result is some(share) {
@@ -77,8 +78,7 @@ fn scaled(micros: i128, numerator: i128, denominator: i128) -> i128? {
     micros * numerator > horizon.micros() * denominator
   }
 
-  product = Integer.from_i128(micros).mul(Integer.from_i128(numerator))
-  (try product.div_rem_floor(Integer.from_i128(denominator))).quotient.to_i128()
+  quotient(product(micros, numerator), Integer.from_i128(denominator))
 }
 
 // Once today's backlog is read, a message expires when more are unread than are written in one
@@ -87,10 +87,19 @@ fn expiry_after_backlog(backlog: Backlog, speed: Speed, retention: Retention) ->
   proved require speed.consumed * retention.micros() >= backlog.messages * speed.micros
   claim if result is some(micros) { micros >= retention.micros() }
 
-  if speed.consumed >= speed.written or retention >= horizon { return none }
+  spec slipping = -speed.exact_lead()
+  spec work = room_after_backlog(backlog, speed, retention) * speed.micros
+  claim if result is some(micros) {
+    slipping > 0 and micros * slipping <= work < (micros + 1) * slipping
+  } else {
+    slipping <= 0 or retention >= horizon or work >= horizon.micros() * slipping
+  }
 
-  room = speed.written * retention.micros() - backlog.messages * speed.micros
-  room / (speed.written - speed.consumed)
+  if speed.trend() >= 0 or retention >= horizon { return none }
+
+  room = speed.written * retention.micros() - backlog.messages * speed.writing_micros
+  proof backlog_outlasts_the_retention(backlog, speed, retention)
+  quotient(product(room, speed.micros), speed.lead().neg())
 }
 
 // The least speed of reading at which no message would ever expire unread, rounded up. It's none if
@@ -104,12 +113,12 @@ pub fn safe_rate(backlog: Backlog, speed: Speed, retention: Retention) -> Rate? 
 
   if backlog.lag > retention { return none }
 
-  writing = -position.rate(-speed.written, speed.micros)
+  writing = -position.rate(-speed.written, speed.writing_micros)
   clearing = -position.rate(-backlog.messages, retention.micros())
   max(writing, clearing)
 }
 
 spec fn is_fast_enough(rate: Int, backlog: Backlog, speed: Speed, retention: Retention) -> Bool {
-  rate * speed.micros >= speed.written * 1_000_000_000_000
+  rate * speed.writing_micros >= speed.written * 1_000_000_000_000
     and rate * retention.micros() >= backlog.messages * 1_000_000_000_000
 }

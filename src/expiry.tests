@@ -1,5 +1,5 @@
 fn per_minute(consumed: Int, written: Int) -> Speed {
-  Speed { micros: 60_000_000, written, consumed }
+  Speed { consumed, micros: 60_000_000, written, writing_micros: 60_000_000 }
 }
 
 const behind = Backlog { messages: 600, lag: 5m }
@@ -37,7 +37,7 @@ test "there's no forecast of a week or more" {
 
 test "the forecast is exact for the largest numbers" {
   backlog = Backlog { messages: 1 << 62, lag: 24h }
-  speed = Speed { micros: (24h * 4).micros(), written: 0, consumed: 1 << 62 }
+  speed = Speed { consumed: 1 << 62, micros: (24h * 4).micros(), written: 0, writing_micros: 1 }
   expect time_to_expiry(backlog, speed, 48h) == 32h
 }
 
@@ -68,10 +68,13 @@ test "the forecast falls while the reader is on the last message that it gets to
   pace: Few,
   writing: Few,
   span: Few,
+  more_minutes: Few,
 ) {
   (unread, reading, kept) = (size * 3 + 1, pace + 1, span + 1)
   backlog = Backlog { messages: unread, lag: 1m * lag }
-  forecast = time_to_expiry(backlog, per_minute(reading, writing), 1m * kept)
+  minutes = more_minutes + 1
+  speed = Speed { ..per_minute(reading, writing * minutes), writing_micros: minutes * 60_000_000 }
+  forecast = time_to_expiry(backlog, speed, 1m * kept)
   if read_in_time(unread, lag, reading, writing, kept) is some(count) {
     expect forecast is some(time) and 1m * (count - 1) / reading <= time <= 1m * count / reading
   } else {

@@ -1,5 +1,5 @@
 fn per_minute(written: Int, consumed: Int) -> Speed {
-  Speed { micros: 60_000_000, written, consumed }
+  Speed { consumed, micros: 60_000_000, written, writing_micros: 60_000_000 }
 }
 
 test "the catch-up time allows for what's written meanwhile" {
@@ -35,4 +35,14 @@ test "there's no catch-up time while the whole backlog grows" {
   expect of_reader([:catching_up(1m), :keeping_up], -1) == :losing_ground
   expect of_reader([:catching_up(1m), :keeping_up], 0) == :not_gaining
   expect of_reader([:caught_up, :keeping_up], -1) == :keeping_up
+}
+
+test "speeds that are measured over different times are compared exactly" {
+  level = Speed { consumed: 100, micros: 30_000_000, written: 200, writing_micros: 60_000_000 }
+  expect of_stream(1000, false, level) == :not_gaining
+  expect of_stream(1000, false, Speed { ..level, written: 201 }) == :losing_ground
+  expect of_stream(1000, false, Speed { ..level, written: 199 }) == :catching_up(1000m)
+
+  large = Speed { consumed: 1 << 70, micros: 1 << 58, written: 1 << 70, writing_micros: 1 << 59 }
+  expect of_stream(1 << 62, false, large) == :catching_up(1us * (1 << 51))
 }

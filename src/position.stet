@@ -2,19 +2,70 @@
 // has made.
 part proofs/position
 
+import big { Integer }
+import ./exact { product, quotient }
 import ./report { Count, Number, Sample }
 
-// What happened between two reports. `end` is the time of the second.
-pub data Step { end: Moment, time: Duration, written: Count, consumed: Count }
+// What happened between two reports. `end` is the time of the second. There's no telling how much
+// was read in a rewind, or in the step that undoes one, since it may have been just a stray report.
+pub data Step { end: Moment, time: Duration, written: Count, consumed: Count? } where time >= 0s
 
-// The totals of some steps. These are kept exact, so that no rounding decides who is gaining.
-pub data Speed { micros: i128, written: i128, consumed: i128 } where micros > 0
+// So many messages were consumed in `micros`, and written in `writing_micros`. These are kept
+// exact, so that no rounding decides who is gaining.
+pub data Speed { consumed: i128, micros: i128, written: i128, writing_micros: i128 }
+  where micros > 0 and writing_micros > 0
+
+// The backlog shrinks by `lead` messages in `span` microseconds. Neither need fit in an i128, and
+// such numbers are slow, so they're avoided where both speeds are over the same time.
+pub fn Speed.lead(self) -> Integer {
+  claim result.value() == @exact_lead()
+
+  product(@consumed, @writing_micros).sub(product(@written, @micros))
+}
+
+fn Speed.span(self) -> Integer {
+  claim result.value() == @micros * @writing_micros
+
+  product(@micros, @writing_micros)
+}
+
+pub spec fn Speed.exact_lead(self) -> Int { @consumed * @writing_micros - @written * @micros }
 
 // How fast the backlog shrinks. It's rounded down, so a sum of these never flatters a reader.
 pub fn Speed.gain(self) -> Rate {
-  claim result * @micros <= (@consumed - @written) * 1_000_000_000_000 < (result + 1) * @micros
+  claim result == (@exact_lead() * 1_000_000_000_000).floor_div(@micros * @writing_micros)
 
-  rate(@consumed - @written, @micros)
+  if @micros == @writing_micros { return rate(@consumed - @written, @micros) }
+
+  @lead().mul_int(1_000_000_000_000).div_rem_floor(@span())?.quotient.to_i128()
+    else panic("it's between the two speeds' rates")
+}
+
+// It's above zero if the backlog shrinks, and below zero if it grows.
+pub fn Speed.trend(self) -> i128 {
+  claim (result > 0) == (@exact_lead() > 0) and (result < 0) == (@exact_lead() < 0)
+
+  if @micros == @writing_micros { @consumed - @written } else { @lead().sign() }
+}
+
+// The microseconds that it takes to clear a backlog, rounded up. It's none if they don't fit.
+pub fn Speed.micros_to_clear(self, backlog: Count) -> i128? {
+  proved require @exact_lead() > 0
+
+  spec work = backlog * @micros * @writing_micros
+  claim if result is some(micros) {
+    micros >= 0 and (micros - 1) * @exact_lead() < work <= micros * @exact_lead()
+  } else {
+    work > Int.max_value() * @exact_lead()
+  }
+
+  if @micros == @writing_micros {
+    gained = @consumed - @written
+    return (backlog * @micros + gained - 1) / gained
+  }
+
+  lead = @lead()
+  quotient(@span().mul_int(backlog).add(lead).sub_int(1), lead)
 }
 
 // Millionths of a message per second.
@@ -101,19 +152,16 @@ pub fn Position.record(edit self, sample: Sample, window: Duration) {
     @skip is none
   }
 
-  // **A rewind is left out of the speed,** and so are the step that undoes one and a stream's being
-  // cut short. The steps that count are those that would have anyway.
+  // **A step in which the stream is cut short gives no speed.**
   spec is_cut = sample.newest < previous.newest
-  spec is_left_out =
-    is_rewind or is_cut or (old @rewound_from).any(place => place <= sample.last_read)
-  claim if is_left_out {
-    ending_after(@steps, sample.time - window) == ending_after(old @steps, sample.time - window)
-  }
+  claim if is_cut { @steps == old @steps }
 
-  // **Any other report adds one step,** and no step that's still in the window is lost.
-  claim if not is_left_out {
+  // **Any other report adds one step,** and no step that's still in the window is lost. **A rewind
+  // is left out of the reading,** and so is the step that undoes one.
+  spec is_jump = is_rewind or (old @rewound_from).any(place => place <= sample.last_read)
+  claim if not is_cut {
     @steps.last() is some(step)
-      and is_step_between(step, previous, sample)
+      and is_step_between(step, previous, sample, is_jump)
       and ending_after(@steps, sample.time - window)
         == ending_after(old @steps + [step], sample.time - window)
   }
@@ -126,7 +174,8 @@ pub fn Position.record(edit self, sample: Sample, window: Duration) {
   if @rewind is some(rewind) and is_over(rewind, sample, cutoff) { @rewind = none }
   if @skip is some(skip) and skip.time <= cutoff { @skip = none }
 
-  if sample.last_read < before.last_read {
+  has_rewound = sample.last_read < before.last_read
+  if has_rewound {
     from = before.last_read
     furthest = if @rewind is some(earlier) and is_rereading(earlier, sample) {
       max(earlier.furthest, from)
@@ -135,15 +184,13 @@ pub fn Position.record(edit self, sample: Sample, window: Duration) {
     }
 
     @rewind = Rewind { time: sample.time, from, to: sample.last_read, furthest }
-    return
   }
 
   skipped = min(sample.last_read - before.last_read, before.lost())
   if skipped > 0 { @skip = Skip { time: sample.time, messages: skipped } }
 
-  // When a stream is cut short, there's no telling how much was written. When a rewind is undone,
-  // there's no telling how much was read, since it may have been just a stray report.
-  if sample.newest < before.newest or is_undoing { return }
+  // When a stream is cut short, there's no telling how much was written.
+  if sample.newest < before.newest { return }
 
   // Waiting until half of the steps are old makes each report cheap, however many there are.
   if @steps.get(@steps.size / 2) is some(middle) and middle.end <= cutoff {
@@ -154,7 +201,11 @@ pub fn Position.record(edit self, sample: Sample, window: Duration) {
     end: sample.time,
     time: sample.time - before.time,
     written: sample.newest - before.newest,
-    consumed: sample.last_read - before.last_read - skipped,
+    consumed: if has_rewound or is_undoing {
+      none
+    } else {
+      sample.last_read - before.last_read - skipped
+    },
   })
 }
 
@@ -193,11 +244,15 @@ fn track_rewinds(edit places: Deque<Number>, before: Sample, sample: Sample) {
 }
 
 // A step has the time between two reports, the messages written, and those read less any skipped.
-spec fn is_step_between(step: Step, from: Sample, to: Sample) -> Bool {
+spec fn is_step_between(step: Step, from: Sample, to: Sample, is_jump: Bool) -> Bool {
   step.end == to.time
     and step.time == to.time - from.time
     and step.written == to.newest - from.newest
-    and step.consumed == to.last_read - from.last_read - skipped_between(from, to)
+    and if step.consumed is some(count) {
+      not is_jump and count == to.last_read - from.last_read - skipped_between(from, to)
+    } else {
+      is_jump
+    }
 }
 
 // The messages that the reader has moved past, and that were already below the oldest.
@@ -224,31 +279,59 @@ spec fn no_longer_than(steps: [Step], window: Duration) -> [Step] {
   steps.filter(step => step.time <= window)
 }
 
+spec fn with_reading(steps: [Step]) -> [Step] { steps.filter(step => step.consumed is not none) }
+
+spec fn micros_in(steps: [Step]) -> Int { steps.sum(step => step.time.micros()) }
+
+spec fn written_in(steps: [Step]) -> Int { steps.sum(step => step.written) }
+
 // The window ends at the reader's own latest report, and a step that ends in it counts whole. So
 // there's a speed even if reports are further apart than the window. But a step that long would
 // swamp the later ones, so it counts only until they give a speed.
 pub fn Position.speed(self, window: Duration) -> Speed? {
   spec all = ending_after(@steps, @latest.time - window)
   spec short = no_longer_than(all, window)
-  spec counted = if short.sum(step => step.time.micros()) > 0 { short } else { all }
-  claim (result is none) == (counted.sum(step => step.time.micros()) <= 0)
-  claim if result is some(speed) {
-    speed.micros == counted.sum(step => step.time.micros())
-      and speed.written == counted.sum(step => step.written)
-      and speed.consumed == counted.sum(step => step.consumed)
-  }
+  claim is_speed_over(result, if micros_in(with_reading(short)) > 0 { short } else { all })
 
   steps = recent(@steps, @latest.time - window)
+  if steps.all(step => step.time <= window) { return speed_over(steps) }
   speed_over(steps.filter(step => step.time <= window)) else speed_over(steps)
 }
 
+// There's a speed only if there's one of reading. That of writing is the faster of those with and
+// without the other steps.
+spec fn is_speed_over(found: Speed?, steps: [Step]) -> Bool {
+  read = with_reading(steps)
+  speed = found else return micros_in(read) <= 0
+  writing = if written_in(steps) * micros_in(read) > written_in(read) * micros_in(steps) {
+    steps
+  } else {
+    read
+  }
+
+  speed.micros == micros_in(read)
+    and speed.consumed == read.sum(step => step.consumed else 0)
+    and speed.writing_micros == micros_in(writing)
+    and speed.written == written_in(writing)
+}
+
 fn speed_over(steps: [Step]) -> Speed? {
-  micros = steps.sum(step => i128(step.time.micros()))
+  claim is_speed_over(result, steps)
+
+  micros = steps.sum(step => if step.consumed is none { 0 } else { i128(step.time.micros()) })
   if micros <= 0 { return none }
 
-  Speed {
-    micros,
-    written: steps.sum(step => i128(step.written)),
-    consumed: steps.sum(step => i128(step.consumed)),
+  consumed = steps.sum(step => i128(step.consumed else 0))
+  written = steps.sum(step => if step.consumed is none { 0 } else { i128(step.written) })
+  all_micros = steps.sum(step => i128(step.time.micros()))
+  all_written = steps.sum(step => i128(step.written))
+  prove all_micros >= micros and all_written >= written >= 0
+  prove micros == micros_in(with_reading(steps)) and written == written_in(with_reading(steps))
+  prove if all_written == written { all_written * micros <= written * all_micros }
+  if all_written > written
+      and product(all_written, micros).compare(product(written, all_micros)) > 0 {
+    Speed { consumed, micros, written: all_written, writing_micros: all_micros }
+  } else {
+    Speed { consumed, micros, written, writing_micros: micros }
   }
 }

@@ -10,8 +10,9 @@ fn after(samples: [Sample]) -> Position {
   position
 }
 
-fn speed(seconds: Int, written: Int, consumed: Int) -> Speed {
-  Speed { micros: seconds * 1_000_000, written, consumed }
+fn speed(seconds: Int, written: Int, consumed: Int, writing_seconds: Int? = none) -> Speed {
+  writing_micros = (writing_seconds else seconds) * 1_000_000
+  Speed { consumed, micros: seconds * 1_000_000, written, writing_micros }
 }
 
 test "a speed takes two reports at different times" {
@@ -27,7 +28,7 @@ test "only the last minute counts, unless reports are further apart" {
   expect after([sample(0, 0, 0), sample(600, 70, 60)]).speed(window) == speed(600, 70, 60)
 }
 
-test "a rewind is labeled, and the speed comes from the steps around it" {
+test "a rewind is labeled, and the speed of reading comes from the steps around it" {
   position = after([
     sample(0, 1000, 500),
     sample(10, 1010, 600),
@@ -36,7 +37,7 @@ test "a rewind is labeled, and the speed comes from the steps around it" {
   ])
   expect position.rewind
     == Rewind { time: Moment.from_seconds(20), from: 600, to: 100, furthest: 600 }
-  expect position.speed(window) == speed(20, 20, 200)
+  expect position.speed(window) == speed(20, 1009, 200, writing_seconds: 30)
 }
 
 test "a reader that does nothing but rewind has no speed" {
@@ -89,11 +90,12 @@ test "the speed is what a plain count gives" (moves: List<(u8, u8, i8)>) {
   for (wait, written, moved) in moves {
     last = samples[samples.size - 1]
     samples.push(
-      sample(last.time.seconds() + wait % 40, last.newest + written, last.last_read + moved)
+      sample(last.time.seconds() + wait % 80, last.newest + written, last.last_read + moved)
     )
   }
 
-  var seconds = 0, written = 0, consumed = 0
+  // The window's steps: the seconds, the messages written, and those read if that's known.
+  var steps = List<(Int, Int, Int?)>()
   end = samples[samples.size - 1].time
   for at, (wait, more, moved) in moves {
     // It undoes a rewind if it's the first step since then to reach the place that was left.
@@ -103,15 +105,29 @@ test "the speed is what a plain count gives" (moves: List<(u8, u8, i8)>) {
         and place <= samples[at + 1].last_read
     })
 
-    if moved >= 0 and not is_undoing and end - samples[at + 1].time < 1m {
-      seconds += wait % 40
-      written += more
-      consumed += moved
+    if end - samples[at + 1].time < 1m {
+      steps.push((wait % 80, more, if moved < 0 or is_undoing { none } else { Int(moved) }))
     }
   }
 
+  if steps.first() is some(first)
+      and first.0 > 60
+      and steps[1..].any(step => step.0 > 0 and step.2 is not none) {
+    steps.remove(0)
+  }
+
+  read = steps.filter(step => step.2 is not none)
+  (seconds, written) = (read.sum(step => step.0), read.sum(step => step.1))
+  (all_seconds, all_written) = (steps.sum(step => step.0), steps.sum(step => step.1))
+  consumed = read.sum(step => step.2 else 0)
   expect after(samples).speed(window)
-    == if seconds > 0 { speed(seconds, written, consumed) } else { none }
+    == if seconds == 0 {
+      none
+    } else if all_written * seconds > written * all_seconds {
+      speed(seconds, all_written, consumed, writing_seconds: all_seconds)
+    } else {
+      speed(seconds, written, consumed)
+    }
 }
 
 test "a run of reports that fills the window gives the speed from the one before it" {
@@ -163,15 +179,15 @@ test "stray reports never make a reader look faster than it is" (
     }
 
     position.record(sample(seconds, newest, if strays is none { place } else { stray }), window)
-    expect position.steps.all(step => step.consumed <= 9)
+    expect position.steps.all(step => (step.consumed else 0) <= 9)
   }
 }
 
-test "the jump that undoes a rewind is left out, however long after it comes" {
+test "the jump that undoes a rewind is left out of the reading, however long after it comes" {
   start = after([sample(0, 1000, 500), sample(10, 1000, 600)])
   reports = [sample(20, 1000, 100), sample(900, 1010, 300)]
   (_, undone) = around_undoing(start, reports, sample(910, 1020, each(600, 601)), window)
-  expect undone.speed(window) == speed(880, 10, 200)
+  expect undone.speed(window) == speed(880, 20, 200, writing_seconds: 890)
 }
 
 // Each step is a wait, and the messages written and read in it.

@@ -112,7 +112,7 @@ spec fn is_no_later(forecast: Duration?, other: Duration?) -> Bool {
 spec fn is_doing_well(stream: StreamStanding) -> Bool {
   stream.sample.last_read >= stream.sample.newest
     or stream.is_fresh
-    or (stream.speed is some(speed) and speed.consumed > speed.written)
+    or (stream.speed is some(speed) and speed.exact_lead() > 0)
 }
 
 // `now` is the latest time in the file.
@@ -366,7 +366,8 @@ fn StreamStanding.backs_up(self, lag: Duration) -> Bool {
 
 pub fn StreamStanding.gain(self) -> Rate {
   claim if @speed is some(speed) {
-    result == ((speed.consumed - speed.written) * 1_000_000_000_000).floor_div(speed.micros)
+    result
+      == (speed.exact_lead() * 1_000_000_000_000).floor_div(speed.micros * speed.writing_micros)
   } else {
     result == 0
   }

@@ -12,8 +12,20 @@ spec fn is_expired_after(wait: Int, backlog: Backlog, speed: Speed, retention: R
     -backlog.lag.micros() * left < oldest_kept * whole
   } else {
     // It's yet to be written, after `-left` others.
-    -left < oldest_kept * speed.written
+    -left * speed.writing_micros < oldest_kept * speed.written * speed.micros
   }
+}
+
+// How many more messages are written in one retention than are unread, times `writing_micros`.
+spec fn room_after_backlog(backlog: Backlog, speed: Speed, retention: Retention) -> Int {
+  speed.written * retention.micros() - backlog.messages * speed.writing_micros
+}
+
+proof fn backlog_outlasts_the_retention(backlog: Backlog, speed: Speed, retention: Retention) {
+  require speed.consumed * retention.micros() >= backlog.messages * speed.micros
+
+  claim room_after_backlog(backlog, speed, retention) * speed.micros
+    >= retention.micros() * -speed.exact_lead()
 }
 
 // **No expiry is a surprise.** If the reader would be at an expired message at any time under a
@@ -38,6 +50,9 @@ pub proof fn no_expiry_is_a_surprise(
       }
     } else {
       quick_reader_expires_after_backlog(backlog, speed, retention, wait.micros())
+      prove if expiry_after_backlog(backlog, speed, retention) returns found {
+        found is some(micros) and micros < wait.micros()
+      }
     }
   }
 }
@@ -67,9 +82,9 @@ proof fn quick_reader_expires_after_backlog(
   require speed.consumed * retention.micros() >= backlog.messages * speed.micros
   require is_expired_after(wait, backlog, speed, retention)
 
-  spec room = speed.written * retention.micros() - backlog.messages * speed.micros
-  claim wait > retention.micros() and speed.written > speed.consumed
-  claim room < wait * (speed.written - speed.consumed)
+  spec room = room_after_backlog(backlog, speed, retention)
+  claim wait > retention.micros() and speed.exact_lead() < 0
+  claim room * speed.micros < wait * -speed.exact_lead()
 }
 
 // **Nor is one made up.** Its message has expired already, or has within a microsecond of the time
@@ -85,6 +100,19 @@ pub proof fn no_expiry_is_made_up(backlog: Backlog, speed: Speed, retention: Ret
           < backlog.messages * speed.micros
           < speed.consumed * (time.micros() + 1))
   }
+
+  if speed.consumed * retention.micros() >= backlog.messages * speed.micros
+      and expiry_after_backlog(backlog, speed, retention) returns some(micros) {
+    full_room_is_an_expiry(backlog, speed, retention, micros + 1)
+  }
+}
+
+proof fn full_room_is_an_expiry(backlog: Backlog, speed: Speed, retention: Retention, wait: Int) {
+  require speed.consumed * retention.micros() >= backlog.messages * speed.micros
+  require wait > retention.micros()
+  require room_after_backlog(backlog, speed, retention) * speed.micros < wait * -speed.exact_lead()
+
+  claim is_expired_after(wait, backlog, speed, retention)
 }
 
 // **The advice works.** Reading at least as fast, against the same writing, leaves no forecast.
@@ -94,7 +122,7 @@ pub proof fn the_safe_rate_is_safe(
   faster: Speed,
   retention: Retention,
 ) {
-  require faster.micros == speed.micros and faster.written == speed.written
+  require faster.writing_micros == speed.writing_micros and faster.written == speed.written
 
   claim if safe_rate(backlog, speed, retention) is some(rate)
       and faster.consumed * 1_000_000_000_000 >= rate * faster.micros {
@@ -112,6 +140,6 @@ proof fn fast_enough_keeps_pace(rate: Int, backlog: Backlog, speed: Speed, reten
   require is_fast_enough(rate, backlog, speed, retention)
   require speed.consumed * 1_000_000_000_000 >= rate * speed.micros
 
-  claim speed.consumed >= speed.written
+  claim speed.exact_lead() >= 0
   claim speed.consumed * retention.micros() >= backlog.messages * speed.micros
 }

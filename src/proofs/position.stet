@@ -1,19 +1,46 @@
 // Rules about a position that take more than one call to state. The program runs none of this.
 part of position
 
-// **A rewind can't distort the speed.** However far back the reader goes, and whatever was written
-// meanwhile, the estimate comes out the same.
+// **A rewind can't distort the speed.** However far back the reader goes, the estimate comes out
+// the same. What was written meanwhile can change only the speed of writing.
 pub proof fn rewinds_agree(position: Position, one: Sample, other: Sample, window: Duration) {
   require one.time == other.time and one.time >= position.latest.time and window > 0s
   require max(one.last_read, other.last_read) < position.latest.last_read
-  claim speed_after(position, one, window) == speed_after(position, other, window)
+
+  spec first = speed_after(position, one, window)
+  spec second = speed_after(position, other, window)
+  claim first?.consumed == second?.consumed and first?.micros == second?.micros
+  claim if one.newest == other.newest { first == second }
 }
 
 fn speed_after(take position: Position, sample: Sample, window: Duration) -> Speed? {
   require sample.time >= position.latest.time and window > 0s
 
+  // After a rewind, the speed of reading comes from just the earlier steps.
+  spec read = with_reading(ending_after((old position).steps, sample.time - window))
+  spec short = no_longer_than(read, window)
+  spec counted = if micros_in(short) > 0 { short } else { read }
+  claim if sample.last_read < (old position).latest.last_read {
+    if result is some(speed) {
+      0 < speed.micros == micros_in(counted)
+        and speed.consumed == counted.sum(step => step.consumed else 0)
+    } else {
+      micros_in(counted) <= 0
+    }
+  }
+
+  spec is_rewind = sample.last_read < position.latest.last_read
   position.record(sample, window)
+  spec all = ending_after(position.steps, sample.time - window)
+  prove if is_rewind { with_reading(all) == read }
+  proof filters_commute(all, window)
   position.speed(window)
+}
+
+proof fn filters_commute(steps: [Step], window: Duration) {
+  claim with_reading(no_longer_than(steps, window)) == no_longer_than(with_reading(steps), window)
+
+  if steps.size > 0 { filters_commute(steps[..steps.size - 1], window) }
 }
 
 // What a position is once `sample` is recorded, for claims that can't call `record` themselves.
@@ -50,7 +77,7 @@ pub fn label_while_rereading(
   position.rewind
 }
 
-// **The jump that undoes a rewind never counts as speed,** whatever came before the rewind, and
+// **The jump that undoes a rewind never counts as reading,** whatever came before the rewind, and
 // however long the reader takes. The first of `reports` is the rewind, and the stream isn't cut
 // short. It returns the position before `jump`, and after it.
 pub fn around_undoing(
@@ -62,7 +89,9 @@ pub fn around_undoing(
   require not reports.is_empty() and window > 0s and jump.last_read >= position.latest.last_read
   proved require stay_behind(reports, position.latest)
 
-  claim result.1.latest == jump and result.1.steps == result.0.steps
+  claim result.1.latest == jump
+  claim with_reading(ending_after(result.1.steps, jump.time - window))
+    == with_reading(ending_after(result.0.steps, jump.time - window))
 
   spec first = position.latest
   for at, sample in reports {
@@ -101,14 +130,14 @@ pub fn speed_over_window(take position: Position, reports: [Sample], window: Dur
   spec last = reports[reports.size - 1]
   spec after_gap = if reports[0].time - start.time > window { reports[0] } else { start }
   spec first = if after_gap.time < last.time { after_gap } else { start }
-  claim if result is some(speed) and speed.consumed > speed.written {
+  claim if result is some(speed) and speed.exact_lead() > 0 {
     last.newest - last.last_read < first.newest - first.last_read
   }
 
   // The speed covers just the time since that first report, and all that was written in it.
   claim (result is none) == (last.time == first.time)
   claim if result is some(speed) {
-    speed.micros == (last.time - first.time).micros()
+    speed.writing_micros == speed.micros == (last.time - first.time).micros()
       and speed.written == last.newest - first.newest
   }
 
@@ -157,11 +186,12 @@ spec fn move_on(reports: [Sample], first: Sample) -> Bool {
 spec fn add_up(steps: [Step], from: Sample, to: Sample) -> Bool {
   steps.sum(step => step.time.micros()) == (to.time - from.time).micros()
     and steps.sum(step => step.written) == to.newest - from.newest
-    and steps.sum(step => step.consumed) <= to.last_read - from.last_read
+    and steps.sum(step => step.consumed else 0) <= to.last_read - from.last_read
+    and with_reading(steps) == steps
 }
 
 proof fn one_more_step(steps: [Step], step: Step, first: Sample, from: Sample, to: Sample) {
-  require add_up(steps, first, from) and is_step_between(step, from, to)
+  require add_up(steps, first, from) and is_step_between(step, from, to, false)
   claim add_up(steps + [step], first, to)
 }
 

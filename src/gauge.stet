@@ -18,21 +18,20 @@ pub type Belief {
 // `from` is where the stream stood when a reader's own number took it lower.
 data Fall { from: Mark, to: Mark }
 
-// What would be believed if only the first `falls` of a gauge's falls had come.
-data Backup { falls: Size, belief: Belief }
-
-// So that a long slide doesn't keep a timeline for each line, only its first fall and its latest
-// ones have backups. Any other is worked out from an earlier one.
+// So that a long slide doesn't copy a timeline for each line, only its first falls have backups.
+// What was believed before a later one is worked out from the last of those.
 const max_backups = 16
 
-// `falls` are those since the number last rose, any of which may turn out to be stray.
-pub type Gauge { pub readonly belief: Belief, falls: List<Fall> = [], backups: List<Backup> = [] }
-  claim @backups.first()?.falls == if @falls.is_empty() { none } else { 0 }
-  claim every at, backup in @backups {
-    backup.falls < @falls.size and (at == 0 or backup.falls > 0)
-  }
+pub type Gauge {
+  pub readonly belief: Belief,
+  // Those since the number last rose, any of which may turn out to be stray.
+  falls: List<Fall> = [],
+  // For each of them, what would be believed without it and those after it.
+  backups: List<Belief> = [],
+}
+  claim @backups.size == min(@falls.size, max_backups)
 
-spec fn Gauge.before_falls(self) -> Belief { @backups.first()?.belief else @belief }
+spec fn Gauge.before_falls(self) -> Belief { @backups.first() else @belief }
 
 pub fn Gauge.new(first: Mark) -> Gauge {
   claim result.belief.latest == first and result.belief.timeline.marks == [first]
@@ -84,8 +83,7 @@ pub fn Gauge.record(edit self, mark: Mark, own_last: Number?, keeps: Keeps) {
   if not has_fallen and @belief.is_out_of_date(mark) { return }
 
   if has_fallen and mark.number < stood.number {
-    if @backups.size >= max_backups { @backups.remove(1) }
-    @backups.push(Backup { falls: @falls.size, belief: @belief })
+    if @backups.size < max_backups { @backups.push(@belief) }
     @falls.push(Fall { from: stood, to: mark })
     @belief.record(mark, has_fallen, keeps)
     return
@@ -97,7 +95,7 @@ pub fn Gauge.record(edit self, mark: Mark, own_last: Number?, keeps: Keeps) {
   if @belief.latest == mark { @settle(mark, keeps) }
 
   // A late line may be at odds only with a stray number, and would have counted without it.
-  for edit backup in @backups { backup.belief.record(mark, false, keeps) }
+  for edit backup in @backups { backup.record(mark, false, keeps) }
 }
 
 // Takes back the falls that `mark` gets back from. If it's a rise, any others were real.
@@ -119,9 +117,13 @@ fn Gauge.settle(edit self, mark: Mark, keeps: Keeps) {
 
   real = (@falls.find_last_where(fall => fall.from.number > mark.number) else -1) + 1
   if @falls.get(real) is some(stray) {
-    nearest = @backups.last_where(backup => backup.falls <= real) else panic("the first is kept")
-    @belief = nearest.belief
-    if nearest.falls < real { @belief.add(stray.from, keeps) }
+    if real < max_backups {
+      @belief = @backups.swap_remove(real)
+    } else {
+      @belief = @backups[max_backups - 1]
+      @belief.add(stray.from, keeps)
+    }
+
     @belief.add(mark, keeps)
     @belief.stand_at(mark, keeps)
   }
@@ -131,7 +133,7 @@ fn Gauge.settle(edit self, mark: Mark, keeps: Keeps) {
     and mark.time >= fall.to.time
   in_doubt = if is_rise { 0 } else { real }
   @falls.truncate(in_doubt)
-  @backups.retain(backup => backup.falls < in_doubt)
+  @backups.truncate(in_doubt)
 }
 
 // `is_own_fall` says that the number is below the one in the same reader's last line.

@@ -93,7 +93,7 @@ pub type Position {
   // Each place that the reader was rewound from and isn't yet back at, the furthest first.
   rewound_from: Deque<Number> = Deque(),
 }
-  claim every step in @steps { step.end <= @latest.time }
+  claim are_in_order(@steps) and every step in @steps { step.end <= @latest.time }
   claim are_ahead_of(@latest, @rewound_from)
 
 spec fn are_ahead_of(sample: Sample, places: Deque<Number>) -> Bool {
@@ -269,7 +269,21 @@ fn is_rereading(rewind: Rewind, sample: Sample) -> Bool {
   sample.last_read < rewind.furthest <= sample.newest
 }
 
-fn recent(steps: [Step], cutoff: Moment) -> List<Step> { steps.filter(step => step.end > cutoff) }
+fn recent(steps: [Step], cutoff: Moment) -> [Step] {
+  proved require are_in_order(steps)
+  claim result == ending_after(steps, cutoff)
+
+  at = steps.partition_point(step => step.end <= cutoff)
+  prove ending_after(steps[..at], cutoff) == [] and ending_after(steps[at..], cutoff) == steps[at..]
+  prove steps == steps[..at] + steps[at..]
+  steps[at..]
+}
+
+spec fn are_in_order(steps: [Step]) -> Bool {
+  every i in 0..steps.size {
+    every j in i + 1..steps.size { steps[i].end <= steps[j].end }
+  }
+}
 
 spec fn ending_after(steps: [Step], cutoff: Moment) -> [Step] {
   steps.filter(step => step.end > cutoff)

@@ -48,9 +48,10 @@ fn History.pace(
     return discards.pace(marks, measure, oldest.latest.time, now, window)
   }
 
-  if own.time < now and own.time < oldest.latest.time { return none }
-
+  // Until there's a later line, all of the discards are in every scope.
   line = Mark { time: own.time, number: own.oldest }
+  if oldest.latest <= line or (own.time < now and own.time < oldest.latest.time) { return none }
+
   seen = marks[
     ..marks.partition_point(mark => if scope is :own_line {
       mark <= line
@@ -280,6 +281,7 @@ fn date_next_message(sample: Sample, newest: Timeline) -> Written? {
 }
 
 fn forecast_loss(sample: Sample, prospect: Outlook, speed: Speed?, pace: Pace?) -> Duration? {
+  discarding = try pace
   if sample.backlog() == 0 or sample.lost() > 0 { return none }
 
   // A reader that's keeping up is safe, unless the stream keeps so little that it's halfway back.
@@ -288,7 +290,7 @@ fn forecast_loss(sample: Sample, prospect: Outlook, speed: Speed?, pace: Pace?) 
 
   // With no speed to go by, the safe guess is that it isn't reading.
   read_rate = if speed is some(known) { position.rate(known.consumed, known.micros) } else { 0 }
-  time = try discards.time_to_loss(margin, try pace, read_rate)
+  time = try discards.time_to_loss(margin, discarding, read_rate)
   if prospect is :catching_up(finish) and finish < time { none } else { time }
 }
 

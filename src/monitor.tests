@@ -362,3 +362,15 @@ test "no catch-up time is shown while more is written than the reader reads, how
     if written >= seconds * 10 { expect first_reader(file).outlook is not :catching_up(_) }
   }
 }
+
+test "reading past the newest message in one stream doesn't make up for a loss in another" {
+  reader = first_reader("""
+    0 q 0 1000 0 r 0
+    0 q 1 100 0 r 100
+    0 q 2 100 0 r 100
+    60 q 0 1600 0 r 660
+    60 q 1 100 0 r 6100
+    60 q 2 60100 0 r 55100
+    """)
+  expect reader.backlog == 5940 and reader.outlook == :losing_ground
+}

@@ -374,3 +374,19 @@ test "reading past the newest message in one stream doesn't make up for a loss i
     """)
   expect reader.backlog == 5940 and reader.outlook == :losing_ground
 }
+
+// The reader gains `gained` on an old backlog in one stream. In each of the others it's a few
+// messages behind or ahead at each end of the minute.
+test "no catch-up time is shown unless the whole backlog has shrunk" (
+  gained: Burst,
+  unread: [(Burst, Burst); 3],
+) {
+  var before = "0 q 0 1000 1 r 100", since = "\n60 q 0 1100 1 r {200 + gained}"
+  for stream, (at_first, at_last) in unread {
+    before.add("\n0 busy {stream} 100 1 r {104 - at_first}")
+    since.add("\n60 busy {stream} 700 1 r {704 - at_last}")
+  }
+
+  reader = first_reader(before + since)
+  if reader.outlook is :catching_up(_) { expect reader.backlog < first_reader(before).backlog }
+}

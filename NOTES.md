@@ -37,6 +37,7 @@
 - A reader is one name, in however many queues. Only streams that it has been reported in count.
 - One growing stream takes away a reader's catch-up time, even if its total backlog shrinks, unless
   the reader is keeping up in that stream.
+- Reading past the newest message in one stream doesn't count toward a reader's total gain.
 - Losing ground is judged over the window. One bad report doesn't take away a catch-up time if the
   reader has still gained over the window.
 - A step between two reports that's longer than the window is left out of both speeds once later

@@ -366,15 +366,20 @@ fn StreamStanding.backs_up(self, lag: Duration) -> Bool {
   @lag() == lag and @next_written is not some(:guessed(_))
 }
 
+// How fast its backlog shrinks. Reading past the newest message takes nothing off it.
 pub fn StreamStanding.gain(self) -> Rate {
-  claim if @speed is some(speed) {
-    result
-      == (speed.exact_lead() * 1_000_000_000_000).floor_div(speed.micros * speed.writing_micros)
+  claim if @speed is some(s) {
+    past_newest = max(@sample.last_read - @sample.newest, 0)
+    result == min(s.gain(), max(Speed { ..s, consumed: s.consumed - past_newest }.gain(), 0))
   } else {
     result == 0
   }
 
-  if @speed is some(speed) { speed.gain() } else { 0 }
+  speed = @speed else return 0
+  if @sample.last_read <= @sample.newest { return speed.gain() }
+
+  useful = Speed { ..speed, consumed: speed.consumed - (@sample.last_read - @sample.newest) }
+  min(speed.gain(), max(useful.gain(), 0))
 }
 
 pub type ReaderStanding {

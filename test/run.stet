@@ -84,6 +84,29 @@ fn reads_a_million_lines() {
   })
 }
 
+// One of two readers gives -1 in every other line, and the other rewinds now and then. In the end
+// the stream is cut short by one message in each of 200,000 lines, which are then taken back.
+fn takes_back_many_strays() {
+  io.save_with("positions.log", add => {
+    for round in 1..=400_000 {
+      stamp = time.format(Moment.from_seconds(round))
+      numbers = "{round * 100} {round * 10}"
+      add("{stamp} orders 0 {numbers} export {round * 50 - round % 9 / 8 * 99}\n")
+      add("{stamp} orders 0 {if round % 2 == 0 { numbers } else { "-1 0" }} billing -1\n")
+    }
+
+    for cut in 1..=200_000 {
+      add("{time.format(Moment.from_seconds(400_001))} orders 0 {40_000_000 - cut} 0 billing -1\n")
+    }
+
+    add("{time.format(Moment.from_seconds(400_002))} orders 0 40000200 4000020 export 19999999\n")
+  })
+
+  watch(
+    (terminal, edit screen) => wait_for(terminal, edit screen, "2d 07h 20,000,201 losing ground")
+  )
+}
+
 // Each name takes up nearly half of the longest line that's allowed.
 fn shortens_the_longest_names() {
   middle = "読".repeat(170_000)
@@ -105,5 +128,6 @@ fn shortens_the_longest_names() {
 fn main() {
   follows_a_growing_file()
   reads_a_million_lines()
+  takes_back_many_strays()
   shortens_the_longest_names()
 }

@@ -1,11 +1,12 @@
 # Notes
 
 ## Open questions
-- **Should a muted reader sink even if it has a warning of data loss?** Today it doesn't, since rules
-  5 and 12 outrank muting. So a nightly export on a queue that discards, or has a retention of under a
-  week, may stay at the top though it's muted.
-- **Should `muted` replace `rewound` under NOTE?** Today it doesn't, since rule 3 outranks muting, and
-  the column has room for one word. The row is still dimmed, and the heading counts it as muted.
+- **Should rule 17 outlast a reader's own reports?** Today it holds for two windows. After that the
+  reader is set against what the others report, so its warning can end if they show that the
+  discarding has stopped. Otherwise a dead reader's warning would never end.
+- **Is another reader's line with the same time, and a higher oldest number, a later line?** Today it
+  is, since rule 5 needs the warning to stay. So the forecast from a reader's own last line is worked
+  out both with such lines and without.
 
 ## Rules that must always hold
 1. A reader's backlog is exactly the sum of its streams' backlogs.
@@ -40,10 +41,8 @@
 - Reading past the newest message in one stream doesn't count toward a reader's total gain.
 - Losing ground is judged over the window. One bad report doesn't take away a catch-up time if the
   reader has still gained over the window.
-- A step between two reports that's longer than the window is left out of both speeds once later
-  steps give a speed without it. Until then it counts whole.
-- The speed of writing is the faster of two: with the steps that rewind or undo a rewind, and without.
-  A reader with no speed of reading has no speed at all, so such steps alone don't displace a long one.
+- A reader with no speed of reading has no speed at all. So a step that's longer than the window still
+  counts if the only later ones rewind, or undo a rewind.
 - Discarded messages count in a backlog until the reader moves past them.
 - A reader is judged by its own last line in each stream. After two windows with none, it's assumed
   not to have moved, and is set against what other readers report. It's never dropped until a restart
@@ -60,11 +59,9 @@
 - A fall in the newest number that's believed means that the stream was cut short or made anew. That
   step gives no speed, and the dates of higher numbers are forgotten. Lower ones keep theirs, unless
   it falls below the stream's first report, when dating starts again.
-- If the next rise after a fall in either number takes it straight back to where it had been, or
-  higher, the fall was stray, and the lower numbers in between are from then on out of date. Of several
-  falls in a row, a rise takes back each one that it gets back from. The rest are real, unless it only
-  returns to where they had left the number. A fall in a late line is out of date at once. The reader
-  that had the stray line keeps the speeds and labels that the line gave it.
+- Of several falls in a row, a rise takes back each one that it gets back from. The rest are real,
+  unless it only returns to where they had left the number. A fall in a late line is out of date at
+  once. The reader that had a stray line keeps the speeds and labels that the line gave it.
 - If the newest number falls below the oldest that's believed, a reader that's no longer reported is
   set against an empty stream.
 - A line with an out-of-date number still moves the file's time on. An out-of-date oldest number
@@ -81,13 +78,10 @@
   discarded for two windows, or for twice as long as its pace was measured over, if that's longer. If
   all of its reports stop, it's assumed to go on discarding, so a warning counts down to `any moment`
   and stays. A reader with no speed is assumed not to be reading.
-- If the oldest number also rose no more than a window before its latest rise, a second pace is
-  measured from the earliest such rise to the latest. It ends and counts down by the same rules, and
-  the sooner forecast is shown. One rise alone is a batch, and the first report isn't a rise.
-- While a reader is still reported, its forecast is also worked out from just the discards reported up
-  to the time of its own last line, and the sooner is shown. Since a higher number at that very time
-  came later, it's worked out both with and without those. That goes on after two windows only if the
-  stream's reports stopped with that line.
+- The second pace of discarding ends and counts down by those same rules. A stream's first report
+  isn't a rise.
+- Once a reader is no longer reported, the forecast from the discards up to its own last line still
+  counts only if the stream's reports stopped with that line.
 - There's no forecast from discards for a reader that will catch up first, or for one that's keeping
   up and is less than halfway back to the oldest message.
 - Forecasts tie only if they're equal to the microsecond. One of either kind that's under a second

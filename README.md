@@ -82,8 +82,12 @@ reader's own last line for that stream. Any other number that's below what the s
 earlier is out of date. Its own reader is judged by it, but it changes no message's date, no pace of
 discarding and no other reader's figures. Each of a line's two numbers is judged separately.
 
-Everything is worked out as of the latest time in the file, so an old file shows how things stood
-then. The heading says so if that's more than two windows ago.
+If a number falls, and its next rise takes it straight back to where it had been, or higher, the fall
+was stray. From then on, the lower numbers in between count as having been out of date.
+
+The screen goes by the latest time in the file, so an old file shows how things stood then. The
+heading says so if that's more than two windows ago. A reader that's still reported is shown as of
+its own last line.
 
 ## The columns
 - **READER** is the reader's name, or `queue/number` for a stream. A name that doesn't fit beside the
@@ -102,18 +106,25 @@ then. The heading says so if that's more than two windows ago.
 - **BACKLOG** is the newest message's number less the last one read, added up over the streams.
 - **CATCH-UP** is when the last of its streams will have caught up. Otherwise it says why there's no
   such time: `stalled`, `losing ground`, `no reports`, `not gaining` or `measuring`. `1/3` means in
-  one of its three streams. A rewind is left out of the speed, and so is the whole step that takes
-  the reader back to where it had got to, or past there. Rereading that stops short of there counts,
-  so a reader that keeps rewinding may show a catch-up time that it never meets, beside its `rewound`
-  label.
+  one of its three streams. A rewind is left out of the speed of reading, and so is the whole step
+  that takes the reader back to where it had got to, or past there. Rereading that stops short of
+  there counts, so a reader that keeps rewinding may show a catch-up time that it never meets, beside
+  its `rewound` label. The speed of writing is measured both with those steps and without, and the
+  faster is used. A step that's longer than the window is left out of both speeds, once later steps
+  give a speed without it.
 - **DATA LOSS** is how many unread messages have been discarded, or how soon the first could be.
   That's the sooner of the forecast from the pace of discarding and the expiry forecast, and the
   former if they tie. An expiry forecast shows as `in ~9m 00s` if the next message's date is a guess,
   and as `in <29m 00s` if that stream's BEHIND is marked `>` or `?`. `any moment` has no mark. A
   reader shows the soonest of its streams' forecasts, with that one's mark. In an exact tie, no mark
   wins, and then `<`.
+
+  The pace of discarding is measured over a window or more, up to the oldest number's latest rise. If
+  that number also rose no more than a window before, there's a second pace, from the earliest such
+  rise. While a reader is still reported, both are also measured from just the discards up to its own
+  last line. The soonest forecast is the one that counts.
 - **NOTE** is `rewound` after a move backward, `skipped` after a jump over discarded messages, and
-  `ahead` if the last message read is past the newest. Neither kind of jump counts as speed. A skip
+  `ahead` if the last message read is past the newest. Neither kind of jump counts as reading. A skip
   is only seen if the reader's line before it showed those messages gone. A muted reader says
   `muted`, unless it's `rewound`.
 
@@ -125,11 +136,16 @@ then. The heading says so if that's more than two windows ago.
 - A stream that's made anew isn't noticed until a reader that knew it before reports it.
 - A rise is always believed. If a dead reader repeats its old numbers after a stream is made anew,
   the live readers look further behind than they are, until their numbers pass those.
-- A stray line that lowers both the newest number and the last read is taken for a stream that's
-  made anew. If the next line is back where it was, that jump counts as reading.
+- A stray low number is believed until the next rise, and for good if that rise stops short.
+- A stream that really is cut short, and regrows that far in one step, keeps its old dates.
+- For its own reader, a stray line that lowers both the newest number and the last read is taken for
+  a stream that's made anew. If the next line is back where it was, that jump counts as reading.
 - A discard and a jump between the same two reports count as reading, so that loss isn't shown.
 - Any other jump forward counts as reading too, unless it undoes a rewind or is labeled `skipped`.
 - A warning that rests on one batch of discards may end before the next batch comes.
+- A stalled reader on a queue that keeps a week or less has a warning, so it stays on top though it's
+  muted.
+- A reader that's `ahead` in one stream may show `losing ground` though its backlog is shrinking.
 - A loss warning stays when all of a stream's reports stop.
 - A stream that's made anew may have old dates for its first messages.
 - Collectors' clocks have to agree to within two windows, or the readers on the slower one show
@@ -142,9 +158,9 @@ The proofs start at a parsed line, and stop at the table's rows and the text of 
 a count or a length of time into words is only tested.
 
 Catch-up times and warnings are proved to follow from the measured speeds. It isn't proved that those
-are the speeds right now, or that they'll last. For a window after a gap in a reader's reports, its
-speed is averaged over the whole gap. For a window after a stream starts or resumes discarding, that
-pace is averaged over the whole quiet spell. At those times a stalled reader can show a catch-up
+are the speeds right now, or that they'll last. At the first report after a gap, a reader's speed is
+averaged over the whole gap. At the first rise after a stream starts or resumes discarding, that pace
+is averaged over the whole quiet spell. Until the next one, a stalled reader can show a catch-up
 time, and a loss can come with no warning.
 
 - **Lines.** One that's refused changes nothing. One that parses is refused only if it's out of
@@ -152,18 +168,24 @@ time, and a loss can come with no warning.
 - **Stale numbers.** A stream's newest or oldest number falls only when a reader's own does. An
   out-of-date number changes nothing in the stream's history. That other readers' figures are then as
   they'd be without it is only tested.
+- **Stray numbers.** If a number falls once or more, and a later line takes it straight back, the
+  stream's dates and discards are as they'd be without the falls. That's proved where the lines are
+  in order of time, and no earlier fall is still in doubt. The other cases are only tested, as is that
+  other readers' figures are then the same.
 - **Totals.** A reader has each stream that it was reported in exactly once. Its backlog and its
   count of lost messages are exactly the sums of those streams'.
 - **Speeds.** A speed counts the time between reports, the messages written, and those read less any
-  skipped. It leaves out a rewind, and a step in which the stream is cut short. It also leaves out
-  the step that undoes a rewind, however long after, unless that place was cut from the stream. With
-  none of those in the window, a reader is measured as gaining in a stream only if it has gained on
-  the newest message since its last report before the window.
+  skipped. It leaves out a step in which the stream is cut short, and one that's longer than the
+  window if the others give a speed. The speed of reading also leaves out a rewind, and the step that
+  undoes it, however long after, unless that place was cut from the stream. The speed of writing is
+  the faster of those with and without such steps. With no rewind, undoing or cut in the window, a
+  reader is measured as gaining in a stream only if it has gained on the newest message since its last
+  report before the window, or since the end of a gap that's left out.
 - **Catching up.** CATCH-UP shows a time only if the reader reads faster than messages are written,
   both in total and in each stream where it isn't caught up or keeping up. It does show one then,
   unless it has no such stream, or one is no longer reported. The time is that of the slowest stream,
-  rounded up to a second. The total includes any stream where the reader is `ahead`, so for such a
-  reader it doesn't tell whether the backlog is shrinking.
+  rounded up to a second. Reading past the newest message adds no gain to the total. That a
+  reader with a catch-up time has then really shrunk its whole backlog is only tested.
 - **Labels.** A rewind is shown as `rewound` for a window. The label then stays while the reader is
   rereading, even if it rewinds again, unless it had been `ahead` or the stream is cut short. A skip
   that's seen is shown as `skipped` for a window, unless `rewound` or `muted` is shown. Both windows
@@ -177,11 +199,12 @@ time, and a loss can come with no warning.
 - **Time behind.** A reader's is the greatest of its streams'. Unless it's shown as `?`, it's marked
   `~` exactly when only a guess reaches that figure, so one that's marked `>`, or has no mark, is
   never a guess.
-- **Data loss.** If the measured speeds of reading and discarding would lose a message within a week,
-  before the reader catches up, it's warned of a loss by that time, unless it's keeping up. When a
-  stream's reports stop, a warning that its last line left never ends or gives more time. DATA LOSS
+- **Data loss.** If the speed of reading and either pace of discarding would lose a message within a
+  week, before the reader catches up, it's warned of a loss by that time, unless it's keeping up. When
+  a stream's reports stop, a warning that its last line left never ends or gives more time. DATA LOSS
   is blank exactly when none of the reader's streams has a loss or a forecast. Finding when each
-  discard happened is only tested.
+  discard happened is only tested. So is picking out those up to a reader's own last line, and so that
+  another reader's later line never ends or delays its warning.
 - **Retention.** In each stream, stating one never removes or delays a warning, and changes none of
   the numbers, dates, speeds or labels that the other columns come from. That whole rows then read
   the same is only tested. A reader whose BEHIND in a stream is more than the retention always has a

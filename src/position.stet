@@ -274,8 +274,6 @@ fn recent(steps: [Step], cutoff: Moment) -> [Step] {
   claim result == ending_after(steps, cutoff)
 
   at = steps.partition_point(step => step.end <= cutoff)
-  prove ending_after(steps[..at], cutoff) == [] and ending_after(steps[at..], cutoff) == steps[at..]
-  prove steps == steps[..at] + steps[at..]
   steps[at..]
 }
 

@@ -203,8 +203,8 @@ time, and a loss can come with no warning.
   week, before the reader catches up, it's warned of a loss by that time, unless it's keeping up. When
   a stream's reports stop, a warning that its last line left never ends or gives more time. DATA LOSS
   is blank exactly when none of the reader's streams has a loss or a forecast. Finding when each
-  discard happened is only tested. So is picking out those up to a reader's own last line, and so that
-  another reader's later line never ends or delays its warning.
+  discard happened is only tested. So are picking out those up to a reader's own last line, and the
+  rule that another reader's later line never ends or delays its warning.
 - **Retention.** In each stream, stating one never removes or delays a warning, and changes none of
   the numbers, dates, speeds or labels that the other columns come from. That whole rows then read
   the same is only tested. A reader whose BEHIND in a stream is more than the retention always has a

@@ -156,7 +156,11 @@ fn stream_rows(reader: ReaderStanding, order: Order) -> List<Row> {
   claim every stream in reader.streams { result.any(row => row.standing.streams == [stream]) }
 
   var rows = List<Row>()
-  for stream in reader.streams.sorted_by(stream => (stream.id.queue[..], stream.id.number)) {
+  streams = reader.streams.sorted_by(stream => (stream.id.queue[..], stream.id.number))
+  for at, stream in streams {
+    // Without this, the proof takes a long search.
+    invariant rows.size == at and every i in 0..at { rows[i].standing.streams == [streams[i]] }
+
     rows.push(Row { standing: ReaderStanding.new(reader.name, [stream]), stream: stream.id })
   }
 

@@ -33,7 +33,8 @@ pub spec fn Speed.exact_lead(self) -> Int { @consumed * @writing_micros - @writt
 
 // How fast the backlog shrinks. It's rounded down, so a sum of these never flatters a reader.
 pub fn Speed.gain(self) -> Rate {
-  claim result == (@exact_lead() * 1_000_000_000_000).floor_div(@micros * @writing_micros)
+  spec span = @micros * @writing_micros
+  claim result * span <= @exact_lead() * 1_000_000_000_000 < (result + 1) * span
 
   if @micros == @writing_micros { return rate(@consumed - @written, @micros) }
 

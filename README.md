@@ -138,6 +138,8 @@ its own last line.
   the live readers look further behind than they are, until their numbers pass those.
 - A stray low number is believed until the next rise, and for good if that rise stops short.
 - A stream that really is cut short, and regrows that far in one step, keeps its old dates.
+- Each stray number costs a copy of its stream's history, which has every discard of the last three
+  windows. So a file that's full of them is slow to load with a window of hours.
 - For its own reader, a stray line that lowers both the newest number and the last read is taken for
   a stream that's made anew. If the next line is back where it was, that jump counts as reading.
 - A discard and a jump between the same two reports count as reading, so that loss isn't shown.

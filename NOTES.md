@@ -1,38 +1,28 @@
 # Notes
 
-## Open questions
-- **Should rule 17 outlast a reader's own reports?** Today it holds for two windows. After that the
-  reader is set against what the others report, so its warning can end if they show that the
-  discarding has stopped. Otherwise a dead reader's warning would never end.
-- **Is another reader's line with the same time, and a higher oldest number, a later line?** Today it
-  is, since rule 5 needs the warning to stay. So the forecast from a reader's own last line is worked
-  out both with such lines and without.
-
 ## Rules that must always hold
 1. A reader's backlog is exactly the sum of its streams' backlogs.
 2. No catch-up time is shown for a reader that is losing ground.
 3. A rewind is labeled. Neither a rewind nor the jump that undoes it ever counts as reading.
 4. A reader's next message is dated between the last report without it and the first report with it,
-   give or take 1/64 of its age. A date that the reports can't back up is marked as a guess.
-5. A reader whose unread messages are gone, or about to go, has a warning, and sorts above every
-   reader that has none.
-6. A damaged or half-written line never changes a number on the screen.
-7. A time behind that's marked `>`, or has no mark, is never a guess.
-8. Shortening a name never changes or hides a figure.
-9. A number that's out of date never changes what's shown for another reader.
-10. From 72 columns on, a wider screen never shows less of a name in the table.
-11. Stating a retention never removes or delays a warning, and never changes a row's BEHIND, BACKLOG,
-    CATCH-UP, NOTE or count of lost messages.
-12. A reader that's further behind in a stream than its retention always has a warning, and sorts by
-    danger above every reader that has none.
-13. Reading at the speed advised, with all else the same, would leave that stream with no expiry
+   give or take 1/64 of its age. A date that the reports can't back up is marked as a guess, so a time
+   behind that's marked `>`, or has no mark, is never one.
+5. A reader has a warning if its unread messages are gone or about to go, or if it's further behind in
+   a stream than the retention. It then sorts by danger above every reader that has none.
+6. Unless a stream's numbers fall, another reader's later line never ends or delays the warning from
+   discards that a reader's own last line calls for. That holds while the reader is still reported,
+   which is for two windows. A line with the same time and a higher oldest number is a later one.
+7. A damaged or half-written line never changes a number on the screen.
+8. A number that's out of date changes nothing that's shown for another reader, and nor does a stray
+   low number once it's taken back.
+9. Stating a retention never removes or delays a warning, and never changes a row's BEHIND, BACKLOG,
+   CATCH-UP, NOTE or count of lost messages.
+10. Reading at the speed advised, with all else the same, would leave that stream with no expiry
     forecast.
-14. Muting changes no figure in any row, and no sentence below the table.
-15. Once a reader is unmuted, its row, its place and the heading are as they'd be if it had never been
-    muted.
-16. Once a stray low number is taken back, it changes nothing that's shown for another reader.
-17. Unless a stream's numbers fall, another reader's later line never ends or delays the warning from
-    discards that a reader's own last line calls for, while that reader is still reported.
+11. Muting changes no figure in any row, and no sentence below the table. Once a reader is unmuted,
+    its row, its place and the heading are as they'd be if it had never been muted.
+12. Shortening a name never changes or hides a figure. From 72 columns on, a wider screen never shows
+    less of a name in the table.
 
 ## Other rules
 - A reader is one name, in however many queues. Only streams that it has been reported in count.

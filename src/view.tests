@@ -12,6 +12,10 @@ const down = "\x1b[B"
 const right = "\x1b[C"
 const left = "\x1b[D"
 const home = "\x1b[H"
+const page_up = "\x1b[5~"
+const page_down = "\x1b[6~"
+
+const example_file: [u8] = embed "../examples/positions.log"
 
 const reports = """
   0 orders 0 10000 1000 billing 9000
@@ -61,6 +65,14 @@ fn rows_on(screen: Str) -> List<Text> {
 
 fn rows_after(keys: Str, lines: Str = reports, retention: Str = "") -> List<Text> {
   rows_on(screen_after(keys, lines, retention: retention))
+}
+
+// What the program first shows of examples/positions.log.
+fn example_frame() -> tui.Frame {
+  io.save("log", example_file)
+  var app = App.new(Tuning {}), follower = Follower.open("log"), session = ui.Session.new((80, 24))
+  app.poll(edit follower, at(2_000_000_000))
+  render(edit session, edit app)
 }
 
 const audit = "▸ audit ~11m 30s 6,901 losing ground in 7m 00s"
@@ -1056,4 +1068,91 @@ test "so is one in a rewind's own step, and a lull there isn't" {
   burst = start + "09:00:20 orders 0 110100 0 billing 9299"
   expect rows_after("", burst) == ["▸ billing ~20s 100,801 losing ground rewound"]
   expect screen_after("", burst).contains("Reading 30/s against 5,005/s written.")
+}
+
+test "a warning stays when another reader reports the batch in the same second" {
+  start = """
+    09:00:00 orders 0 9000  0   billing 100
+    09:10:00 orders 0 9600  600 billing 700
+    09:19:00 orders 0 10140 600 billing 1000
+    """
+  own = "\n09:20:00 orders 0 10200 600 billing 1060"
+  other = "\n09:20:00 orders 0 10200 1200 search 10200"
+  expect rows_after("", start + each(own + other, other + own))[0]
+    == "▸ billing ~2h 32m 9,140 not gaining any moment"
+}
+
+test "a reader's own line keeps its warning for just two windows" {
+  start = "09:00:00 orders 0 9000 0 billing 2999\n09:01:00 orders 0 9600 600 billing 2999\n"
+  expect rows_after("", start + "09:03:00 orders 0 9600 600 search 9600")[0]
+    == "▸ billing ~31m 00s 6,601 stalled in 4m 00s"
+  expect rows_after("", start + "09:03:01 orders 0 9600 600 search 9600")[0]
+    == "▸ billing ~33m 11s 6,601 no reports"
+}
+
+test "a gap in the reports still counts while the only later step is a rewind" {
+  rewound = """
+    09:00:00 orders 0 10000 0 billing 1000
+    09:10:00 orders 0 16000 0 billing 13000
+    09:10:10 orders 0 16100 0 billing 12900
+    """
+  expect rows_after("", rewound) == ["▸ billing 5m 19s 3,200 in 5m 20s rewound"]
+  expect screen_after("", rewound).contains("Reading 20/s against 10/s written.")
+
+  reading = rewound + "\n09:10:20 orders 0 16200 0 billing 12950"
+  expect rows_after("", reading) == ["▸ billing 5m 24s 3,250 losing ground rewound"]
+  expect screen_after("", reading).contains("Reading 5/s against 10/s written.")
+}
+
+test "a stray number is taken back, and the real cut before it isn't" {
+  lines = """
+    09:00:00 orders 0 1000 0 billing 1000
+    09:00:00 orders 0 1000 0 search  1000
+    09:00:10 orders 0 2000 0 billing 1499
+    09:10:00 orders 0 3000 0 search  3000
+    09:10:10 orders 0 2500 0 search  2500
+    09:10:20 orders 0 -1   0 search  -1
+    09:10:30 orders 0 2600 0 billing 1499
+    """
+  expect rows_after("", lines)
+    == ["▸ billing 10m 25s 1,101 stalled", "▸ search 0s 0 caught up rewound"]
+}
+
+test "the sentences say that a reader is past the newest message" {
+  expect screen_after("", "09:00:00 orders 0 100 0 billing 105").lines()[19..23] == [
+    "orders/0: oldest 0, last read 105, newest 100.",
+    "There's nothing to read.",
+    "There's no speed to go by.",
+    "orders/0 is read past its newest message.",
+  ]
+}
+
+test "the sentences below the table need 16 rows" {
+  line = "09:00:00 orders 0 1000 0 billing 500"
+  sentence = each("orders/0: oldest 0", "Its next message", "There's no speed")
+  expect screen_after("", line, (80, 16)).contains(sentence)
+  expect not screen_after("", line, (80, 15)).contains(sentence)
+}
+
+test "Page Down and Page Up move the selection by a screenful" {
+  lines = List.filled_by(50, n => "09:00:00 orders 0 5 0 r{n.zero_pad(2)} 5").join("\n")
+  (keys, reader) = each(
+    (page_down.repeat(1), "r13"),
+    (page_down.repeat(2), "r26"),
+    (page_down.repeat(2) + page_up, "r13"),
+    (page_down.repeat(5), "r49"),
+  )
+  expect ui.highlighted_text(frame_after(keys, lines)).starts_with("▸ {reader} ")
+}
+
+test "each kind of cell has its color" {
+  (text, style) = each(
+    ("losing ground", Style { color: :red }),
+    ("in 10m 50s", Style { color: :cyan }),
+    ("keeping up", Style { color: :green }),
+    ("in 11m 25s", Style { color: :red, bold: true }),
+    ("rewound", Style { color: :magenta }),
+  )
+  runs = example_frame().runs().flat_map(row => row)
+  expect runs.first_where(run => run.text.trim() == text)?.style == style
 }

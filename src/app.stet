@@ -3,7 +3,7 @@ import ./board { Board }
 import ./follow { Follower }
 import ./monitor { Monitor }
 import ./report { Problem }
-import ./standing { Tuning }
+import ./tuning { Tuning }
 
 // A long file is read in several polls, so that keys work in between.
 const chunks_per_poll = 16

@@ -3,6 +3,7 @@ import io
 import system { FakeDisk }
 import ./details
 import ./helpers { at, monitor_of, stamped, tuning_of }
+import ./standing
 import ./wording
 
 with Fs, Disk, FileInfo, FileControl = FakeDisk.new()

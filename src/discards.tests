@@ -1,6 +1,6 @@
 import ./helpers { at, monitor_of, stamped }
 import ./monitor { Monitor }
-import ./standing { Tuning }
+import ./tuning { Tuning }
 
 fn loss_in(lines: Str) -> Duration? { monitor_of(lines).standings()[0].streams[0].loss_in }
 

@@ -3,6 +3,7 @@ part proofs/gauge
 
 import ./report { Number }
 import ./timeline { Mark, Timeline }
+import ./window { reported_for }
 
 // The newest number needs a mark for every report, and the oldest just one for each change.
 pub type Keeps = reports | changes(window: Duration)
@@ -181,7 +182,7 @@ fn Belief.stand_at(edit self, mark: Mark, keeps: Keeps) {
 
   // Waiting until half of the times are old makes each report cheap, however many there are.
   half = @reported.size / 2
-  if @reported[half] < mark.time - window * 2 { @reported.remove_range(0, half) }
+  if @reported[half] < mark.time - reported_for(window) { @reported.remove_range(0, half) }
 }
 
 // When the number was last reported, as of a `time` in the last two windows.

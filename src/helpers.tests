@@ -2,7 +2,7 @@
 import time
 import ./monitor { Monitor }
 import ./retentions
-import ./standing { Tuning }
+import ./tuning { Tuning }
 
 pub fn at(seconds: Int) -> Moment { Moment.from_seconds(seconds) }
 

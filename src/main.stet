@@ -9,16 +9,20 @@ import extra/term_ui as ui
 import ./app { App }
 import ./follow { Follower }
 import ./retentions
-import ./standing { Tolerance, Tuning, Window }
+import ./tuning { Tolerance, Tuning, default_tolerance, default_window }
 import ./view
+import ./window { Window }
 
 // Shows how far behind each queue reader is. Each line of FILE is:
 // TIME QUEUE STREAM NEWEST OLDEST READER LAST_READ
 data Options {
   file: cli.File,
-  window: Window = 1m,         // measure speeds over this long
-  tolerance: Tolerance = 10s,  // a reader that's no further behind is keeping up
-  retention: List<Text>,       // how long QUEUE keeps messages, or every queue that isn't named
+  // measure speeds over this long
+  window: Window = default_window,
+  // a reader that's no further behind is keeping up
+  tolerance: Tolerance = default_tolerance,
+  // how long QUEUE keeps messages, or every queue that isn't named
+  retention: List<Text>,
 }
 
 Options is cli.Cli { file as "FILE", retention as "--retention [QUEUE=]TIME" }

@@ -2,8 +2,9 @@
 import ./gauge { Gauge }
 import ./position { Position }
 import ./report { Problem, Report, Sample, StreamId }
-import ./standing { History, ReaderStanding, StreamStanding, Tuning }
+import ./standing { History, ReaderStanding, StreamStanding }
 import ./timeline { Mark }
+import ./tuning { Tuning }
 
 // How far the clock that stamps the lines may be ahead of ours. Without a limit, one wrong date
 // would make every later line look out of order.

@@ -7,18 +7,9 @@ import ./gauge { Gauge }
 import ./outlook { Outlook }
 import ./position { Position, Rate, Rewind, Skip, Speed }
 import ./report { Number, Sample, StreamId }
-import ./retentions { Retentions }
 import ./timeline { Mark, Timeline, Written }
-
-pub type Window = Duration where it > 0s, "has to be more than 0s"
-pub type Tolerance = Duration where it >= 0s, "can't be negative"
-
-// Speeds are measured over `window`. A reader that's within `tolerance` is keeping up.
-pub data Tuning {
-  window: Window = 1m,
-  tolerance: Tolerance = 10s,
-  retentions: Retentions = Retentions {},
-}
+import ./tuning { Tuning }
+import ./window { Window, reported_for }
 
 // What all of a stream's readers have reported about it.
 pub data History { newest: Gauge, oldest: Gauge }
@@ -170,7 +161,7 @@ pub fn StreamStanding.new(
 
   // A reader is judged by its own last line, since it has probably moved by the time of another
   // reader's. But once its lines stop, the safe guess is that it has stopped too.
-  is_reported = now - position.latest.time <= tuning.window * 2
+  is_reported = now - position.latest.time <= reported_for(tuning.window)
   sample = if is_reported {
     position.latest
   } else {

@@ -3,6 +3,7 @@
 part proofs/timeline
 
 import ./report { Number }
+import ./window { reported_for }
 
 // An old mark is dropped if that leaves a gap of at most 1/64 of its age. A history then grows only
 // with the logarithm of its length, and no age that's read from it moves by more than 1/64.
@@ -115,7 +116,7 @@ pub fn Timeline.record(edit self, mark: Mark, window: Duration? = none) {
 fn Timeline.spared_after(self, window: Duration?) -> Moment {
   now = @latest().time
   span = window else return now
-  earlier = @marks.last_where(mark => mark.time < now - span * 2) else @marks[0]
+  earlier = @marks.last_where(mark => mark.time < now - reported_for(span)) else @marks[0]
   min(earlier.time - span, now)
 }
 

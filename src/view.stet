@@ -6,6 +6,7 @@ import ./board { Board, Order, Row }
 import ./details
 import ./names
 import ./outlook { Outlook }
+import ./window { reported_for }
 import ./wording
 
 const alarm = Style { color: :red, bold: true }
@@ -53,7 +54,8 @@ fn heading(app: App, clock: Moment) {
     // Every estimate goes by the file's time, so it has to be plain when the file has gone quiet.
     if app.has_more {
       ui.label("reading…", style: caution)
-    } else if app.monitor.now is some(now) and clock - now > app.monitor.tuning.window * 2 {
+    } else if app.monitor.now is some(now)
+        and clock - now > reported_for(app.monitor.tuning.window) {
       ui.label("no reports for {wording.duration(clock - now)}", style: alarm)
     }
   })

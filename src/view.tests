@@ -4,7 +4,7 @@ import system { FakeDisk }
 import unicode
 import ./follow { Follower }
 import ./helpers { at, monitor_of, stamped }
-import ./standing { Tuning }
+import ./tuning { Tuning }
 
 with Fs, Disk, FileInfo, FileControl = FakeDisk.new()
 

@@ -1,10 +1,23 @@
 // Whether a stream will discard messages before a reader gets to them.
-import ./position { Rate }
+part proofs/discards
+
+import ./gauge { Belief }
+import ./outlook { Outlook }
+import ./position { Rate, Speed }
 import ./report { Sample }
 import ./timeline { Mark, is_rising }
+import ./warning { horizon, is_no_later, is_soonest, sooner }
+import ./window { Window }
 
-// Two speeds that are nearly equal meet some day, but that's nothing to warn about.
-pub const horizon = 24h * 7
+// A reader in one stream, as far as the forecast needs to know it.
+pub data Reader {
+  // What it's judged by. This is later than its last line only if it's no longer reported.
+  sample: Sample,
+  outlook: Outlook,
+  speed: Speed?,
+  // The time and the oldest number of its last line.
+  last_line: Mark,
+}
 
 // How a stream has been discarding. Many do so in batches, so `overdue` is the number of messages
 // that have probably expired since the last one, and may go at any moment.
@@ -17,11 +30,118 @@ pub type Measure =
   // From the earliest rise that's within a window. This leaves out any quiet spell before that.
   | short
 
+// Which discards a pace goes by. A reader's margin comes from its own last line, so a batch that's
+// reported after that line mustn't stop counting as overdue.
+pub type Scope =
+  | all
+  // Those up to the time of the reader's last line.
+  | own_time
+  // The same, less any at that time that came after the line, as their higher numbers show.
+  | own_line
+
+// How soon the reader may lose a message. It's the soonest by either measure, in each scope that
+// counts. `oldest` is the stream's oldest number.
+pub fn forecast(oldest: Belief, reader: Reader, window: Duration) -> Duration? {
+  from_all = forecast_in(:all, oldest, reader, window)
+  if not own_scopes_count(oldest, reader) { return from_all }
+
+  from_own_time = forecast_in(:own_time, oldest, reader, window)
+  from_own_line = forecast_in(:own_line, oldest, reader, window)
+  sooner(from_all, sooner(from_own_time, from_own_line))
+}
+
+// Until there's a later line, `:all` has the same discards. Once the reader is no longer reported,
+// its line counts for no more than any other, unless the stream's reports stopped with it.
+pub fn own_scopes_count(oldest: Belief, reader: Reader) -> Bool {
+  is_reported = reader.sample.time <= reader.last_line.time
+  has_stream_stopped = oldest.latest.time <= reader.last_line.time
+  reader.last_line < oldest.latest and (is_reported or has_stream_stopped)
+}
+
+fn forecast_in(scope: Scope, oldest: Belief, reader: Reader, window: Duration) -> Duration? {
+  // **It's the sooner of the two paces' forecasts,** unless one of the exceptions applies.
+  claim is_soonest(
+    result,
+    forecast_for(reader, pace_in(scope, :long, oldest, reader, window)),
+    forecast_for(reader, pace_in(scope, :short, oldest, reader, window)),
+  )
+
+  sooner(
+    forecast_at(reader, pace_in(scope, :long, oldest, reader, window)),
+    forecast_at(reader, pace_in(scope, :short, oldest, reader, window)),
+  )
+}
+
+// The exceptions are a reader with nothing to lose, one that has already lost something, one that's
+// keeping up and is less than halfway back to the oldest message, and one that catches up first.
+spec fn forecast_for(reader: Reader, discarding: Pace?) -> Duration? {
+  unread = reader.sample.newest - reader.sample.last_read
+  read_and_kept = reader.sample.last_read - reader.sample.oldest + 1
+  if unread <= 0 or read_and_kept < 0 { return none }
+  if reader.outlook is :keeping_up and unread < read_and_kept { return none }
+
+  reading = if reader.speed is some(known) {
+    position.rate(known.consumed, known.micros)
+  } else {
+    0
+  }
+
+  time = try time_to_loss(read_and_kept, try discarding, reading)
+  if reader.outlook is :catching_up(finish) and finish < time { none } else { time }
+}
+
+fn forecast_at(reader: Reader, measured: Pace?) -> Duration? {
+  discarding = try measured
+  sample = reader.sample
+  if sample.backlog() == 0 or sample.lost() > 0 { return none }
+
+  // A reader that's keeping up is safe, unless the stream keeps so little that it's halfway back.
+  if reader.outlook is :keeping_up and margin(sample) > sample.backlog() { return none }
+
+  // With no speed to go by, the safe guess is that it isn't reading.
+  read_rate = if reader.speed is some(known) {
+    position.rate(known.consumed, known.micros)
+  } else {
+    0
+  }
+
+  time = try time_to_loss(margin(sample), discarding, read_rate)
+  if reader.outlook is :catching_up(finish) and finish < time { none } else { time }
+}
+
+// It's none only if the discards in that scope give no pace.
+pub fn pace_in(
+  scope: Scope,
+  measure: Measure,
+  oldest: Belief,
+  reader: Reader,
+  window: Duration,
+) -> Pace? {
+  marks = oldest.timeline.marks
+  now = reader.sample.time
+  line = reader.last_line
+  seen = match scope {
+    :all => return pace(marks, measure, oldest.latest.time, now, window)
+    :own_time => marks[..marks.partition_point(mark => mark.time <= line.time)]
+    :own_line => marks[..marks.partition_point(mark => mark <= line)]
+  }
+
+  // An out-of-date number doesn't count as a report that nothing was discarded.
+  last = try seen.last()
+  reported = if line.number >= last.number {
+    line.time
+  } else {
+    max(oldest.reported_by(line.time) else last.time, last.time)
+  }
+
+  pace(seen, measure, reported, now, window)
+}
+
 // `oldest` has a mark for each time that the oldest message changed. The pace is measured between
 // such marks, so that it doesn't swing between a flood and nothing as each batch passes. It's none
 // if the stream hasn't been seen to discard, or has been seen to stop. After its last report, at
 // `reported`, it's taken to carry on.
-pub fn pace(
+fn pace(
   oldest: [Mark],
   measure: Measure,
   reported: Moment,
@@ -80,10 +200,10 @@ fn start(marks: [Mark], measure: Measure, cutoff: Moment) -> Mark {
 }
 
 // The messages that can still be discarded before an unread one is.
-pub fn margin(sample: Sample) -> i128 { i128(sample.last_read) + 1 - sample.oldest }
+fn margin(sample: Sample) -> i128 { i128(sample.last_read) + 1 - sample.oldest }
 
 // Returns the soonest that the discarding could overtake the reader, if that's within the horizon.
-pub fn time_to_loss(margin: i128, pace: Pace, read_rate: Rate) -> Duration? {
+fn time_to_loss(margin: i128, pace: Pace, read_rate: Rate) -> Duration? {
   spec room = margin - pace.overdue
   spec closing = pace.rate - read_rate
 

@@ -2,11 +2,11 @@
 part proofs/expiry
 
 import big { Integer }
-import ./discards { horizon }
 import ./exact { product, quotient }
 import ./position { Rate, Speed }
 import ./report { Count }
 import ./timeline
+import ./warning { horizon }
 
 // How long a queue keeps its messages. One that's older than this has expired.
 pub type Retention = Duration where it > 0s

@@ -1,7 +1,7 @@
 // How a reader stands in each of its streams, and overall. This is all that the screen is told.
 part proofs/standing
 
-import ./discards { Measure, Pace }
+import ./discards { Measure, Reader, Scope }
 import ./expiry { Backlog, Retention }
 import ./gauge { Gauge }
 import ./outlook { Outlook }
@@ -9,58 +9,11 @@ import ./position { Position, Rate, Rewind, Skip, Speed }
 import ./report { Number, Sample, StreamId }
 import ./timeline { Mark, Timeline, Written }
 import ./tuning { Tuning }
-import ./window { Window, reported_for }
+import ./warning { is_no_later, is_soonest, sooner }
+import ./window { reported_for }
 
 // What all of a stream's readers have reported about it.
 pub data History { newest: Gauge, oldest: Gauge }
-
-// Which discards a pace goes by. A reader's margin comes from its own last line, so a batch that's
-// reported after that line mustn't stop counting as overdue.
-type Scope =
-  | all
-  // Those up to the time of the reader's last line.
-  | own_time
-  // The same, less any at that time that came after the line, as their higher numbers show.
-  | own_line
-
-// `own` is the reader's last line, and `now` is later only if the reader is no longer reported.
-// That line then counts for no more than any other, unless the stream's reports stopped with it.
-fn History.pace(
-  self,
-  scope: Scope,
-  measure: Measure,
-  own: Sample,
-  now: Moment,
-  window: Duration,
-) -> Pace? {
-  oldest = @oldest.belief
-  marks = oldest.timeline.marks
-  if scope is :all {
-    return discards.pace(marks, measure, oldest.latest.time, now, window)
-  }
-
-  // Until there's a later line, all of the discards are in every scope.
-  line = Mark { time: own.time, number: own.oldest }
-  if oldest.latest <= line or (own.time < now and own.time < oldest.latest.time) { return none }
-
-  seen = marks[
-    ..marks.partition_point(mark => if scope is :own_line {
-      mark <= line
-    } else {
-      mark.time <= line.time
-    })
-  ]
-  last = try seen.last()
-
-  // An out-of-date number doesn't count as a report that nothing was discarded.
-  reported = if own.oldest >= last.number {
-    own.time
-  } else {
-    max(oldest.reported_by(own.time) else last.time, last.time)
-  }
-
-  discards.pace(seen, measure, reported, now, window)
-}
 
 // What a line would say of a reader that's at `last_read`. The newest number can be seen to fall
 // before the oldest is, and the stream is then taken to be empty.
@@ -90,15 +43,6 @@ pub type StreamStanding {
   claim if @outlook is :caught_up | :keeping_up | :catching_up(_) { is_doing_well(self) }
   claim if @next_written is some(written) { written.time() <= @sample.time }
   claim is_soonest(@loss_in, @discard_in, @expiry_in)
-
-spec fn is_soonest(soonest: Duration?, one: Duration?, other: Duration?) -> Bool {
-  (soonest == one or soonest == other) and is_no_later(soonest, one) and is_no_later(soonest, other)
-}
-
-// If `other` is a warning, then so is `forecast`, and it gives no longer.
-spec fn is_no_later(forecast: Duration?, other: Duration?) -> Bool {
-  if other is some(limit) { forecast is some(time) and time <= limit } else { true }
-}
 
 // There's nothing old to read, or else it's reading faster than messages are written.
 spec fn is_doing_well(stream: StreamStanding) -> Bool {
@@ -153,7 +97,7 @@ pub fn StreamStanding.new(
 
   // **A stream that's discarding gets its forecast.**
   claim result.discard_in
-    == history.forecast(position.latest, result.sample, result.outlook, result.speed, tuning.window)
+    == discards.forecast(history.oldest.belief, result.as_reader(position), tuning.window)
 
   // **So does one whose queue has a retention.**
   claim result.retention == tuning.retentions.of_queue(id.queue)
@@ -177,7 +121,9 @@ pub fn StreamStanding.new(
     :unreported
   }
 
-  discard_in = history.forecast(position.latest, sample, prospect, speed, tuning.window)
+  last_line = Mark { time: position.latest.time, number: position.latest.oldest }
+  reader = Reader { sample, outlook: prospect, speed, last_line }
+  discard_in = discards.forecast(history.oldest.belief, reader, tuning.window)
   retention = tuning.retentions.of_queue(id.queue)
   expiry_in = forecast_expiry(sample, next_written, prospect, speed, retention)
   StreamStanding {
@@ -197,57 +143,9 @@ pub fn StreamStanding.new(
   }
 }
 
-// `own` is the reader's last line, and `sample` is what it's judged by.
-fn History.forecast(
-  self,
-  own: Sample,
-  sample: Sample,
-  prospect: Outlook,
-  speed: Speed?,
-  window: Duration,
-) -> Duration? {
-  sooner(
-    @forecast_in(:all, own, sample, prospect, speed, window),
-    sooner(
-      @forecast_in(:own_time, own, sample, prospect, speed, window),
-      @forecast_in(:own_line, own, sample, prospect, speed, window),
-    ),
-  )
-}
-
-fn History.forecast_in(
-  self,
-  scope: Scope,
-  own: Sample,
-  sample: Sample,
-  prospect: Outlook,
-  speed: Speed?,
-  window: Duration,
-) -> Duration? {
-  // **It's the sooner of the two paces' forecasts,** unless one of the exceptions applies.
-  claim is_soonest(
-    result,
-    forecast_for(sample, prospect, speed, @pace(scope, :long, own, sample.time, window)),
-    forecast_for(sample, prospect, speed, @pace(scope, :short, own, sample.time, window)),
-  )
-
-  sooner(
-    forecast_loss(sample, prospect, speed, @pace(scope, :long, own, sample.time, window)),
-    forecast_loss(sample, prospect, speed, @pace(scope, :short, own, sample.time, window)),
-  )
-}
-
-// The exceptions are a reader with nothing to lose, one that has already lost something, one that's
-// keeping up and is less than halfway back to the oldest message, and one that catches up first.
-spec fn forecast_for(sample: Sample, prospect: Outlook, speed: Speed?, pace: Pace?) -> Duration? {
-  unread = sample.newest - sample.last_read
-  read_and_kept = sample.last_read - sample.oldest + 1
-  if unread <= 0 or read_and_kept < 0 { return none }
-  if prospect is :keeping_up and unread < read_and_kept { return none }
-
-  reading = if speed is some(known) { position.rate(known.consumed, known.micros) } else { 0 }
-  time = try discards.time_to_loss(read_and_kept, try pace, reading)
-  if prospect is :catching_up(finish) and finish < time { none } else { time }
+spec fn StreamStanding.as_reader(self, position: Position) -> Reader {
+  last_line = Mark { time: position.latest.time, number: position.latest.oldest }
+  Reader { sample: @sample, outlook: @outlook, speed: @speed, last_line }
 }
 
 // The exceptions are a reader with nothing to lose, one that has already lost something, and one
@@ -271,20 +169,6 @@ fn date_next_message(sample: Sample, newest: Timeline) -> Written? {
   if written is some(known) and known.time() <= sample.time { known } else { :by_then(sample.time) }
 }
 
-fn forecast_loss(sample: Sample, prospect: Outlook, speed: Speed?, pace: Pace?) -> Duration? {
-  discarding = try pace
-  if sample.backlog() == 0 or sample.lost() > 0 { return none }
-
-  // A reader that's keeping up is safe, unless the stream keeps so little that it's halfway back.
-  margin = discards.margin(sample)
-  if prospect is :keeping_up and margin > sample.backlog() { return none }
-
-  // With no speed to go by, the safe guess is that it isn't reading.
-  read_rate = if speed is some(known) { position.rate(known.consumed, known.micros) } else { 0 }
-  time = try discards.time_to_loss(margin, discarding, read_rate)
-  if prospect is :catching_up(finish) and finish < time { none } else { time }
-}
-
 fn forecast_expiry(
   sample: Sample,
   next_written: Written?,
@@ -297,14 +181,6 @@ fn forecast_expiry(
   if sample.lost() > 0 or (prospect is :keeping_up and lag * 2 < retention) { return none }
 
   expiry.time_to_expiry(Backlog { messages: sample.backlog(), lag }, speed, retention)
-}
-
-fn sooner(one: Duration?, other: Duration?) -> Duration? {
-  if one is some(time) and other is some(other_time) {
-    min(time, other_time)
-  } else {
-    one else other
-  }
 }
 
 // How far behind it is in time, which is the age of its next message.

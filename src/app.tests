@@ -3,7 +3,7 @@ import io
 import system { FakeDisk }
 import ./details
 import ./helpers { at, monitor_of, stamped, tuning_of }
-import ./standing
+import ./reader_standing { ReaderStanding }
 import ./wording
 
 with Fs, Disk, FileInfo, FileControl = FakeDisk.new()
@@ -63,7 +63,7 @@ test "the screen agrees with a simulated queue" (rounds: List<[Turn; 3]>) {
 
 // Reports a stream with steady speeds, and returns the second at which `has_happened` first holds,
 // along with the reader's standing a minute in.
-fn run_steadily(turn: Turn, has_happened: fn(Truth) -> Bool) -> (Int?, standing.ReaderStanding) {
+fn run_steadily(turn: Turn, has_happened: fn(Truth) -> Bool) -> (Int?, ReaderStanding) {
   var monitor = Monitor.new(Tuning {}), truth = Truth {}
   for round in 0..=6 {
     if round > 0 { truth.advance(turn) }
@@ -147,7 +147,7 @@ test "nor does any retention" (kept: Kept, lines: List<(When, Stream, [Extreme; 
 
 type Who = ann | bo | cy
 
-fn fixed_cells(reader: standing.ReaderStanding) -> Text {
+fn fixed_cells(reader: ReaderStanding) -> Text {
   "{wording.lag(reader)}|{reader.backlog}|{wording.catch_up(reader)}|{wording.note(reader)}|{reader.lost}"
 }
 

@@ -2,8 +2,8 @@
 part proofs/board
 
 import ./outlook
+import ./reader_standing { ReaderStanding }
 import ./report { StreamId }
-import ./standing { ReaderStanding }
 
 pub table Order | key: Char {
   danger        | 'd'

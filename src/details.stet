@@ -2,8 +2,9 @@
 import time
 import ./names
 import ./position { Rate }
+import ./reader_standing { ReaderStanding }
 import ./report { StreamId }
-import ./standing { ReaderStanding, StreamStanding }
+import ./stream_standing { StreamStanding }
 import ./wording { count, duration, timestamp }
 
 // Names are shortened so that each sentence fits in `width` columns.

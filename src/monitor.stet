@@ -1,8 +1,10 @@
 // Everything that the file has said so far.
 import ./gauge { Gauge }
+import ./history { History }
 import ./position { Position }
+import ./reader_standing { ReaderStanding }
 import ./report { Problem, Report, Sample, StreamId }
-import ./standing { History, ReaderStanding, StreamStanding }
+import ./stream_standing { StreamStanding }
 import ./timeline { Mark }
 import ./tuning { Tuning }
 

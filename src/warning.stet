@@ -1,5 +1,4 @@
-// What the two forecasts of a loss have in common. Each gives the time left, or none for no
-// warning.
+// What the two forecasts of a loss share. Each gives the time left, or none for no warning.
 
 // Two speeds that are nearly equal meet some day, but that's nothing to warn about.
 pub const horizon = 24h * 7

@@ -1,7 +1,7 @@
 // The words and numbers in the table's cells.
 import time
 import ./outlook { Outlook }
-import ./standing { ReaderStanding }
+import ./reader_standing { ReaderStanding }
 
 pub fn timestamp(moment: Moment) -> Text {
   time.format_ms(moment.round_down(1s)).replace(".000", "")

@@ -1,5 +1,5 @@
 // What must never happen to a reader, stated without the rules that are meant to prevent it.
-part of standing
+part of stream_standing
 
 // **A loss that's on its way is warned of.** Let the reader and the discarding run on at their
 // speeds, by any measure, for any time under a week. If the oldest message has then passed the

@@ -1,7 +1,8 @@
 // Whether a stream will discard messages before a reader gets to them.
 part proofs/discards
 
-import ./gauge { Belief }
+import ./gauge { Gauge }
+import ./logs { OldestLog }
 import ./outlook { Outlook }
 import ./position { Rate, Speed }
 import ./report { Sample }
@@ -41,7 +42,7 @@ pub type Scope =
 
 // How soon the reader may lose a message. It's the soonest by either measure, in each scope that
 // counts. `oldest` is the stream's oldest number.
-pub fn forecast(oldest: Belief, reader: Reader, window: Duration) -> Duration? {
+pub fn forecast(oldest: Gauge<OldestLog>, reader: Reader, window: Duration) -> Duration? {
   from_all = forecast_in(:all, oldest, reader, window)
   if not own_scopes_count(oldest, reader) { return from_all }
 
@@ -52,13 +53,18 @@ pub fn forecast(oldest: Belief, reader: Reader, window: Duration) -> Duration? {
 
 // Until there's a later line, `:all` has the same discards. Once the reader is no longer reported,
 // its line counts for no more than any other, unless the stream's reports stopped with it.
-pub fn own_scopes_count(oldest: Belief, reader: Reader) -> Bool {
+pub fn own_scopes_count(oldest: Gauge<OldestLog>, reader: Reader) -> Bool {
   is_reported = reader.sample.time <= reader.last_line.time
-  has_stream_stopped = oldest.latest.time <= reader.last_line.time
-  reader.last_line < oldest.latest and (is_reported or has_stream_stopped)
+  has_stream_stopped = oldest.latest().time <= reader.last_line.time
+  reader.last_line < oldest.latest() and (is_reported or has_stream_stopped)
 }
 
-fn forecast_in(scope: Scope, oldest: Belief, reader: Reader, window: Duration) -> Duration? {
+fn forecast_in(
+  scope: Scope,
+  oldest: Gauge<OldestLog>,
+  reader: Reader,
+  window: Duration,
+) -> Duration? {
   // **It's the sooner of the two paces' forecasts,** unless one of the exceptions applies.
   claim is_soonest(
     result,
@@ -113,15 +119,15 @@ fn forecast_at(reader: Reader, measured: Pace?) -> Duration? {
 pub fn pace_in(
   scope: Scope,
   measure: Measure,
-  oldest: Belief,
+  oldest: Gauge<OldestLog>,
   reader: Reader,
   window: Duration,
 ) -> Pace? {
-  marks = oldest.timeline.marks
+  marks = oldest.timeline().marks
   now = reader.sample.time
   line = reader.last_line
   seen = match scope {
-    :all => return pace(marks, measure, oldest.latest.time, now, window)
+    :all => return pace(marks, measure, oldest.latest().time, now, window)
     :own_time => marks[..marks.partition_point(mark => mark.time <= line.time)]
     :own_line => marks[..marks.partition_point(mark => mark <= line)]
   }
@@ -131,7 +137,7 @@ pub fn pace_in(
   reported = if line.number >= last.number {
     line.time
   } else {
-    max(oldest.reported_by(line.time) else last.time, last.time)
+    max(oldest.log().reported_by(line.time) else last.time, last.time)
   }
 
   pace(seen, measure, reported, now, window)

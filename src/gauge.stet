@@ -1,20 +1,12 @@
 // A stream's newest or oldest number, as far as its readers' lines are believed.
 part proofs/gauge
 
+import ./logs { Log }
 import ./report { Number }
 import ./timeline { Mark, Timeline }
-import ./window { reported_for }
-
-// The newest number needs a mark for every report, and the oldest just one for each change.
-pub type Keeps = reports | changes(window: Duration)
 
 // `latest` is the number that the stream stands at, and the last time that a line said so.
-pub type Belief {
-  pub readonly latest: Mark,
-  pub readonly timeline: Timeline,
-  // If only changes are kept, the times of its reports, back to one that's over two windows old.
-  reported: List<Moment> = [],
-}
+type Belief<L: Log> { latest: Mark, log: L }
 
 // `from` is where the stream stood when a reader's own number took it lower.
 data Fall { from: Mark, to: Mark }
@@ -23,26 +15,37 @@ data Fall { from: Mark, to: Mark }
 // What was believed before a later one is worked out from the last of those.
 const max_backups = 16
 
-pub type Gauge {
-  pub readonly belief: Belief,
+pub type Gauge<L: Log> {
+  belief: Belief<L>,
   // Those since the number last rose, any of which may turn out to be stray.
   falls: List<Fall> = [],
   // For each of them, what would be believed without it and those after it.
-  backups: List<Belief> = [],
+  backups: List<Belief<L>> = [],
 }
   claim @backups.size == min(@falls.size, max_backups)
 
-spec fn Gauge.before_falls(self) -> Belief { @backups.first() else @belief }
+spec fn Gauge.before_falls(self) -> Belief<L> { @backups.first() else @belief }
 
-pub fn Gauge.new(first: Mark) -> Gauge {
-  claim result.belief.latest == first and result.belief.timeline.marks == [first]
+// `log` has just the `first` mark.
+pub fn Gauge.new(first: Mark, take log: L) -> Gauge<L> {
+  claim result.belief.latest == first and result.belief.log == old log
   claim result.falls.is_empty()
 
-  Gauge { belief: Belief { latest: first, timeline: Timeline.new(first) } }
+  Gauge { belief: Belief { latest: first, log } }
 }
 
+// The number that the stream stands at.
+pub fn Gauge.number(self) -> Number { @belief.latest.number }
+
+// That number, with the last time that a line gave it.
+pub fn Gauge.latest(self) -> Mark { @belief.latest }
+
+pub fn Gauge.log(self) -> read L { @belief.log }
+
+pub fn Gauge.timeline(self) -> read Timeline { @belief.timeline() }
+
 // `own_last` is the number in the same reader's last line for the stream, if it has one.
-pub fn Gauge.record(edit self, mark: Mark, own_last: Number?, keeps: Keeps) {
+pub fn Gauge.record(edit self, mark: Mark, own_last: Number?) {
   // A late line's fall doesn't count, since the stream is known to have been back since.
   spec was = (old self).belief
   spec is_own_fall = own_last is some(last) and mark.number < last and mark.time >= was.latest.time
@@ -55,7 +58,7 @@ pub fn Gauge.record(edit self, mark: Mark, own_last: Number?, keeps: Keeps) {
 
   // Every fall stands, unless this takes the number back to where one of them was from.
   claim if every fall in old @falls { mark.number < fall.from.number } {
-    @belief == believed(was, mark, is_own_fall, keeps)
+    @belief == believed(was, mark, is_own_fall)
   }
 
   // What was believed before the falls is kept while the number stays that low, and comes back when
@@ -76,7 +79,7 @@ pub fn Gauge.record(edit self, mark: Mark, own_last: Number?, keeps: Keeps) {
       and was.latest.number < mark.number {
     @falls.is_empty()
       and @belief.latest == mark
-      and @belief.timeline == with_mark(before.timeline, mark, keeps)
+      and @belief.timeline() == with_mark(before.log, mark)
   }
 
   stood = @belief.latest
@@ -86,21 +89,21 @@ pub fn Gauge.record(edit self, mark: Mark, own_last: Number?, keeps: Keeps) {
   if has_fallen and mark.number < stood.number {
     if @backups.size < max_backups { @backups.push(@belief) }
     @falls.push(Fall { from: stood, to: mark })
-    @belief.record(mark, has_fallen, keeps)
+    @belief.record(mark, has_fallen)
     return
   }
 
-  @belief.record(mark, has_fallen, keeps)
+  @belief.record(mark, has_fallen)
   if @falls.is_empty() { return }
 
-  if @belief.latest == mark { @settle(mark, keeps) }
+  if @belief.latest == mark { @settle(mark) }
 
   // A late line may be at odds only with a stray number, and would have counted without it.
-  for edit backup in @backups { backup.record(mark, false, keeps) }
+  for edit backup in @backups { backup.record(mark, false) }
 }
 
 // Takes back the falls that `mark` gets back from. If it's a rise, any others were real.
-fn Gauge.settle(edit self, mark: Mark, keeps: Keeps) {
+fn Gauge.settle(edit self, mark: Mark) {
   claim @belief == old @belief or @belief.latest == mark
   claim if every fall in old @falls { mark.number < fall.from.number } { @belief == old @belief }
   claim if (old @falls).last() is some(fall)
@@ -113,7 +116,7 @@ fn Gauge.settle(edit self, mark: Mark, keeps: Keeps) {
       and every fall in old @falls { fall.from.number <= mark.number } {
     @falls.is_empty()
       and @belief.latest == mark
-      and @belief.timeline == with_mark((old self).before_falls().timeline, mark, keeps)
+      and @belief.timeline() == with_mark((old self).before_falls().log, mark)
   }
 
   real = (@falls.find_last_where(fall => fall.from.number > mark.number) else -1) + 1
@@ -122,11 +125,11 @@ fn Gauge.settle(edit self, mark: Mark, keeps: Keeps) {
       @belief = @backups.swap_remove(real)
     } else {
       @belief = @backups[max_backups - 1]
-      @belief.add(stray.from, keeps)
+      @belief.log.add(stray.from)
     }
 
-    @belief.add(mark, keeps)
-    @belief.stand_at(mark, keeps)
+    @belief.log.add(mark)
+    @belief.stand_at(mark)
   }
 
   is_rise = @falls.get(real - 1) is some(fall)
@@ -138,14 +141,14 @@ fn Gauge.settle(edit self, mark: Mark, keeps: Keeps) {
 }
 
 // `is_own_fall` says that the number is below the one in the same reader's last line.
-fn Belief.record(edit self, mark: Mark, is_own_fall: Bool, keeps: Keeps) {
+fn Belief.record(edit self, mark: Mark, is_own_fall: Bool) {
   claim is_own_fall or @latest.number >= (old @latest).number
 
   spec is_out_of_date = not is_own_fall and had_passed(old self, mark)
   claim if is_out_of_date { identical(self, old self) }
 
   // The rest go to the timeline, however late.
-  claim if not is_out_of_date { @timeline == with_mark(old @timeline, mark, keeps) }
+  claim if not is_out_of_date { @timeline() == with_mark(old @log, mark) }
 
   // The stream stands at the last of them. Of those with one time that's the highest, unless a
   // reader's own then falls. A late one counts only if it's the highest and the timeline's last.
@@ -156,52 +159,32 @@ fn Belief.record(edit self, mark: Mark, is_own_fall: Bool, keeps: Keeps) {
       == if mark.time == stood.time {
         is_own_fall or mark.number > stood.number
       } else {
-        mark.time > stood.time or (mark.number > stood.number and mark == @timeline.latest())
+        mark.time > stood.time or (mark.number > stood.number and mark == @timeline().latest())
       }
   }
 
   if not is_own_fall and @is_out_of_date(mark) { return }
 
   // A line that comes after another reader's later one still tells when messages came and went.
-  @add(mark, keeps)
+  @log.add(mark)
 
   // If such a line takes the timeline higher, the later one turns out to have been out of date.
-  is_highest = mark.number > @latest.number and mark == @timeline.latest()
-  if mark > @latest or is_highest or (is_own_fall and mark.time == @latest.time) {
-    @stand_at(mark, keeps)
-  }
+  is_highest = mark.number > @latest.number and mark == @timeline().latest()
+  if mark > @latest or is_highest or (is_own_fall and mark.time == @latest.time) { @stand_at(mark) }
 }
 
-fn Belief.stand_at(edit self, mark: Mark, keeps: Keeps) {
-  claim @latest == mark and @timeline == old @timeline
+fn Belief.stand_at(edit self, mark: Mark) {
+  claim @latest == mark and @timeline() == (old self).timeline()
 
   @latest = mark
-  :changes(window) = keeps else return
-  while @reported.last() is some(time) and time >= mark.time { @reported.pop() }
-  @reported.push(mark.time)
-
-  // Waiting until half of the times are old makes each report cheap, however many there are.
-  half = @reported.size / 2
-  if @reported[half] < mark.time - reported_for(window) { @reported.remove_range(0, half) }
+  @log.note_report(mark.time)
 }
 
-// When the number was last reported, as of a `time` in the last two windows.
-pub fn Belief.reported_by(self, time: Moment) -> Moment? {
-  @reported.get(@reported.partition_point(other => other <= time) - 1)
-}
+fn Belief.timeline(self) -> read Timeline { @log.timeline() }
 
-fn Belief.add(edit self, mark: Mark, keeps: Keeps) {
-  claim @timeline == with_mark(old @timeline, mark, keeps) and @latest == old @latest
-
-  match keeps {
-    :reports => @timeline.record(mark)
-    :changes(window) => @timeline.record_change(mark, window)
-  }
-}
-
-spec fn had_passed(belief: Belief, mark: Mark) -> Bool {
+spec fn had_passed<L: Log>(belief: Belief<L>, mark: Mark) -> Bool {
   if belief.latest.time < mark.time { return mark.number < belief.latest.number }
-  belief.timeline.marks.any(earlier => earlier.time < mark.time and mark.number < earlier.number)
+  belief.timeline().marks.any(earlier => earlier.time < mark.time and mark.number < earlier.number)
 }
 
 fn Belief.is_out_of_date(self, mark: Mark) -> Bool {
@@ -211,6 +194,6 @@ fn Belief.is_out_of_date(self, mark: Mark) -> Bool {
 fn Belief.number_before(self, time: Moment) -> Number? {
   if @latest.time < time { return @latest.number }
 
-  marks = @timeline.marks
+  marks = @timeline().marks
   marks.get(marks.partition_point(mark => mark.time < time) - 1)?.number
 }

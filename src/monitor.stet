@@ -1,6 +1,7 @@
 // Everything that the file has said so far.
 import ./gauge { Gauge }
 import ./history { History }
+import ./logs { NewestLog, OldestLog }
 import ./position { Position }
 import ./reader_standing { ReaderStanding }
 import ./report { Problem, Report, Sample, StreamId }
@@ -101,21 +102,21 @@ spec fn is_history_after(
 ) -> Bool {
   newest = Mark { time: sample.time, number: sample.newest }
   oldest = Mark { time: sample.time, number: sample.oldest }
-  history.newest == gauge.updated(earlier?.newest, newest, own_last?.newest, :reports)
-    and history.oldest == gauge.updated(earlier?.oldest, oldest, own_last?.oldest, :changes(window))
+  if earlier is some(known) {
+    history.newest == gauge.updated(known.newest, newest, own_last?.newest)
+      and history.oldest == gauge.updated(known.oldest, oldest, own_last?.oldest)
+  } else {
+    history.newest == Gauge.new(newest, NewestLog.new(newest))
+      and history.oldest == Gauge.new(oldest, OldestLog.new(oldest, window))
+  }
 }
 
-// `own_last` is the same reader's last line for the stream.
 fn Monitor.record_history(edit self, stream: StreamId, sample: Sample, own_last: Sample?) {
-  newest = Mark { time: sample.time, number: sample.newest }
-  oldest = Mark { time: sample.time, number: sample.oldest }
-  edit history = @histories.get(stream) else {
-    @histories[stream] = History { newest: Gauge.new(newest), oldest: Gauge.new(oldest) }
-    return
+  if edit @histories.get(stream) is some(known) {
+    known.record(sample, own_last)
+  } else {
+    @histories[stream] = History.new(sample, @tuning.window)
   }
-
-  history.newest.record(newest, own_last?.newest, :reports)
-  history.oldest.record(oldest, own_last?.oldest, :changes(@tuning.window))
 }
 
 fn Monitor.record_position(edit self, reader: Str, stream: StreamId, sample: Sample) {

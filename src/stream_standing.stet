@@ -3,7 +3,7 @@ part proofs/stream_standing
 
 import ./discards { Measure, Reader, Scope }
 import ./expiry { Backlog, Retention }
-import ./history { History }
+import ./history { History, oldest_mark }
 import ./outlook { Outlook }
 import ./position { Position, Rate, Rewind, Skip, Speed }
 import ./report { Sample, StreamId }
@@ -61,8 +61,8 @@ pub fn StreamStanding.new(
   } else {
     result.outlook is :unreported
       and result.speed is none
-      and (result.sample.time, result.sample.newest) == (now, history.newest.belief.latest.number)
-      and result.sample.oldest == min(history.oldest.belief.latest.number, result.sample.newest + 1)
+      and (result.sample.time, result.sample.newest) == (now, history.newest.number())
+      and result.sample.oldest == min(history.oldest.number(), result.sample.newest + 1)
   }
 
   // Only a message with a real date can be fresh, and that date is the next message's.
@@ -70,14 +70,14 @@ pub fn StreamStanding.new(
     == (result.next_written is some(:measured(time))
       and result.sample.time - time <= tuning.tolerance)
   claim if result.next_written is some(:measured(_) | :guessed(_)) {
-    result.next_written == history.newest.belief.timeline.written(position.latest.last_read + 1)
+    result.next_written == history.newest.timeline().written(position.latest.last_read + 1)
   }
 
   // Every backlog has a date. It's the history's, of the same kind, unless that has none by the
   // time of the report. So a guess is never passed on as a lower bound.
   claim (result.next_written is none) == (result.sample.last_read >= result.sample.newest)
   claim if result.next_written is some(date) {
-    if history.newest.belief.timeline.written(position.latest.last_read + 1) is some(known)
+    if history.newest.timeline().written(position.latest.last_read + 1) is some(known)
         and known.time() <= result.sample.time {
       date == known
     } else {
@@ -87,7 +87,7 @@ pub fn StreamStanding.new(
 
   // **A stream that's discarding gets its forecast.**
   claim result.discard_in
-    == discards.forecast(history.oldest.belief, result.as_reader(position), tuning.window)
+    == discards.forecast(history.oldest, result.as_reader(position), tuning.window)
 
   // **So does one whose queue has a retention.**
   claim result.retention == tuning.retentions.of_queue(id.queue)
@@ -103,7 +103,7 @@ pub fn StreamStanding.new(
   }
 
   speed = if is_reported { position.speed(tuning.window) } else { none }
-  next_written = date_next_message(sample, history.newest.belief.timeline)
+  next_written = date_next_message(sample, history.newest.timeline())
   is_fresh = next_written is some(:measured(time)) and sample.time - time <= tuning.tolerance
   prospect = if is_reported {
     outlook.of_stream(sample.backlog(), is_fresh, speed)
@@ -111,9 +111,8 @@ pub fn StreamStanding.new(
     :unreported
   }
 
-  last_line = Mark { time: position.latest.time, number: position.latest.oldest }
-  reader = Reader { sample, outlook: prospect, speed, last_line }
-  discard_in = discards.forecast(history.oldest.belief, reader, tuning.window)
+  reader = Reader { sample, outlook: prospect, speed, last_line: oldest_mark(position.latest) }
+  discard_in = discards.forecast(history.oldest, reader, tuning.window)
   retention = tuning.retentions.of_queue(id.queue)
   expiry_in = forecast_expiry(sample, next_written, prospect, speed, retention)
   StreamStanding {

@@ -88,10 +88,49 @@ pub fn Timeline.latest(self) -> Mark {
 }
 
 // Several readers report the same stream, so marks can repeat, which adds nothing, or come late.
-// With a `window`, thinning spares the marks that a reader's pace may still be measured from.
-pub fn Timeline.record(edit self, mark: Mark, window: Duration? = none) {
+pub fn Timeline.record(edit self, mark: Mark) {
   // No mark is made up, and unless the numbers fall, none is forgotten by more than 1/64 of its
   // age.
+  claim every kept in @marks { comes_from(kept, mark, old @marks) }
+  claim if every other in old @marks { agree(mark, other) } {
+    adds_precision(@marks, old @marks, mark)
+  }
+
+  if @add(mark) and @is_due_for_thinning() { @thin(@latest().time) }
+}
+
+// Like `record`, but keeps only the earliest mark for each number. Thinning spares the marks that a
+// reader's pace may still be measured from.
+pub fn Timeline.record_change(edit self, mark: Mark, window: Duration) {
+  // However late it is, the timeline then reaches from the lowest number seen to the highest.
+  claim if every other in old @marks { agree(mark, other) } {
+    @marks[0].number == min((old @marks)[0].number, mark.number)
+      and @latest().number == max((old self).latest().number, mark.number)
+  }
+
+  at = @marks.partition_point(other => other <= mark)
+  if @marks.get(at - 1)?.number == mark.number { return }
+
+  if @marks.get(at)?.number == mark.number {
+    @marks[at] = mark
+  } else if @add(mark) and @is_due_for_thinning() {
+    @thin(@spared_after(window))
+  }
+
+  // A fall can leave a lowered mark just before this one.
+  if @marks.get(@marks.size - 2)?.number == @latest().number { @marks.pop() }
+}
+
+// A reader's last line counts while it's reported, and its pace goes back a window from the mark
+// before.
+fn Timeline.spared_after(self, window: Duration) -> Moment {
+  now = @latest().time
+  earlier = @marks.last_where(mark => mark.time < now - reported_for(window)) else @marks[0]
+  min(earlier.time - window, now)
+}
+
+// Returns false if the mark adds nothing.
+fn Timeline.add(edit self, mark: Mark) -> Bool {
   claim every kept in @marks { comes_from(kept, mark, old @marks) }
   claim if every other in old @marks { agree(mark, other) } {
     adds_precision(@marks, old @marks, mark)
@@ -103,37 +142,23 @@ pub fn Timeline.record(edit self, mark: Mark, window: Duration? = none) {
     append(edit @marks, mark)
   }
 
-  if not is_added { return }
-
-  @added += 1
-  if @added >= max(marks_between_thinnings, @marks.size / 8) {
-    self = Timeline { marks: thinned(@marks, @spared_after(window)) }
-  }
+  if is_added { @added += 1 }
+  is_added
 }
 
-// A reader's last line counts for two windows, and its pace goes back a window from the mark
-// before.
-fn Timeline.spared_after(self, window: Duration?) -> Moment {
-  now = @latest().time
-  span = window else return now
-  earlier = @marks.last_where(mark => mark.time < now - reported_for(span)) else @marks[0]
-  min(earlier.time - span, now)
+fn Timeline.is_due_for_thinning(self) -> Bool {
+  @added >= max(marks_between_thinnings, @marks.size / 8)
 }
 
-// Like `record`, but keeps only the earliest mark for each number.
-pub fn Timeline.record_change(edit self, mark: Mark, window: Duration) {
-  // However late it is, the timeline then reaches from the lowest number seen to the highest.
-  claim if every other in old @marks { agree(mark, other) } {
-    @marks[0].number == min((old @marks)[0].number, mark.number)
-      and @latest().number == max((old self).latest().number, mark.number)
+// Ages are counted back from `spared_after`, so no mark that's later than that is dropped.
+fn Timeline.thin(edit self, spared_after: Moment) {
+  proved require spared_after <= @latest().time
+  claim every kept in @marks { (old @marks).has(kept) }
+  claim every mark: Mark {
+    if is_precise_at(old @marks, mark) { is_precise_at(@marks, mark) }
   }
 
-  at = @marks.partition_point(other => other <= mark)
-  if @marks.get(at - 1)?.number == mark.number { return }
-  if @marks.get(at)?.number == mark.number { @marks[at] = mark } else { @record(mark, window) }
-
-  // A fall can leave a lowered mark just before this one.
-  if @marks.get(@marks.size - 2)?.number == @latest().number { @marks.pop() }
+  self = Timeline { marks: thinned(@marks, spared_after) }
 }
 
 // A number that falls means that the stream was cut short or made anew. The numbers above it will

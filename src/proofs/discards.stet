@@ -17,8 +17,8 @@ pub spec fn after(wait: Duration, number: Int, rate: Int) -> Int {
 }
 
 // `silent` is the same reader as `heard`, once it's no longer reported and nor is its stream.
-pub spec fn has_gone_silent(oldest: Belief, heard: Reader, silent: Reader) -> Bool {
-  oldest.latest.time <= heard.sample.time <= silent.sample.time
+pub spec fn has_gone_silent(oldest: Gauge<OldestLog>, heard: Reader, silent: Reader) -> Bool {
+  oldest.latest().time <= heard.sample.time <= silent.sample.time
     and heard.last_line.time == heard.sample.time
     and silent.last_line == heard.last_line
     and silent.outlook is :unreported
@@ -30,7 +30,7 @@ pub spec fn has_gone_silent(oldest: Belief, heard: Reader, silent: Reader) -> Bo
 }
 
 pub proof fn silence_keeps_the_forecast(
-  oldest: Belief,
+  oldest: Gauge<OldestLog>,
   heard: Reader,
   silent: Reader,
   window: Window,
@@ -47,7 +47,7 @@ pub proof fn silence_keeps_the_forecast(
 
 proof fn silence_keeps_a_scope(
   scope: Scope,
-  oldest: Belief,
+  oldest: Gauge<OldestLog>,
   heard: Reader,
   silent: Reader,
   window: Window,
@@ -67,7 +67,7 @@ proof fn silence_keeps_a_scope(
 proof fn silence_is_no_safer(
   scope: Scope,
   measure: Measure,
-  oldest: Belief,
+  oldest: Gauge<OldestLog>,
   heard: Reader,
   silent: Reader,
   window: Window,
@@ -89,12 +89,12 @@ proof fn silence_is_no_safer(
 proof fn overdue_grows(
   scope: Scope,
   measure: Measure,
-  oldest: Belief,
+  oldest: Gauge<OldestLog>,
   heard: Reader,
   silent: Reader,
   window: Duration,
 ) {
-  require oldest.latest.time <= heard.sample.time <= silent.sample.time
+  require oldest.latest().time <= heard.sample.time <= silent.sample.time
     and heard.last_line.time == heard.sample.time
   require silent.last_line == heard.last_line
 

@@ -2,38 +2,35 @@
 part of gauge
 
 // What a gauge is once `mark` is recorded, for claims that can't call `record` themselves.
-pub fn updated(take known: Gauge?, mark: Mark, own_last: Number?, keeps: Keeps) -> Gauge {
-  var gauge = known else return Gauge.new(mark)
-  gauge.record(mark, own_last, keeps)
+pub fn updated<L: Log>(take gauge: Gauge<L>, mark: Mark, own_last: Number?) -> Gauge<L> {
+  gauge.record(mark, own_last)
   gauge
 }
 
 // The same, for a belief.
-fn believed(take belief: Belief, mark: Mark, is_own_fall: Bool, keeps: Keeps) -> Belief {
-  belief.record(mark, is_own_fall, keeps)
+fn believed<L: Log>(take belief: Belief<L>, mark: Mark, is_own_fall: Bool) -> Belief<L> {
+  belief.record(mark, is_own_fall)
   belief
 }
 
-fn with_mark(earlier: Timeline, mark: Mark, keeps: Keeps) -> Timeline {
-  match keeps {
-    :reports => timeline.updated(earlier, mark)
-    :changes(window) => timeline.changed(earlier, mark, window)
-  }
+// The same, for a log's timeline.
+fn with_mark<L: Log>(take log: L, mark: Mark) -> Timeline {
+  log.add(mark)
+  log.timeline()
 }
 
 // **A stray low number that's taken back leaves no trace.** Each of `strays` has its reader's last
 // number beside it, and the first is that reader's own fall. However many there are, the gauge ends
 // up as if `back` alone had come.
-pub fn after_strays(
-  take gauge: Gauge,
+pub fn after_strays<L: Log>(
+  take gauge: Gauge<L>,
   strays: [(Mark, Number?)],
   back: Mark,
-  keeps: Keeps,
-) -> Gauge {
+) -> Gauge<L> {
   proved require gauge.falls.is_empty() and sink_and_return(strays, gauge.belief.latest, back)
 
   claim result.belief.latest == back and result.falls.is_empty()
-  claim result.belief.timeline == with_mark((old gauge).belief.timeline, back, keeps)
+  claim result.belief.timeline() == with_mark((old gauge).belief.log, back)
 
   spec first = gauge.belief
   for at, (mark, own_last) in strays {
@@ -47,10 +44,10 @@ pub fn after_strays(
         and gauge.belief.latest.time < back.time
     }
 
-    gauge.record(mark, own_last, keeps)
+    gauge.record(mark, own_last)
   }
 
-  gauge.record(back, none, keeps)
+  gauge.record(back, none)
   gauge
 }
 

@@ -21,8 +21,8 @@ pub proof fn no_loss_is_a_surprise(
   spec sample = stream.sample
   spec read_rate = if stream.speed is some(s) { position.rate(s.consumed, s.micros) } else { 0 }
   spec reader = stream.as_reader(place)
-  spec measured = discards.pace_in(scope, measure, history.oldest.belief, reader, tuning.window)
-  claim if (scope is :all or discards.own_scopes_count(history.oldest.belief, reader))
+  spec measured = discards.pace_in(scope, measure, history.oldest, reader, tuning.window)
+  claim if (scope is :all or discards.own_scopes_count(history.oldest, reader))
       and measured is some(pace)
       and sample.last_read < sample.newest
       and discards.after(wait, sample.last_read + 1, read_rate)
@@ -47,14 +47,14 @@ pub proof fn silence_keeps_a_warning(
   tuning: Tuning,
   id: StreamId,
 ) {
-  require history.oldest.belief.latest.time <= place.latest.time <= later
-  require history.newest.belief.latest.number >= place.latest.newest
-  require history.oldest.belief.latest.number >= place.latest.oldest
+  require history.oldest.latest().time <= place.latest.time <= later
+  require history.newest.number() >= place.latest.newest
+  require history.oldest.number() >= place.latest.oldest
 
   spec silent = StreamStanding.new(id, place, history, later, tuning)
   claim if StreamStanding.new(id, place, history, place.latest.time, tuning).loss_in is some(was) {
     (silent.loss_in is some(left) and left <= was)
-      or (silent.sample.lost() > 0 and history.oldest.belief.latest.number > place.latest.oldest)
+      or (silent.sample.lost() > 0 and history.oldest.number() > place.latest.oldest)
   }
 
   spec heard = StreamStanding.new(id, place, history, place.latest.time, tuning)
@@ -62,7 +62,7 @@ pub proof fn silence_keeps_a_warning(
       and StreamStanding.new(id, place, history, place.latest.time, tuning) returns _
       and silent.outlook is :unreported {
     discards.silence_keeps_the_forecast(
-      history.oldest.belief,
+      history.oldest,
       heard.as_reader(place),
       silent.as_reader(place),
       tuning.window,

@@ -7,18 +7,6 @@ pub fn updated<L: Log>(take gauge: Gauge<L>, mark: Mark, own_last: Number?) -> G
   gauge
 }
 
-// The same, for a belief.
-fn believed<L: Log>(take belief: Belief<L>, mark: Mark, is_own_fall: Bool) -> Belief<L> {
-  belief.record(mark, is_own_fall)
-  belief
-}
-
-// The same, for a log's timeline.
-fn with_mark<L: Log>(take log: L, mark: Mark) -> Timeline {
-  log.add(mark)
-  log.timeline()
-}
-
 // **A stray low number that's taken back leaves no trace.** Each of `strays` has its reader's last
 // number beside it, and the first is that reader's own fall. However many there are, the gauge ends
 // up as if `back` alone had come.

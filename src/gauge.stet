@@ -6,23 +6,28 @@ import ./logs { Log }
 import ./report { Number }
 import ./timeline { Mark, Timeline }
 
-// `from` is where the stream stood when a reader's own number took it lower.
-data Fall { from: Mark, to: Mark }
-
 // So that a long slide doesn't copy a timeline for each line, only its first falls have backups.
-// What was believed before a later one is worked out from the last of those.
 const max_backups = 16
+
+// A reader's own number took the stream down from one mark to another.
+data Fall<L: Log> {
+  from: Mark,
+  to: Mark,
+  // What would be believed without this fall and those after it.
+  backup: Belief<L>?,
+}
 
 pub type Gauge<L: Log> {
   belief: Belief<L>,
   // Those since the number last rose, any of which may turn out to be stray.
-  falls: List<Fall> = [],
-  // For each of them, what would be believed without it and those after it.
-  backups: List<Belief<L>> = [],
+  falls: List<Fall<L>> = [],
 }
-  claim @backups.size == min(@falls.size, max_backups)
+  claim every at, fall in @falls { (fall.backup is not none) == (at < max_backups) }
 
-spec fn Gauge.before_falls(self) -> Belief<L> { @backups.first() else @belief }
+spec fn Gauge.before_falls(self) -> Belief<L> { @falls.first()?.backup else @belief }
+
+// Each fall's two marks. These stay the same while its backup is kept up to date.
+spec fn Gauge.fall_marks(self) -> [(Mark, Mark)] { @falls.map(fall => (fall.from, fall.to)) }
 
 // `log` has just the `first` mark.
 pub fn Gauge.new(first: Mark, take log: L) -> Gauge<L> {
@@ -62,10 +67,10 @@ pub fn Gauge.record(edit self, mark: Mark, own_last: Number?) {
   // it returns.
   spec before = (old self).before_falls()
   claim if has_reader_fallen and mark.number < was.latest.number {
-    @falls == old @falls + [Fall { from: was.latest, to: mark }] and @before_falls() == before
+    @fall_marks() == (old self).fall_marks() + [(was.latest, mark)] and @before_falls() == before
   } else if (old @falls).last() is some(fall) and had_passed(before, mark) {
     if mark.number <= fall.to.number and mark.number < fall.from.number {
-      @falls == old @falls and @before_falls() == before
+      @fall_marks() == (old self).fall_marks() and @before_falls() == before
     }
   }
 
@@ -80,8 +85,8 @@ pub fn Gauge.record(edit self, mark: Mark, own_last: Number?) {
 
   verdict = @belief.judge(mark, own_last)
   if verdict is :stream_fell {
-    if @backups.size < max_backups { @backups.push(@belief) }
-    @falls.push(Fall { from: @belief.latest, to: mark })
+    backup = if @falls.size < max_backups { copy @belief } else { none }
+    @falls.push(Fall { from: @belief.latest, to: mark, backup })
   }
 
   @belief.record(mark, verdict)
@@ -90,7 +95,9 @@ pub fn Gauge.record(edit self, mark: Mark, own_last: Number?) {
   if @belief.latest == mark { @settle(mark) }
 
   // A late line may be at odds only with a stray number, and would have counted without it.
-  for edit backup in @backups { backup.record(mark, backup.judge(mark, none)) }
+  for at in 0..min(@falls.size, max_backups) {
+    if edit @falls[at].backup is some(backup) { backup.record(mark, backup.judge(mark, none)) }
+  }
 }
 
 // Takes back the falls that `mark` gets back from. If it's a rise, any others were real.
@@ -110,22 +117,34 @@ fn Gauge.settle(edit self, mark: Mark) {
       and @belief.timeline() == with_mark((old self).before_falls().log, mark)
   }
 
-  real = (@falls.find_last_where(fall => fall.from.number > mark.number) else -1) + 1
-  if @falls.get(real) is some(stray) {
-    if real < max_backups {
-      @belief = @backups.swap_remove(real)
-    } else {
-      @belief = @backups[max_backups - 1]
-      @belief.pass_through(stray.from)
-    }
-
+  first_stray = (@falls.find_last_where(fall => fall.from.number > mark.number) else -1) + 1
+  if first_stray < @falls.size {
+    @take_back_from(first_stray)
     @belief.move_to(mark)
   }
 
-  is_rise = @falls.get(real - 1) is some(fall)
-    and mark.number > fall.to.number
-    and mark.time >= fall.to.time
-  in_doubt = if is_rise { 0 } else { real }
-  @falls.truncate(in_doubt)
-  @backups.truncate(in_doubt)
+  is_rise =
+    @falls.last() is some(fall) and mark.number > fall.to.number and mark.time >= fall.to.time
+  if is_rise { @falls.clear() }
+}
+
+// Goes back to what would be believed without the fall at `first` and those after it.
+fn Gauge.take_back_from(edit self, first: Size) {
+  proved require first < @falls.size
+  claim @falls == (old @falls)[..first]
+  claim if first == 0 { @belief == (old self).before_falls() }
+
+  Fall { from, backup, .. } = @falls.swap_remove(first)
+  @falls.truncate(first)
+  @belief = take backup else @rebuilt_at(from)
+}
+
+// For a fall with no backup, the slide down to `from` is taken to have been a single step from the
+// last backup.
+fn Gauge.rebuilt_at(self, from: Mark) -> Belief<L> {
+  proved require @falls.size >= max_backups
+
+  var belief = @falls[max_backups - 1].backup else panic("the first falls have backups")
+  belief.pass_through(from)
+  belief
 }

@@ -3,7 +3,7 @@
 import ./timeline { Mark, Timeline }
 import ./window { reported_for }
 
-pub trait Log: Copy + Equal {
+pub trait Log: Copy + Equal + Owned {
   timeline(self) -> read Timeline
 
   // It's given each mark that's believed, however late.

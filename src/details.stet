@@ -1,9 +1,9 @@
 // The sentences below the table, which give the figures behind the selected row.
 import time
 import ./names
-import ./position { Rate }
 import ./reader_standing { ReaderStanding }
 import ./report { StreamId }
+import ./speed { Rate }
 import ./stream_standing { StreamStanding }
 import ./wording { count, duration, timestamp }
 
@@ -60,8 +60,8 @@ fn speeds(reader: ReaderStanding) -> Text {
   known = reader.streams.filter_map(stream => stream.speed)
   if known.is_empty() { return "There's no speed to go by." }
 
-  reading = known.sum(speed => position.rate(speed.consumed, speed.micros))
-  writing = known.sum(speed => position.rate(speed.written, speed.writing_micros))
+  reading = known.sum(speed => speed.reading.rate())
+  writing = known.sum(speed => speed.writing.rate())
   scope = if known.size < reader.streams.size {
     ", in {known.size} of {reader.streams.size} streams"
   } else {

@@ -1,11 +1,12 @@
 // Whether a stream will discard messages before a reader gets to them.
 part proofs/discards
 
+import ./exact { duration_from_micros }
 import ./gauge { Gauge }
 import ./logs { OldestLog }
 import ./outlook { Outlook }
-import ./position { Rate, Speed }
 import ./report { Sample }
+import ./speed { Flow, Rate, Speed, rate_scale }
 import ./timeline { Mark, is_rising }
 import ./warning { horizon, is_no_later, is_soonest, sooner }
 import ./window { Window }
@@ -86,11 +87,7 @@ spec fn forecast_for(reader: Reader, discarding: Pace?) -> Duration? {
   if unread <= 0 or read_and_kept < 0 { return none }
   if reader.outlook is :keeping_up and unread < read_and_kept { return none }
 
-  reading = if reader.speed is some(known) {
-    position.rate(known.consumed, known.micros)
-  } else {
-    0
-  }
+  reading = if reader.speed is some(known) { known.reading.rate() } else { 0 }
 
   time = try time_to_loss(read_and_kept, try discarding, reading)
   if reader.outlook is :catching_up(finish) and finish < time { none } else { time }
@@ -105,11 +102,7 @@ fn forecast_at(reader: Reader, measured: Pace?) -> Duration? {
   if reader.outlook is :keeping_up and margin(sample) > sample.backlog() { return none }
 
   // With no speed to go by, the safe guess is that it isn't reading.
-  read_rate = if reader.speed is some(known) {
-    position.rate(known.consumed, known.micros)
-  } else {
-    0
-  }
+  read_rate = reader.speed?.reading.rate() else 0
 
   time = try time_to_loss(margin(sample), discarding, read_rate)
   if reader.outlook is :catching_up(finish) and finish < time { none } else { time }
@@ -176,7 +169,7 @@ fn pace(
   spec due_for = min(waited, measured).micros() + max(now - reported, 0s).micros()
   claim if result is some(found) {
     (found.rate - 1) * measured.micros()
-        < (to.number - from.number) * 1_000_000_000_000
+        < (to.number - from.number) * rate_scale
         <= found.rate * measured.micros()
       and found.overdue == (to.number - from.number) * due_for / measured.micros()
   }
@@ -190,7 +183,7 @@ fn pace(
   if discarded == 0 or span == 0s or idle > max(span, window) * 2 { return none }
 
   Pace {
-    rate: -position.rate(-discarded, span.micros()),  // Rounded up, to err toward an early warning.
+    rate: Flow.over(discarded, span).rate_rounded_up(),  // This errs toward an early warning.
     overdue: discarded * (min(idle, span).micros() + unseen.micros()) / span.micros(),
   }
 }
@@ -222,7 +215,7 @@ fn time_to_loss(margin: i128, pace: Pace, read_rate: Rate) -> Duration? {
     if room < 0 {
       time == 0s
     } else {
-      time.micros() * closing <= room * 1_000_000_000_000 < (time.micros() + 1) * closing
+      time.micros() * closing <= room * rate_scale < (time.micros() + 1) * closing
     }
   }
 
@@ -232,6 +225,6 @@ fn time_to_loss(margin: i128, pace: Pace, read_rate: Rate) -> Duration? {
   faster_by = pace.rate - read_rate
   if faster_by <= 0 { return none }
 
-  micros = left * 1_000_000_000_000 / faster_by
-  if micros < horizon.micros() { timeline.duration(micros) } else { none }
+  micros = left * rate_scale / faster_by
+  if micros < horizon.micros() { duration_from_micros(micros) } else { none }
 }

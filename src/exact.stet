@@ -1,4 +1,4 @@
-// Arithmetic on speeds and times whose products may not fit in an i128.
+// Arithmetic on speeds and times that may be too large for their types.
 import big { Integer }
 
 pub fn product(one: i128, other: i128) -> Integer {
@@ -18,4 +18,11 @@ pub fn quotient(dividend: Integer, divisor: Integer) -> i128? {
   }
 
   (try dividend.div_rem_floor(divisor)).quotient.to_i128()
+}
+
+// Like all of Duration's arithmetic, this stops at about 36,000 years.
+pub fn duration_from_micros(micros: i128) -> Duration {
+  require micros >= 0
+
+  1us * Int(min(micros, Int.max_value()))
 }

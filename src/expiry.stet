@@ -2,10 +2,9 @@
 part proofs/expiry
 
 import big { Integer }
-import ./exact { product, quotient }
-import ./position { Rate, Speed }
+import ./exact { duration_from_micros, product, quotient }
 import ./report { Count }
-import ./timeline
+import ./speed { Flow, Rate, Speed, rate_scale }
 import ./warning { horizon }
 
 // How long a queue keeps its messages. One that's older than this has expired.
@@ -23,49 +22,53 @@ pub fn time_to_expiry(backlog: Backlog, speed: Speed?, retention: Retention) -> 
     if left < 24h * 7 { result == left } else { result is none }
   }
 
-  claim if result is some(time) and speed is some(s) and s.consumed >= 0 {
+  claim if result is some(time) and speed is some(s) and s.reading.messages >= 0 {
     time >= left and left < 24h * 7
   }
 
   if backlog.lag > retention { return 0s }
 
   // With no speed to go by, the safe guess is that it isn't reading.
-  known = speed else Speed { consumed: 0, micros: 1, written: 0, writing_micros: 1 }
+  known = speed else Speed { reading: Flow.over(0, 1us), writing: Flow.over(0, 1us) }
   micros = try if is_cleared_in_time(backlog, known, retention) {
     expiry_after_backlog(backlog, known, retention)
   } else {
     expiry_in_backlog(backlog, known, retention)
   }
 
-  if micros < horizon.micros() { timeline.duration(micros) } else { none }
+  if micros < horizon.micros() { duration_from_micros(micros) } else { none }
 }
 
 // The backlog's last message is new, so the reader has the whole retention to get to it.
 fn is_cleared_in_time(backlog: Backlog, speed: Speed, retention: Retention) -> Bool {
-  claim result == (speed.consumed * retention.micros() >= backlog.messages * speed.micros)
+  claim result == clears_in_time(backlog, speed, retention)
 
-  speed.consumed > (backlog.messages * speed.micros - 1) / retention.micros()
+  speed.reading.messages > (backlog.messages * speed.reading.micros - 1) / retention.micros()
+}
+
+spec fn clears_in_time(backlog: Backlog, speed: Speed, retention: Retention) -> Bool {
+  speed.reading.messages * retention.micros() >= backlog.messages * speed.reading.micros
 }
 
 // Each second makes the next message a second older, less the time that it took to write what's
 // read in that second. The answer is in microseconds, and is none only if it's past the horizon.
 fn expiry_in_backlog(backlog: Backlog, speed: Speed, retention: Retention) -> i128? {
   proved require backlog.lag <= retention
-  proved require speed.consumed * retention.micros() < backlog.messages * speed.micros
-  claim if result is some(micros) and speed.consumed >= 0 {
+  proved require not clears_in_time(backlog, speed, retention)
+  claim if result is some(micros) and speed.reading.messages >= 0 {
     micros >= (retention - backlog.lag).micros()
   }
 
-  spec unread = backlog.messages * speed.micros
-  spec slipping = unread - speed.consumed * backlog.lag.micros()
+  spec unread = backlog.messages * speed.reading.micros
+  spec slipping = unread - speed.reading.messages * backlog.lag.micros()
   claim if result is some(micros) {
     micros * slipping <= (retention - backlog.lag).micros() * unread
   } else {
     (retention - backlog.lag).micros() * unread > horizon.micros() * slipping
   }
 
-  whole = backlog.messages * speed.micros
-  aging = whole - speed.consumed * backlog.lag.micros()
+  whole = backlog.messages * speed.reading.micros
+  aging = whole - speed.reading.messages * backlog.lag.micros()
   scaled((retention - backlog.lag).micros(), whole, aging)
 }
 
@@ -84,22 +87,22 @@ fn scaled(micros: i128, numerator: i128, denominator: i128) -> i128? {
 // Once today's backlog is read, a message expires when more are unread than are written in one
 // retention. That takes at least the retention.
 fn expiry_after_backlog(backlog: Backlog, speed: Speed, retention: Retention) -> i128? {
-  proved require speed.consumed * retention.micros() >= backlog.messages * speed.micros
+  proved require clears_in_time(backlog, speed, retention)
   claim if result is some(micros) { micros >= retention.micros() }
 
-  spec slipping = -speed.exact_lead()
-  spec work = room_after_backlog(backlog, speed, retention) * speed.micros
+  spec slipping = -speed.surplus()
+  spec work = room_after_backlog(backlog, speed, retention) * speed.reading.micros
   claim if result is some(micros) {
     slipping > 0 and micros * slipping <= work < (micros + 1) * slipping
   } else {
     slipping <= 0 or retention >= horizon or work >= horizon.micros() * slipping
   }
 
-  if speed.trend() >= 0 or retention >= horizon { return none }
+  if speed.backlog_trend() is not :growing or retention >= horizon { return none }
 
-  room = speed.written * retention.micros() - backlog.messages * speed.writing_micros
+  room = speed.writing.messages * retention.micros() - backlog.messages * speed.writing.micros
   proof backlog_outlasts_the_retention(backlog, speed, retention)
-  quotient(product(room, speed.micros), speed.lead().neg())
+  quotient(product(room, speed.reading.micros), speed.big_surplus().neg())
 }
 
 // The least speed of reading at which no message would ever expire unread, rounded up. It's none if
@@ -113,12 +116,11 @@ pub fn safe_rate(backlog: Backlog, speed: Speed, retention: Retention) -> Rate? 
 
   if backlog.lag > retention { return none }
 
-  writing = -position.rate(-speed.written, speed.writing_micros)
-  clearing = -position.rate(-backlog.messages, retention.micros())
-  max(writing, clearing)
+  clearing = Flow.over(backlog.messages, retention)
+  max(speed.writing.rate_rounded_up(), clearing.rate_rounded_up())
 }
 
 spec fn is_fast_enough(rate: Int, backlog: Backlog, speed: Speed, retention: Retention) -> Bool {
-  rate * speed.writing_micros >= speed.written * 1_000_000_000_000
-    and rate * retention.micros() >= backlog.messages * 1_000_000_000_000
+  rate * speed.writing.micros >= speed.writing.messages * rate_scale
+    and rate * retention.micros() >= backlog.messages * rate_scale
 }

@@ -2,6 +2,7 @@
 import time
 import ./monitor { Monitor }
 import ./retentions
+import ./speed { Flow, Speed }
 import ./tuning { Tuning }
 
 pub fn at(seconds: Int) -> Moment { Moment.from_seconds(seconds) }
@@ -23,4 +24,9 @@ pub fn monitor_of(lines: Str, retention: Str = "") -> Monitor {
   var monitor = Monitor.new(tuning_of(retention))
   for line in lines.lines() { monitor.add_line(stamped(line), at(2_000_000_000)) }
   monitor
+}
+
+// So many messages read and written in the same time. Label the counts, which are easily swapped.
+pub fn speed_of(read: Int, written: Int, span: Duration = 1m) -> Speed {
+  Speed { reading: Flow.over(read, span), writing: Flow.over(written, span) }
 }

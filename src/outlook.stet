@@ -1,7 +1,7 @@
 // Whether a reader will catch up, and when.
-import ./position { Speed }
+import ./exact { duration_from_micros }
 import ./report { Count }
-import ./timeline
+import ./speed { Speed }
 
 pub type Outlook =
   | caught_up
@@ -35,15 +35,19 @@ pub fn of_stream(backlog: Count, is_fresh: Bool, speed: Speed?) -> Outlook {
   claim (result is :caught_up) == (backlog == 0)
   claim (result is :keeping_up) == (backlog > 0 and is_fresh)
   claim (result is :catching_up(_))
-    == (backlog > 0 and not is_fresh and speed is some(s) and s.consumed > 0 and s.exact_lead() > 0)
+    == (backlog > 0
+      and not is_fresh
+      and speed is some(s)
+      and s.reading.messages > 0
+      and s.surplus() > 0)
 
   // Otherwise it gives the true reason why there's no such time.
   claim result is not :unreported
   claim if backlog > 0 and not is_fresh {
     if speed is some(s) {
-      (result is :stalled) == (s.consumed <= 0)
-        and (result is :losing_ground) == (s.consumed > 0 and s.exact_lead() < 0)
-        and (result is :not_gaining) == (s.consumed > 0 and s.exact_lead() == 0)
+      (result is :stalled) == (s.reading.messages <= 0)
+        and (result is :losing_ground) == (s.reading.messages > 0 and s.surplus() < 0)
+        and (result is :not_gaining) == (s.reading.messages > 0 and s.surplus() == 0)
     } else {
       result is :measuring
     }
@@ -51,24 +55,27 @@ pub fn of_stream(backlog: Count, is_fresh: Bool, speed: Speed?) -> Outlook {
 
   // At these speeds the backlog is gone by then, unless that's beyond what a Duration holds.
   claim if result is :catching_up(time) and speed is some(s) {
-    time.micros() * s.exact_lead() >= backlog * s.micros * s.writing_micros
+    time.micros() * s.surplus() >= backlog * s.reading.micros * s.writing.micros
       or time.micros() == 1 << 60
   }
 
   // And it isn't gone a microsecond sooner.
   claim if result is :catching_up(time) and speed is some(s) {
-    (time.micros() - 1) * s.exact_lead() < backlog * s.micros * s.writing_micros
+    (time.micros() - 1) * s.surplus() < backlog * s.reading.micros * s.writing.micros
   }
 
   if backlog == 0 { return :caught_up }
   if is_fresh { return :keeping_up }
 
   known = speed else return :measuring
-  if known.consumed <= 0 { return :stalled }
-  if known.trend() < 0 { return :losing_ground }
-  if known.trend() == 0 { return :not_gaining }
+  if known.reading.messages <= 0 { return :stalled }
 
-  :catching_up(timeline.duration(known.micros_to_clear(backlog) else Int.max_value()))
+  match known.backlog_trend() {
+    :growing => :losing_ground
+    :level => :not_gaining
+    :shrinking =>
+      :catching_up(duration_from_micros(known.micros_to_clear(backlog) else Int.max_value()))
+  }
 }
 
 // A reader is no better off than its worst stream, and has caught up only when the last one has.

@@ -2,82 +2,12 @@
 // has made.
 part proofs/position
 
-import big { Integer }
-import ./exact { product, quotient }
 import ./report { Count, Number, Sample }
+import ./speed { Flow, Speed }
 
 // What happened between two reports. `end` is the time of the second. There's no telling how much
 // was read in a rewind, or in the step that undoes one, since it may have been just a stray report.
 pub data Step { end: Moment, time: Duration, written: Count, consumed: Count? } where time >= 0s
-
-// So many messages were consumed in `micros`, and written in `writing_micros`. These are kept
-// exact, so that no rounding decides who is gaining.
-pub data Speed { consumed: i128, micros: i128, written: i128, writing_micros: i128 }
-  where micros > 0 and writing_micros > 0
-
-// The backlog shrinks by `lead` messages in `span` microseconds. Neither need fit in an i128, and
-// such numbers are slow, so they're avoided where both speeds are over the same time.
-pub fn Speed.lead(self) -> Integer {
-  claim result.value() == @exact_lead()
-
-  product(@consumed, @writing_micros).sub(product(@written, @micros))
-}
-
-fn Speed.span(self) -> Integer {
-  claim result.value() == @micros * @writing_micros
-
-  product(@micros, @writing_micros)
-}
-
-pub spec fn Speed.exact_lead(self) -> Int { @consumed * @writing_micros - @written * @micros }
-
-// How fast the backlog shrinks. It's rounded down, so a sum of these never flatters a reader.
-pub fn Speed.gain(self) -> Rate {
-  spec span = @micros * @writing_micros
-  claim result * span <= @exact_lead() * 1_000_000_000_000 < (result + 1) * span
-
-  if @micros == @writing_micros { return rate(@consumed - @written, @micros) }
-
-  @lead().mul_int(1_000_000_000_000).div_rem_floor(@span())?.quotient.to_i128()
-    else panic("it's between the two speeds' rates")
-}
-
-// It's above zero if the backlog shrinks, and below zero if it grows.
-pub fn Speed.trend(self) -> i128 {
-  claim (result > 0) == (@exact_lead() > 0) and (result < 0) == (@exact_lead() < 0)
-
-  if @micros == @writing_micros { @consumed - @written } else { @lead().sign() }
-}
-
-// The microseconds that it takes to clear a backlog, rounded up. It's none if they don't fit.
-pub fn Speed.micros_to_clear(self, backlog: Count) -> i128? {
-  proved require @exact_lead() > 0
-
-  spec work = backlog * @micros * @writing_micros
-  claim if result is some(micros) {
-    micros >= 0 and (micros - 1) * @exact_lead() < work <= micros * @exact_lead()
-  } else {
-    work > Int.max_value() * @exact_lead()
-  }
-
-  if @micros == @writing_micros {
-    gained = @consumed - @written
-    return (backlog * @micros + gained - 1) / gained
-  }
-
-  lead = @lead()
-  quotient(@span().mul_int(backlog).add(lead).sub_int(1), lead)
-}
-
-// Millionths of a message per second.
-pub type Rate = i128
-
-pub fn rate(messages: i128, micros: i128) -> Rate {
-  require micros > 0
-  claim result * micros <= messages * 1_000_000_000_000 < (result + 1) * micros
-
-  (messages * 1_000_000_000_000).floor_div(micros)
-}
 
 // The reader is rereading until it's back at `furthest`. That's `from`, unless this rewind came
 // while it was still rereading after an earlier one.
@@ -322,10 +252,10 @@ spec fn is_speed_over(found: Speed?, steps: [Step]) -> Bool {
     read
   }
 
-  speed.micros == micros_in(read)
-    and speed.consumed == read.sum(step => step.consumed else 0)
-    and speed.writing_micros == micros_in(writing)
-    and speed.written == written_in(writing)
+  speed.reading.micros == micros_in(read)
+    and speed.reading.messages == read.sum(step => step.consumed else 0)
+    and speed.writing.micros == micros_in(writing)
+    and speed.writing.messages == written_in(writing)
 }
 
 fn speed_over(steps: [Step]) -> Speed? {
@@ -341,10 +271,12 @@ fn speed_over(steps: [Step]) -> Speed? {
   prove all_micros >= micros and all_written >= written >= 0
   prove micros == micros_in(with_reading(steps)) and written == written_in(with_reading(steps))
   prove if all_written == written { all_written * micros <= written * all_micros }
-  if all_written > written
-      and product(all_written, micros).compare(product(written, all_micros)) > 0 {
-    Speed { consumed, micros, written: all_written, writing_micros: all_micros }
-  } else {
-    Speed { consumed, micros, written, writing_micros: micros }
+
+  while_reading = Flow { messages: written, micros }
+  overall = Flow { messages: all_written, micros: all_micros }
+  is_overall_faster = all_written > written and overall.is_faster_than(while_reading)
+  Speed {
+    reading: Flow { messages: consumed, micros },
+    writing: if is_overall_faster { overall } else { while_reading },
   }
 }

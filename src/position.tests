@@ -1,3 +1,5 @@
+import ./helpers { speed_of }
+
 const window = 1m
 
 fn sample(seconds: Int, newest: Number, last_read: Number, oldest: Number = 0) -> Sample {
@@ -10,22 +12,19 @@ fn after(samples: [Sample]) -> Position {
   position
 }
 
-fn speed(seconds: Int, written: Int, consumed: Int, writing_seconds: Int? = none) -> Speed {
-  writing_micros = (writing_seconds else seconds) * 1_000_000
-  Speed { consumed, micros: seconds * 1_000_000, written, writing_micros }
-}
-
 test "a speed takes two reports at different times" {
   expect after([sample(0, 100, 0)]).speed(window) is none
   expect after([sample(0, 100, 0), sample(0, 110, 5)]).speed(window) is none
-  expect after([sample(0, 100, 0), sample(10, 150, 80)]).speed(window) == speed(10, 50, 80)
+  expect after([sample(0, 100, 0), sample(10, 150, 80)]).speed(window)
+    == speed_of(read: 80, written: 50, span: 10s)
 }
 
 test "only the last minute counts, unless reports are further apart" {
   position =
     after([sample(0, 0, 0), sample(30, 900, 900), sample(60, 910, 905), sample(90, 920, 906)])
-  expect position.speed(window) == speed(60, 20, 6)
-  expect after([sample(0, 0, 0), sample(600, 70, 60)]).speed(window) == speed(600, 70, 60)
+  expect position.speed(window) == speed_of(read: 6, written: 20, span: 60s)
+  expect after([sample(0, 0, 0), sample(600, 70, 60)]).speed(window)
+    == speed_of(read: 60, written: 70, span: 600s)
 }
 
 test "a rewind is labeled, and the speed of reading comes from the steps around it" {
@@ -37,7 +36,8 @@ test "a rewind is labeled, and the speed of reading comes from the steps around 
   ])
   expect position.rewind
     == Rewind { time: Moment.from_seconds(20), from: 600, to: 100, furthest: 600 }
-  expect position.speed(window) == speed(20, 1009, 200, writing_seconds: 30)
+  expect position.speed(window)
+    == Speed { reading: Flow.over(200, 20s), writing: Flow.over(1009, 30s) }
 }
 
 test "a reader that does nothing but rewind has no speed" {
@@ -71,13 +71,13 @@ test "a stream that's made anew gives no speed, and leaves nothing to reread" {
 
 test "passing its old place in a stream that was made anew counts as reading" {
   expect after([sample(0, 1000, 900), sample(10, 20, 10), sample(20, 2000, 950)]).speed(window)
-    == speed(10, 1980, 940)
+    == speed_of(read: 940, written: 1980, span: 10s)
 }
 
 test "a jump over discarded messages is labeled, and isn't reading" {
   start = [sample(0, 9000, 99, oldest: 5000), sample(10, 9010, 5029, oldest: 5000)]
   expect after(start).skip?.messages == 4900
-  expect after(start).speed(window) == speed(10, 10, 30)
+  expect after(start).speed(window) == speed_of(read: 30, written: 10, span: 10s)
   expect after(start + [sample(70, 9010, 6000, oldest: 5000)]).skip is none
 }
 
@@ -124,16 +124,19 @@ test "the speed is what a plain count gives" (moves: List<(u8, u8, i8)>) {
     == if seconds == 0 {
       none
     } else if all_written * seconds > written * all_seconds {
-      speed(seconds, all_written, consumed, writing_seconds: all_seconds)
+      Speed {
+        reading: Flow.over(consumed, 1s * seconds),
+        writing: Flow.over(all_written, 1s * all_seconds),
+      }
     } else {
-      speed(seconds, written, consumed)
+      speed_of(read: consumed, written: written, span: 1s * seconds)
     }
 }
 
 test "a run of reports that fills the window gives the speed from the one before it" {
   start = after([sample(0, 0, 0), sample(30, 900, 900)])
   reports = [sample(60, 910, 905), sample(90, 920, 906)]
-  expect speed_over_window(start, reports, window) == speed(60, 20, 6)
+  expect speed_over_window(start, reports, window) == speed_of(read: 6, written: 20, span: 60s)
 }
 
 test "a reader that keeps rewinding on its way back is still labeled" {
@@ -187,7 +190,8 @@ test "the jump that undoes a rewind is left out of the reading, however long aft
   start = after([sample(0, 1000, 500), sample(10, 1000, 600)])
   reports = [sample(20, 1000, 100), sample(900, 1010, 300)]
   (_, undone) = around_undoing(start, reports, sample(910, 1020, each(600, 601)), window)
-  expect undone.speed(window) == speed(880, 20, 200, writing_seconds: 890)
+  expect undone.speed(window)
+    == Speed { reading: Flow.over(200, 880s), writing: Flow.over(20, 890s) }
 }
 
 // Each step is a wait, and the messages written and read in it.
@@ -218,9 +222,10 @@ fn moved_on(samples: [Sample], wait: Int, written: Int, read: Int) -> Sample {
 
 test "a step of exactly a window still counts, and a longer one does until time moves on" {
   expect after([sample(0, 0, 0), sample(60, 70, 60), sample(70, 75, 61)]).speed(window)
-    == speed(70, 75, 61)
+    == speed_of(read: 61, written: 75, span: 70s)
 
   gap = [sample(0, 0, 0), sample(61, 70, 60)]
-  expect after(gap + [sample(61, 75, 61)]).speed(window) == speed(61, 75, 61)
-  expect after(gap + [sample(62, 75, 61)]).speed(window) == speed(1, 5, 1)
+  expect after(gap + [sample(61, 75, 61)]).speed(window)
+    == speed_of(read: 61, written: 75, span: 61s)
+  expect after(gap + [sample(62, 75, 61)]).speed(window) == speed_of(read: 1, written: 5, span: 1s)
 }

@@ -22,7 +22,8 @@ pub type ReaderStanding {
 
   // **A reader that's losing ground has no catch-up time,** whether in one stream or in total.
   claim if @outlook is :catching_up(_) {
-    @streams.sum(stream => stream.gain()) > 0 and every stream in @streams { is_doing_well(stream) }
+    @streams.sum(stream => stream.gain_rate()) > 0
+      and every stream in @streams { is_doing_well(stream) }
   }
 
   // It's never shown as better off than one of its streams.
@@ -52,14 +53,14 @@ pub fn ReaderStanding.new(name: Str, take streams: List<StreamStanding>) -> Read
 
   // A reader that's gaining does have a catch-up time, unless a stream holds it back.
   claim (result.outlook is :catching_up(_))
-    == ((old streams).sum(stream => stream.gain()) > 0
+    == ((old streams).sum(stream => stream.gain_rate()) > 0
       and (old streams).any(stream => stream.outlook is :catching_up(_))
       and (old streams).all(stream => stream.outlook is :caught_up | :keeping_up | :catching_up(_)))
 
   backlog = streams.sum(stream => i128(stream.sample.backlog()))
 
   // Each stream's gain is rounded down, and that alone mustn't make the total a loss.
-  least_gain = streams.sum(stream => stream.gain())
+  least_gain = streams.sum(stream => stream.gain_rate())
   gain = if -streams.size < least_gain < 0 { 0 } else { least_gain }
   overall = outlook.of_reader(streams.map(stream => stream.outlook), gain)
   lag = streams.map(stream => stream.lag()).max() else 0s

@@ -5,8 +5,9 @@ import ./discards { Measure, Reader, Scope }
 import ./expiry { Backlog, Retention }
 import ./history { History, oldest_mark }
 import ./outlook { Outlook }
-import ./position { Position, Rate, Rewind, Skip, Speed }
+import ./position { Position, Rewind, Skip }
 import ./report { Sample, StreamId }
+import ./speed { Flow, Rate, Speed }
 import ./timeline { Mark, Timeline, Written }
 import ./tuning { Tuning }
 import ./warning { is_no_later, is_soonest, sooner }
@@ -38,7 +39,7 @@ pub type StreamStanding {
 pub spec fn is_doing_well(stream: StreamStanding) -> Bool {
   stream.sample.last_read >= stream.sample.newest
     or stream.is_fresh
-    or (stream.speed is some(speed) and speed.exact_lead() > 0)
+    or (stream.speed is some(speed) and speed.surplus() > 0)
 }
 
 // `now` is the latest time in the file.
@@ -218,17 +219,19 @@ pub fn StreamStanding.safe_rate(self) -> Rate? {
 }
 
 // How fast its backlog shrinks. Reading past the newest message takes nothing off it.
-pub fn StreamStanding.gain(self) -> Rate {
+pub fn StreamStanding.gain_rate(self) -> Rate {
   claim if @speed is some(s) {
     past_newest = max(@sample.last_read - @sample.newest, 0)
-    result == min(s.gain(), max(Speed { ..s, consumed: s.consumed - past_newest }.gain(), 0))
+    useful = Flow { ..s.reading, messages: s.reading.messages - past_newest }
+    result == min(s.gain_rate(), max(Speed { ..s, reading: useful }.gain_rate(), 0))
   } else {
     result == 0
   }
 
   speed = @speed else return 0
-  if @sample.last_read <= @sample.newest { return speed.gain() }
+  if @sample.last_read <= @sample.newest { return speed.gain_rate() }
 
-  useful = Speed { ..speed, consumed: speed.consumed - (@sample.last_read - @sample.newest) }
-  min(speed.gain(), max(useful.gain(), 0))
+  var useful = speed
+  useful.reading.messages -= @sample.last_read - @sample.newest
+  min(speed.gain_rate(), max(useful.gain_rate(), 0))
 }

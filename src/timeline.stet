@@ -2,6 +2,7 @@
 // was written.
 part proofs/timeline
 
+import ./exact { duration_from_micros }
 import ./report { Number }
 import ./window { reported_for }
 
@@ -279,12 +280,5 @@ fn interpolate(before: Mark, after: Mark, message: Int) -> Moment {
 
 // How long it takes to write so many messages, at the speed from one mark to another.
 fn time_to_write(messages: Int, from: Mark, to: Mark) -> Duration {
-  duration(i128(messages) * (to.time - from.time).micros() / (to.number - from.number))
-}
-
-// Like all of Duration's arithmetic, this stops at about 36,000 years.
-pub fn duration(micros: i128) -> Duration {
-  require micros >= 0
-
-  1us * Int(min(micros, Int.max_value()))
+  duration_from_micros(i128(messages) * (to.time - from.time).micros() / (to.number - from.number))
 }

@@ -13,7 +13,7 @@ pub proof fn overtaking_is_forecast(sample: Sample, pace: Pace, read_rate: Rate,
 
 // Where a number has got to after `wait`, in millionths of a millionth of a message.
 pub spec fn after(wait: Duration, number: Int, rate: Int) -> Int {
-  number * 1_000_000_000_000 + rate * wait.micros()
+  number * rate_scale + rate * wait.micros()
 }
 
 // `silent` is the same reader as `heard`, once it's no longer reported and nor is its stream.
@@ -26,7 +26,7 @@ pub spec fn has_gone_silent(oldest: Gauge<OldestLog>, heard: Reader, silent: Rea
     and silent.sample.last_read == heard.sample.last_read
     and silent.sample.newest >= heard.sample.newest
     and silent.sample.oldest >= heard.sample.oldest
-    and (heard.speed?.consumed else 0) >= 0
+    and (heard.speed?.reading.messages else 0) >= 0
 }
 
 pub proof fn silence_keeps_the_forecast(
@@ -81,7 +81,7 @@ proof fn silence_is_no_safer(
 
   overdue_grows(scope, measure, oldest, heard, silent, window)
   if before is some(one) and since is some(other) {
-    spec read_rate = if heard.speed is some(s) { position.rate(s.consumed, s.micros) } else { 0 }
+    spec read_rate = if heard.speed is some(s) { s.reading.rate() } else { 0 }
     stopping_is_no_safer(margin(heard.sample), margin(silent.sample), one, other, read_rate)
   }
 }

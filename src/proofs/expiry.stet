@@ -1,31 +1,35 @@
 // The forecast and the advice, set against the age of the message that the reader is at.
 part of expiry
 
+spec fn runs_forward(speed: Speed) -> Bool {
+  speed.reading.messages >= 0 and speed.writing.messages >= 0
+}
+
 // Whether the reader's next message is an expired one after `wait` microseconds at these speeds.
-// Counts are scaled by `speed.micros`, so that nothing is rounded.
+// Counts are scaled by `speed.reading.micros`, so that nothing is rounded.
 spec fn is_expired_after(wait: Int, backlog: Backlog, speed: Speed, retention: Retention) -> Bool {
-  whole = backlog.messages * speed.micros
-  left = whole - speed.consumed * wait
+  whole = backlog.messages * speed.reading.micros
+  left = whole - speed.reading.messages * wait
   oldest_kept = wait - retention.micros()
   if left >= 0 {
     // It's in today's backlog, and was written `left / whole` of the lag ago.
     -backlog.lag.micros() * left < oldest_kept * whole
   } else {
     // It's yet to be written, after `-left` others.
-    -left * speed.writing_micros < oldest_kept * speed.written * speed.micros
+    -left * speed.writing.micros < oldest_kept * speed.writing.messages * speed.reading.micros
   }
 }
 
-// How many more messages are written in one retention than are unread, times `writing_micros`.
+// How many more messages are written in one retention than are unread, times `writing.micros`.
 spec fn room_after_backlog(backlog: Backlog, speed: Speed, retention: Retention) -> Int {
-  speed.written * retention.micros() - backlog.messages * speed.writing_micros
+  speed.writing.messages * retention.micros() - backlog.messages * speed.writing.micros
 }
 
 proof fn backlog_outlasts_the_retention(backlog: Backlog, speed: Speed, retention: Retention) {
-  require speed.consumed * retention.micros() >= backlog.messages * speed.micros
+  require clears_in_time(backlog, speed, retention)
 
-  claim room_after_backlog(backlog, speed, retention) * speed.micros
-    >= retention.micros() * -speed.exact_lead()
+  claim room_after_backlog(backlog, speed, retention) * speed.reading.micros
+    >= retention.micros() * -speed.surplus()
 }
 
 // **No expiry is a surprise.** If the reader would be at an expired message at any time under a
@@ -36,14 +40,14 @@ pub proof fn no_expiry_is_a_surprise(
   retention: Retention,
   wait: Duration,
 ) {
-  require speed.consumed >= 0 and speed.written >= 0 and 0s <= wait < 24h * 7
+  require runs_forward(speed) and 0s <= wait < 24h * 7
 
   claim if is_expired_after(wait.micros(), backlog, speed, retention) {
     time_to_expiry(backlog, speed, retention) is some(time) and time <= wait
   }
 
   if backlog.lag <= retention and is_expired_after(wait.micros(), backlog, speed, retention) {
-    if speed.consumed * retention.micros() < backlog.messages * speed.micros {
+    if not clears_in_time(backlog, speed, retention) {
       slow_reader_expires_in_backlog(backlog, speed, retention, wait.micros())
       prove if expiry_in_backlog(backlog, speed, retention) returns found {
         found is some(micros) and micros < wait.micros()
@@ -63,12 +67,12 @@ proof fn slow_reader_expires_in_backlog(
   retention: Retention,
   wait: Int,
 ) {
-  require speed.consumed >= 0 and speed.written >= 0 and wait >= 0 and backlog.lag <= retention
-  require speed.consumed * retention.micros() < backlog.messages * speed.micros
+  require runs_forward(speed) and wait >= 0 and backlog.lag <= retention
+  require not clears_in_time(backlog, speed, retention)
   require is_expired_after(wait, backlog, speed, retention)
 
-  spec whole = backlog.messages * speed.micros
-  spec aging = whole - speed.consumed * backlog.lag.micros()
+  spec whole = backlog.messages * speed.reading.micros
+  spec aging = whole - speed.reading.messages * backlog.lag.micros()
   claim aging > 0 and (retention - backlog.lag).micros() * whole < wait * aging
 }
 
@@ -78,39 +82,40 @@ proof fn quick_reader_expires_after_backlog(
   retention: Retention,
   wait: Int,
 ) {
-  require speed.consumed >= 0 and speed.written >= 0 and wait >= 0 and backlog.lag <= retention
-  require speed.consumed * retention.micros() >= backlog.messages * speed.micros
+  require runs_forward(speed) and wait >= 0 and backlog.lag <= retention
+  require clears_in_time(backlog, speed, retention)
   require is_expired_after(wait, backlog, speed, retention)
 
   spec room = room_after_backlog(backlog, speed, retention)
-  claim wait > retention.micros() and speed.exact_lead() < 0
-  claim room * speed.micros < wait * -speed.exact_lead()
+  claim wait > retention.micros() and speed.surplus() < 0
+  claim room * speed.reading.micros < wait * -speed.surplus()
 }
 
 // **Nor is one made up.** Its message has expired already, or has within a microsecond of the time
 // given. In that microsecond it may also pass the backlog's last message, which it's too late for.
 pub proof fn no_expiry_is_made_up(backlog: Backlog, speed: Speed, retention: Retention) {
-  require speed.consumed >= 0 and speed.written >= 0
+  require runs_forward(speed)
 
   claim if time_to_expiry(backlog, speed, retention) is some(time) {
     0s <= time < 24h * 7
       and (backlog.lag > retention
         or is_expired_after(time.micros() + 1, backlog, speed, retention)
-        or speed.consumed * retention.micros()
-          < backlog.messages * speed.micros
-          < speed.consumed * (time.micros() + 1))
+        or speed.reading.messages * retention.micros()
+          < backlog.messages * speed.reading.micros
+          < speed.reading.messages * (time.micros() + 1))
   }
 
-  if speed.consumed * retention.micros() >= backlog.messages * speed.micros
+  if clears_in_time(backlog, speed, retention)
       and expiry_after_backlog(backlog, speed, retention) returns some(micros) {
     full_room_is_an_expiry(backlog, speed, retention, micros + 1)
   }
 }
 
 proof fn full_room_is_an_expiry(backlog: Backlog, speed: Speed, retention: Retention, wait: Int) {
-  require speed.consumed * retention.micros() >= backlog.messages * speed.micros
+  require clears_in_time(backlog, speed, retention)
   require wait > retention.micros()
-  require room_after_backlog(backlog, speed, retention) * speed.micros < wait * -speed.exact_lead()
+  require room_after_backlog(backlog, speed, retention) * speed.reading.micros
+    < wait * -speed.surplus()
 
   claim is_expired_after(wait, backlog, speed, retention)
 }
@@ -122,15 +127,15 @@ pub proof fn the_safe_rate_is_safe(
   faster: Speed,
   retention: Retention,
 ) {
-  require faster.writing_micros == speed.writing_micros and faster.written == speed.written
+  require faster.writing == speed.writing
 
   claim if safe_rate(backlog, speed, retention) is some(rate)
-      and faster.consumed * 1_000_000_000_000 >= rate * faster.micros {
+      and faster.reading.messages * rate_scale >= rate * faster.reading.micros {
     time_to_expiry(backlog, faster, retention) is none
   }
 
   if safe_rate(backlog, speed, retention) returns some(rate)
-      and faster.consumed * 1_000_000_000_000 >= rate * faster.micros {
+      and faster.reading.messages * rate_scale >= rate * faster.reading.micros {
     fast_enough_keeps_pace(rate, backlog, faster, retention)
   }
 }
@@ -138,8 +143,8 @@ pub proof fn the_safe_rate_is_safe(
 // The prover can find this by itself, but only by a long search.
 proof fn fast_enough_keeps_pace(rate: Int, backlog: Backlog, speed: Speed, retention: Retention) {
   require is_fast_enough(rate, backlog, speed, retention)
-  require speed.consumed * 1_000_000_000_000 >= rate * speed.micros
+  require speed.reading.messages * rate_scale >= rate * speed.reading.micros
 
-  claim speed.exact_lead() >= 0
-  claim speed.consumed * retention.micros() >= backlog.messages * speed.micros
+  claim speed.surplus() >= 0
+  claim clears_in_time(backlog, speed, retention)
 }

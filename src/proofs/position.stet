@@ -9,7 +9,7 @@ pub proof fn rewinds_agree(position: Position, one: Sample, other: Sample, windo
 
   spec first = speed_after(position, one, window)
   spec second = speed_after(position, other, window)
-  claim first?.consumed == second?.consumed and first?.micros == second?.micros
+  claim first?.reading == second?.reading
   claim if one.newest == other.newest { first == second }
 }
 
@@ -22,8 +22,8 @@ fn speed_after(take position: Position, sample: Sample, window: Duration) -> Spe
   spec counted = if micros_in(short) > 0 { short } else { read }
   claim if sample.last_read < (old position).latest.last_read {
     if result is some(speed) {
-      0 < speed.micros == micros_in(counted)
-        and speed.consumed == counted.sum(step => step.consumed else 0)
+      0 < speed.reading.micros == micros_in(counted)
+        and speed.reading.messages == counted.sum(step => step.consumed else 0)
     } else {
       micros_in(counted) <= 0
     }
@@ -130,15 +130,15 @@ pub fn speed_over_window(take position: Position, reports: [Sample], window: Dur
   spec last = reports[reports.size - 1]
   spec after_gap = if reports[0].time - start.time > window { reports[0] } else { start }
   spec first = if after_gap.time < last.time { after_gap } else { start }
-  claim if result is some(speed) and speed.exact_lead() > 0 {
+  claim if result is some(speed) and speed.surplus() > 0 {
     last.newest - last.last_read < first.newest - first.last_read
   }
 
   // The speed covers just the time since that first report, and all that was written in it.
   claim (result is none) == (last.time == first.time)
   claim if result is some(speed) {
-    speed.writing_micros == speed.micros == (last.time - first.time).micros()
-      and speed.written == last.newest - first.newest
+    speed.writing.micros == speed.reading.micros == (last.time - first.time).micros()
+      and speed.writing.messages == last.newest - first.newest
   }
 
   spec cutoff = last.time - window

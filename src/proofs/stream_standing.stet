@@ -19,7 +19,7 @@ pub proof fn no_loss_is_a_surprise(
 
   spec stream = StreamStanding.new(id, place, history, now, tuning)
   spec sample = stream.sample
-  spec read_rate = if stream.speed is some(s) { position.rate(s.consumed, s.micros) } else { 0 }
+  spec read_rate = if stream.speed is some(s) { s.reading.rate() } else { 0 }
   spec reader = stream.as_reader(place)
   spec measured = discards.pace_in(scope, measure, history.oldest, reader, tuning.window)
   claim if (scope is :all or discards.own_scopes_count(history.oldest, reader))

@@ -102,42 +102,63 @@ pub fn Position.record(edit self, sample: Sample, window: Duration) {
   is_undoing = @rewound_from.last() is some(nearest) and nearest <= sample.last_read
   track_rewinds(edit @rewound_from, before, sample)
   @latest = sample
-  if @rewind is some(rewind) and is_over(rewind, sample, cutoff) { @rewind = none }
-  if @skip is some(skip) and skip.time <= cutoff { @skip = none }
-
-  has_rewound = sample.last_read < before.last_read
-  if has_rewound {
-    from = before.last_read
-    furthest = if @rewind is some(earlier) and is_rereading(earlier, sample) {
-      max(earlier.furthest, from)
-    } else {
-      from
-    }
-
-    @rewind = Rewind { time: sample.time, from, to: sample.last_read, furthest }
-  }
-
-  skipped = min(sample.last_read - before.last_read, before.lost())
-  if skipped > 0 { @skip = Skip { time: sample.time, messages: skipped } }
+  @rewind = rewind_label(@rewind, before, sample, cutoff)
+  @skip = skip_label(@skip, before, sample, cutoff)
 
   // When a stream is cut short, there's no telling how much was written.
   if sample.newest < before.newest { return }
 
-  // Waiting until half of the steps are old makes each report cheap, however many there are.
-  if @steps.get(@steps.size / 2) is some(middle) and middle.end <= cutoff {
-    @steps.retain(step => step.end > cutoff)
+  drop_old_steps(edit @steps, cutoff)
+  @steps.push(step_between(before, sample, is_undoing))
+}
+
+// A rewind stays labeled until it's as old as `cutoff`, and then while the reader is rereading.
+fn rewind_label(label: Rewind?, before: Sample, sample: Sample, cutoff: Moment) -> Rewind? {
+  if sample.last_read >= before.last_read {
+    rewind = try label
+    return if rewind.time > cutoff or is_rereading(rewind, sample) { rewind } else { none }
   }
 
-  @steps.push(Step {
+  from = before.last_read
+  furthest = if label is some(earlier) and is_rereading(earlier, sample) {
+    max(earlier.furthest, from)
+  } else {
+    from
+  }
+
+  Rewind { time: sample.time, from, to: sample.last_read, furthest }
+}
+
+fn is_rereading(rewind: Rewind, sample: Sample) -> Bool {
+  sample.last_read < rewind.furthest <= sample.newest
+}
+
+fn skip_label(label: Skip?, before: Sample, sample: Sample, cutoff: Moment) -> Skip? {
+  messages = skipped(before, sample)
+  if messages > 0 { return Skip { time: sample.time, messages } }
+  if label is some(skip) and skip.time > cutoff { skip } else { none }
+}
+
+// It's below zero for a rewind.
+fn skipped(before: Sample, sample: Sample) -> Int {
+  min(sample.last_read - before.last_read, before.lost())
+}
+
+fn step_between(before: Sample, sample: Sample, is_undoing: Bool) -> Step {
+  moved = sample.last_read - before.last_read
+  Step {
     end: sample.time,
     time: sample.time - before.time,
     written: sample.newest - before.newest,
-    consumed: if has_rewound or is_undoing {
-      none
-    } else {
-      sample.last_read - before.last_read - skipped
-    },
-  })
+    consumed: if moved < 0 or is_undoing { none } else { moved - skipped(before, sample) },
+  }
+}
+
+// Waiting until half of the steps are old makes each report cheap, however many there are.
+fn drop_old_steps(edit steps: List<Step>, cutoff: Moment) {
+  if steps.get(steps.size / 2) is some(middle) and middle.end <= cutoff {
+    steps.retain(step => step.end > cutoff)
+  }
 }
 
 // The place that a rewind left is kept until the reader is back there, or it's cut from the stream.
@@ -189,15 +210,6 @@ spec fn is_step_between(step: Step, from: Sample, to: Sample, is_jump: Bool) -> 
 // The messages that the reader has moved past, and that were already below the oldest.
 spec fn skipped_between(from: Sample, to: Sample) -> Int {
   max(min(to.last_read, from.oldest - 1) - from.last_read, 0)
-}
-
-// A rewind stays labeled while the reader is still going over old ground.
-fn is_over(rewind: Rewind, sample: Sample, cutoff: Moment) -> Bool {
-  rewind.time <= cutoff and not is_rereading(rewind, sample)
-}
-
-fn is_rereading(rewind: Rewind, sample: Sample) -> Bool {
-  sample.last_read < rewind.furthest <= sample.newest
 }
 
 fn recent(steps: [Step], cutoff: Moment) -> [Step] {

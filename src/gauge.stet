@@ -13,8 +13,9 @@ const max_backups = 16
 data Fall<L: Log> {
   from: Mark,
   to: Mark,
-  // What would be believed without this fall and those after it.
-  backup: Belief<L>?,
+  // What would be believed without this fall and those after it. It's boxed to keep the falls that
+  // have none small.
+  backup: Box<Belief<L>>?,
 }
 
 pub type Gauge<L: Log> {
@@ -85,7 +86,7 @@ pub fn Gauge.record(edit self, mark: Mark, own_last: Number?) {
 
   verdict = @belief.judge(mark, own_last)
   if verdict is :stream_fell {
-    backup = if @falls.size < max_backups { copy @belief } else { none }
+    backup = if @falls.size < max_backups { Box.of(@belief) } else { none }
     @falls.push(Fall { from: @belief.latest, to: mark, backup })
   }
 

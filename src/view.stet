@@ -16,14 +16,19 @@ const faint = Style { dim: true }
 const min_height_for_details = 12
 const min_width_for_backlog = 72
 const wide_screen = 120
+const min_backlog_width = 8
+
+// A reader's name comes after its arrow, and a stream's is further in.
+const reader_indent = 2
+const stream_indent = 4
 
 table Column | title: Str  | align: ui.Align {
-  reader     | "  READER"  | :left
-  behind     | "  BEHIND"  | :right
-  backlog    | " BACKLOG"  | :right
+  reader     | "READER"    | :left
+  behind     | "BEHIND"    | :right
+  backlog    | "BACKLOG"   | :right
   catch_up   | "CATCH-UP"  | :left
   data_loss  | "DATA LOSS" | :left
-  note       | "NOTE   "   | :left
+  note       | "NOTE"      | :left
 }
 
 // This runs again after every key or timer, so it changes the state only inside a handler.
@@ -88,15 +93,11 @@ fn tally(board: Board) {
 
 fn readers(edit board: Board, width: Size) {
   shown = Column.all.filter(column => column is not :backlog or width >= min_width_for_backlog)
-
-  // A `:fit` column goes by the rows near those in sight, and a wider screen may have more of them.
-  // Padding its title to suit every row keeps it from taking room from the names then.
-  verdicts = board.rows.map(row => wording.catch_up(row.standing).size)
-  catch_up_title = Column.catch_up.title.pad_end(verdicts.max() else 0)
-  columns = shown.map(column => ui.TableColumn {
-    title: if column is :catch_up { catch_up_title } else { column.title },
-    width: column_width(column, board, width),
-    align: column.align,
+  titles = shown.map(column => column_title(column, board))
+  columns = List.filled_by(shown.size, at => ui.TableColumn {
+    title: titles[at],
+    width: column_width(shown[at], board, width),
+    align: shown[at].align,
   })
 
   // A table remembers its widths by position, so each set of columns is a table of its own.
@@ -105,6 +106,24 @@ fn readers(edit board: Board, width: Size) {
   })
 
   if selected != board.selected { board.select(selected) }
+}
+
+// A `:fit` column gives way on a narrow screen, as a `:fixed` one wouldn't. But it goes by the rows
+// near those in sight, and a wider screen may have more of them. Padding its title to suit every
+// row keeps it from taking room from the names then.
+fn column_title(column: Column, board: Board) -> Text {
+  match column {
+    :reader => " ".repeat(reader_indent) + column.title
+    :behind => column.title.pad_start(wording.lag_width)
+    :backlog => column.title.pad_start(min_backlog_width)
+    :catch_up => column.title.pad_end(widest_catch_up(board))
+    :data_loss => column.title
+    :note => column.title.pad_end(wording.note_width)
+  }
+}
+
+fn widest_catch_up(board: Board) -> Size {
+  board.rows.map(row => wording.catch_up(row.standing).size).max() else 0
 }
 
 // A `:fit` column never shrinks, so counts are measured here, or one huge number would hide the
@@ -134,27 +153,24 @@ fn names_width(board: Board, screen_width: Size) -> ui.Length {
   :fixed(wanted)
 }
 
-// CATCH-UP is at its widest with "losing ground 9/10". BEHIND and NOTE never outgrow their titles.
 fn most_for_figures(board: Board) -> Int {
-  streams = board.readers.map(reader => reader.streams.size).max() else 0
-  Column.behind.title.size
+  wording.lag_width
     + backlog_width(board)
-    + "losing ground {streams}/{streams}".size
+    + wording.catch_up_width(board.readers.map(reader => reader.streams.size).max() else 0)
     + data_loss_width(board)
-    + Column.note.title.size
+    + wording.note_width
 }
 
 fn backlog_width(board: Board) -> Size {
-  max(widest(board.readers.map(reader => reader.backlog)), Column.backlog.title.size)
+  largest = board.readers.map(reader => reader.backlog).max() else 0
+  max(wording.count(largest).size, min_backlog_width)
 }
 
 fn data_loss_width(board: Board) -> Size {
+  most_lost = board.readers.map(reader => reader.lost).max() else 0
   has_mark = board.rows.any(row => row.standing.loss_basis() is not :measured)
-  forecast = if has_mark { "in ~59m 59s" } else { "any moment" }
-  max(widest(board.readers.map(reader => reader.lost)) + " lost".size, forecast.size)
+  wording.data_loss_width(most_lost, has_mark)
 }
-
-fn widest(counts: [i128]) -> Size { wording.count(counts.max() else 0).size }
 
 fn selected_details(board: Board, width: Size) {
   ui.separator()
@@ -189,10 +205,12 @@ fn cell_style(row: Row, column: Column) -> Style {
 }
 
 fn row_name(board: Board, row: Row, width: Size) -> Text {
-  if row.stream is some(id) { return "    {names.fit_stream(id, width - 4)}" }
+  if row.stream is some(id) {
+    return " ".repeat(stream_indent) + names.fit_stream(id, width - stream_indent)
+  }
 
   arrow = if board.is_unfolded(row.standing.name) { "▾" } else { "▸" }
-  "{arrow} {names.fit(row.standing.name, width - 2)}"
+  arrow.pad_end(reader_indent) + names.fit(row.standing.name, width - reader_indent)
 }
 
 table outlook_style(prospect: Outlook) -> Style {
@@ -214,10 +232,12 @@ fn file_problems(app: App) {
 // It keeps to one row, so that a long name can't push anything else off the screen.
 fn unknown_queue(queue: Str) {
   ui.component("unknown queue", () => ui.with_size(height: :fixed(1), (width, _) => {
-    name = names.fit(queue, max(width - "No queue named .".size, 1))
-    ui.label("No queue named {name}.", style: caution)
+    name = names.fit(queue, max(width - unknown_queue_words("").size, 1))
+    ui.label(unknown_queue_words(name), style: caution)
   }))
 }
+
+fn unknown_queue_words(name: Str) -> Text { "No queue named {name}." }
 
 fn keys(edit board: Board) {
   ui.label(

@@ -1,11 +1,15 @@
-// The words and numbers in the table's cells.
+// The words and numbers in the table's cells, and the room that they need.
 import time
 import ./outlook { Outlook }
 import ./reader_standing { ReaderStanding }
+import ./stream_standing { Basis }
 
 pub fn timestamp(moment: Moment) -> Text {
   time.format_ms(moment.round_down(1s)).replace(".000", "")
 }
+
+// No other length of time takes more room to write.
+const widest_span = 59m + 59s
 
 // Shows the two largest units, as in "3h 05m", and drops the rest.
 pub fn duration(span: Duration) -> Text {
@@ -50,9 +54,13 @@ pub fn lag(reader: ReaderStanding) -> Text {
   span = duration(reader.lag)
   has_undated = reader.streams.any(stream => stream.next_written is some(:by_then(_)))
   if has_undated and reader.lag < 1s { return "?" }
-  if reader.is_lag_a_guess() { return "~{span}" }
+  if reader.is_lag_a_guess() { return guessed_lag(reader.lag) }
   if has_undated { ">{span}" } else { span }
 }
+
+fn guessed_lag(span: Duration) -> Text { "~{duration(span)}" }
+
+pub const lag_width = guessed_lag(widest_span).size
 
 // Says how many streams are in trouble, if only some are.
 pub fn catch_up(reader: ReaderStanding) -> Text {
@@ -71,10 +79,17 @@ pub fn catch_up(reader: ReaderStanding) -> Text {
 
   affected = reader.streams.count(stream => stream.outlook == reader.outlook)
   if 0 < affected < reader.streams.size {
-    "{words} {affected}/{reader.streams.size}"
+    with_share(words, affected, reader.streams.size)
   } else {
     words
   }
+}
+
+fn with_share(words: Str, affected: Size, streams: Size) -> Text { "{words} {affected}/{streams}" }
+
+// The most that `catch_up` can need for a reader of so many streams.
+pub fn catch_up_width(streams: Size) -> Size {
+  with_share(outlook_words(:losing_ground), streams, streams).size
 }
 
 spec fn reason_for(prospect: Outlook) -> Str? {
@@ -112,14 +127,28 @@ pub fn data_loss(reader: ReaderStanding) -> Text {
     result == if span < 1s { "any moment" } else { "in {reader.loss_basis().mark}{duration(span)}" }
   }
 
-  if reader.lost > 0 { return "{count(reader.lost)} lost" }
-
-  span = reader.loss_in else return ""
-  if span < 1s { "any moment" } else { "in {reader.loss_basis().mark}{duration(span)}" }
+  if reader.lost > 0 { return lost_words(reader.lost) }
+  if reader.loss_in is some(span) { forecast_words(span, reader.loss_basis()) } else { "" }
 }
+
+fn lost_words(lost: i128) -> Text { "{count(lost)} lost" }
+
+fn forecast_words(span: Duration, basis: Basis) -> Text {
+  if span < 1s { "any moment" } else { "in {basis.mark}{duration(span)}" }
+}
+
+// The most that `data_loss` can need. `has_mark` says that some forecast is marked.
+pub fn data_loss_width(most_lost: i128, has_mark: Bool) -> Size {
+  basis: Basis = if has_mark { :guess } else { :measured }
+  forecast = max(forecast_words(0s, basis).size, forecast_words(widest_span, basis).size)
+  max(lost_words(most_lost).size, forecast)
+}
+
+pub const note_width = 7
 
 // The first of these that applies to it or to any of its streams. Not even muting hides a rewind.
 pub fn note(reader: ReaderStanding, is_muted: Bool = false) -> Str {
+  claim result.size <= note_width
   claim (result == "rewound") == reader.streams.any(stream => stream.rewind is not none)
   claim (result == "muted") == (result != "rewound" and is_muted)
   claim (result == "skipped")

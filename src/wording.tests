@@ -25,6 +25,25 @@ test "a duration reads back as itself, less under one of its last unit" (number:
   if seconds < 1000 * 86_400 { expect (seconds - total) * 24 <= seconds }
 }
 
+test "any length of time has room under BEHIND, CATCH-UP and DATA LOSS" (
+  micros: u64,
+  shift: u8,
+  basis: Basis,
+) {
+  span = 1us * Int(micros >> (4 + shift % 60))
+  expect guessed_lag(span).size <= lag_width
+  expect outlook_words(:catching_up(span)).size <= catch_up_width(0)
+  expect forecast_words(span, basis).size <= data_loss_width(0, has_mark: basis is not :measured)
+}
+
+test "any reason has room under CATCH-UP, with its share of streams" (
+  prospect: Outlook,
+  streams: u16,
+) {
+  if prospect is :catching_up(_) { return }
+  expect with_share(outlook_words(prospect), streams, streams).size <= catch_up_width(streams)
+}
+
 test "a count has commas as an Int does" (number: Int) {
   if number >= 0 { expect count(number) == number.with_commas() }
 }

@@ -114,7 +114,7 @@ test "no numbers or times make it panic" (lines: List<(When, Stream, Bool, [Extr
       "{when.stamp} q {stream} {max(a.value, b.value)} {min(a.value, b.value)} {is_first} {c.value}"
     monitor.add_line(line, at(300_000_000_000)) catch :out_of_order { continue }
     board.update(monitor.standings())
-    board.toggle_all()
+    board.toggle_all_unfolded()
     for row in board.rows {
       _ = [
         wording.lag(row.standing),
@@ -172,8 +172,8 @@ test "a retention only adds warnings, and warns every reader that's further behi
   stated.update(monitor_of(file, "q0={named} {others}").standings())
   expect stated.readers.map(reader => wording.data_loss(reader) == "").is_sorted()
 
-  plain.toggle_all()
-  stated.toggle_all()
+  plain.toggle_all_unfolded()
+  stated.toggle_all_unfolded()
   plain.sort(:name)
   stated.sort(:name)
   expect stated.rows.size == plain.rows.size

@@ -63,7 +63,7 @@ pub fn Board.update(edit self, take readers: List<ReaderStanding>) {
   claim is_permutation(readers_in(@rows), old readers)
 
   @readers = readers
-  @arrange(@order, @muted)
+  @arrange()
 }
 
 // This goes back to the top, where the new order puts what the user is looking for.
@@ -71,7 +71,7 @@ pub fn Board.sort(edit self, order: Order) {
   claim @order == order
 
   @chosen = none
-  @arrange(order, @muted)
+  @arrange_by(order, @muted)
 }
 
 pub fn Board.select(edit self, index: Size) {
@@ -87,16 +87,17 @@ pub fn Board.set_unfolded(edit self, is_unfolded: Bool) {
   @select(@selected)
   chosen = @chosen else return
   if is_unfolded { @unfolded.add(chosen.reader) } else { @unfolded.swap_remove(chosen.reader) }
-  @arrange(@order, @muted)
+  @arrange()
 }
 
-pub fn Board.toggle(edit self) {
+pub fn Board.toggle_unfolded(edit self) {
   if @rows.get(@selected) is some(row) { @set_unfolded(not @is_unfolded(row.standing.name)) }
 }
 
-pub fn Board.toggle_all(edit self) {
+// Unfolds every reader, or folds them all if any is unfolded.
+pub fn Board.toggle_all_unfolded(edit self) {
   @unfolded = if @unfolded.is_empty() { Set.of(@readers.map(reader => reader.name)) } else { Set() }
-  @arrange(@order, @muted)
+  @arrange()
 }
 
 // Acts on the selected reader, or on the one whose stream is selected.
@@ -115,10 +116,14 @@ pub fn Board.toggle_muted(edit self) {
   var muted = @muted
   if muted.has(reader) { muted.swap_remove(reader) } else { muted.add(reader) }
   @select(@selected)
-  @arrange(@order, muted)
+  @arrange_by(@order, muted)
 }
 
-fn Board.arrange(edit self, order: Order, take muted: Set<Text>) {
+fn Board.arrange(edit self) { @arrange_by(@order, @muted) }
+
+// A new order, or a change in who's muted, is passed in and not set beforehand. The board's claims
+// tie its rows to those two fields, and have to hold whenever one of its methods is called.
+fn Board.arrange_by(edit self, order: Order, take muted: Set<Text>) {
   claim @order == order and identical(@muted, old muted)
 
   // Every reader has one row.

@@ -80,7 +80,7 @@ test "the most lost comes first, and equal warnings go by outlook" {
 
 test "each order applies to readers and to their streams" {
   var board = board_of(two_readers)
-  board.toggle_all()
+  board.toggle_all_unfolded()
   board.sort(:time)
   expect names(board) == "*a 10 2 b 2"
 
@@ -98,7 +98,7 @@ test "the selection stays at the top until a row is chosen, and then follows tha
   untouched.update(later)
   expect names(untouched) == "*b a"
 
-  board.toggle()
+  board.toggle_unfolded()
   board.select(1)
   expect names(board) == "a *10 2 b"
 
@@ -108,22 +108,22 @@ test "the selection stays at the top until a row is chosen, and then follows tha
 
 test "folding from a stream's row selects its reader" {
   var board = board_of(two_readers)
-  board.toggle_all()
+  board.toggle_all_unfolded()
   board.select(4)
   if each(true, false) {
-    board.toggle()
+    board.toggle_unfolded()
     expect names(board) == "a 10 2 *b"
   } else {
-    board.toggle_all()
+    board.toggle_all_unfolded()
     expect names(board) == "a *b"
   }
 }
 
 test "an empty board takes any action" {
   var board = Board.new()
-  board.toggle()
+  board.toggle_unfolded()
   board.set_unfolded(true)
-  board.toggle_all()
+  board.toggle_all_unfolded()
   board.toggle_muted()
   board.select(3)
   expect names(board) == "" and board.selected == 0

@@ -248,11 +248,11 @@ fn keys(edit board: Board) {
     if ui.is_pressed(:char(order.key)) { board.sort(order) }
   }
 
-  if ui.is_pressed(:enter) { board.toggle() }
-  if ui.is_pressed(:char(' ')) { board.toggle() }
+  if ui.is_pressed(:enter) { board.toggle_unfolded() }
+  if ui.is_pressed(:char(' ')) { board.toggle_unfolded() }
   if ui.is_pressed(:right) { board.set_unfolded(true) }
   if ui.is_pressed(:left) { board.set_unfolded(false) }
-  if ui.is_pressed(:char('a')) { board.toggle_all() }
+  if ui.is_pressed(:char('a')) { board.toggle_all_unfolded() }
   if ui.is_pressed(:char('m')) { board.toggle_muted() }
   if ui.is_pressed(:char('q')) { ui.quit() }
 }

@@ -208,7 +208,7 @@ const stopped = """
 // Each row's name and time behind, once every reader is unfolded.
 fn lags(lines: Str) -> List<Text> {
   var app = app_of(lines)
-  app.board.toggle_all()
+  app.board.toggle_all_unfolded()
   app.board.sort(:name)
   app.board.rows.map(row => "{row_name(app.board, row, 80).trim()} {wording.lag(row.standing)}")
 }

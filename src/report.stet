@@ -73,7 +73,6 @@ pub fn Sample.backlog(self) -> Count {
 
 // The part of the backlog that has been discarded, and can never be read.
 pub fn Sample.lost(self) -> Count {
-  claim (result > 0) == (@last_read + 1 < @oldest)
   claim result <= @backlog()
   claim result == max(@oldest - (@last_read + 1), 0)
 

@@ -11,6 +11,7 @@ pub trait Log: Copy + Equal + Owned {
 
   // It's told when a line has given the number that the stream now stands at.
   note_report(edit self, time: Moment)
+    claim @timeline() == (old self).timeline()
 }
 
 pub type NewestLog { reports: Timeline }

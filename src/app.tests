@@ -2,14 +2,13 @@
 import io
 import system { FakeDisk }
 import ./details
-import ./helpers { at, monitor_of, stamped, tuning_of }
+import ./helpers { UpTo2, app_following, append, at, monitor_of, stamped, tuning_of }
 import ./reader_standing { ReaderStanding }
 import ./wording
 
 with Fs, Disk, FileInfo, FileControl = FakeDisk.new()
 
 type Small = Int where 0 <= it <= 40
-type Stream = Int where 0 <= it <= 2
 
 // What happens in one stream in ten seconds. `back` makes `moved` a rewind.
 data Turn { written: Small, discarded: Small, moved: Small, back: Small }
@@ -107,12 +106,14 @@ table When  | stamp: Str {
   last_day  | "9999-12-31T23:59:59Z"
 }
 
-test "no numbers or times make it panic" (lines: List<(When, Stream, Bool, [Extreme; 3])>) {
+const after_last_day = at(300_000_000_000)  // In the year 11476
+
+test "no numbers or times make it panic" (lines: List<(When, UpTo2, Bool, [Extreme; 3])>) {
   var monitor = Monitor.new(Tuning {}), board = Board.new()
   for (when, stream, is_first, [a, b, c]) in lines.first_items(30) {
     line =
       "{when.stamp} q {stream} {max(a.value, b.value)} {min(a.value, b.value)} {is_first} {c.value}"
-    monitor.add_line(line, at(300_000_000_000)) catch :out_of_order { continue }
+    monitor.add_line(line, after_last_day) catch :out_of_order { continue }
     board.update(monitor.standings())
     board.toggle_all_unfolded()
     for row in board.rows {
@@ -134,11 +135,11 @@ table Kept | stated: Str {
   longest  | "13000000d"
 }
 
-test "nor does any retention" (kept: Kept, lines: List<(When, Stream, [Extreme; 3])>) {
+test "nor does any retention" (kept: Kept, lines: List<(When, UpTo2, [Extreme; 3])>) {
   var monitor = Monitor.new(tuning_of(kept.stated))
   for (when, stream, [a, b, c]) in lines.first_items(30) {
     line = "{when.stamp} q {stream} {max(a.value, b.value)} {min(a.value, b.value)} r {c.value}"
-    monitor.add_line(line, at(300_000_000_000)) catch :out_of_order { continue }
+    monitor.add_line(line, after_last_day) catch :out_of_order { continue }
     reader = monitor.standings()[0]
     expect details.lines(reader, 80).any(sentence => sentence.contains(" keeps "))
       == reader.streams.any(its => its.expiry_in is not none)
@@ -153,7 +154,7 @@ fn fixed_cells(reader: ReaderStanding) -> Text {
 
 // Three readers share three queues. Their lines come at uneven times, so some go unreported.
 test "a retention only adds warnings, and warns every reader that's further behind than it" (
-  steps: List<(Who, Stream, Small, Turn)>,
+  steps: List<(Who, UpTo2, Small, Turn)>,
   kept: [Small; 2],
 ) {
   var file = "", seconds = 0, queues = [Truth {}; 3], places = [[4300; 3], [4990; 3], [5000; 3]]
@@ -188,13 +189,6 @@ test "a retention only adds warnings, and warns every reader that's further behi
   }
 }
 
-fn append(bytes: [u8]) { io.open_to_write("log").add(bytes) }
-
-fn following(text: Str, retention: Str = "") -> (App, Follower) {
-  append(text)
-  (App.new(tuning_of(retention)), Follower.open("log"))
-}
-
 // Each of these would change the reader's figures, or add a reader, if it counted.
 table Damage   | line: Str {
   cut_short    | "1970-01-01T00:16:00Z q 0 99999 1 r"
@@ -212,7 +206,7 @@ test "the board is as if only the whole, sound lines had been written" (
   entries: List<(Entry, u8)>,
 ) {
   var sound = "0 q 0 5000 4000 r 4300", truth = Truth {}, damaged = 0
-  var (app, follower) = following("{stamped(sound)}\n")
+  var (app, follower) = app_following("{stamped(sound)}\n")
   for index, (entry, cut) in entries.first_items(30) {
     if entry is :report(turn) { truth.advance(turn) }
     fields = "{index * 10} q 0 {truth.newest} {truth.oldest} r {truth.last_read}"
@@ -239,7 +233,7 @@ test "the board is as if only the whole, sound lines had been written" (
 }
 
 test "the last lines of a file that has gone missing are shown" {
-  var (app, follower) = following("{stamped("0 q 0 90 1 r 5")}\n")
+  var (app, follower) = app_following("{stamped("0 q 0 90 1 r 5")}\n")
   io.remove("log")
   app.poll(edit follower, at(0))
   expect app.trouble is not none and app.board.readers.map(reader => reader.backlog) == [85]
@@ -247,14 +241,15 @@ test "the last lines of a file that has gone missing are shown" {
 
 test "readers are shown before all of a long file has been read" {
   var (app, follower) =
-    following("{stamped("0 q 0 90 1 r 5")}\n" + "#{"x".repeat(99_999)}\n".repeat(200))
+    app_following("{stamped("0 q 0 90 1 r 5")}\n" + "#{"x".repeat(99_999)}\n".repeat(200))
   app.poll(edit follower, at(0))
   expect app.has_more and app.board.readers.size == 1
 }
 
 test "a queue is unknown only once the file is read, and stays so while more is" {
   padding = "#{"x".repeat(99_999)}\n".repeat(200)
-  var (app, follower) = following("{padding}{stamped("0 last 0 90 1 r 5")}\n", "last=1h typo=1h")
+  var (app, follower) =
+    app_following("{padding}{stamped("0 last 0 90 1 r 5")}\n", "last=1h typo=1h")
   while app.has_more {
     expect app.unknown_queue() is none
     app.poll(edit follower, at(0))
@@ -267,7 +262,7 @@ test "a queue is unknown only once the file is read, and stays so while more is"
 }
 
 test "a file that goes missing while it's being read still counts as read" {
-  var (app, follower) = following("{stamped("0 q 0 90 1 r 5")}\n", "q=1h typo=1h")
+  var (app, follower) = app_following("{stamped("0 q 0 90 1 r 5")}\n", "q=1h typo=1h")
   io.remove("log")
   app.poll(edit follower, at(0))
   expect app.trouble is not none and app.unknown_queue() == "typo"

@@ -1,4 +1,4 @@
-import ./helpers { at, monitor_of, stamped }
+import ./helpers { UpTo2, at, monitor_of, stamped }
 import ./monitor { Monitor }
 import ./tuning { Tuning }
 
@@ -99,13 +99,12 @@ test "a warning outlasts a small fall in the oldest number" {
     and time.round_down(1m) == 4h - 71m
 }
 
-type Tick = Int where 0 <= it < 12
-type Batch = Int where 0 <= it <= 2
+type UpTo11 = Int where 0 <= it <= 11
 
 // Each line has a reader of its own, so that none is out of order. Each time has two ticks.
 test "a forecast is the same in whatever order the lines come" (
-  batches: [Batch; 12],
-  drawn: List<Tick>,
+  batches: [UpTo2; 12],
+  drawn: List<UpTo11>,
 ) {
   reports = drawn.first_items(30).map(tick => (tick / 2 * 20, batches[..=tick].sum() * 100))
   sorted = reports.sorted()
@@ -133,9 +132,9 @@ type Gap = Int where 1 <= it <= 30
 // Whatever the stream did before, it now discards `per_second` messages a second, and the stalled
 // reader has `left` to spare. The reports of that are `gap` seconds apart.
 test "no past hides discarding that's been steady for two reports" (
-  past: List<(u16, Batch)>,
+  past: List<(u16, UpTo2)>,
   gap: Gap,
-  more_reports: Tick,
+  more_reports: UpTo11,
   per_second: Gap,
   left: u16,
 ) {
@@ -181,7 +180,7 @@ test "the first pace is shown if it's the sooner" {
 
 // A line `wait` ticks after the last, once `batch` more have gone. If it's `r`'s, it has read
 // `read` more, and may repeat its last oldest number in place of the true one.
-data Line { wait: Tick, batch: Batch, is_own: Bool, read: Batch, is_stale: Bool }
+data Line { wait: UpTo11, batch: UpTo2, is_own: Bool, read: UpTo2, is_stale: Bool }
 
 test "another reader's later line never ends or delays the warning of a reader that's reported" (
   lines: List<Line>,

@@ -39,7 +39,7 @@ test "the forecast is exact for the largest numbers" {
   expect time_to_expiry(backlog, speed, 48h) == 32h
 }
 
-type Few = Int where 0 <= it <= 12
+type UpTo12 = Int where 0 <= it <= 12
 
 // Follows each message in turn, in ticks that every speed here divides. Returns the number of
 // messages that the reader gets through before it comes to one that has expired.
@@ -61,12 +61,12 @@ fn read_in_time(unread: Int, lag: Int, reading: Int, writing: Int, kept: Int) ->
 }
 
 test "the forecast falls while the reader is on the last message that it gets to in time" (
-  size: Few,
-  lag: Few,
-  pace: Few,
-  writing: Few,
-  span: Few,
-  more_minutes: Few,
+  size: UpTo12,
+  lag: UpTo12,
+  pace: UpTo12,
+  writing: UpTo12,
+  span: UpTo12,
+  more_minutes: UpTo12,
 ) {
   (unread, reading, kept) = (size * 3 + 1, pace + 1, span + 1)
   backlog = Backlog { messages: unread, lag: 1m * lag }

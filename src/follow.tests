@@ -1,8 +1,7 @@
 import system { FakeDisk }
+import ./helpers { append }
 
 with Fs, Disk, FileInfo, FileControl = FakeDisk.new()
-
-fn append(text: Str) { io.open_to_write("log").add(text) }
 
 fn following(text: Str) -> Follower {
   append(text)

@@ -1,9 +1,19 @@
-// Ways to write a positions file in a test.
+// What several files of tests share: ways to write a positions file, a speed or a small number.
+import io
 import time
+import ./app { App }
+import ./follow { Follower }
 import ./monitor { Monitor }
 import ./retentions
 import ./speed { Flow, Speed }
 import ./tuning { Tuning }
+
+// Generated inputs are drawn from small ranges, so that they often coincide.
+pub type UpTo2 = Int where 0 <= it <= 2
+pub type UpTo9 = Int where 0 <= it <= 9
+
+// A reading of the machine's clock in 2033, so that no test's line is refused as in the future.
+pub const after_every_line = at(2_000_000_000)
 
 pub fn at(seconds: Int) -> Moment { Moment.from_seconds(seconds) }
 
@@ -22,8 +32,17 @@ pub fn tuning_of(retention: Str) -> Tuning {
 
 pub fn monitor_of(lines: Str, retention: Str = "") -> Monitor {
   var monitor = Monitor.new(tuning_of(retention))
-  for line in lines.lines() { monitor.add_line(stamped(line), at(2_000_000_000)) }
+  for line in lines.lines() { monitor.add_line(stamped(line), after_every_line) }
   monitor
+}
+
+// Adds to the file named "log", on the test's own fake disk.
+pub fn append(bytes: [u8]) { io.open_to_write("log").add(bytes) }
+
+// An app that's yet to poll that file, once `text` has been added to it.
+pub fn app_following(text: [u8], retention: Str = "") -> (App, Follower) {
+  append(text)
+  (App.new(tuning_of(retention)), Follower.open("log"))
 }
 
 // So many messages read and written in the same time. Label the counts, which are easily swapped.

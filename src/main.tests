@@ -5,6 +5,7 @@ import tasks
 import time
 import unix { FakeTerminal }
 import extra/tui
+import ./helpers { append }
 
 fn disk_with_empty_log() -> FakeDisk {
   var disk = FakeDisk.new()
@@ -19,8 +20,6 @@ with Env = FakeEnv { vars: Map(), arguments: ["log"] },
   Stdin = FakeStdin { input: [], stays_open: true },
   Stdout, Console = FakeStdout.new(),
   Terminal = FakeTerminal.new()
-
-fn append(text: Str) { io.open_to_write("log").add(text) }
 
 fn append_now(fields: Str) { append("{time.format(Clock.now().round_down(1s))} {fields}") }
 

@@ -1,4 +1,4 @@
-import ./helpers { at, monitor_of, stamped }
+import ./helpers { UpTo9, at, monitor_of, stamped }
 
 fn first_reader(lines: Str) -> ReaderStanding { monitor_of(lines).standings()[0] }
 
@@ -51,7 +51,7 @@ test "a reader whose backlog is level isn't losing ground" {
   expect gaining_and_slipping(1, [1]).outlook == :not_gaining
 }
 
-test "a reader's verdict follows the exact change in its backlog" (slipped: [Burst; 5]) {
+test "a reader's verdict follows the exact change in its backlog" (slipped: [UpTo9; 5]) {
   change = each(-1, 0, 1)
   all_slipped: List<Int> = slipped.map(unread => unread + 1)
   verdict = gaining_and_slipping(all_slipped.sum() - change, all_slipped).outlook
@@ -173,14 +173,13 @@ test "a message keeps its date when a later one is cut from the stream" {
   expect reader.lag == 1h and reader.outlook == :stalled
 }
 
-type Tick = Int where 0 <= it < 24
-type Burst = Int where 0 <= it <= 9
+type UpTo23 = Int where 0 <= it <= 23
 
 // Each line has a reader of its own, so that none is out of order. There are three ticks in a
 // second, so lines with the same time can differ.
 test "a message is dated between the reports on either side, in whatever order they come" (
-  bursts: [Burst; 24],
-  lines: List<(Tick, Burst)>,
+  bursts: [UpTo9; 24],
+  lines: List<(UpTo23, UpTo9)>,
 ) {
   reports = lines.first_items(30).map(((tick, unread)) => {
     newest = 10 + bursts[..=tick].sum()
@@ -232,7 +231,7 @@ fn Heard.out_of_date(self, tick: Int, lag: u8?) -> Int? {
 // Each reader has its own clock, so lines come late, share a time, and stop. The file is compared
 // with two true ones, which have a line in this stream only if its newest, or its oldest, was true.
 test "a number that's out of date never changes what's shown for another reader" (
-  growth: [(Burst, Burst); 12],
+  growth: [(UpTo9, UpTo9); 12],
   lines: List<Echoed>,
 ) {
   var file = "0 q 0 5000 100 dated 5010\n0 q 0 5000 100 at_risk 2000\n"
@@ -272,7 +271,7 @@ fn stream_of(who: Who, lines: Str) -> StreamStanding {
 }
 
 // `quiet` is no longer reported, so it's set against the numbers that are believed.
-test "a stream's number falls just when a reader's own does" (lines: List<(Wait, Burst, Burst)>) {
+test "a stream's number falls just when a reader's own does" (lines: List<(Wait, UpTo9, UpTo9)>) {
   var monitor = monitor_of("0 q 0 5 2 quiet -1"), believed = [5, 2]
   var own_last = Map<Int, [Int; 2]>()
   for index, (reader, newest, kept) in lines.first_items(30) {
@@ -295,12 +294,12 @@ data Event { wait: Wait, kind: Happening }
 
 type Happening =
   // The numbers grow, and `dated` or `at_risk` reports them.
-  | grows(written: Burst, discarded: Burst, is_dated: Bool)
+  | grows(written: UpTo9, discarded: UpTo9, is_dated: Bool)
   // They really fall, as `echo` reports.
-  | shrinks(newest: Burst, oldest: Burst)
+  | shrinks(newest: UpTo9, oldest: UpTo9)
   // `echo` gives ever lower numbers, and then `dated` gives the true ones. In between may come a
   // line of `at_risk`'s from before all that.
-  | strays(drops: List<(Wait, Burst, Burst)>, has_late_line: Bool)
+  | strays(drops: List<(Wait, UpTo9, UpTo9)>, has_late_line: Bool)
 
 // The file is compared with one in which `echo` sends its stray lines to another stream.
 test "once a stray low number is taken back, it changes nothing that's shown for another reader" (
@@ -351,7 +350,7 @@ test "once a stray low number is taken back, it changes nothing that's shown for
 // The reader reads 10 a second, except in the steps where it goes back by `back`. The whole file
 // fits in one window, and the reader is far behind.
 test "no catch-up time is shown while more is written than the reader reads, however it rewinds" (
-  steps: List<(Burst, u8, u8?)>,
+  steps: List<(UpTo9, u8, u8?)>,
 ) {
   var seconds = 0, written = 0, last_read = 5000, file = "0 q 0 99999 0 r 5000"
   for (wait, more, back) in steps.first_items(6) {
@@ -378,8 +377,8 @@ test "reading past the newest message in one stream doesn't make up for a loss i
 // The reader gains `gained` on an old backlog in one stream. In each of the others it's a few
 // messages behind or ahead at each end of the minute.
 test "no catch-up time is shown unless the whole backlog has shrunk" (
-  gained: Burst,
-  unread: [(Burst, Burst); 3],
+  gained: UpTo9,
+  unread: [(UpTo9, UpTo9); 3],
 ) {
   var before = "0 q 0 1000 1 r 100", since = "\n60 q 0 1100 1 r {200 + gained}"
   for stream, (at_first, at_last) in unread {

@@ -1,9 +1,9 @@
-import ./helpers { speed_of }
+import ./helpers { UpTo9, at, speed_of }
 
 const window = 1m
 
 fn sample(seconds: Int, newest: Number, last_read: Number, oldest: Number = 0) -> Sample {
-  Sample { time: Moment.from_seconds(seconds), newest, oldest, last_read }
+  Sample { time: at(seconds), newest, oldest, last_read }
 }
 
 fn after(samples: [Sample]) -> Position {
@@ -34,8 +34,7 @@ test "a rewind is labeled, and the speed of reading comes from the steps around 
     sample(20, 1999, 100),
     sample(30, 2009, 200),
   ])
-  expect position.rewind
-    == Rewind { time: Moment.from_seconds(20), from: 600, to: 100, furthest: 600 }
+  expect position.rewind == Rewind { time: at(20), from: 600, to: 100, furthest: 600 }
   expect position.speed(window)
     == Speed { reading: Flow.over(200, 20s), writing: Flow.over(1009, 30s) }
 }
@@ -97,15 +96,15 @@ test "the speed is what a plain count gives" (moves: List<(u8, u8, i8)>) {
   // The window's steps: the seconds, the messages written, and those read if that's known.
   var steps = List<(Int, Int, Int?)>()
   end = samples[samples.size - 1].time
-  for at, (wait, more, moved) in moves {
+  for index, (wait, more, moved) in moves {
     // It undoes a rewind if it's the first step since then to reach the place that was left.
-    is_undoing = List.filled_by(at, index => index).any(earlier => {
+    is_undoing = List.filled_by(index, n => n).any(earlier => {
       place = samples[earlier].last_read
-      samples[earlier + 1..=at].all(since => since.last_read < place)
-        and place <= samples[at + 1].last_read
+      samples[earlier + 1..=index].all(since => since.last_read < place)
+        and place <= samples[index + 1].last_read
     })
 
-    if end - samples[at + 1].time < 1m {
+    if end - samples[index + 1].time < 1m {
       steps.push((wait % 80, more, if moved < 0 or is_undoing { none } else { Int(moved) }))
     }
   }
@@ -149,15 +148,13 @@ test "a reader that keeps rewinding on its way back is still labeled" {
   expect label_while_rereading(after([sample(0, 1000, 600)]), reports, window)?.from == 300
 }
 
-type Few = Int where 0 <= it <= 9
-
 // The reader really reads up to 9 messages in each step. It may start ahead of the newest number,
 // and may really go back once, by too far to be done with rereading. A line that strays gives any
 // place before the last true one that was reported.
 test "stray reports never make a reader look faster than it is" (
   is_ahead: Bool,
   goes_back: Bool,
-  moves: List<(Few, Few, u8?)>,
+  moves: List<(UpTo9, UpTo9, u8?)>,
 ) {
   newest = if is_ahead { 900 } else { 9000 }
   var position = after([sample(0, newest, 1000)]), seconds = 0, place = 1000

@@ -1,4 +1,4 @@
-fn at(seconds: Int) -> Moment { Moment.from_seconds(seconds) }
+import ./helpers { at }
 
 // Each pair is a time in seconds and a message number.
 fn timeline_of(pairs: [(Int, Number)]) -> Timeline {
@@ -87,11 +87,11 @@ test "reports in any order make the same timeline" {
   expect timeline_after(marks.reversed()).marks == marks
 }
 
-type Few = Int where 0 <= it <= 20
+type UpTo20 = Int where 0 <= it <= 20
 
 test "a message is dated in the step that wrote it, however the stream grows and is cut" (
-  first: Few,
-  later: List<Few>,
+  first: UpTo20,
+  later: List<UpTo20>,
 ) {
   var timeline = timeline_of([(0, first)])
 

@@ -2,8 +2,7 @@
 import io
 import system { FakeDisk }
 import unicode
-import ./follow { Follower }
-import ./helpers { at, monitor_of, stamped }
+import ./helpers { UpTo2, after_every_line, app_following, append, at, monitor_of, stamped }
 import ./tuning { Tuning }
 
 with Fs, Disk, FileInfo, FileControl = FakeDisk.new()
@@ -69,9 +68,9 @@ fn rows_after(keys: Str, lines: Str = reports, retention: Str = "") -> List<Text
 
 // What the program first shows of examples/positions.log.
 fn example_frame() -> tui.Frame {
-  io.save("log", example_file)
-  var app = App.new(Tuning {}), follower = Follower.open("log"), session = ui.Session.new((80, 24))
-  app.poll(edit follower, at(2_000_000_000))
+  var (app, follower) = app_following(example_file)
+  var session = ui.Session.new((80, 24))
+  app.poll(edit follower, after_every_line)
   render(edit session, edit app)
 }
 
@@ -158,8 +157,7 @@ test "the backlog column needs 72 columns" {
   expect not screen_after("", size: (71, 24)).contains("BACKLOG")
 }
 
-type Few = Int where 0 <= it <= 2
-data Line { wait: u8, reader: Few, stream: Few, newest: u32, kept: u32, last_read: u32 }
+data Line { wait: u8, reader: UpTo2, stream: UpTo2, newest: u32, kept: u32, last_read: u32 }
 
 // The claims stop at each cell's text. This checks that it's drawn whole, and in its own row.
 test "every row is drawn with its own figures, and its backlog is the file's" (lines: List<Line>) {
@@ -495,8 +493,7 @@ test "a long name that's whole on 100 columns is whole on a wider screen" {
 
 // The message about the file takes two lines of a narrow screen, and one of a wider one.
 test "a row that a wider screen brings into sight takes no room from the names" {
-  io.open_to_write("log").add("damaged\n")
-  var app = App.new(Tuning {}), follower = Follower.open("log")
+  var (app, follower) = app_following("damaged\n")
   app.poll(edit follower, at(60))
   app.board.sort(:name)
 
@@ -822,9 +819,9 @@ fn press(edit session: ui.Session, edit app: App, keys: Str) -> Text {
 }
 
 test "a reader stays muted through a rotation, and once it has caught up" {
-  io.save("log", as_file(nightly_export))
-  var app = App.new(Tuning {}), follower = Follower.open("log"), session = ui.Session.new((80, 24))
-  app.poll(edit follower, at(2_000_000_000))
+  var (app, follower) = app_following(as_file(nightly_export))
+  var session = ui.Session.new((80, 24))
+  app.poll(edit follower, after_every_line)
   _ = press(edit session, edit app, "m")
 
   io.rename("log", "log.1")
@@ -834,7 +831,7 @@ test "a reader stays muted through a rotation, and once it has caught up" {
     09:02:00 orders 0 2200 0 search  2200
     09:02:00 mail   0 100  0 export  100
     """))
-  app.poll(edit follower, at(2_000_000_000))
+  app.poll(edit follower, after_every_line)
   rotated = render(edit session, edit app).text()
   expect counts_on(rotated) == "3 readers   1 muted"
   expect rows_on(rotated)
@@ -847,19 +844,19 @@ test "a reader stays muted through a rotation, and once it has caught up" {
 }
 
 test "with no rows, m does nothing, then or later" {
-  io.save("log", "")
-  var app = App.new(Tuning {}), follower = Follower.open("log"), session = ui.Session.new((80, 24))
-  app.poll(edit follower, at(2_000_000_000))
+  var (app, follower) = app_following("")
+  var session = ui.Session.new((80, 24))
+  app.poll(edit follower, after_every_line)
   waiting = render(edit session, edit app).text()
   expect press(edit session, edit app, "m") == waiting
 
-  io.append_lines("log", as_file(nightly_export))
-  app.poll(edit follower, at(2_000_000_000))
+  append(as_file(nightly_export))
+  app.poll(edit follower, after_every_line)
   expect render(edit session, edit app).runs()[1..] == frame_after("", nightly_export).runs()[1..]
 }
 
 // A line of the file, and then what the user does.
-data Step { wait: u8, reader: Few, stream: Few, unread: u8, action: Action }
+data Step { wait: u8, reader: UpTo2, stream: UpTo2, unread: u8, action: Action }
 type Action = mute(row: u8) | sort(Order) | toggle_all
 
 // The text of each row of the table, by its reader and stream.

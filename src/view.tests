@@ -1,70 +1,70 @@
-// A Session runs the view with no terminal.
+// The keys, and how the screen is laid out.
 import io
 import system { FakeDisk }
 import unicode
 import ./helpers { UpTo2, after_every_line, app_following, append, at, monitor_of, stamped }
-import ./tuning { Tuning }
+import ./samples {
+  audit_row, billing_and_audit, billing_row, discarding, half_speed, long_queue, stalled_early,
+  stopped, stray_report, two_queues, writing_doubled, writing_stopped,
+}
+import ./screens {
+  TableWidth, app_of, counts_on, down, frame_after, home, left, page_down, page_up, press, render,
+  right, rows_after, rows_on, screen_after,
+}
 
 with Fs, Disk, FileInfo, FileControl = FakeDisk.new()
 
-const down = "\x1b[B"
-const right = "\x1b[C"
-const left = "\x1b[D"
-const home = "\x1b[H"
-const page_up = "\x1b[5~"
-const page_down = "\x1b[6~"
-
 const example_file: [u8] = embed "../examples/positions.log"
+const long_reader = "payments-settlement-reconciliation-consumer"
 
-const reports = """
-  0 orders 0 10000 1000 billing 9000
-  0 orders 1 5000 1 billing 4000
-  0 orders 0 10000 1000 audit 3399
-  60 orders 0 10600 1600 billing 9900
-  60 orders 1 5600 1 billing 5199
-  60 orders 0 10600 1600 audit 3699
+const mailer_stops = """
+  09:00:00 orders 0 1000 0 billing 1000
+  09:00:00 orders 0 1000 0 audit   1000
+  09:00:00 orders 0 1000 0 mailer  1000
+  09:05:00 orders 0 4000 0 billing 4000
   """
 
-fn app_of(lines: Str, retention: Str = "") -> App {
-  var app = App.new(Tuning {})
-  app.board.update(monitor_of(lines, retention).standings())
-  app
+const audit_stops = """
+  09:00:00 orders 0 1000 0 audit   1000
+  09:00:00 orders 0 1000 0 billing 1000
+  09:05:00 orders 0 1300 0 billing 1295
+  """
+
+const nightly_export = """
+  09:00:00 orders 0 1000 0 billing 1000
+  09:00:00 orders 0 1000 0 export  1000
+  09:00:00 orders 0 1000 0 search  1000
+  09:00:00 mail   0 100  0 export  100
+  09:01:00 orders 0 1600 0 billing 1600
+  09:01:00 orders 0 1600 0 export  1000
+  09:01:00 orders 0 1600 0 search  1299
+  09:01:00 mail   0 100  0 export  100
+  """
+
+const muted_export = "▸ export 59s 600 stalled 1/2 muted"
+
+data Line { wait: u8, reader: UpTo2, stream: UpTo2, newest: u32, kept: u32, last_read: u32 }
+
+// What a name can be made of, and what's drawn for it.
+table Letter | text: Str                | drawn: Str {
+  plain      | "x"                      | "x"
+  other      | "y"                      | "y"
+  slash      | "/"                      | "/"
+  wide       | "読"                     | "読"
+  accented   | "e\u{301}"               | "e\u{301}"
+  joined     | "👨\u{200d}👩\u{200d}👧" | "👨\u{200d}👩\u{200d}👧"
+  control    | "\x1b"                   | "?"
 }
 
-fn render(edit session: ui.Session, edit app: App) -> tui.Frame {
-  session.render((edit provider) => with ui.View = edit provider { show(edit app, at(60)) })
-}
+type Repeats = Int where 1 <= it <= 9
+type Digits = Int where 1 <= it <= 19
+type ScreenWidth = Int where 40 <= it <= 200
+type NameSize = Int where 0 <= it <= 90
 
-fn frame_after(
-  keys: Str,
-  lines: Str,
-  size: (Int, Int) = (80, 24),
-  retention: Str = "",
-) -> tui.Frame {
-  var app = app_of(lines, retention), session = ui.Session.new(size)
-  session.send_keys(keys)
-  render(edit session, edit app)
-}
+// A line of the file, and then what the user does.
+data Step { wait: u8, reader: UpTo2, stream: UpTo2, unread: u8, action: Action }
 
-fn screen_after(
-  keys: Str,
-  lines: Str = reports,
-  size: (Int, Int) = (80, 24),
-  retention: Str = "",
-) -> Text {
-  frame_after(keys, lines, size, retention).text()
-}
-
-// The table's rows, with one space between cells.
-fn rows_on(screen: Str) -> List<Text> {
-  screen.lines()[4..]
-    .filter(line => line.starts_with("▸") or line.starts_with("▾") or line.starts_with("    "))
-    .map(line => line.words().list().join(" "))
-}
-
-fn rows_after(keys: Str, lines: Str = reports, retention: Str = "") -> List<Text> {
-  rows_on(screen_after(keys, lines, retention: retention))
-}
+type Action = mute(row: u8) | sort(Order) | toggle_all
 
 // What the program first shows of examples/positions.log.
 fn example_frame() -> tui.Frame {
@@ -74,29 +74,143 @@ fn example_frame() -> tui.Frame {
   render(edit session, edit app)
 }
 
-const audit = "▸ audit ~11m 30s 6,901 losing ground in 7m 00s"
-const billing = "▸ billing ~1m 09s 1,101 in 2m 20s"
+// Each row's name and time behind, once every reader is unfolded.
+fn lags(lines: Str) -> List<Text> {
+  var app = app_of(lines)
+  app.board.toggle_all_unfolded()
+  app.board.sort(:name)
+  app.board.rows.map(row => "{row_name(app.board, row, 80).trim()} {wording.lag(row.standing)}")
+}
+
+fn renamed(queue: Str, second_stream: Int, reader: Str) -> Text {
+  stopped
+    .replace(" q 1 ", " q {second_stream} ")
+    .replace(" q ", " {queue} ")
+    .replace(" r ", " {reader} ")
+}
+
+fn long_names() -> Text {
+  ["eu", "us"].map(region => renamed(long_queue, 11, "{long_reader}-{region}")).join("\n")
+}
+
+// The names in the first six rows of the table.
+fn names_on(screen: Str) -> List<Text> {
+  screen.lines()[4..10].map(line => "{line.trim_prefix("▾").words().first() else ""}")
+}
+
+// `shown` is what a space of `room` columns has of a name, whose `/number` is `suffix`.
+fn expect_fitted(shown: Str, name: Str, suffix: Str, room: Int) {
+  if tui.display_width(name) <= room {
+    expect shown == name
+    return
+  }
+
+  (start, some(kept)) = shown.cut_text("…") else panic("no … in {shown}")
+  expect name.starts_with(start) and name.ends_with(kept)
+
+  // A wide character can leave a column spare, and can't be split between the two sides.
+  expect room - 1 <= tui.display_width(shown) <= room
+  expect not kept.starts_with("\u{301}") and not kept.starts_with("\u{200d}")
+  lean = tui.display_width(start) - tui.display_width(kept)
+  if suffix.size < room { expect kept.ends_with(suffix) }
+  expect lean <= 3 and (lean >= -3 or kept == suffix)
+}
+
+// The column at which the figures start, going by the table's heading.
+fn behind_column(heading: Str) -> Int { tui.display_width(heading.cut_text("  BEHIND").0) }
+
+// Splits a row of the table into the name and the figures, which start at column `at`.
+fn split_row(row: Str, at: Int) -> (Text, Text) {
+  var name = "", figures = ""
+  for letter in unicode.graphemes(row) {
+    if tui.display_width(name) < at { name.add(letter) } else { figures.add(letter) }
+  }
+
+  (name.trim_prefix("▾").trim(), figures)
+}
+
+// A reader and its one queue, which share a name. Three of the sentences name the stream.
+fn rewound_screen(name: Str, number: Str, width: Int) -> List<Text> {
+  lines = "09:00:00 {name} {number} 3600 0 {name} 9\n09:01:00 {name} {number} 3601 0 {name} 0"
+  screen_after("a", lines, (width, 24)).lines().map(line => "{line}")
+}
+
+// A reader of `streams` streams, which is losing ground in the first. It has lost messages there,
+// and those counts have about `digits` digits.
+fn unfolded_table(reader: Str, queue: Str, streams: Int, digits: Int, width: Int) -> List<Text> {
+  newest = 10.pow(digits - 1) + 10
+  var lines = "0 {queue} 0 {newest} 0 {reader} 0\n60 {queue} 0 {newest + 9} {newest} {reader} 1"
+  for stream in 1..streams { lines.add("\n60 q {stream} 5 1 {reader} 5") }
+  screen_after("a", lines, (width, 24)).lines()[3..6].map(line => "{line}")
+}
+
+fn advice_after(keys: Str, lines: Str, retention: Str) -> Text {
+  screen_after(keys, lines, retention: retention)
+    .lines()
+    .filter(line => line.contains(" keeps "))
+    .join("\n")
+}
+
+// The names in the table, from the top.
+fn order_after(keys: Str, retention: Str = "") -> Text {
+  rows_after(keys, nightly_export, retention)
+    .map(row => "{row.trim_prefix("▸ ").trim_prefix("▾ ").cut(' ').0}")
+    .join(" ")
+}
+
+fn as_file(lines: Str) -> Text { lines.lines().map(line => "{stamped(line)}\n").join("") }
+
+// The text of each row of the table, by its reader and stream.
+fn drawn_rows(board: Board, screen: Str) -> Map<(Text, Int?), Text> {
+  var drawn = Map<(Text, Int?), Text>()
+  for index, row in board.rows {
+    drawn[(row.standing.name, row.stream?.number)] = screen.lines()[4 + index]
+  }
+
+  drawn
+}
+
+fn select_same_row(edit board: Board, other: Board) {
+  row = other.rows.get(other.selected) else return
+  board.select(board.rows.find(row) else panic("the boards have different rows"))
+}
+
+fn expect_usual_order(board: Board, plain: Board, muted: Set<Text>) {
+  if board.order is not :danger {
+    expect board.rows == plain.rows
+    return
+  }
+
+  for is_muted in [true, false] {
+    expect board.rows.filter(row => muted.has(row.standing.name) == is_muted)
+      == plain.rows.filter(row => muted.has(row.standing.name) == is_muted)
+  }
+
+  expect board.readers
+    .map(reader => if reader.has_warning() { 0 } else if muted.has(reader.name) { 2 } else { 1 })
+    .is_sorted()
+}
 
 test "readers start in order of danger" {
-  expect rows_after("") == [audit, billing]
+  expect rows_after("") == [audit_row, billing_row]
   expect screen_after("").contains("2 readers   1 at risk of data loss   1 falling behind")
 }
 
 test "a key unfolds the selected reader, and another folds it" {
   expect rows_after(down + each("\r", " ", right)) == [
-    audit,
-    billing.replace("▸", "▾"),
+    audit_row,
+    billing_row.replace("▸", "▾"),
     "orders/0 ~1m 09s 700 in 2m 20s",
     "orders/1 40s 401 in 41s",
   ]
-  expect rows_after(down + right + down + each("\r", left)) == [audit, billing]
+  expect rows_after(down + right + down + each("\r", left)) == [audit_row, billing_row]
   expect rows_after("a").size == 5 and rows_after("aa").size == 2
 }
 
 test "keys choose the order" {
-  lines = reports + "\n60 orders 0 10600 1600 zoo 10000\n60 orders 9 900000 1 zoo 1"
+  lines = billing_and_audit + "\n60 orders 0 10600 1600 zoo 10000\n60 orders 9 900000 1 zoo 1"
   expect rows_after("b", lines)[0].starts_with("▸ zoo") and screen_after("b").contains("by backlog")
-  expect rows_after(each("bd", "bt", "bn"), lines)[0] == audit
+  expect rows_after(each("bd", "bt", "bn"), lines)[0] == audit_row
 }
 
 test "with no readers, it says what it's waiting for" {
@@ -108,7 +222,7 @@ test "a name can't send codes to the terminal" {
 }
 
 test "any keys on any screen leave a row selected" (choices: List<u8>, columns: u8, rows: u8) {
-  var app = app_of(reports), session = ui.Session.new((columns, rows % 40))
+  var app = app_of(billing_and_audit), session = ui.Session.new((columns, rows % 40))
   _ = render(edit session, edit app)
   for choice in choices.first_items(30) {
     events = session.active_events()
@@ -134,7 +248,7 @@ test "names come back after a resize, or a huge number" {
   var session = ui.Session.new((80, 24))
   expect render(edit session, edit app).text().contains("9,000,000,000,000,000,000")
 
-  app = app_of(reports)
+  app = app_of(billing_and_audit)
   session.resize((each(80, 60), 24))
   expect render(edit session, edit app).text().contains("▸ billing")
 }
@@ -156,8 +270,6 @@ test "the backlog column needs 72 columns" {
   expect screen_after("", size: (72, 24)).contains("BACKLOG")
   expect not screen_after("", size: (71, 24)).contains("BACKLOG")
 }
-
-data Line { wait: u8, reader: UpTo2, stream: UpTo2, newest: u32, kept: u32, last_read: u32 }
 
 // The claims stop at each cell's text. This checks that it's drawn whole, and in its own row.
 test "every row is drawn with its own figures, and its backlog is the file's" (lines: List<Line>) {
@@ -195,22 +307,6 @@ test "every row is drawn with its own figures, and its backlog is the file's" (l
   }
 }
 
-// The reader has stopped in two streams, and the second is idle.
-const stopped = """
-  09:00:00 q 0 3600 0 r 0
-  09:00:00 q 1 10 0 r 5
-  09:01:00 q 0 3601 0 r 0
-  09:01:00 q 1 10 0 r 5
-  """
-
-// Each row's name and time behind, once every reader is unfolded.
-fn lags(lines: Str) -> List<Text> {
-  var app = app_of(lines)
-  app.board.toggle_all_unfolded()
-  app.board.sort(:name)
-  app.board.rows.map(row => "{row_name(app.board, row, 80).trim()} {wording.lag(row.standing)}")
-}
-
 test "a guess is marked as one, beside a stream that's at least so far behind" {
   expect lags(stopped) == ["▾ r ~2d 12h", "q/0 ~2d 12h", "q/1 >1m 00s"]
   expect rows_after("a", stopped)[0].starts_with("▾ r ~2d 12h 3,606 ")
@@ -242,25 +338,6 @@ test "a guess loses a tie, whichever stream was reported first" {
   ) + "09:01:00 q 0 601 0 r 0\n09:01:00 q 1 10 0 r 5"
   expect lags(lines) == ["▾ r >1m 00s", "q/0 ~1m 00s", "q/1 >1m 00s"]
   expect screen_after("a", lines).contains("message in q/1 was written by 2025-03-01T09:00:00Z.")
-}
-
-const long_queue = "production.payments.transactions.settled.v2"
-const long_reader = "payments-settlement-reconciliation-consumer"
-
-fn renamed(queue: Str, second_stream: Int, reader: Str) -> Text {
-  stopped
-    .replace(" q 1 ", " q {second_stream} ")
-    .replace(" q ", " {queue} ")
-    .replace(" r ", " {reader} ")
-}
-
-fn long_names() -> Text {
-  ["eu", "us"].map(region => renamed(long_queue, 11, "{long_reader}-{region}")).join("\n")
-}
-
-// The names in the first six rows of the table.
-fn names_on(screen: Str) -> List<Text> {
-  screen.lines()[4..10].map(line => "{line.trim_prefix("▾").words().first() else ""}")
 }
 
 test "a long name loses its middle, as the screen is resized" {
@@ -299,52 +376,6 @@ test "a name in wide characters keeps its end, and the columns stay in line" {
   expect backlog_ends == [backlog_ends[1]; 3]
 }
 
-// What a name can be made of, and what's drawn for it.
-table Letter | text: Str                | drawn: Str {
-  plain      | "x"                      | "x"
-  other      | "y"                      | "y"
-  slash      | "/"                      | "/"
-  wide       | "読"                     | "読"
-  accented   | "e\u{301}"               | "e\u{301}"
-  joined     | "👨\u{200d}👩\u{200d}👧" | "👨\u{200d}👩\u{200d}👧"
-  control    | "\x1b"                   | "?"
-}
-
-type Repeats = Int where 1 <= it <= 9
-type Digits = Int where 1 <= it <= 19
-type ScreenWidth = Int where 40 <= it <= 200
-
-// `shown` is what a space of `room` columns has of a name, whose `/number` is `suffix`.
-fn expect_fitted(shown: Str, name: Str, suffix: Str, room: Int) {
-  if tui.display_width(name) <= room {
-    expect shown == name
-    return
-  }
-
-  (start, some(kept)) = shown.cut_text("…") else panic("no … in {shown}")
-  expect name.starts_with(start) and name.ends_with(kept)
-
-  // A wide character can leave a column spare, and can't be split between the two sides.
-  expect room - 1 <= tui.display_width(shown) <= room
-  expect not kept.starts_with("\u{301}") and not kept.starts_with("\u{200d}")
-  lean = tui.display_width(start) - tui.display_width(kept)
-  if suffix.size < room { expect kept.ends_with(suffix) }
-  expect lean <= 3 and (lean >= -3 or kept == suffix)
-}
-
-// The column at which the figures start, going by the table's heading.
-fn behind_column(heading: Str) -> Int { tui.display_width(heading.cut_text("  BEHIND").0) }
-
-// Splits a row of the table into the name and the figures, which start at column `at`.
-fn split_row(row: Str, at: Int) -> (Text, Text) {
-  var name = "", figures = ""
-  for letter in unicode.graphemes(row) {
-    if tui.display_width(name) < at { name.add(letter) } else { figures.add(letter) }
-  }
-
-  (name.trim_prefix("▾").trim(), figures)
-}
-
 test "any name is fitted to its room, and the figures are as they are with a short one" (
   runs: List<(Letter, Repeats)>,
   digits: Digits,
@@ -375,12 +406,6 @@ test "any name is fitted to its room, and the figures are as they are with a sho
     shown = long[row].trim_prefix(before).trim_suffix(after)
     expect_fitted(shown, "{drawn}/{number}", "/{number}", width - before.size - after.size)
   }
-}
-
-// A reader and its one queue, which share a name. Three of the sentences name the stream.
-fn rewound_screen(name: Str, number: Str, width: Int) -> List<Text> {
-  lines = "09:00:00 {name} {number} 3600 0 {name} 9\n09:01:00 {name} {number} 3601 0 {name} 0"
-  screen_after("a", lines, (width, 24)).lines().map(line => "{line}")
 }
 
 test "a name is fitted as soon as it scrolls into sight" {
@@ -421,13 +446,6 @@ test "an old oldest number doesn't take away another reader's warning" {
   expect rows[0] == "▸ billing ~4m 20s 2,601 stalled in 4m 00s"
 }
 
-const mailer_stops = """
-  09:00:00 orders 0 1000 0 billing 1000
-  09:00:00 orders 0 1000 0 audit   1000
-  09:00:00 orders 0 1000 0 mailer  1000
-  09:05:00 orders 0 4000 0 billing 4000
-  """
-
 test "an old number doesn't hide the backlog of a reader that's no longer reported" {
   rows = rows_after("", mailer_stops + "\n09:05:05 orders 0 1000 0 audit 1000")
   expect rows[0] == "▸ mailer 5m 04s 3,000 no reports"
@@ -451,13 +469,6 @@ test "a stream is made anew when a reader's own number falls" {
   )
   expect rows[0] == "▸ billing 25s 251 measuring rewound"
 }
-
-// It reads 80 a second against 100 written, and then a line gives its last read as -1.
-const stray_report = """
-  09:00:00 orders 0 10000 0 billing 5000
-  09:00:10 orders 0 11000 0 billing 5800
-  09:00:20 orders 0 12000 0 billing -1
-  """
 
 test "a stray report gives no catch-up time to a reader that's losing ground" {
   lines = stray_report + "\n09:00:30 orders 0 13000 0 billing 7400"
@@ -512,18 +523,6 @@ test "a row that a wider screen brings into sight takes no room from the names" 
   }
 }
 
-type TableWidth = Int where 72 <= it <= 200
-type NameSize = Int where 0 <= it <= 90
-
-// A reader of `streams` streams, which is losing ground in the first. It has lost messages there,
-// and those counts have about `digits` digits.
-fn unfolded_table(reader: Str, queue: Str, streams: Int, digits: Int, width: Int) -> List<Text> {
-  newest = 10.pow(digits - 1) + 10
-  var lines = "0 {queue} 0 {newest} 0 {reader} 0\n60 {queue} 0 {newest + 9} {newest} {reader} 1"
-  for stream in 1..streams { lines.add("\n60 q {stream} 5 1 {reader} 5") }
-  screen_after("a", lines, (width, 24)).lines()[3..6].map(line => "{line}")
-}
-
 // The figures are measured on a screen that has no room to spare for names as short as these.
 test "a wider screen never shows less of a name, which gets all the room that it needs" (
   letter: Letter,
@@ -567,12 +566,6 @@ test "short names keep to 30% of a wide screen, so their figures are near them" 
     == (width - 6) * 30 / 100
 }
 
-const stalled_early = """
-  09:00:00 orders 0 1000  0 billing 999
-  09:01:00 orders 0 7000  0 billing 6999
-  09:10:00 orders 0 61000 0 billing 6999
-  """
-
 test "a retention warns a stalled reader before any discard" {
   row = "▸ billing 9m 00s 54,001 stalled"
   expect rows_after("", stalled_early, "orders=15m") == ["{row} in 6m 00s"]
@@ -581,24 +574,6 @@ test "a retention warns a stalled reader before any discard" {
   expect rows_after("", stalled_early, each("", "8d", "ordrs=15m")) == [row]
   expect screen_after("", stalled_early, retention: "orders=15m").contains("1 at risk of data loss")
 }
-
-const half_speed = """
-  09:00:00 orders 0 0     0 billing 0
-  09:09:00 orders 0 54000 0 billing 26999
-  09:10:00 orders 0 60000 0 billing 29999
-  """
-
-const writing_stopped = """
-  09:00:00 orders 0 0     0 billing 0
-  09:09:00 orders 0 54000 0 billing 28799
-  09:10:00 orders 0 54000 0 billing 29999
-  """
-
-const writing_doubled = """
-  09:00:00 orders 0 0     0 billing 0
-  09:09:00 orders 0 54000 0 billing 23999
-  09:10:00 orders 0 66000 0 billing 29999
-  """
 
 test "a reader that's losing ground is told when it will come to an expired message" {
   expect rows_after("", half_speed, "8m") == ["▸ billing 5m 00s 30,001 losing ground in 5m 59s"]
@@ -611,20 +586,9 @@ test "so is one that's catching up too slowly" {
   expect rows_after("", writing_stopped, "30m") == ["▸ billing 5m 00s 24,001 in 20m 01s"]
 }
 
-const discarding = """
-  09:00:00 orders 0 5000 0   billing 2999
-  09:01:00 orders 0 5600 600 billing 2999
-  """
-
 test "a retention doesn't delay the warning of a stream that's seen to discard" {
   expect rows_after("", discarding, each("", "1h")) == ["▸ billing ~4m 20s 2,601 stalled in 4m 00s"]
 }
-
-const audit_stops = """
-  09:00:00 orders 0 1000 0 audit   1000
-  09:00:00 orders 0 1000 0 billing 1000
-  09:05:00 orders 0 1300 0 billing 1295
-  """
 
 test "a retention warns a reader that's no longer reported, but not one that's keeping up" {
   expect rows_after("", audit_stops, "10m")
@@ -643,15 +607,6 @@ test "both kinds of forecast share the order of danger" {
   expect rows_after("", lines, "mail=5m")[1] == "▸ mailer 59s 60 stalled in 4m 01s"
 }
 
-const two_queues = """
-  09:00:00 orders 0 10000 0 billing 3999
-  09:00:00 mail   0 500   0 billing 100
-  09:00:00 mail   0 500   0 mailer  100
-  09:01:00 orders 0 10600 0 billing 3999
-  09:01:00 mail   0 500   0 billing 100
-  09:01:00 mail   0 500   0 mailer  100
-  """
-
 test "a reader shows its soonest forecast whole, with that one's mark" {
   expect rows_after("a", two_queues, each("orders=1h 30m", "30m orders=1h")) == [
     "▾ billing ~11m 00s 7,001 stalled in <29m 00s",
@@ -668,13 +623,6 @@ test "a reader shows its soonest forecast whole, with that one's mark" {
 test "a stream's mark has room, though its reader has none" {
   rows = rows_after("a", discarding + "\n09:01:00 mail 0 500 0 billing 100", "mail=30m")
   expect rows[0].ends_with(" in 4m 00s") and rows[2] == "mail/0 ? 400 measuring in <30m 00s"
-}
-
-fn advice_after(keys: Str, lines: Str, retention: Str) -> Text {
-  screen_after(keys, lines, retention: retention)
-    .lines()
-    .filter(line => line.contains(" keeps "))
-    .join("\n")
 }
 
 test "a line below the table says how fast to read" {
@@ -709,24 +657,6 @@ test "it displaces neither another sentence nor the selected row, and a long nam
     == "production.pay…s.settled.v2/7 keeps 15m 00s. Reading 1/s would stay within that."
 }
 
-const nightly_export = """
-  09:00:00 orders 0 1000 0 billing 1000
-  09:00:00 orders 0 1000 0 export  1000
-  09:00:00 orders 0 1000 0 search  1000
-  09:00:00 mail   0 100  0 export  100
-  09:01:00 orders 0 1600 0 billing 1600
-  09:01:00 orders 0 1600 0 export  1000
-  09:01:00 orders 0 1600 0 search  1299
-  09:01:00 mail   0 100  0 export  100
-  """
-
-// The names in the table, from the top.
-fn order_after(keys: Str, retention: Str = "") -> Text {
-  rows_after(keys, nightly_export, retention)
-    .map(row => "{row.trim_prefix("▸ ").trim_prefix("▾ ").cut(' ').0}")
-    .join(" ")
-}
-
 test "m sinks the selected reader, which stays selected, and another m undoes that" {
   expect order_after("") == "export search billing"
   expect order_after("m") == "search billing export"
@@ -758,8 +688,6 @@ test "the line of keys fits on 80 columns" {
     == "↑↓ move  enter unfold  a all  m mute  d danger t time b backlog n name  q quit"
 }
 
-const muted_export = "▸ export 59s 600 stalled 1/2 muted"
-
 test "a muted reader's row says so in every order, and has the same figures" {
   expect rows_after("", nightly_export) == [
     "▸ export 59s 600 stalled 1/2",
@@ -787,14 +715,12 @@ test "muting hides no rewind, but takes the place of the other notes" {
 }
 
 test "all of a muted reader's row is dimmed, selected or not, and no other row is" {
-  lines = each(nightly_export, stray_report, reports)
+  lines = each(nightly_export, stray_report, billing_and_audit)
   move = each("", down)
   (usual, muted) = (frame_after("an{move}", lines).runs(), frame_after("anm{move}", lines).runs())
   expect muted[4].all(run => run.text.is_blank() or (run.style.dim and not run.style.bold))
   expect not usual[4].any(run => run.style.dim) and muted[5..] == usual[5..]
 }
-
-fn counts_on(screen: Str) -> Text { screen.lines()[1].cut_text(" by ").0.trim() }
 
 test "the heading counts a muted reader as muted, and not as falling behind" {
   (keys, counts) = each(
@@ -807,15 +733,8 @@ test "the heading counts a muted reader as muted, and not as falling behind" {
 }
 
 test "a muted reader's warning is still shown and counted" {
-  expect rows_after("m") == ["{audit} muted", billing]
+  expect rows_after("m") == ["{audit_row} muted", billing_row]
   expect counts_on(screen_after("m")) == "2 readers   1 at risk of data loss   1 muted"
-}
-
-fn as_file(lines: Str) -> Text { lines.lines().map(line => "{stamped(line)}\n").join("") }
-
-fn press(edit session: ui.Session, edit app: App, keys: Str) -> Text {
-  session.send_keys(keys)
-  render(edit session, edit app).text()
 }
 
 test "a reader stays muted through a rotation, and once it has caught up" {
@@ -853,20 +772,6 @@ test "with no rows, m does nothing, then or later" {
   append(as_file(nightly_export))
   app.poll(edit follower, after_every_line)
   expect render(edit session, edit app).runs()[1..] == frame_after("", nightly_export).runs()[1..]
-}
-
-// A line of the file, and then what the user does.
-data Step { wait: u8, reader: UpTo2, stream: UpTo2, unread: u8, action: Action }
-type Action = mute(row: u8) | sort(Order) | toggle_all
-
-// The text of each row of the table, by its reader and stream.
-fn drawn_rows(board: Board, screen: Str) -> Map<(Text, Int?), Text> {
-  var drawn = Map<(Text, Int?), Text>()
-  for index, row in board.rows {
-    drawn[(row.standing.name, row.stream?.number)] = screen.lines()[4 + index]
-  }
-
-  drawn
 }
 
 // Two apps get the same lines and the same keys, except that `plain` never gets an m.
@@ -924,27 +829,6 @@ test "muting changes no figure or sentence, hides no warning or rewind, and can 
 
   select_same_row(edit plain.board, app.board)
   expect render(edit session, edit app).runs() == render(edit plain_session, edit plain).runs()
-}
-
-fn select_same_row(edit board: Board, other: Board) {
-  row = other.rows.get(other.selected) else return
-  board.select(board.rows.find(row) else panic("the boards have different rows"))
-}
-
-fn expect_usual_order(board: Board, plain: Board, muted: Set<Text>) {
-  if board.order is not :danger {
-    expect board.rows == plain.rows
-    return
-  }
-
-  for is_muted in [true, false] {
-    expect board.rows.filter(row => muted.has(row.standing.name) == is_muted)
-      == plain.rows.filter(row => muted.has(row.standing.name) == is_muted)
-  }
-
-  expect board.readers
-    .map(reader => if reader.has_warning() { 0 } else if muted.has(reader.name) { 2 } else { 1 })
-    .is_sorted()
 }
 
 test "a long table scrolls to keep a muted row in sight, and back" {

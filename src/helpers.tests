@@ -4,6 +4,7 @@ import time
 import ./app { App }
 import ./follow { Follower }
 import ./monitor { Monitor }
+import ./reader_standing { ReaderStanding }
 import ./retentions
 import ./speed { Flow, Speed }
 import ./tuning { Tuning }
@@ -35,6 +36,8 @@ pub fn monitor_of(lines: Str, retention: Str = "") -> Monitor {
   for line in lines.lines() { monitor.add_line(stamped(line), after_every_line) }
   monitor
 }
+
+pub fn first_reader(lines: Str) -> ReaderStanding { monitor_of(lines).standings()[0] }
 
 // Adds to the file named "log", on the test's own fake disk.
 pub fn append(bytes: [u8]) { io.open_to_write("log").add(bytes) }

@@ -17,13 +17,6 @@ with Fs, Disk, FileInfo, FileControl = FakeDisk.new()
 const example_file: [u8] = embed "../examples/positions.log"
 const long_reader = "payments-settlement-reconciliation-consumer"
 
-const mailer_stops = """
-  09:00:00 orders 0 1000 0 billing 1000
-  09:00:00 orders 0 1000 0 audit   1000
-  09:00:00 orders 0 1000 0 mailer  1000
-  09:05:00 orders 0 4000 0 billing 4000
-  """
-
 const audit_stops = """
   09:00:00 orders 0 1000 0 audit   1000
   09:00:00 orders 0 1000 0 billing 1000
@@ -418,58 +411,6 @@ test "a name is fitted as soon as it scrolls into sight" {
   expect frame.text().count("consumer-") == 14
 }
 
-test "a dead reader's old newest number doesn't make a stalled reader look healthy" {
-  rows = rows_after(
-    "n",
-    """
-      09:00:00 orders 0 1000 0 billing 1000
-      09:00:00 orders 0 1000 0 audit   1000
-      09:00:10 orders 0 2000 0 billing 1499
-      09:30:00 orders 0 9000 0 billing 1499
-      09:30:05 orders 0 1000 0 audit   1000
-      09:30:10 orders 0 9100 0 billing 1499
-      """,
-  )
-  expect rows == ["▸ audit 0s 0 caught up", "▸ billing 30m 05s 7,601 stalled"]
-}
-
-test "an old oldest number doesn't take away another reader's warning" {
-  rows = rows_after(
-    "",
-    """
-      09:00:00 orders 0 5000 0   billing 2999
-      09:00:00 orders 0 5000 0   audit   5000
-      09:01:00 orders 0 5600 600 billing 2999
-      09:01:05 orders 0 5650 0   audit   5650
-      """,
-  )
-  expect rows[0] == "▸ billing ~4m 20s 2,601 stalled in 4m 00s"
-}
-
-test "an old number doesn't hide the backlog of a reader that's no longer reported" {
-  rows = rows_after("", mailer_stops + "\n09:05:05 orders 0 1000 0 audit 1000")
-  expect rows[0] == "▸ mailer 5m 04s 3,000 no reports"
-}
-
-test "nor does the lower of two numbers with the same time, which came first" {
-  rows = rows_after("", mailer_stops + "\n09:05:00 orders 0 1000 0 audit 1000")
-  expect rows[0].starts_with("▸ mailer ") and rows[0].ends_with(" 3,000 no reports")
-}
-
-test "a stream is made anew when a reader's own number falls" {
-  rows = rows_after(
-    "",
-    """
-      09:00:00 orders 0 1000 0 billing 1000
-      09:00:00 orders 0 1000 0 audit   1000
-      09:10:00 orders 0 0    0 audit   0
-      09:10:10 orders 0 100  0 audit   100
-      09:10:30 orders 0 300  0 billing 49
-      """,
-  )
-  expect rows[0] == "▸ billing 25s 251 measuring rewound"
-}
-
 test "a stray report gives no catch-up time to a reader that's losing ground" {
   lines = stray_report + "\n09:00:30 orders 0 13000 0 billing 7400"
   expect rows_after("", lines) == ["▸ billing ~55s 5,600 losing ground rewound"]
@@ -855,50 +796,6 @@ test "discarding that starts after a quiet spell is warned of from its second ri
   expect counts_on(screen_after("", three_rises)) == "1 reader   1 at risk of data loss"
 }
 
-test "a stray newest number doesn't make a dead reader look healthy" {
-  before = """
-    09:00:00 orders 0 0      0 export  0
-    09:00:00 orders 0 0      0 billing 0
-    09:00:10 orders 0 1000   0 export  499
-    09:58:10 orders 0 349000 0 export  499
-    09:58:10 orders 0 349000 0 billing 349000
-    """
-  stray = "\n09:58:15 orders 0 -1 0 billing -1"
-  after = "\n09:58:20 orders 0 350000 0 export 499"
-  export = "▸ export 58m 15s 349,501 stalled in 1m 45s"
-  expect rows_after("", before + after, "1h")[0] == export
-  expect rows_after("", before + stray + after, "1h")
-    == [export, "▸ billing 0s 0 caught up rewound"]
-}
-
-test "a stray oldest number raises no false alarm, though it comes twice" {
-  rows = rows_after(
-    "",
-    """
-      09:00:00 orders 0 5000 1000 billing 2999
-      09:00:00 orders 0 5000 1000 audit   5000
-      09:01:00 orders 0 5600 1600 billing 2999
-      09:01:10 orders 0 5700 0    audit   5700
-      09:01:20 orders 0 5800 0    audit   5800
-      09:01:30 orders 0 5900 1900 billing 2999
-      """,
-  )
-  expect rows[0] == "▸ billing ~4m 50s 2,901 stalled in 1m 50s"
-}
-
-test "a stream that's made anew gets new dates, though it later passes its old number" {
-  rows = rows_after(
-    "",
-    """
-      09:00:00 orders 0 1000 0 billing 1000
-      09:10:00 orders 0 0    0 billing 0
-      09:10:10 orders 0 100  0 billing 49
-      09:10:30 orders 0 1200 0 billing 49
-      """,
-  )
-  expect rows == ["▸ billing 25s 1,151 losing ground rewound"]
-}
-
 test "a warning stays when another reader is the first to report the batch" {
   lines = """
     09:00:00 orders 0 9000  0    billing 100
@@ -983,20 +880,6 @@ test "a gap in the reports still counts while the only later step is a rewind" {
   reading = rewound + "\n09:10:20 orders 0 16200 0 billing 12950"
   expect rows_after("", reading) == ["▸ billing 5m 24s 3,250 losing ground rewound"]
   expect screen_after("", reading).contains("Reading 5/s against 10/s written.")
-}
-
-test "a stray number is taken back, and the real cut before it isn't" {
-  lines = """
-    09:00:00 orders 0 1000 0 billing 1000
-    09:00:00 orders 0 1000 0 search  1000
-    09:00:10 orders 0 2000 0 billing 1499
-    09:10:00 orders 0 3000 0 search  3000
-    09:10:10 orders 0 2500 0 search  2500
-    09:10:20 orders 0 -1   0 search  -1
-    09:10:30 orders 0 2600 0 billing 1499
-    """
-  expect rows_after("", lines)
-    == ["▸ billing 10m 25s 1,101 stalled", "▸ search 0s 0 caught up rewound"]
 }
 
 test "the sentences say that a reader is past the newest message" {

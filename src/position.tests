@@ -1,4 +1,6 @@
 import ./helpers { UpTo9, at, speed_of }
+import ./samples { stray_report }
+import ./screens { counts_on, rows_after, screen_after }
 
 const window = 1m
 
@@ -10,6 +12,11 @@ fn after(samples: [Sample]) -> Position {
   var position = Position.new(samples[0])
   for next in samples[1..] { position.record(next, window) }
   position
+}
+
+fn moved_on(samples: [Sample], wait: Int, written: Int, read: Int) -> Sample {
+  last = samples[samples.size - 1]
+  sample(last.time.seconds() + wait, last.newest + written, last.last_read + read)
 }
 
 test "a speed takes two reports at different times" {
@@ -212,11 +219,6 @@ test "once there's a speed since a gap in the reports, nothing before that chang
   }
 }
 
-fn moved_on(samples: [Sample], wait: Int, written: Int, read: Int) -> Sample {
-  last = samples[samples.size - 1]
-  sample(last.time.seconds() + wait, last.newest + written, last.last_read + read)
-}
-
 test "a step of exactly a window still counts, and a longer one does until time moves on" {
   expect after([sample(0, 0, 0), sample(60, 70, 60), sample(70, 75, 61)]).speed(window)
     == speed_of(read: 61, written: 75, span: 70s)
@@ -225,4 +227,81 @@ test "a step of exactly a window still counts, and a longer one does until time 
   expect after(gap + [sample(61, 75, 61)]).speed(window)
     == speed_of(read: 61, written: 75, span: 61s)
   expect after(gap + [sample(62, 75, 61)]).speed(window) == speed_of(read: 1, written: 5, span: 1s)
+}
+
+test "a stray report gives no catch-up time to a reader that's losing ground" {
+  lines = stray_report + "\n09:00:30 orders 0 13000 0 billing 7400"
+  expect rows_after("", lines) == ["▸ billing ~55s 5,600 losing ground rewound"]
+  expect screen_after("", lines).contains("Reading 80/s against 100/s written.")
+}
+
+test "nor do two stray reports" {
+  lines =
+    stray_report + "\n09:00:30 orders 0 13000 0 billing -1\n09:00:40 orders 0 14000 0 billing 8200"
+  expect rows_after("", lines) == ["▸ billing ~57s 5,800 losing ground rewound"]
+  expect screen_after("", lines).contains("Reading 40/s against 100/s written.")
+}
+
+test "real rereading counts as speed" {
+  rows = rows_after(
+    "",
+    """
+      09:00:00 orders 0 10000 0 billing 9000
+      09:00:10 orders 0 11000 0 billing 1000
+      09:00:20 orders 0 12000 0 billing 4000
+      """,
+  )
+  expect rows == ["▸ billing ~1m 19s 8,000 in 40s rewound"]
+}
+
+test "after a gap in the reports, a stalled reader has a warning and no catch-up time" {
+  gap = """
+    09:00:00 orders 0 100000 0     billing 0
+    10:00:00 orders 0 136000 36000 billing 36550
+    """
+  lines = gap + """
+
+    10:00:25 orders 0 136250 36250 billing 36550
+    10:00:50 orders 0 136500 36500 billing 36550
+    """
+  expect rows_after("", gap) == ["▸ billing ~2h 45m 99,450 in 7d 12h"]
+  expect rows_after("", lines) == ["▸ billing ~2h 46m 99,950 stalled in 5s"]
+  expect screen_after("", lines).contains("Reading 0/s against 10/s written.")
+}
+
+test "a gap in the reports still counts while the only later step is a rewind" {
+  rewound = """
+    09:00:00 orders 0 10000 0 billing 1000
+    09:10:00 orders 0 16000 0 billing 13000
+    09:10:10 orders 0 16100 0 billing 12900
+    """
+  expect rows_after("", rewound) == ["▸ billing 5m 19s 3,200 in 5m 20s rewound"]
+  expect screen_after("", rewound).contains("Reading 20/s against 10/s written.")
+
+  reading = rewound + "\n09:10:20 orders 0 16200 0 billing 12950"
+  expect rows_after("", reading) == ["▸ billing 5m 24s 3,250 losing ground rewound"]
+  expect screen_after("", reading).contains("Reading 5/s against 10/s written.")
+}
+
+test "a burst of writing as rereading ends is counted" {
+  lines = """
+    09:00:00 orders 0 10000  0 billing 1000
+    09:00:10 orders 0 10100  0 billing 0
+    09:01:00 orders 0 10600  0 billing 900
+    09:01:10 orders 0 110600 0 billing 1080
+    """
+  expect rows_after("", lines) == ["▸ billing ~1m 16s 109,520 losing ground"]
+  expect screen_after("", lines).contains("Reading 18/s against 1,675/s written.")
+  expect counts_on(screen_after("", lines)) == "1 reader   1 falling behind"
+}
+
+test "so is one in a rewind's own step, and a lull there isn't" {
+  start = "09:00:00 orders 0 10000 0 billing 9000\n09:00:10 orders 0 10100 0 billing 9300\n"
+  lull = start + "09:00:20 orders 0 10100 0 billing 9299"
+  expect rows_after("", lull)[0].ends_with(" 801 in 41s rewound")
+  expect screen_after("", lull).contains("Reading 30/s against 10/s written.")
+
+  burst = start + "09:00:20 orders 0 110100 0 billing 9299"
+  expect rows_after("", burst) == ["▸ billing ~20s 100,801 losing ground rewound"]
+  expect screen_after("", burst).contains("Reading 30/s against 5,005/s written.")
 }

@@ -1,7 +1,19 @@
+import extra/term_ui as ui
 import ./helpers { monitor_of }
+import ./samples {
+  discarding, half_speed, long_queue, stalled_early, two_queues, writing_doubled, writing_stopped,
+}
+import ./screens { app_of, down, render, screen_after }
 
 fn details_of(reports: Str, retention: Str = "") -> List<Text> {
   lines(monitor_of(reports, retention).standings()[0], 80)
+}
+
+fn advice_after(keys: Str, lines: Str, retention: Str) -> Text {
+  screen_after(keys, lines, retention: retention)
+    .lines()
+    .filter(line => line.contains(" keeps "))
+    .join("\n")
 }
 
 test "one stream's numbers, date, speeds and rewind" {
@@ -117,4 +129,45 @@ test "the faster speed of writing is the one that's shown and advised" {
   sentences = details_of("0 q 0 100 0 r 90\n10 q 0 110 0 r 91\n20 q 0 201 0 r 89", "1m")
   expect sentences[2] == "Reading 0.10/s against 5.05/s written."
   expect sentences[4] == "q/0 keeps 1m 00s. Reading 5.05/s would stay within that."
+}
+
+test "a line below the table says how fast to read" {
+  expect advice_after("", stalled_early, "orders=15m")
+    == "orders/0 keeps 15m 00s. Reading 100/s would stay within that."
+  expect advice_after("", stalled_early, "orders=8m") == "orders/0 keeps 8m 00s."
+  expect advice_after("", half_speed, "8m").contains(" Reading 100/s would ")
+  expect advice_after("", writing_stopped, "10m").contains(" Reading 40.01/s would ")
+  expect advice_after("", writing_doubled, "10m").contains(" Reading 200/s would ")
+  expect screen_after("", writing_stopped, retention: "30m") == screen_after("", writing_stopped)
+}
+
+test "that line is about the selected row, even if its discards come sooner" {
+  expect advice_after("a", two_queues, "orders=20m 30m").starts_with("orders/0 keeps 20m 00s.")
+  expect advice_after("a" + down + down, two_queues, "orders=20m 30m")
+    .starts_with("mail/0 keeps 30m 00s.")
+  expect advice_after("", discarding, "1h")
+    == "orders/0 keeps 1h 00m. Reading 10/s would stay within that."
+}
+
+test "it displaces neither another sentence nor the selected row, and a long name is shortened" {
+  lines = List.filled_by(each(12, 13, 14, 40), n => "60 q 0 5 1 a{n} 5\n").join("")
+    + "0 {long_queue} 7 900 0 z 500\n30 {long_queue} 7 900 0 z 0\n60 {long_queue} 7 900 0 z 0"
+  var app = app_of(lines, "15m"), session = ui.Session.new((80, 24))
+  session.send_keys("n")
+  _ = render(edit session, edit app)
+  session.send_keys("\x1b[F")  // End
+  frame = render(edit session, edit app)
+  expect ui.highlighted_text(frame).starts_with("▸ z ")
+  expect frame.text().lines()[18..22] == screen_after("n\x1b[F", lines).lines()[19..23]
+  expect frame.text().lines()[22]
+    == "production.pay…s.settled.v2/7 keeps 15m 00s. Reading 1/s would stay within that."
+}
+
+test "the sentences say that a reader is past the newest message" {
+  expect screen_after("", "09:00:00 orders 0 100 0 billing 105").lines()[19..23] == [
+    "orders/0: oldest 0, last read 105, newest 100.",
+    "There's nothing to read.",
+    "There's no speed to go by.",
+    "orders/0 is read past its newest message.",
+  ]
 }

@@ -1,8 +1,37 @@
 import ./helpers { UpTo2, at, monitor_of, stamped }
 import ./monitor { Monitor }
+import ./screens { counts_on, rows_after, screen_after }
 import ./tuning { Tuning }
 
+type UpTo11 = Int where 0 <= it <= 11
+type Gap = Int where 1 <= it <= 30
+
+// A line `wait` ticks after the last, once `batch` more have gone. If it's `r`'s, it has read
+// `read` more, and may repeat its last oldest number in place of the true one.
+data Line { wait: UpTo11, batch: UpTo2, is_own: Bool, read: UpTo2, is_stale: Bool }
+
 fn loss_in(lines: Str) -> Duration? { monitor_of(lines).standings()[0].streams[0].loss_in }
+
+// The stream discards 3,600 messages on each hour, and the reader never moves.
+fn hourly_batches(minutes: Int, last_read: Int) -> Text {
+  List.filled_by(minutes + 1, m => "{m * 60} q 0 99999 {m / 60 * 3600} r {last_read}").join("\n")
+}
+
+// The forecast for a reader that's first reported after these times and oldest numbers.
+fn loss_after(reports: [(Int, Int)]) -> Duration? {
+  var lines = ""
+  for reader, (seconds, oldest) in reports {
+    lines.add("{seconds} q 0 9000 {oldest} r{reader} 9000\n")
+  }
+
+  lines.add("110 q 0 9000 {reports.map(report => report.1).max() else 0} last 5000")
+  monitor_of(lines).standings()[reports.size].loss_in
+}
+
+// After a quiet week, 600 are discarded, and then 600 more `gap` seconds later.
+fn two_rises(gap: Int) -> Text {
+  "0 q 0 9000 0 r 4199\n604800 q 0 9000 600 r 4199\n{604_800 + gap} q 0 9000 1200 r 4199\n"
+}
 
 test "a slow reader is warned of when the discarding will reach it" {
   expect loss_in("0 q 0 9000 0 r 2999\n60 q 0 9600 600 r 3299") == 9m
@@ -30,11 +59,6 @@ test "rounding never promises more time than there is" {
   exact = 24h * 7 - 1m
   expect loss_in("0 q 0 99999 0 r 10079\n60 q 0 99999 1 r 10079") is some(time)
     and exact - 15s < time <= exact
-}
-
-// The stream discards 3,600 messages on each hour, and the reader never moves.
-fn hourly_batches(minutes: Int, last_read: Int) -> Text {
-  List.filled_by(minutes + 1, m => "{m * 60} q 0 99999 {m / 60 * 3600} r {last_read}").join("\n")
 }
 
 test "a warning counts down steadily between batches" {
@@ -99,8 +123,6 @@ test "a warning outlasts a small fall in the oldest number" {
     and time.round_down(1m) == 4h - 71m
 }
 
-type UpTo11 = Int where 0 <= it <= 11
-
 // Each line has a reader of its own, so that none is out of order. Each time has two ticks.
 test "a forecast is the same in whatever order the lines come" (
   batches: [UpTo2; 12],
@@ -115,19 +137,6 @@ test "a forecast is the same in whatever order the lines come" (
   expect (loss_after(reports) is not none)
     == (sorted.first_where(report => report.1 == highest)?.0 != sorted.first()?.0)
 }
-
-// The forecast for a reader that's first reported after these times and oldest numbers.
-fn loss_after(reports: [(Int, Int)]) -> Duration? {
-  var lines = ""
-  for reader, (seconds, oldest) in reports {
-    lines.add("{seconds} q 0 9000 {oldest} r{reader} 9000\n")
-  }
-
-  lines.add("110 q 0 9000 {reports.map(report => report.1).max() else 0} last 5000")
-  monitor_of(lines).standings()[reports.size].loss_in
-}
-
-type Gap = Int where 1 <= it <= 30
 
 // Whatever the stream did before, it now discards `per_second` messages a second, and the stalled
 // reader has `left` to spare. The reports of that are `gap` seconds apart.
@@ -156,11 +165,6 @@ test "no past hides discarding that's been steady for two reports" (
   expect loss_in(lines.join("\n")) is some(time) and time <= 1s * left / per_second
 }
 
-// After a quiet week, 600 are discarded, and then 600 more `gap` seconds later.
-fn two_rises(gap: Int) -> Text {
-  "0 q 0 9000 0 r 4199\n604800 q 0 9000 600 r 4199\n{604_800 + gap} q 0 9000 1200 r 4199\n"
-}
-
 test "a second pace takes two rises that are no more than a window apart" {
   expect loss_in(two_rises(60)) == 5m and loss_in(two_rises(30)) == 150s
   expect loss_in(two_rises(0)) is none
@@ -177,10 +181,6 @@ test "the second pace counts down and ends as the first does" {
 test "the first pace is shown if it's the sooner" {
   expect loss_in("0 q 0 9000 0 r 2999\n30 q 0 9000 599 r 2999\n60 q 0 9000 600 r 2999") == 4m
 }
-
-// A line `wait` ticks after the last, once `batch` more have gone. If it's `r`'s, it has read
-// `read` more, and may repeat its last oldest number in place of the true one.
-data Line { wait: UpTo11, batch: UpTo2, is_own: Bool, read: UpTo2, is_stale: Bool }
 
 test "another reader's later line never ends or delays the warning of a reader that's reported" (
   lines: List<Line>,
@@ -226,4 +226,53 @@ test "nor do so many later lines that old rises are forgotten" {
   }
 
   expect due is not none and monitor.standings()[1].loss_in == due
+}
+
+test "discarding that starts after a quiet spell is warned of from its second rise" {
+  one_rise = """
+    09:00:00 orders 0 9000 0    billing 0
+    09:59:00 orders 0 9000 0    billing 3540
+    10:00:00 orders 0 9000 0    billing 3600
+    10:00:10 orders 0 9000 1000 billing 3610
+    """
+  two_rises = one_rise + "\n10:00:20 orders 0 9000 2000 billing 3620"
+  three_rises = two_rises + "\n10:00:30 orders 0 9000 3000 billing 3630"
+  expect rows_after("", one_rise) == ["▸ billing >1h 00m 5,390 in 1h 29m"]
+  expect rows_after("", two_rises) == ["▸ billing >1h 00m 5,380 in 1h 29m in 16s"]
+  expect rows_after("", three_rises) == ["▸ billing >1h 00m 5,370 in 1h 29m in 6s"]
+  expect counts_on(screen_after("", three_rises)) == "1 reader   1 at risk of data loss"
+}
+
+test "a warning stays when another reader is the first to report the batch" {
+  lines = """
+    09:00:00 orders 0 9000  0    billing 100
+    09:10:00 orders 0 9600  600  billing 700
+    09:18:50 orders 0 10130 600  billing 1000
+    09:19:50 orders 0 10190 600  billing 1060
+    09:20:00 orders 0 10200 1200 search  10200
+    """
+  expect rows_after("", lines)[0] == "▸ billing ~2h 32m 9,130 not gaining any moment"
+  expect counts_on(screen_after("", lines)) == "2 readers   1 at risk of data loss"
+  expect rows_after("", lines + "\n09:20:50 orders 0 10250 1200 billing 1120")[0]
+    .ends_with(" 79 lost")
+}
+
+test "a warning stays when another reader reports the batch in the same second" {
+  start = """
+    09:00:00 orders 0 9000  0   billing 100
+    09:10:00 orders 0 9600  600 billing 700
+    09:19:00 orders 0 10140 600 billing 1000
+    """
+  own = "\n09:20:00 orders 0 10200 600 billing 1060"
+  other = "\n09:20:00 orders 0 10200 1200 search 10200"
+  expect rows_after("", start + each(own + other, other + own))[0]
+    == "▸ billing ~2h 32m 9,140 not gaining any moment"
+}
+
+test "a reader's own line keeps its warning for just two windows" {
+  start = "09:00:00 orders 0 9000 0 billing 2999\n09:01:00 orders 0 9600 600 billing 2999\n"
+  expect rows_after("", start + "09:03:00 orders 0 9600 600 search 9600")[0]
+    == "▸ billing ~31m 00s 6,601 stalled in 4m 00s"
+  expect rows_after("", start + "09:03:01 orders 0 9600 600 search 9600")[0]
+    == "▸ billing ~33m 11s 6,601 no reports"
 }

@@ -8,8 +8,8 @@ import ./tuning { Tuning }
 import ./view
 
 pub const down = "\x1b[B"
-pub const right = "\x1b[C"
-pub const left = "\x1b[D"
+pub const right_arrow = "\x1b[C"
+pub const left_arrow = "\x1b[D"
 pub const home = "\x1b[H"
 pub const page_up = "\x1b[5~"
 pub const page_down = "\x1b[6~"

@@ -3,25 +3,16 @@ import io
 import system { FakeDisk }
 import unicode
 import ./helpers { UpTo2, after_every_line, app_following, append, at, monitor_of, stamped }
-import ./samples {
-  audit_row, billing_and_audit, billing_row, discarding, half_speed, long_queue, stalled_early,
-  stopped, stray_report, two_queues, writing_doubled, writing_stopped,
-}
+import ./samples { audit_row, billing_and_audit, billing_row, long_queue, stopped, stray_report }
 import ./screens {
-  TableWidth, app_of, counts_on, down, frame_after, home, left, page_down, page_up, press, render,
-  right, rows_after, rows_on, screen_after,
+  TableWidth, app_of, counts_on, down, frame_after, home, left_arrow, page_down, page_up, press,
+  render, right_arrow, rows_after, rows_on, screen_after,
 }
 
 with Fs, Disk, FileInfo, FileControl = FakeDisk.new()
 
 const example_file: [u8] = embed "../examples/positions.log"
 const long_reader = "payments-settlement-reconciliation-consumer"
-
-const audit_stops = """
-  09:00:00 orders 0 1000 0 audit   1000
-  09:00:00 orders 0 1000 0 billing 1000
-  09:05:00 orders 0 1300 0 billing 1295
-  """
 
 const nightly_export = """
   09:00:00 orders 0 1000 0 billing 1000
@@ -137,13 +128,6 @@ fn unfolded_table(reader: Str, queue: Str, streams: Int, digits: Int, width: Int
   screen_after("a", lines, (width, 24)).lines()[3..6].map(line => "{line}")
 }
 
-fn advice_after(keys: Str, lines: Str, retention: Str) -> Text {
-  screen_after(keys, lines, retention: retention)
-    .lines()
-    .filter(line => line.contains(" keeps "))
-    .join("\n")
-}
-
 // The names in the table, from the top.
 fn order_after(keys: Str, retention: Str = "") -> Text {
   rows_after(keys, nightly_export, retention)
@@ -190,13 +174,13 @@ test "readers start in order of danger" {
 }
 
 test "a key unfolds the selected reader, and another folds it" {
-  expect rows_after(down + each("\r", " ", right)) == [
+  expect rows_after(down + each("\r", " ", right_arrow)) == [
     audit_row,
     billing_row.replace("▸", "▾"),
     "orders/0 ~1m 09s 700 in 2m 20s",
     "orders/1 40s 401 in 41s",
   ]
-  expect rows_after(down + right + down + each("\r", left)) == [audit_row, billing_row]
+  expect rows_after(down + right_arrow + down + each("\r", left_arrow)) == [audit_row, billing_row]
   expect rows_after("a").size == 5 and rows_after("aa").size == 2
 }
 
@@ -482,97 +466,6 @@ test "short names keep to 30% of a wide screen, so their figures are near them" 
     == (width - 6) * 30 / 100
 }
 
-test "a retention warns a stalled reader before any discard" {
-  row = "▸ billing 9m 00s 54,001 stalled"
-  expect rows_after("", stalled_early, "orders=15m") == ["{row} in 6m 00s"]
-  expect rows_after("", stalled_early, "orders=8m") == ["{row} any moment"]
-  expect rows_after("", stalled_early, "7d") == ["{row} in 6d 23h"]
-  expect rows_after("", stalled_early, each("", "8d", "ordrs=15m")) == [row]
-  expect screen_after("", stalled_early, retention: "orders=15m").contains("1 at risk of data loss")
-}
-
-test "a reader that's losing ground is told when it will come to an expired message" {
-  expect rows_after("", half_speed, "8m") == ["▸ billing 5m 00s 30,001 losing ground in 5m 59s"]
-  expect rows_after("", writing_doubled, "10m")
-    == ["▸ billing 5m 00s 36,001 losing ground in 13m 59s"]
-}
-
-test "so is one that's catching up too slowly" {
-  expect rows_after("", writing_stopped, "10m") == ["▸ billing 5m 00s 24,001 in 20m 01s in 6m 39s"]
-  expect rows_after("", writing_stopped, "30m") == ["▸ billing 5m 00s 24,001 in 20m 01s"]
-}
-
-test "a retention doesn't delay the warning of a stream that's seen to discard" {
-  expect rows_after("", discarding, each("", "1h")) == ["▸ billing ~4m 20s 2,601 stalled in 4m 00s"]
-}
-
-test "a retention warns a reader that's no longer reported, but not one that's keeping up" {
-  expect rows_after("", audit_stops, "10m")
-    == ["▸ audit 4m 59s 300 no reports in 5m 01s", "▸ billing 4s 5 keeping up"]
-}
-
-test "a reader that's keeping up is warned once it's half the retention behind" {
-  expect rows_after("", audit_stops, "8001ms")[1] == "▸ billing 4s 5 keeping up"
-  expect rows_after("", audit_stops, "8s")[1] == "▸ billing 4s 5 keeping up in 3m 00s"
-  expect rows_after("", audit_stops, "3s")[1] == "▸ billing 4s 5 keeping up any moment"
-}
-
-test "both kinds of forecast share the order of danger" {
-  lines = discarding + "\n09:00:00 mail 0 0 0 mailer 0\n09:01:00 mail 0 60 0 mailer 0"
-  expect rows_after("", lines, "mail=4m")[0] == "▸ mailer 59s 60 stalled in 3m 01s"
-  expect rows_after("", lines, "mail=5m")[1] == "▸ mailer 59s 60 stalled in 4m 01s"
-}
-
-test "a reader shows its soonest forecast whole, with that one's mark" {
-  expect rows_after("a", two_queues, each("orders=1h 30m", "30m orders=1h")) == [
-    "▾ billing ~11m 00s 7,001 stalled in <29m 00s",
-    "mail/0 >1m 00s 400 stalled in <29m 00s",
-    "orders/0 ~11m 00s 6,601 stalled in ~49m 00s",
-    "▾ mailer >1m 00s 400 stalled in <29m 00s",
-    "mail/0 >1m 00s 400 stalled in <29m 00s",
-  ]
-  expect rows_after("", two_queues, "orders=20m 30m")[0]
-    == "▸ billing ~11m 00s 7,001 stalled in ~9m 00s"
-  expect rows_after("", discarding, "5m") == ["▸ billing ~4m 20s 2,601 stalled in ~40s"]
-}
-
-test "a stream's mark has room, though its reader has none" {
-  rows = rows_after("a", discarding + "\n09:01:00 mail 0 500 0 billing 100", "mail=30m")
-  expect rows[0].ends_with(" in 4m 00s") and rows[2] == "mail/0 ? 400 measuring in <30m 00s"
-}
-
-test "a line below the table says how fast to read" {
-  expect advice_after("", stalled_early, "orders=15m")
-    == "orders/0 keeps 15m 00s. Reading 100/s would stay within that."
-  expect advice_after("", stalled_early, "orders=8m") == "orders/0 keeps 8m 00s."
-  expect advice_after("", half_speed, "8m").contains(" Reading 100/s would ")
-  expect advice_after("", writing_stopped, "10m").contains(" Reading 40.01/s would ")
-  expect advice_after("", writing_doubled, "10m").contains(" Reading 200/s would ")
-  expect screen_after("", writing_stopped, retention: "30m") == screen_after("", writing_stopped)
-}
-
-test "that line is about the selected row, even if its discards come sooner" {
-  expect advice_after("a", two_queues, "orders=20m 30m").starts_with("orders/0 keeps 20m 00s.")
-  expect advice_after("a" + down + down, two_queues, "orders=20m 30m")
-    .starts_with("mail/0 keeps 30m 00s.")
-  expect advice_after("", discarding, "1h")
-    == "orders/0 keeps 1h 00m. Reading 10/s would stay within that."
-}
-
-test "it displaces neither another sentence nor the selected row, and a long name is shortened" {
-  lines = List.filled_by(each(12, 13, 14, 40), n => "60 q 0 5 1 a{n} 5\n").join("")
-    + "0 {long_queue} 7 900 0 z 500\n30 {long_queue} 7 900 0 z 0\n60 {long_queue} 7 900 0 z 0"
-  var app = app_of(lines, "15m"), session = ui.Session.new((80, 24))
-  session.send_keys("n")
-  _ = render(edit session, edit app)
-  session.send_keys("\x1b[F")  // End
-  frame = render(edit session, edit app)
-  expect ui.highlighted_text(frame).starts_with("▸ z ")
-  expect frame.text().lines()[18..22] == screen_after("n\x1b[F", lines).lines()[19..23]
-  expect frame.text().lines()[22]
-    == "production.pay…s.settled.v2/7 keeps 15m 00s. Reading 1/s would stay within that."
-}
-
 test "m sinks the selected reader, which stays selected, and another m undoes that" {
   expect order_after("") == "export search billing"
   expect order_after("m") == "search billing export"
@@ -754,64 +647,6 @@ test "a long table scrolls to keep a muted row in sight, and back" {
   expect rows_on(press(edit session, edit app, "m")).last() is some(row)
     and row.starts_with(muted_export)
   expect press(edit session, edit app, "m") == first
-}
-
-test "discarding that starts after a quiet spell is warned of from its second rise" {
-  one_rise = """
-    09:00:00 orders 0 9000 0    billing 0
-    09:59:00 orders 0 9000 0    billing 3540
-    10:00:00 orders 0 9000 0    billing 3600
-    10:00:10 orders 0 9000 1000 billing 3610
-    """
-  two_rises = one_rise + "\n10:00:20 orders 0 9000 2000 billing 3620"
-  three_rises = two_rises + "\n10:00:30 orders 0 9000 3000 billing 3630"
-  expect rows_after("", one_rise) == ["▸ billing >1h 00m 5,390 in 1h 29m"]
-  expect rows_after("", two_rises) == ["▸ billing >1h 00m 5,380 in 1h 29m in 16s"]
-  expect rows_after("", three_rises) == ["▸ billing >1h 00m 5,370 in 1h 29m in 6s"]
-  expect counts_on(screen_after("", three_rises)) == "1 reader   1 at risk of data loss"
-}
-
-test "a warning stays when another reader is the first to report the batch" {
-  lines = """
-    09:00:00 orders 0 9000  0    billing 100
-    09:10:00 orders 0 9600  600  billing 700
-    09:18:50 orders 0 10130 600  billing 1000
-    09:19:50 orders 0 10190 600  billing 1060
-    09:20:00 orders 0 10200 1200 search  10200
-    """
-  expect rows_after("", lines)[0] == "▸ billing ~2h 32m 9,130 not gaining any moment"
-  expect counts_on(screen_after("", lines)) == "2 readers   1 at risk of data loss"
-  expect rows_after("", lines + "\n09:20:50 orders 0 10250 1200 billing 1120")[0]
-    .ends_with(" 79 lost")
-}
-
-test "a warning stays when another reader reports the batch in the same second" {
-  start = """
-    09:00:00 orders 0 9000  0   billing 100
-    09:10:00 orders 0 9600  600 billing 700
-    09:19:00 orders 0 10140 600 billing 1000
-    """
-  own = "\n09:20:00 orders 0 10200 600 billing 1060"
-  other = "\n09:20:00 orders 0 10200 1200 search 10200"
-  expect rows_after("", start + each(own + other, other + own))[0]
-    == "▸ billing ~2h 32m 9,140 not gaining any moment"
-}
-
-test "a reader's own line keeps its warning for just two windows" {
-  start = "09:00:00 orders 0 9000 0 billing 2999\n09:01:00 orders 0 9600 600 billing 2999\n"
-  expect rows_after("", start + "09:03:00 orders 0 9600 600 search 9600")[0]
-    == "▸ billing ~31m 00s 6,601 stalled in 4m 00s"
-  expect rows_after("", start + "09:03:01 orders 0 9600 600 search 9600")[0]
-    == "▸ billing ~33m 11s 6,601 no reports"
-}
-
-test "the sentences say that a reader is past the newest message" {
-  expect screen_after("", "09:00:00 orders 0 100 0 billing 105").lines()[19..23] == [
-    "orders/0: oldest 0, last read 105, newest 100.",
-    "There's nothing to read.",
-    "There's no speed to go by.",
-    "orders/0 is read past its newest message.",
-  ]
 }
 
 test "the sentences below the table need 16 rows" {

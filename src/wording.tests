@@ -1,17 +1,36 @@
 import ./helpers { monitor_of }
+import ./samples { stopped }
+import ./screens { rows_after, rows_on, screen_after }
+
+// Each letter's seconds.
+const units = Map.of_pairs([("s", 1), ("m", 60), ("h", 3600), ("d", 86_400), ("y", 365 * 86_400)])
+
+// In each of these, the reader has stalled, and its next message is dated a minute ago.
+const measured = "-60 m 0 0 0 r 0\n60 m 0 2 0 r 0\n"
+
+const undated = "0 u 0 900 0 r 99\n60 u 0 900 0 r 99\n"
+const guessed = "0 g 0 900 0 r 899\n60 g 0 960 0 r 899\n"
 
 fn cells(lines: Str, retention: Str = "") -> Text {
   reader = monitor_of(lines, retention).standings()[0]
   "{lag(reader)}|{catch_up(reader)}|{data_loss(reader)}|{note(reader)}"
 }
 
+// Each row up to its time behind, once every reader is unfolded and they're in order of name.
+fn lags(lines: Str) -> List<Text> {
+  screen = screen_after("an", lines).lines()
+  end = screen[3].cut_text(" BACKLOG").0.size
+  rows_on(
+    screen
+      .map(line => line.char_list().first_items(end).map(letter => "{letter}").join(""))
+      .join("\n")
+  )
+}
+
 test "durations" {
   expect [0s, 1ms, 59_999ms, 1m, 59m + 59s, 1h + 5m, 25h, 24h * 100, 24h * 3650].map(duration)
     == ["0s", "<1s", "59s", "1m 00s", "59m 59s", "1h 05m", "1d 01h", "100d", "10y"]
 }
-
-// Each letter's seconds.
-const units = Map.of_pairs([("s", 1), ("m", 60), ("h", 3600), ("d", 86_400), ("y", 365 * 86_400)])
 
 test "a duration reads back as itself, less under one of its last unit" (number: u32, shift: u8) {
   seconds = Int(number) >> (shift % 32)
@@ -80,11 +99,6 @@ test "jumps are labeled" {
   expect cells("0 q 0 90 1 r 95") == "0s|caught up||ahead"
 }
 
-// In each of these, the reader has stalled, and its next message is dated a minute ago.
-const measured = "-60 m 0 0 0 r 0\n60 m 0 2 0 r 0\n"
-const undated = "0 u 0 900 0 r 99\n60 u 0 900 0 r 99\n"
-const guessed = "0 g 0 900 0 r 899\n60 g 0 960 0 r 899\n"
-
 test "an expiry forecast is marked by its message's date, unless it's any moment" {
   expect cells(measured, "5m") == "1m 00s|stalled|in 4m 00s|"
   expect cells(undated, "5m") == ">1m 00s|stalled|in <4m 00s|"
@@ -109,4 +123,37 @@ test "a forecast from discards wins a tie, and has no mark" {
 
 test "only reported discards count as lost" {
   expect cells(undated + "60 q 0 900 11 r 0", "1s").ends_with("|10 lost|")
+}
+
+test "a guess is marked as one, beside a stream that's at least so far behind" {
+  expect lags(stopped) == ["▾ r ~2d 12h", "q/0 ~2d 12h", "q/1 >1m 00s"]
+  expect rows_after("a", stopped)[0].starts_with("▾ r ~2d 12h 3,606 ")
+}
+
+test "a guess that's the smaller figure doesn't mark its reader" {
+  expect lags("""
+    09:00:00 q 1 10 0 r 5
+    09:00:30 q 0 100 0 r 0
+    09:01:00 q 0 400 0 r 0
+    09:01:00 q 1 10 0 r 5
+    """)
+    == ["▾ r >1m 00s", "q/0 ~39s", "q/1 >1m 00s"]
+}
+
+test "a guess is marked as one, beside a stream with no date" {
+  expect lags("""
+    09:00:00 q 0 601 0 r 0
+    09:01:00 q 0 1201 0 r 0
+    09:01:00 q 1 10 0 r 5
+    """)
+    == ["▾ r ~2m 00s", "q/0 ~2m 00s", "q/1 ?"]
+}
+
+test "a guess loses a tie, whichever stream was reported first" {
+  lines = each(
+    "09:00:00 q 1 10 0 r 5\n09:00:30 q 0 301 0 r 0\n",
+    "09:00:30 q 0 301 0 r 0\n09:00:00 q 1 10 0 r 5\n",
+  ) + "09:01:00 q 0 601 0 r 0\n09:01:00 q 1 10 0 r 5"
+  expect lags(lines) == ["▾ r >1m 00s", "q/0 ~1m 00s", "q/1 >1m 00s"]
+  expect screen_after("a", lines).contains("message in q/1 was written by 2025-03-01T09:00:00Z.")
 }

@@ -108,7 +108,9 @@ table When  | stamp: Str {
 
 const after_last_day = at(300_000_000_000)  // In the year 11476
 
-test "no numbers or times make it panic" (lines: List<(When, UpTo2, Bool, [Extreme; 3])>) {
+test "no numbers or times make the board or its words panic" (
+  lines: List<(When, UpTo2, Bool, [Extreme; 3])>,
+) {
   var monitor = Monitor.new(Tuning {}), board = Board.new()
   for (when, stream, is_first, [a, b, c]) in lines.first_items(30) {
     line =
@@ -135,7 +137,10 @@ table Kept | stated: Str {
   longest  | "13000000d"
 }
 
-test "nor does any retention" (kept: Kept, lines: List<(When, UpTo2, [Extreme; 3])>) {
+test "no retention causes a panic, and there's advice just when there's an expiry forecast" (
+  kept: Kept,
+  lines: List<(When, UpTo2, [Extreme; 3])>,
+) {
   var monitor = Monitor.new(tuning_of(kept.stated))
   for (when, stream, [a, b, c]) in lines.first_items(30) {
     line = "{when.stamp} q {stream} {max(a.value, b.value)} {min(a.value, b.value)} r {c.value}"

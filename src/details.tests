@@ -16,7 +16,7 @@ fn advice_after(keys: Str, lines: Str, retention: Str) -> Text {
     .join("\n")
 }
 
-test "one stream's numbers, date, speeds and rewind" {
+test "the sentences give one stream's numbers, date, speeds and rewind" {
   expect details_of("0 q 7 0 1 r 0\n10 q 7 5000 1 r 4005\n30 q 7 5000 1 r 2499") == [
     "q/7: oldest 1, last read 2,499, newest 5,000.",
     "Its next message in q/7 was written at 1970-01-01T00:00:05Z.",
@@ -25,7 +25,7 @@ test "one stream's numbers, date, speeds and rewind" {
   ]
 }
 
-test "several streams, of which one has no speed" {
+test "the sentences add up several streams, and say how many have a speed" {
   expect details_of("0 q 0 9 1 r 1\n0 q 1 5 1 r 5\n30 q 0 9 1 r 2") == [
     "r has 7 unread in 2 streams.",
     "Its next message in q/0 was written by 1970-01-01T00:00:00Z.",
@@ -38,13 +38,13 @@ test "a slow reader isn't said to read nothing" {
   expect details_of("0 q 0 9 1 r 1\n600 q 0 9 1 r 2")[2] == "Reading <0.01/s against 0/s written."
 }
 
-test "a guess says that it is one" {
+test "the sentence about a guessed date says that it's a guess" {
   expect details_of("60 q 0 50 1 r 9\n70 q 0 60 1 r 9")[1].ends_with("00:00:20Z, at a guess.")
   expect details_of("0 q 0 99999999999999 1 r 9\n9 q 0 100000000000000 1 r 9")[1]
     .ends_with("long before the first report.")
 }
 
-test "a reader that's no longer reported" {
+test "the sentences say that a reader that's no longer reported is assumed not to have moved" {
   expect details_of("0 q 0 9 1 r 9\n500 q 0 9 1 other 9")[1..] == [
     "There's nothing to read.",
     "There's no speed to go by.",
@@ -141,7 +141,7 @@ test "a line below the table says how fast to read" {
   expect screen_after("", writing_stopped, retention: "30m") == screen_after("", writing_stopped)
 }
 
-test "that line is about the selected row, even if its discards come sooner" {
+test "the advice is about the selected row, even if its discards come sooner" {
   expect advice_after("a", two_queues, "orders=20m 30m").starts_with("orders/0 keeps 20m 00s.")
   expect advice_after("a" + down + down, two_queues, "orders=20m 30m")
     .starts_with("mail/0 keeps 30m 00s.")
@@ -149,7 +149,7 @@ test "that line is about the selected row, even if its discards come sooner" {
     == "orders/0 keeps 1h 00m. Reading 10/s would stay within that."
 }
 
-test "it displaces neither another sentence nor the selected row, and a long name is shortened" {
+test "the advice displaces no other sentence or selected row, and its long name is shortened" {
   lines = List.filled_by(each(12, 13, 14, 40), n => "60 q 0 5 1 a{n} 5\n").join("")
     + "0 {long_queue} 7 900 0 z 500\n30 {long_queue} 7 900 0 z 0\n60 {long_queue} 7 900 0 z 0"
   var app = app_of(lines, "15m"), session = ui.Session.new((80, 24))

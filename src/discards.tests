@@ -165,12 +165,12 @@ test "no past hides discarding that's been steady for two reports" (
   expect loss_in(lines.join("\n")) is some(time) and time <= 1s * left / per_second
 }
 
-test "a second pace takes two rises that are no more than a window apart" {
+test "the short pace takes two rises that are no more than a window apart" {
   expect loss_in(two_rises(60)) == 5m and loss_in(two_rises(30)) == 150s
   expect loss_in(two_rises(0)) is none
 }
 
-test "the second pace counts down and ends as the first does" {
+test "a warning from the short pace counts down and ends as one from the long pace does" {
   start = two_rises(30)
   expect loss_in(start + "604840 q 0 9000 1200 r 4199") == 140s
   expect loss_in(start + "604950 q 0 9000 1200 r 4199") == 120s
@@ -178,7 +178,7 @@ test "the second pace counts down and ends as the first does" {
   expect loss_in(start + "604960 other 0 1 1 s 1") == 20s
 }
 
-test "the first pace is shown if it's the sooner" {
+test "the long pace's forecast is shown if it's sooner than the short pace's" {
   expect loss_in("0 q 0 9000 0 r 2999\n30 q 0 9000 599 r 2999\n60 q 0 9000 600 r 2999") == 4m
 }
 
@@ -213,7 +213,7 @@ test "another reader's later line never ends or delays the warning of a reader t
 
 // There's a rise every second, so the stream's history is thinned. The discarding speeds up until
 // `r`'s one line, and then nearly stops.
-test "nor do so many later lines that old rises are forgotten" {
+test "so many later lines that old rises are forgotten don't change a reader's warning" {
   var monitor = Monitor.new(Tuning { window: 10m }), oldest = 0, due: Duration? = none
   own = each(700, 750, 801)
   for second in 0..=own + 1200 {

@@ -51,7 +51,7 @@ test "a slow reader loses a message in today's backlog, whatever is written" {
   expect time_to_expiry(behind, speed_of(read: 20, written: each(0, 9000)), 10m) == 6m
 }
 
-test "one that clears its backlog in time loses a later message only if it's losing ground" {
+test "a reader that clears its backlog in time loses a later message only if it's losing ground" {
   expect time_to_expiry(behind, speed_of(read: 100, written: 200), 10m) == 14m
   expect time_to_expiry(behind, speed_of(read: 60, written: 61), 10m) == 10m
   expect time_to_expiry(behind, speed_of(read: 60, written: each(0, 60)), 10m) is none
@@ -109,7 +109,7 @@ test "a reader that's losing ground is told when it will come to an expired mess
     == ["▸ billing 5m 00s 36,001 losing ground in 13m 59s"]
 }
 
-test "so is one that's catching up too slowly" {
+test "a reader that's catching up too slowly is told when it will come to an expired message" {
   expect rows_after("", writing_stopped, "10m") == ["▸ billing 5m 00s 24,001 in 20m 01s in 6m 39s"]
   expect rows_after("", writing_stopped, "30m") == ["▸ billing 5m 00s 24,001 in 20m 01s"]
 }

@@ -242,7 +242,7 @@ test "an old number doesn't hide the backlog of a reader that's no longer report
   expect rows[0] == "▸ mailer 5m 04s 3,000 no reports"
 }
 
-test "nor does the lower of two numbers with the same time, which came first" {
+test "the lower of two numbers with the same time doesn't hide an unreported reader's backlog" {
   rows = rows_after("", mailer_stops + "\n09:05:00 orders 0 1000 0 audit 1000")
   expect rows[0].starts_with("▸ mailer ") and rows[0].ends_with(" 3,000 no reports")
 }

@@ -62,7 +62,7 @@ test "damaged lines are counted, and change no number" {
   })
 }
 
-test "it says when the file goes quiet or missing, and recovers" {
+test "the screen says when the file goes quiet or missing, and recovers" {
   watching(() => {
     append_now("orders 0 1000 1 billing 500\n")
     expect not screen_in(119s).contains("no reports")
@@ -118,7 +118,7 @@ test "the first named queue with no accepted line is pointed out, until it has o
   })
 }
 
-test "that notice hides no other notice or sentence, however long the name" {
+test "the notice of an unknown queue hides no other notice or sentence, however long its name" {
   Env.arguments = ["log", "--retention", "{"x".repeat(2000)}.v2=1h", "--retention", "15m"]
   watching(() => {
     append_now("orders 0 1000 1 billing 500\nnonsense\n")
@@ -168,7 +168,7 @@ test "the terminal is put back after SIGTERM" {
   expect Terminal.mode is :normal and Signals.exit_signal == :term
 }
 
-test "it says so if there's no terminal, no file or no window" {
+test "the program fails, and says why, if there's no terminal, no file or no window" {
   run_as_written()
   Terminal.attached = false
   expect main() == 1 and Log.lines.any(line => line.contains("can't use the terminal"))

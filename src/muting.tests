@@ -108,7 +108,7 @@ test "a muted reader's row says so in every order, and has the same figures" {
     == ["▸ billing 0s 0 caught up", muted_export, "▸ search 30s 301 losing ground muted"]
 }
 
-test "its streams' rows read as they did" {
+test "a muted reader's streams' rows read as they did" {
   rows = rows_after("\r{down}m", nightly_export)
   expect rows[2] == muted_export.replace("▸", "▾")
   expect rows[3..] == rows_after("\r", nightly_export)[1..3]

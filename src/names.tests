@@ -91,7 +91,7 @@ test "a name shrinks a column at a time" {
     == ["abcdef", "abcdef", "ab…ef", "a…ef", "a…f", "…f", "…", "", ""]
 }
 
-test "a stream's number goes last" {
+test "a stream's number is the last part of its name to be shortened" {
   id = StreamId { queue: "orders", number: 123 }
   expect [10, 9, 6, 5, 4].map(room => fit_stream(id, room))
     == ["orders/123", "orde…/123", "o…/123", "…/123", "o…23"]

@@ -26,7 +26,7 @@ test "a speed takes two reports at different times" {
     == speed_of(read: 80, written: 50, span: 10s)
 }
 
-test "only the last minute counts, unless reports are further apart" {
+test "only the last minute counts toward a speed, unless reports are further apart" {
   position =
     after([sample(0, 0, 0), sample(30, 900, 900), sample(60, 910, 905), sample(90, 920, 906)])
   expect position.speed(window) == speed_of(read: 6, written: 20, span: 60s)
@@ -52,7 +52,7 @@ test "a reader that does nothing but rewind has no speed" {
     is none
 }
 
-test "the label stays for a minute, and for as long as the reader is rereading" {
+test "a rewind's label stays for a minute, and for as long as the reader is rereading" {
   start = [sample(0, 1000, 600), sample(10, 1000, 100)]
   expect after(start + [sample(69, 1000, 900)]).rewind is not none
   expect after(start + [sample(70, 1000, 600)]).rewind is none
@@ -75,7 +75,7 @@ test "a stream that's made anew gives no speed, and leaves nothing to reread" {
   expect after([sample(0, 1000, 900), sample(10, 20, 10), sample(70, 30, 25)]).rewind is none
 }
 
-test "passing its old place in a stream that was made anew counts as reading" {
+test "passing a reader's old place in a stream that was made anew counts as reading" {
   expect after([sample(0, 1000, 900), sample(10, 20, 10), sample(20, 2000, 950)]).speed(window)
     == speed_of(read: 940, written: 1980, span: 10s)
 }
@@ -235,7 +235,7 @@ test "a stray report gives no catch-up time to a reader that's losing ground" {
   expect screen_after("", lines).contains("Reading 80/s against 100/s written.")
 }
 
-test "nor do two stray reports" {
+test "two stray reports give no catch-up time to a reader that's losing ground" {
   lines =
     stray_report + "\n09:00:30 orders 0 13000 0 billing -1\n09:00:40 orders 0 14000 0 billing 8200"
   expect rows_after("", lines) == ["▸ billing ~57s 5,800 losing ground rewound"]
@@ -295,7 +295,7 @@ test "a burst of writing as rereading ends is counted" {
   expect counts_on(screen_after("", lines)) == "1 reader   1 falling behind"
 }
 
-test "so is one in a rewind's own step, and a lull there isn't" {
+test "a burst of writing in a rewind's own step is counted, and a lull there isn't" {
   start = "09:00:00 orders 0 10000 0 billing 9000\n09:00:10 orders 0 10100 0 billing 9300\n"
   lull = start + "09:00:20 orders 0 10100 0 billing 9299"
   expect rows_after("", lull)[0].ends_with(" 801 in 41s rewound")

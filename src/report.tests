@@ -42,6 +42,6 @@ test "any numbers read back as they were written" (stream: Count, a: Number, b: 
     == Report { reader: "r", stream: StreamId { queue: "q", number: stream }, sample }
 }
 
-test "no bytes make it panic" (line: List<u8>) {
+test "no bytes make the parser panic" (line: List<u8>) {
   _ = parse(line) catch _ { none }
 }

@@ -5,11 +5,11 @@ test "a bare time covers every queue that isn't named, in either order" {
   expect parse(["orders=24h"]).of_queue("mail") is none
 }
 
-test "a name ends at the last =" {
+test "a queue's name ends at the last =" {
   expect parse(["a=b=1h"]) == Retentions { named: Map.of_pairs([("a=b", 1h)]) }
 }
 
-test "each mistake has its reason" {
+test "each mistake in a retention has its reason" {
   expect parse(["=1h"]) fails :empty_name
   expect parse([each("orders", "orders=", "orders=5", "", "1h=orders")]) fails :bad_time
   expect parse([each("orders=0s", "0s", "orders=-1h", "-1h")]) fails :not_above_zero

@@ -12,7 +12,6 @@ pub const billing_and_audit = """
 
 // Their two rows in the table.
 pub const audit_row = "▸ audit ~11m 30s 6,901 losing ground in 7m 00s"
-
 pub const billing_row = "▸ billing ~1m 09s 1,101 in 2m 20s"
 
 // The reader has stopped in two streams, and the second is idle.

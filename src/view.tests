@@ -43,7 +43,7 @@ test "keys choose the order" {
   expect rows_after(each("bd", "bt", "bn"), lines)[0] == audit_row
 }
 
-test "with no readers, it says what it's waiting for" {
+test "with no readers, the screen says what it's waiting for" {
   expect screen_after("\ra", "").contains("Waiting for a line")
 }
 

@@ -7,7 +7,6 @@ const units = Map.of_pairs([("s", 1), ("m", 60), ("h", 3600), ("d", 86_400), ("y
 
 // In each of these, the reader has stalled, and its next message is dated a minute ago.
 const measured = "-60 m 0 0 0 r 0\n60 m 0 2 0 r 0\n"
-
 const undated = "0 u 0 900 0 r 99\n60 u 0 900 0 r 99\n"
 const guessed = "0 g 0 900 0 r 899\n60 g 0 960 0 r 899\n"
 
@@ -27,7 +26,7 @@ fn lags(lines: Str) -> List<Text> {
   )
 }
 
-test "durations" {
+test "a duration shows its two largest units" {
   expect [0s, 1ms, 59_999ms, 1m, 59m + 59s, 1h + 5m, 25h, 24h * 100, 24h * 3650].map(duration)
     == ["0s", "<1s", "59s", "1m 00s", "59m 59s", "1h 05m", "1d 01h", "100d", "10y"]
 }
@@ -87,13 +86,13 @@ test "a guess that ties with a measured lag, or with a stream that's caught up, 
   expect cells(just_written + "0 q 1 5 0 r 5").starts_with("0s|")
 }
 
-test "losses, past and coming" {
+test "DATA LOSS shows what's been lost, or how soon the first loss comes" {
   expect cells("0 q 0 9000 1501 r 0\n0 q 1 9000 11 r 0") == "?|measuring|1,510 lost|"
   expect cells("0 q 0 900 0 r 599\n60 q 0 900 60 r 599") == ">1m 00s|stalled|in 9m 00s|"
   expect cells("0 q 0 900 0 r 59\n60 q 0 900 60 r 59") == ">1m 00s|stalled|any moment|"
 }
 
-test "jumps are labeled" {
+test "NOTE labels a rewind, a skip and a reader that's ahead" {
   expect cells("0 q 0 0 1 r 0\n10 q 0 90 1 r 90\n30 q 0 90 1 r 44") == "25s|not gaining||rewound"
   expect cells("0 q 0 90 50 r 0\n10 q 0 90 50 r 90") == "0s|caught up||skipped"
   expect cells("0 q 0 90 1 r 95") == "0s|caught up||ahead"
@@ -108,7 +107,7 @@ test "an expiry forecast is marked by its message's date, unless it's any moment
     .ends_with("|any moment|")
 }
 
-test "in a tie no mark wins, and then <, but a microsecond sooner is no tie" {
+test "of forecasts that tie, no mark wins and then <, but a microsecond sooner is no tie" {
   expect cells(each(guessed + undated + measured, measured + undated + guessed), "5m")
     .ends_with("|in 4m 00s|")
   expect cells(each(guessed + undated, undated + guessed), "5m").ends_with("|in <4m 00s|")

@@ -10,14 +10,16 @@ import ./screens {
 with Fs, Disk, FileInfo, FileControl = FakeDisk.new()
 
 const example_file: [u8] = embed "../examples/positions.log"
+const readme: [u8] = embed "../README.md"
 
 data Line { wait: u8, reader: UpTo2, stream: UpTo2, newest: u32, kept: u32, last_read: u32 }
 
-// What the program first shows of examples/positions.log.
-fn example_frame() -> tui.Frame {
+// What the program shows of examples/positions.log.
+fn example_after(keys: Str) -> tui.Frame {
   var (app, follower) = app_following(example_file)
   var session = ui.Session.new((80, 24))
   app.poll(edit follower, after_every_line)
+  session.send_keys(keys)
   render(edit session, edit app)
 }
 
@@ -164,6 +166,12 @@ test "each kind of cell has its color" {
     ("in 11m 25s", Style { color: :red, bold: true }),
     ("rewound", Style { color: :magenta }),
   )
-  runs = example_frame().runs().flat_map(row => row)
+  runs = example_after("").runs().flat_map(row => row)
   expect runs.first_where(run => run.text.trim() == text)?.style == style
+}
+
+test "README.md shows the sample file's table as it's drawn" {
+  table_rows = example_after("").text().lines()[3..10].join("\n")
+  unfolded_rows = example_after("{down}{down}\r").text().lines()[6..10].join("\n")
+  expect readme.contains("```\n{table_rows}\n```") and readme.contains("```\n{unfolded_rows}\n```")
 }

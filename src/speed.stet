@@ -76,6 +76,8 @@ pub fn Speed.backlog_trend(self) -> BacklogTrend {
   claim (result is :shrinking) == (@surplus() > 0) and (result is :growing) == (@surplus() < 0)
 
   sign: i128 = if @net_flow() is some(net) { net.messages } else { @big_surplus().sign() }
+
+  // Without this, the search for a proof reaches its limit.
   prove (sign > 0) == (@surplus() > 0) and (sign < 0) == (@surplus() < 0)
   if sign > 0 { :shrinking } else if sign < 0 { :growing } else { :level }
 }

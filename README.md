@@ -170,10 +170,10 @@ as of that line. After that it shows `no reports`. It's then taken not to have m
 against what the other readers report.
 
 A fall in a stream's newest or oldest number is believed only when it's below the one in the same
-reader's own last line for that stream. If it's the newest, the stream has been cut short or made
-anew. Any other number that's below what the stream had reached
+reader's own last line for that stream. Any other number that's below what the stream had reached
 earlier is out of date. Its own reader is judged by it, but it changes no message's date, no pace of
-discarding and no other reader's figures. Each of a line's two numbers is judged separately.
+discarding and no other reader's figures. Each of a line's two numbers is judged separately. When a
+fall in the newest is believed, the stream is taken to have been cut short or made anew.
 
 If a number falls, and its next rise takes it straight back to where it had been, or higher, the
 fall was stray. From then on, the lower numbers in between count as having been out of date.
